@@ -1,0 +1,20 @@
+# Notes
+
+## Open questions
+- SPEC.md says that the vector holds any element type. Editing a shared version copies a leaf, so
+  items have to be `Owned + Copy`. Anything else that's owned goes in as a `Frozen<T>`, and borrowed
+  text as a Text. Is that enough?
+- SPEC.md gives no largest size, but joining a vector to itself doubles it at almost no cost, so a
+  size could overflow. A vector holds up to 2^48 items, as a List does, and refuses to grow further.
+
+## Rules that must always hold
+1. An edit never changes a version that I already have.
+2. Whatever I do to a vector, directly or through a builder or a cursor, I get the same items in the
+   same order as I would from a plain list. So splitting anywhere and joining the halves gives me
+   back what I had.
+3. Vectors with the same items are equal, however they were put together.
+4. A position that's out of range is refused, and every other position is accepted.
+5. However I cut and join, the tree stays shallow, so indexing, updating, splitting and joining take
+   logarithmic time, and a new version shares all but a few nodes with the old one.
+6. Walking a cursor over the whole vector takes linear time, in either direction.
+7. Sorting loses nothing, and keeps items that tie in the order that they had.

@@ -1,0 +1,3 @@
+# rrb
+
+An immutable vector for Stet programs, on relaxed radix balanced trees.
