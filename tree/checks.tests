@@ -1,0 +1,19 @@
+// Helpers that tests share. They look at a tree from outside, and spell out its limits themselves.
+import ./node { Node }
+
+// Sizes on both sides of each point where a leaf or a level fills up.
+pub const edge_sizes: List<Int> = [0, 1, 15, 16, 31, 32, 33, 47, 48, 64, 65, 1023, 1024, 1025, 1057]
+
+pub fn numbers(start: Int, count: Int) -> List<Int> { List.filled_by(count, i => start + i) }
+
+// Expects leaves at one depth, nodes that are at least half full below the root, and true sizes.
+pub fn expect_balanced<T: Owned + Copy>(root: Node<T>) {
+  expect root.width() <= 32
+  :branch(branch) = root else return
+  expect branch.children.size >= 2
+  expect branch.size == branch.children.sum(child => child.size())
+  for child in branch.children {
+    expect child.width() >= 16 and child.height() == branch.height - 1
+    expect_balanced(child)
+  }
+}
