@@ -7,6 +7,18 @@ pub module
 
 import ./tree/node { Node, leaf_of }
 import ./tree/pack
+import ./tree/seam
+
+// The most items that a vector holds, which is also the most that a List does. Joins share their
+// parts, so doubling a vector reaches this long before memory runs out.
+pub const max_size = 1 << 48
+
+// An edit would have made a vector longer than `max_size`.
+pub data TooLong {}
+
+TooLong is Shown {
+  fn text(self) -> Text { "a vector can't hold more than {max_size} items" }
+}
 
 pub type Vector<T: Owned + Copy> {
   root: Node<T>,
@@ -38,6 +50,12 @@ pub fn Vector.get(self, at: Int) -> read T? {
 pub fn Vector.first(self) -> read T? { @get(0) }
 
 pub fn Vector.last(self) -> read T? { @get(@size() - 1) }
+
+// Returns this vector's items followed by the other's.
+pub fn Vector.concat(self, other: Vector<T>) -> Vector<T> fails TooLong {
+  if @size() + other.size() > max_size { fail TooLong {} }
+  Vector { root: seam.join(@root, @tail.value, other.root), tail: other.tail }
+}
 
 // Copies the items into a plain list.
 pub fn Vector.list(self) -> List<T> {

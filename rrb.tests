@@ -21,3 +21,46 @@ test "there's no item at a position that's out of range" {
   at = each(Int.min_value(), -1, size, size + 1, Int.max_value())
   expect Vector.of(numbers(0, size)).get(at) is none
 }
+
+test "joining two vectors gives the items of one and then the other" {
+  sizes = edge_sizes + [33_000]
+  left = numbers(0, each(sizes))
+  right = numbers(left.size, each(sizes))
+  joined = Vector.of(left).concat(Vector.of(right))
+  expect joined.list() == left + right
+  expect_balanced(joined.root)
+}
+
+test "many small joins at either end keep the tree balanced" {
+  piece_size = each(1, 17, 33)
+  is_at_front = each(false, true)
+  var vector = Vector<Int>.new(), items = List<Int>()
+  while items.size < 2000 {
+    piece = numbers(items.size, piece_size)
+    vector = if is_at_front {
+      Vector.of(piece).concat(vector)
+    } else {
+      vector.concat(Vector.of(piece))
+    }
+
+    items = if is_at_front { piece + items } else { items + piece }
+  }
+
+  expect_holds(vector, items)
+}
+
+// Doubles a vector until it has max_size items. They repeat the numbers below 64.
+fn longest() -> Vector<Int> {
+  var vector = Vector.of(numbers(0, 64))
+  for _ in 0..42 { vector = vector.concat(vector) }
+  vector
+}
+
+test "the longest vector can be indexed, but can't be joined to more" {
+  vector = longest()
+  expect vector.size() == 1 << 48
+  at = each(0, 123_456_789_012_345, max_size - 1)
+  expect vector.get(at) == at % 64
+  expect vector.concat(Vector.new()).size() == max_size
+  expect vector.concat(Vector.of([1])) fails TooLong {}
+}

@@ -73,6 +73,12 @@ pub fn Branch.locate(self, at: Int) -> (Int, Int) {
   (slot, if slot == 0 { at } else { at - @ends[slot - 1] })
 }
 
+// Like `locate`, but for the gap before a position, which may also be the end of the branch.
+pub fn Branch.locate_gap(self, at: Int) -> (Int, Int) {
+  last = @children.size - 1
+  if at == @size { (last, @children[last].size()) } else { @locate(at) }
+}
+
 pub fn Node.get(self, at: Int) -> read T {
   match self {
     :leaf(items) => items[at]

@@ -33,9 +33,17 @@ pub fn parents_of<T: Owned + Copy>(take nodes: List<Node<T>>) -> List<Node<T>> {
   parents
 }
 
-// Puts siblings under one root.
+// Puts siblings under one root, with no more levels than they need.
 pub fn root_of<T: Owned + Copy>(take nodes: List<Node<T>>) -> Node<T> {
   var level = nodes
   while level.size > 1 { level = parents_of(level) }
-  level.pop() else leaf_of([])
+  without_lone_levels(level.pop() else leaf_of([]))
+}
+
+fn without_lone_levels<T: Owned + Copy>(node: Node<T>) -> Node<T> {
+  if node is :branch(branch) and branch.children.size == 1 {
+    without_lone_levels(branch.children[0])
+  } else {
+    node
+  }
 }

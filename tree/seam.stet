@@ -1,0 +1,66 @@
+// Sews the start of one tree to the end of another, with some items in between. Every change of a
+// tree's length is a case of this. It rebuilds the nodes along the seam, and shares the rest.
+import ./balance
+import ./node { Node, branch_of }
+import ./pack
+
+// How many more children a node on a join's seam may have than its grandchildren need. Fewer would
+// shorten the scan in `Branch.locate`, but a join would copy more nodes and share fewer.
+const join_tolerance = 2
+
+// Returns a tree of all of left's items, then the middle ones, and then all of right's.
+pub fn join<T: Owned + Copy>(left: Node<T>, middle: [T], right: Node<T>) -> Node<T> {
+  height = max(left.height(), right.height())
+  pack.root_of(
+    sew(raised(left, height), left.size(), middle, raised(right, height), 0, join_tolerance)
+  )
+}
+
+// Makes a node an only child, as many times as it takes to reach a height.
+fn raised<T: Owned + Copy>(take node: Node<T>, height: Int) -> Node<T> {
+  var top = node
+  while top.height() < height { top = branch_of([top]) }
+  top
+}
+
+// Returns siblings that hold left's items before `left_end`, the middle ones, and right's from
+// `right_start` on. Left and right have the same height, and so do the siblings.
+fn sew<T: Owned + Copy>(
+  left: Node<T>,
+  left_end: Int,
+  middle: [T],
+  right: Node<T>,
+  right_start: Int,
+  tolerance: Int,
+) -> List<Node<T>> {
+  if left is :leaf(before) and right is :leaf(after) {
+    return pack.leaves_of(joined(before[..left_end], middle, after[right_start..]))
+  }
+
+  :branch(before) = left else panic("the two sides have the same height")
+  :branch(after) = right else panic("the two sides have the same height")
+  (left_slot, left_cut) = before.locate_gap(left_end)
+  (right_slot, right_cut) = after.locate_gap(right_start)
+  seam = sew(
+    before.children[left_slot],
+    left_cut,
+    middle,
+    after.children[right_slot],
+    right_cut,
+    tolerance,
+  )
+
+  var children = joined(before.children[..left_slot], seam, after.children[right_slot + 1..])
+  balance.mend(edit children)
+  balance.compact(edit children, tolerance)
+  pack.parents_of(children)
+}
+
+fn joined<E: Owned + Copy>(before: [E], middle: [E], after: [E]) -> List<E> {
+  var all = List<E>()
+  all.reserve_exact(before.size + middle.size + after.size)
+  all.extend(before)
+  all.extend(middle)
+  all.extend(after)
+  all
+}
