@@ -5,7 +5,7 @@
 
 pub module
 
-import ./tree/node { Node, leaf_of }
+import ./tree/node { Node, leaf_of, max_width }
 import ./tree/pack
 import ./tree/seam
 
@@ -18,6 +18,22 @@ pub data TooLong {}
 
 TooLong is Shown {
   fn text(self) -> Text { "a vector can't hold more than {max_size} items" }
+}
+
+// A position was outside a vector that has `size` items.
+pub data OutOfRange { position: Int, size: Int }
+
+OutOfRange is Shown {
+  fn text(self) -> Text {
+    "position {@position} is out of range for a vector of size {@size}"
+  }
+}
+
+// A range ended before it started.
+pub data ReversedRange { start: Int, end: Int }
+
+ReversedRange is Shown {
+  fn text(self) -> Text { "the range {@start}..{@end} ends before it starts" }
 }
 
 pub type Vector<T: Owned + Copy> {
@@ -51,9 +67,41 @@ pub fn Vector.first(self) -> read T? { @get(0) }
 
 pub fn Vector.last(self) -> read T? { @get(@size() - 1) }
 
+// Returns a version with an item added before a position, or at the end if that's the size.
+pub fn Vector.insert(self, at: Int, take item: T) -> Vector<T> fails OutOfRange | TooLong {
+  @check_gap(at)
+  check_size(@size() + 1)
+  @replaced(at, at, [item])
+}
+
+// Returns a version without the item at a position.
+pub fn Vector.remove(self, at: Int) -> Vector<T> fails OutOfRange {
+  @check_item(at)
+  @replaced(at, at + 1, [])
+}
+
+// Returns the items before a position, and the items from there on.
+pub fn Vector.split(self, at: Int) -> (Vector<T>, Vector<T>) fails OutOfRange {
+  @check_gap(at)
+  (@replaced(at, @size(), []), @replaced(0, at, []))
+}
+
+// Returns the items from `start` up to, but not including, `end`.
+pub fn Vector.slice(self, start: Int, end: Int) -> Vector<T> fails OutOfRange | ReversedRange {
+  @check_range(start, end)
+  @replaced(end, @size(), []).replaced(0, start, [])
+}
+
+// Returns a version in which the items from `start` up to `end` are replaced by another vector's.
+pub fn Vector.splice(self, start: Int, end: Int, other: Vector<T>) -> Vector<T>
+    fails OutOfRange | ReversedRange | TooLong {
+  @check_range(start, end)
+  @replaced(start, @size(), []).concat(other).concat(@replaced(0, end, []))
+}
+
 // Returns this vector's items followed by the other's.
 pub fn Vector.concat(self, other: Vector<T>) -> Vector<T> fails TooLong {
-  if @size() + other.size() > max_size { fail TooLong {} }
+  check_size(@size() + other.size())
   Vector { root: seam.join(@root, @tail.value, other.root), tail: other.tail }
 }
 
@@ -64,4 +112,41 @@ pub fn Vector.list(self) -> List<T> {
   @root.add_items_to(edit items)
   items.extend(@tail.value)
   items
+}
+
+// Replaces a range, which may lie in the tree, in the tail or across both.
+fn Vector.replaced(self, start: Int, end: Int, items: [T]) -> Vector<T> {
+  if start == end and items.is_empty() { return self }
+
+  in_tree = @root.size()
+  if start < in_tree {
+    root = seam.replace_range(@root, start, min(end, in_tree), items)
+    return Vector {
+      root,
+      tail: if end <= in_tree { @tail } else { Frozen.of(copy @tail[end - in_tree..]) },
+    }
+  }
+
+  tail = seam.joined(@tail[..start - in_tree], items, @tail[end - in_tree..])
+  if tail.size > max_width { return vector_of(seam.append(@root, tail)) }
+  Vector { root: @root, tail: Frozen.of(tail) }
+}
+
+fn Vector.check_item(self, at: Int) {
+  if at < 0 or at >= @size() { fail OutOfRange { position: at, size: @size() } }
+}
+
+// There's a gap before each item, and one after the last.
+fn Vector.check_gap(self, at: Int) {
+  if at < 0 or at > @size() { fail OutOfRange { position: at, size: @size() } }
+}
+
+fn Vector.check_range(self, start: Int, end: Int) {
+  @check_gap(start)
+  @check_gap(end)
+  if start > end { fail ReversedRange { start, end } }
+}
+
+fn check_size(size: Int) {
+  if size > max_size { fail TooLong {} }
 }

@@ -64,3 +64,81 @@ test "the longest vector can be indexed, but can't be joined to more" {
   expect vector.concat(Vector.new()).size() == max_size
   expect vector.concat(Vector.of([1])) fails TooLong {}
 }
+
+// The last five items are in the tail.
+fn with_tail(items: [Int]) -> Vector<Int> {
+  cut = max(items.size - 5, 0)
+  Vector { root: Vector.of(items[..cut]).root, tail: Frozen.of(copy items[cut..]) }
+}
+
+test "splitting anywhere and joining the halves restores the items" {
+  items = numbers(0, each(0, 3, 70, 1100))
+  vector = with_tail(items)
+  for at in 0..=items.size {
+    (left, right) = vector.split(at)
+    whole = left.concat(right)
+    expect left.list() == items[..at] and right.list() == items[at..] and whole.list() == items
+    for part in [left, right, whole] { expect_balanced(part.root) }
+  }
+}
+
+test "an item can be inserted or removed anywhere" {
+  items = numbers(0, each(0, 3, 70, 1029))
+  vector = with_tail(items)
+  for at in 0..=items.size {
+    longer = vector.insert(at, -1)
+    expect longer.list() == items[..at] + [-1] + items[at..]
+    expect_balanced(longer.root)
+    if at == items.size { break }
+
+    shorter = vector.remove(at)
+    expect shorter.list() == items[..at] + items[at + 1..]
+    expect_balanced(shorter.root)
+  }
+}
+
+test "a range can be sliced out or replaced" {
+  items = numbers(0, 1100)
+  ends = [0, 1, 32, 500, 607, 608, 609, 1094, 1095, 1097, 1100]
+  start = each(ends)
+  end = each(ends.filter(end => end >= start))
+  expect_holds(with_tail(items).slice(start, end), items[start..end])
+  spliced = with_tail(items).splice(start, end, with_tail(numbers(-40, 40)))
+  expect_holds(spliced, items[..start] + numbers(-40, 40) + items[end..])
+}
+
+test "a short slice of a deep tree is shallow, even across the root's children" {
+  vector = longest()
+  :branch(root) = vector.root else panic("the longest vector has branches")
+  middle = root.children[0].size()
+  pair = vector.slice(middle - 1, middle + 1)
+  expect pair.list() == [(middle - 1) % 64, middle % 64] and pair.root.height() == 0
+}
+
+test "cuts and inserts that are out of range are refused" {
+  vector = with_tail(numbers(0, 40))
+  at = each(Int.min_value(), -1, 41, Int.max_value())
+  expect vector.split(at) fails OutOfRange { position: at, size: 40 }
+  expect vector.insert(at, 0) fails OutOfRange { position: at, size: 40 }
+  expect vector.remove(at) fails OutOfRange { position: at, size: 40 }
+  expect vector.slice(0, at) fails OutOfRange { position: at, size: 40 }
+  expect vector.splice(at, 40, vector) fails OutOfRange { position: at, size: 40 }
+  expect vector.remove(40) fails OutOfRange { position: 40, size: 40 }
+  expect vector.slice(3, 2) fails ReversedRange { start: 3, end: 2 }
+  expect vector.splice(3, 2, vector) fails ReversedRange { start: 3, end: 2 }
+}
+
+test "the longest vector takes only the edits that don't lengthen it" {
+  vector = longest()
+  expect vector.insert(7, 0) fails TooLong {}
+  expect vector.splice(7, 8, Vector.of([1, 2])) fails TooLong {}
+  expect vector.splice(7, 9, Vector.of([1, 2])).get(8) == 2
+  expect vector.remove(7).insert(7, -1).get(7) == -1
+}
+
+test "a refusal says what was wrong" {
+  expect "{OutOfRange { position: 9, size: 3 }}"
+    == "position 9 is out of range for a vector of size 3"
+  expect "{ReversedRange { start: 3, end: 2 }}" == "the range 3..2 ends before it starts"
+  expect "{TooLong {}}" == "a vector can't hold more than 281474976710656 items"
+}

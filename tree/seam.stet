@@ -1,12 +1,27 @@
 // Sews the start of one tree to the end of another, with some items in between. Every change of a
 // tree's length is a case of this. It rebuilds the nodes along the seam, and shares the rest.
 import ./balance
-import ./node { Node, branch_of }
+import ./node { Node, branch_of, max_width }
 import ./pack
 
 // How many more children a node on a join's seam may have than its grandchildren need. Fewer would
 // shorten the scan in `Branch.locate`, but a join would copy more nodes and share fewer.
 const join_tolerance = 2
+
+// An edit within one tree never compacts. That would refill the leaves that the last insert split,
+// only for the next one to split them again.
+const edit_tolerance = max_width
+
+// Returns a tree in which the items from `start` up to `end` are replaced.
+pub fn replace_range<T: Owned + Copy>(root: Node<T>, start: Int, end: Int, items: [T]) -> Node<T> {
+  pack.root_of(sew(root, start, items, root, end, edit_tolerance))
+}
+
+// Returns a tree with more items at its end. It tolerates no extra nodes, so that a tree which only
+// grows this way is dense, apart from its right edge.
+pub fn append<T: Owned + Copy>(root: Node<T>, items: [T]) -> Node<T> {
+  pack.root_of(sew(root, root.size(), items, root, root.size(), 0))
+}
 
 // Returns a tree of all of left's items, then the middle ones, and then all of right's.
 pub fn join<T: Owned + Copy>(left: Node<T>, middle: [T], right: Node<T>) -> Node<T> {
@@ -56,7 +71,8 @@ fn sew<T: Owned + Copy>(
   pack.parents_of(children)
 }
 
-fn joined<E: Owned + Copy>(before: [E], middle: [E], after: [E]) -> List<E> {
+// The same as `before + middle + after`, in one allocation with no room to spare.
+pub fn joined<E: Owned + Copy>(before: [E], middle: [E], after: [E]) -> List<E> {
   var all = List<E>()
   all.reserve_exact(before.size + middle.size + after.size)
   all.extend(before)
