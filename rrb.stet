@@ -67,6 +67,48 @@ pub fn Vector.first(self) -> read T? { @get(0) }
 
 pub fn Vector.last(self) -> read T? { @get(@size() - 1) }
 
+// Returns a version in which the item at a position is replaced.
+//
+// This, `push` and `pop` take the vector so that they can reuse its memory if nothing else needs
+// it, as in `vector = vector.set(at, item)`. A vector that's used again is left as it was.
+pub fn Vector.set(take self, at: Int, take item: T) -> Vector<T> fails OutOfRange {
+  @check_item(at)
+  var root = @root, tail = @tail
+  in_tree = root.size()
+  if at < in_tree {
+    root.set(at, item)
+  } else {
+    tail.edit_value(items => items[at - in_tree] = item)
+  }
+
+  Vector { root, tail }
+}
+
+// Returns a version with an item added at the end.
+pub fn Vector.push(take self, take item: T) -> Vector<T> fails TooLong {
+  check_size(@size() + 1)
+  var root = @root, tail = @tail
+  if tail.size == max_width {
+    root = seam.append(root, tail.value)
+    tail = Frozen.of(List<T>())
+  }
+
+  tail.edit_value(items => items.push(item))
+  Vector { root, tail }
+}
+
+// Returns a version without the last item, and that item, or none if the vector is empty.
+pub fn Vector.pop(take self) -> (Vector<T>, T)? {
+  var root = @root, tail = @tail
+  if tail.is_empty() {
+    tail = root.last_leaf()
+    root = seam.replace_range(root, root.size() - tail.size, root.size(), [])
+  }
+
+  item = try tail.edit_value(items => items.pop())
+  (Vector { root, tail }, item)
+}
+
 // Returns a version with an item added before a position, or at the end if that's the size.
 pub fn Vector.insert(self, at: Int, take item: T) -> Vector<T> fails OutOfRange | TooLong {
   @check_gap(at)

@@ -1,3 +1,4 @@
+import random
 import ./tree/checks { edge_sizes, expect_balanced, numbers }
 
 fn expect_holds(vector: Vector<Int>, items: [Int]) {
@@ -141,4 +142,189 @@ test "a refusal says what was wrong" {
     == "position 9 is out of range for a vector of size 3"
   expect "{ReversedRange { start: 3, end: 2 }}" == "the range 3..2 ends before it starts"
   expect "{TooLong {}}" == "a vector can't hold more than 281474976710656 items"
+}
+
+test "setting an item changes only that item, and only in the new version" {
+  items = numbers(0, 1100)
+  vector = with_tail(items[..500]).concat(with_tail(items[500..]))
+  for at in 0..items.size {
+    expect vector.set(at, -1).list() == items[..at] + [-1] + items[at + 1..]
+  }
+
+  expect_holds(vector, items)
+  for at in [Int.min_value(), -1, 1100, Int.max_value()] {
+    expect vector.set(at, 0) fails OutOfRange { position: at, size: 1100 }
+  }
+}
+
+test "every version that pushes and pops pass through is kept" {
+  var versions: List<Vector<Int>> = [Vector.new()]
+  for n in 0..1200 { versions.push(versions[n].push(n)) }
+
+  var vector = versions[1200]
+  for n in reverse 0..1200 {
+    (rest, last) = try vector.pop()
+    expect last == n and rest.list() == numbers(0, n)
+    expect_balanced(rest.root)
+    vector = rest
+  }
+
+  expect vector.pop() is none
+  for n, version in versions { expect version.list() == numbers(0, n) }
+}
+
+test "pushes fill every node but the last two on each level" {
+  var vector = Vector<Int>.new()
+  for n in 0..70_000 { vector = vector.push(n) }
+  expect vector.list() == numbers(0, 70_000)
+  expect_balanced(vector.root)
+
+  var level = [vector.root].list()
+  while not level.is_empty() {
+    expect level[..max(level.size - 2, 0)].all(node => node.width() == 32)
+    level = level.flat_map(node => if node is :branch(branch) { branch.children } else { [] })
+  }
+}
+
+test "nothing can be pushed onto the longest vector" {
+  expect longest().push(0) fails TooLong {}
+  (rest, last) = try longest().pop()
+  expect last == 63 and rest.push(-1).last() == -1
+}
+
+// A place along a vector, from 0 for its start to 1000 for its end.
+type Place = Int where 0 <= it <= 1000
+
+// A u8 in a step picks one of the versions so far.
+type Step =
+  | fresh(u16)
+  | go_back(u8)
+  | push(u8)
+  | pop(u8)
+  | set(Place)
+  | insert(Place)
+  | remove(Place)
+  | keep_left(Place)
+  | keep_right(Place)
+  | rotate(Place)
+  | append(u8)
+  | prepend(u8)
+  | splice(Place, Place, u8)
+
+type Version { vector: Vector<Int>, items: List<Int> }
+
+fn gap(place: Place, size: Int) -> Int { place * size / 1000 }
+
+// Takes a step in both the vector and the plain list. New items count up from `fresh`.
+fn Version.after(self, step: Step, history: [Version], fresh: Int) -> Version {
+  var vector = @vector, items = @items
+  match step {
+    :fresh(size) => {
+      items = numbers(fresh, size % 2500)
+      vector = Vector.of(items)
+    }
+    :go_back(pick) => return history[pick % history.size]
+    :push(count) => for item in numbers(fresh, count) {
+      vector = vector.push(item)
+      items.push(item)
+    }
+    :pop(count) => for _ in 0..min(count, items.size) {
+      (rest, last) = vector.pop() else panic("the list has an item")
+      expect items.pop() == last
+      vector = rest
+    }
+    :set(place) => if not items.is_empty() {
+      at = gap(place, items.size - 1)
+      vector = vector.set(at, fresh)
+      items[at] = fresh
+    }
+    :insert(place) => {
+      at = gap(place, items.size)
+      vector = vector.insert(at, fresh)
+      items.insert(at, fresh)
+    }
+    :remove(place) => if not items.is_empty() {
+      at = gap(place, items.size - 1)
+      vector = vector.remove(at)
+      items.remove(at)
+    }
+    :keep_left(place) => {
+      at = gap(place, items.size)
+      vector = vector.split(at).0
+      items.truncate(at)
+    }
+    :keep_right(place) => {
+      at = gap(place, items.size)
+      vector = vector.slice(at, items.size)
+      items.remove_range(0, at)
+    }
+    :rotate(place) => {
+      at = gap(place, items.size)
+      (left, right) = vector.split(at)
+      vector = right.concat(left)
+      items.rotate_left(at)
+    }
+    :append(pick) => {
+      other = history[pick % history.size]
+      vector = vector.concat(other.vector)
+      items = items + other.items
+    }
+    :prepend(pick) => {
+      other = history[pick % history.size]
+      vector = other.vector.concat(vector)
+      items = other.items + items
+    }
+    :splice(a, b, pick) => {
+      other = history[pick % history.size]
+      (start, end) = (gap(min(a, b), items.size), gap(max(a, b), items.size))
+      vector = vector.splice(start, end, other.vector)
+      items.replace_range(start, end, other.items)
+    }
+  }
+
+  Version { vector, items }
+}
+
+// Joins can double the size at each step, so the number of steps bounds the plain list's.
+type Steps = List<Step> where it.size <= 12
+
+test "any series of edits agrees with a plain list, and leaves old versions alone" (steps: Steps) {
+  var history: List<Version> = [
+    Version { vector: with_tail(numbers(0, 1100)), items: numbers(0, 1100) },
+  ]
+  for done, step in steps {
+    history.push(history[done].after(step, history, (done + 1) * 10_000))
+  }
+
+  for version in history { expect_holds(version.vector, version.items) }
+}
+
+// Generated lists of steps are short, and a tree only gets ragged after many cuts and joins.
+test "a long series of cuts and joins agrees with a plain list" {
+  var rng = random.new(each(1, 2, 3))
+  var history: List<Version> = [
+    Version { vector: Vector.of(numbers(0, 3000)), items: numbers(0, 3000) },
+  ]
+  for done in 0..400 {
+    (a, b, pick) = (rng.below(1001), rng.below(1001), u8(rng.below(256)))
+    choices: List<Step> = if history[done].items.size > 40_000 {
+      [:keep_left(a), :keep_right(a)]
+    } else {
+      [
+        :push(pick),
+        :pop(pick),
+        :set(a),
+        :insert(a),
+        :remove(a),
+        :rotate(a),
+        :prepend(pick),
+        :splice(a, b, pick),
+      ]
+    }
+
+    history.push(history[done].after(try rng.choice(choices), history, (done + 1) * 10_000))
+    expect_balanced(history[done + 1].vector.root)
+  }
+
+  for version in history { expect version.vector.list() == version.items }
 }

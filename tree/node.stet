@@ -89,6 +89,24 @@ pub fn Node.get(self, at: Int) -> read T {
   }
 }
 
+// Replaces an item. It copies only those nodes on the way to it that another version shares.
+pub fn Node.set(edit self, at: Int, take item: T) {
+  match edit self {
+    :leaf(leaf) => leaf.edit_value(items => items[at] = item)
+    :branch(branch) => {
+      (slot, within) = branch.locate(at)
+      branch.edit_value(it => it.children[slot].set(within, item))
+    }
+  }
+}
+
+pub fn Node.last_leaf(self) -> Frozen<List<T>> {
+  match self {
+    :leaf(items) => items
+    :branch(branch) => branch.children[branch.children.size - 1].last_leaf()
+  }
+}
+
 pub fn Node.add_items_to(self, edit out: List<T>) {
   match self {
     :leaf(items) => out.extend(items.value)
