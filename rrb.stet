@@ -5,6 +5,8 @@
 
 pub module
 
+part vector/builder
+
 import ./tree/node { Node, leaf_of, max_width }
 import ./tree/pack
 import ./tree/seam
@@ -46,7 +48,9 @@ pub type Vector<T: Owned + Copy> {
 pub fn Vector.new() -> Vector<T> { vector_of(leaf_of<T>([])) }
 
 pub fn Vector.of(take items: List<T>) -> Vector<T> {
-  vector_of(pack.root_of(pack.leaves_of(items)))
+  var builder = Builder<T>.new()
+  for item in take items { builder.push(item) }
+  builder.finish()
 }
 
 fn vector_of<T: Owned + Copy>(take root: Node<T>) -> Vector<T> {

@@ -69,7 +69,7 @@ test "the longest vector can be indexed, but can't be joined to more" {
 // The last five items are in the tail.
 fn with_tail(items: [Int]) -> Vector<Int> {
   cut = max(items.size - 5, 0)
-  Vector { root: Vector.of(items[..cut]).root, tail: Frozen.of(copy items[cut..]) }
+  Vector { root: pack.root_of(pack.leaves_of(items[..cut])), tail: Frozen.of(copy items[cut..]) }
 }
 
 test "splitting anywhere and joining the halves restores the items" {
@@ -327,4 +327,30 @@ test "a long series of cuts and joins agrees with a plain list" {
   }
 
   for version in history { expect version.vector.list() == version.items }
+}
+
+test "a builder gives the items that were added, in order" (runs: List<(Bool, u8)>) {
+  var builder = Builder<Int>.new(), items = List<Int>()
+  for (is_one_by_one, count) in runs {
+    run = numbers(items.size, count)
+    if is_one_by_one {
+      for item in run { builder.push(item) }
+    } else {
+      builder.extend(run)
+    }
+
+    items.extend(run)
+    expect builder.size() == items.size
+  }
+
+  expect_holds(builder.finish(), items)
+}
+
+test "a builder that carries on doesn't change what it has finished" {
+  var builder = Builder<Int>.new()
+  builder.extend(numbers(0, 70))
+  early = builder.finish()
+  builder.extend(numbers(70, 70))
+  expect_holds(builder.finish(), numbers(0, 140))
+  expect_holds(early, numbers(0, 70))
 }

@@ -1,0 +1,27 @@
+part of rrb
+
+// Assembles a vector from first item to last, in linear time. It fills each leaf once, and builds
+// the branches only at the end.
+pub type Builder<T: Owned + Copy> { full_leaves: List<Node<T>>, pending: List<T> }
+
+pub fn Builder.new() -> Builder<T> { Builder { full_leaves: [], pending: [] } }
+
+pub fn Builder.size(self) -> Int { @full_leaves.size * max_width + @pending.size }
+
+pub fn Builder.push(edit self, take item: T) {
+  if @pending.size == max_width {
+    @full_leaves.push(leaf_of(@pending.take()))
+    @pending.reserve_exact(max_width)
+  }
+
+  @pending.push(item)
+}
+
+pub fn Builder.extend(edit self, items: [T]) {
+  for item in items { @push(item) }
+}
+
+// Returns the items so far. A builder that's used again carries on from where it was.
+pub fn Builder.finish(take self) -> Vector<T> {
+  Vector { root: pack.root_of(@full_leaves), tail: Frozen.of(@pending) }
+}
