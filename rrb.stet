@@ -5,8 +5,9 @@
 
 pub module
 
-part vector/builder
+part vector/builder, vector/traversal
 
+import ./tree/finger { Chunk, Finger }
 import ./tree/node { Node, leaf_of, max_width }
 import ./tree/pack
 import ./tree/seam
@@ -63,8 +64,11 @@ pub fn Vector.is_empty(self) -> Bool { @size() == 0 }
 
 // Returns the item at a position, counting from 0, or none if the position is out of range.
 pub fn Vector.get(self, at: Int) -> read T? {
-  if at < 0 { return none }
-  if at < @root.size() { @root.get(at) } else { @tail.get(at - @root.size()) }
+  if 0 <= at < @size() { @item_at(at) } else { none }
+}
+
+fn Vector.item_at(self, at: Int) -> read T {
+  if at < @root.size() { @root.get(at) } else { @tail[at - @root.size()] }
 }
 
 pub fn Vector.first(self) -> read T? { @get(0) }

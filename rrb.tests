@@ -354,3 +354,59 @@ test "a builder that carries on doesn't change what it has finished" {
   expect_holds(builder.finish(), numbers(0, 140))
   expect_holds(early, numbers(0, 70))
 }
+
+// Joins pieces of uneven sizes, so that the tree has size tables and leaves that aren't full.
+fn ragged(items: [Int]) -> Vector<Int> {
+  var vector = Vector<Int>.new()
+  for piece in items.chunks(53) { vector = vector.concat(with_tail(piece)) }
+  vector
+}
+
+test "mapping, filtering and folding go through the items in order" {
+  items = numbers(0, each(edge_sizes + [3000]))
+  vector = ragged(items)
+  expect vector.map(n => "{n}").list() == items.map(n => "{n}")
+  expect_holds(vector.filter(n => n % 3 != 0), items.filter(n => n % 3 != 0))
+  expect vector.fold("start", (text, n) => "{text} {n}")
+    == (["start"] + items.map(n => "{n}")).join(" ")
+}
+
+test "a search finds the first match, and looks no further" {
+  vector = ragged(numbers(0, 1200))
+  for wanted in 0..=1200 {
+    var tested = 0
+    found = vector.find_where(n => {
+      tested += 1
+      n >= wanted
+    })
+
+    expect found == (if wanted < 1200 { wanted } else { none }) and tested == min(wanted + 1, 1200)
+    expect vector.partition_point(n => n < wanted) == wanted
+  }
+}
+
+test "a binary search of the longest vector takes 49 tests" {
+  var tested = 0
+  _ = longest().partition_point(_ => {
+    tested += 1
+    false
+  })
+
+  expect tested == 49
+}
+
+data Stop { item: Int }
+
+fn is_small(item: Int) -> Bool {
+  if item >= 40 { fail Stop { item } } else { true }
+}
+
+test "a failure of the user's function ends the traversal, and reaches the caller" {
+  vector = ragged(numbers(0, 100))
+  expect vector.each(n => _ = is_small(n)) fails Stop { item: 40 }
+  expect vector.map(is_small) fails Stop { item: 40 }
+  expect vector.filter(is_small) fails Stop { item: 40 }
+  expect vector.fold(true, (_, n) => is_small(n)) fails Stop { item: 40 }
+  expect vector.find_where(n => not is_small(n)) fails Stop { item: 40 }
+  expect vector.partition_point(is_small) fails Stop { item: 50 }
+}
