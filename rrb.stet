@@ -5,7 +5,7 @@
 
 pub module
 
-part vector/builder, vector/traversal
+part vector/builder, vector/order, vector/traversal
 
 import ./tree/finger { Chunk, Finger }
 import ./tree/node { Node, leaf_of, max_width }
@@ -44,6 +44,11 @@ pub type Vector<T: Owned + Copy> {
 
   // The last few items wait here until they fill a leaf, so most pushes don't touch the tree.
   tail: Frozen<List<T>>,
+}
+
+// A vector prints as a list of its items does.
+Vector<T: Shown> is Shown {
+  fn text(self) -> Text { "{@list()}" }
 }
 
 pub fn Vector.new() -> Vector<T> { vector_of(leaf_of<T>([])) }

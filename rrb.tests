@@ -410,3 +410,38 @@ test "a failure of the user's function ends the traversal, and reaches the calle
   expect vector.find_where(n => not is_small(n)) fails Stop { item: 40 }
   expect vector.partition_point(is_small) fails Stop { item: 50 }
 }
+
+test "equality goes by the items, and not by the tree's shape" {
+  items = numbers(0, each(edge_sizes))
+  vector = ragged(items)
+  expect vector == Vector.of(items) and Vector.of(items) == vector and vector == with_tail(items)
+  expect vector != Vector.of(items + [0]) and Vector.of(items + [0]) != vector
+  for at in 0..items.size { expect vector != Vector.of(items).set(at, -1) }
+}
+
+test "vectors inside vectors are compared by their items too" {
+  items = numbers(0, 200)
+  expect Vector.of([ragged(items)]) == Vector.of([Vector.of(items)])
+  expect Vector.of([ragged(items)]) != Vector.of([Vector.of(items[1..])])
+}
+
+test "a vector prints as a list" {
+  expect "{Vector.of([1, 2]).concat(Vector.of([3]))}" == "[1, 2, 3]"
+}
+
+test "sorting orders the items, and keeps ties as they were" {
+  var rng = random.new(7)
+  items = List.filled_by(each(0, 1, 33, 2500), at => (rng.below(10), -at))
+  vector = Vector.of(items[..items.size / 3]).concat(Vector.of(items[items.size / 3..]))
+  by_key = numbers(0, 10).map(key => items.filter(item => item.0 == key))
+  expect vector.sorted_by(item => item.0).list() == by_key.flatten()
+  expect vector.sorted_with((a, b) => a.0 > b.0).list() == by_key.reversed().flatten()
+  expect vector.sorted().list() == by_key.flat_map(ties => ties.reversed())
+  expect vector.list() == items
+}
+
+test "a sort passes on a failure of the user's function" {
+  vector = Vector.of([3, 40, 1])
+  expect vector.sorted_by(is_small) fails Stop { item: 40 }
+  expect vector.sorted_with((a, b) => is_small(a) and is_small(b)) fails Stop { item: 40 }
+}

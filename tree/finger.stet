@@ -7,6 +7,11 @@ import ./node { Node }
 // A leaf's items, and the position of the first of them.
 pub data Chunk<T: Owned + Copy> { items: Frozen<List<T>>, start: Int }
 
+pub fn Chunk.end(self) -> Int { @start + @items.size }
+
+// Returns the items from one position up to another, both of which have to be in the chunk.
+pub fn Chunk.between(self, start: Int, end: Int) -> [T] { @items[start - @start..end - @start] }
+
 // A node, and the position of its first item.
 type Frame<T: Owned + Copy> { node: Node<T>, start: Int }
 

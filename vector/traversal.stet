@@ -11,7 +11,7 @@ pub fn Vector.each<T: Owned + Copy, E>(self, visit: fn(T) fails E) fails E {
   while done < @size() {
     chunk = @chunk_at(edit finger, done)
     for item in chunk.items { visit(item) }
-    done += chunk.items.size
+    done = chunk.end()
   }
 }
 
@@ -25,7 +25,7 @@ pub fn Vector.fold<T: Owned + Copy, A: Owned, E>(
   while done < @size() {
     chunk = @chunk_at(edit finger, done)
     for item in chunk.items { total = combine(total, item) }
-    done += chunk.items.size
+    done = chunk.end()
   }
 
   total
@@ -54,7 +54,7 @@ pub fn Vector.find_where<T: Owned + Copy, E>(self, matches: fn(T) -> Bool fails 
   while done < @size() {
     chunk = @chunk_at(edit finger, done)
     if chunk.items.find_where(matches) is some(at) { return done + at }
-    done += chunk.items.size
+    done = chunk.end()
   }
 
   none

@@ -1,0 +1,38 @@
+part of rrb
+
+// Two vectors are equal if their items are, wherever their leaves happen to end.
+Vector<T: Equal> is Equal {
+  fn equals(self, other: Self) -> Bool {
+    if @size() != other.size() { return false }
+
+    var finger = Finger.new(@root), other_finger = Finger.new(other.root), done = 0
+    while done < @size() {
+      ours = @chunk_at(edit finger, done)
+      theirs = other.chunk_at(edit other_finger, done)
+      end = min(ours.end(), theirs.end())
+      if ours.between(done, end) != theirs.between(done, end) { return false }
+      done = end
+    }
+
+    true
+  }
+}
+
+// Returns the items in ascending order. Equal items stay in the order that they had.
+pub fn Vector.sorted<T: Owned + Copy + Ordered>(self) -> Vector<T> { Vector.of(@list().sorted()) }
+
+// Returns the items in ascending order of a key. Items with equal keys stay in the order that they
+// had.
+pub fn Vector.sorted_by<T: Owned + Copy, K: Ordered, E>(self, key: fn(T) -> K fails E) -> Vector<T>
+    fails E {
+  Vector.of(@list().sorted_by(key))
+}
+
+// Returns the items in the order that `before` gives, which returns true if its first argument
+// belongs strictly before its second. Items that tie stay in the order that they had.
+pub fn Vector.sorted_with<T: Owned + Copy, E>(self, before: fn(T, T) -> Bool fails E) -> Vector<T>
+    fails E {
+  var items = @list()
+  items.sort_with(before)
+  Vector.of(items)
+}
