@@ -5,7 +5,7 @@
 
 pub module
 
-part vector/builder, vector/order, vector/traversal
+part vector/builder, vector/cursor, vector/order, vector/traversal
 
 import ./tree/finger { Chunk, Finger }
 import ./tree/node { Node, leaf_of, max_width }

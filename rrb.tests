@@ -445,3 +445,123 @@ test "a sort passes on a failure of the user's function" {
   expect vector.sorted_by(is_small) fails Stop { item: 40 }
   expect vector.sorted_with((a, b) => is_small(a) and is_small(b)) fails Stop { item: 40 }
 }
+
+test "a cursor walks all the items forward and then back" {
+  items = numbers(0, each(edge_sizes + [40_000]))
+  vector = if each(false, true) { ragged(items) } else { Vector.of(items) }
+  expect vector.iter().list() == items
+
+  var cursor = vector.iter()
+  for item in items { expect cursor.next() == item }
+  expect cursor.next() is none and cursor.position() == items.size
+  for item in reverse items { expect cursor.previous() == item }
+  expect cursor.previous() is none and cursor.position() == 0
+}
+
+test "a cursor refuses to go or to edit out of range, and stays as it was" {
+  vector = Vector.of([1, 2, 3])
+  at = each(Int.min_value(), -1, 4, Int.max_value())
+  expect vector.cursor(at) fails OutOfRange { position: at, size: 3 }
+
+  var cursor = vector.cursor(3)
+  expect cursor.seek(at) fails OutOfRange { position: at, size: 3 }
+  expect cursor.set_next(0) fails OutOfRange { position: 3, size: 3 }
+  expect cursor.remove_next() fails OutOfRange { position: 3, size: 3 }
+  expect cursor.position() == 3
+  cursor.seek(0)
+  expect cursor.set_previous(0) fails OutOfRange { position: -1, size: 3 }
+  expect cursor.remove_previous() fails OutOfRange { position: -1, size: 3 }
+  expect cursor.position() == 0 and cursor.vector() == vector
+}
+
+test "a cursor can't lengthen the longest vector" {
+  var cursor = longest().cursor(1 << 47)
+  expect cursor.insert_next(-1) fails TooLong {}
+  expect cursor.insert_previous(-1) fails TooLong {}
+  expect cursor.remove_previous() == 63
+  cursor.insert_previous(-1)
+  expect cursor.vector().slice((1 << 47) - 2, (1 << 47) + 1).list() == [62, -1, 0]
+}
+
+type Key =
+  | right
+  | left
+  | peek
+  | overwrite_next
+  | overwrite_previous
+  | type_ahead
+  | type_behind
+  | delete
+  | backspace
+
+// Goes to a place, or holds a key down for some repeats, so that edits cross the edges of leaves.
+type Stroke = jump(Place) | hold(Key, u8)
+
+type Caret { items: List<Int>, at: Int }
+
+// Presses a key in both the cursor and the plain list.
+fn press(key: Key, edit cursor: Cursor<Int>, edit caret: Caret, fresh: Int) {
+  at = caret.at
+  match key {
+    :right => {
+      expect cursor.next() == caret.items.get(at)
+      if at < caret.items.size { caret.at += 1 }
+    }
+    :left => {
+      expect cursor.previous() == caret.items.get(at - 1)
+      if at > 0 { caret.at -= 1 }
+    }
+    :peek => expect cursor.peek_next() == caret.items.get(at)
+      and cursor.peek_previous() == caret.items.get(at - 1)
+    :overwrite_next => if at < caret.items.size {
+      cursor.set_next(fresh)
+      caret.items[at] = fresh
+    }
+    :overwrite_previous => if at > 0 {
+      cursor.set_previous(fresh)
+      caret.items[at - 1] = fresh
+    }
+    :type_ahead => {
+      cursor.insert_next(fresh)
+      caret.items.insert(at, fresh)
+    }
+    :type_behind => {
+      cursor.insert_previous(fresh)
+      caret.items.insert(at, fresh)
+      caret.at += 1
+    }
+    :delete => if at < caret.items.size { expect cursor.remove_next() == caret.items.remove(at) }
+    :backspace => if at > 0 {
+      expect cursor.remove_previous() == caret.items.remove(at - 1)
+      caret.at -= 1
+    }
+  }
+}
+
+test "a cursor agrees with a caret in a plain list, and leaves old versions alone" (
+  strokes: List<Stroke>,
+) {
+  items = numbers(0, each(0, 70, 1200))
+  var history: List<Version> = [Version { vector: ragged(items), items }]
+  var caret = Caret { items, at: items.size / 2 }, cursor = history[0].vector.cursor(caret.at)
+  for done, stroke in strokes {
+    match stroke {
+      :jump(place) => {
+        caret.at = gap(place, caret.items.size)
+        cursor.seek(caret.at)
+      }
+      :hold(key, repeats) => for fresh in numbers((done + 1) * 10_000, repeats) {
+        press(key, edit cursor, edit caret, fresh)
+      }
+    }
+
+    expect cursor.position() == caret.at and cursor.size() == caret.items.size
+    expect cursor.window.size <= 64
+    history.push(Version { vector: cursor.vector(), items: caret.items })
+  }
+
+  for version in history {
+    expect version.vector.list() == version.items
+    expect_balanced(version.vector.root)
+  }
+}
