@@ -86,12 +86,12 @@ pub fn Vector.last(self) -> read T? { @get(@size() - 1) }
 // it, as in `vector = vector.set(at, item)`. A vector that's used again is left as it was.
 pub fn Vector.set(take self, at: Int, take item: T) -> Vector<T> fails OutOfRange {
   @check_item(at)
-  var root = @root, tail = @tail
+  var root = @root, tail = @tail, spare = item
   in_tree = root.size()
   if at < in_tree {
-    root.set(at, item)
+    root.exchange(at, edit spare)
   } else {
-    tail.edit_value(items => items[at - in_tree] = item)
+    tail.edit_value(items => swap(edit items[at - in_tree], edit spare))
   }
 
   Vector { root, tail }
@@ -102,8 +102,10 @@ pub fn Vector.push(take self, take item: T) -> Vector<T> fails TooLong {
   check_size(@size() + 1)
   var root = @root, tail = @tail
   if tail.size == max_width {
-    root = seam.append(root, tail.value)
-    tail = Frozen.of(List<T>())
+    if not root.try_push_leaf(tail) { root = seam.append(root, tail.value) }
+    var room = List<T>()
+    room.reserve_exact(max_width)
+    tail = Frozen.of(room)
   }
 
   tail.edit_value(items => items.push(item))
@@ -115,7 +117,9 @@ pub fn Vector.pop(take self) -> (Vector<T>, T)? {
   var root = @root, tail = @tail
   if tail.is_empty() {
     tail = root.last_leaf()
-    root = seam.replace_range(root, root.size() - tail.size, root.size(), [])
+    if not root.try_pop_leaf(tail.size) {
+      root = seam.replace_range(root, root.size() - tail.size, root.size(), [])
+    }
   }
 
   item = try tail.edit_value(items => items.pop())

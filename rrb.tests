@@ -565,3 +565,17 @@ test "a cursor agrees with a caret in a plain list, and leaves old versions alon
     expect_balanced(version.vector.root)
   }
 }
+
+test "pops and pushes keep the size tables of a ragged tree right" {
+  items = numbers(0, 3000)
+  var vector = ragged(items)
+  for size in reverse 1000..3000 {
+    vector = (try vector.pop()).0
+    if size % 100 == 0 { expect_holds(vector, items[..size]) }
+  }
+
+  for item in items[1000..] {
+    if item % 100 == 0 { expect_holds(vector, items[..item]) }
+    vector = vector.push(item)
+  }
+}

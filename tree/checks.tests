@@ -6,13 +6,19 @@ pub const edge_sizes: List<Int> = [0, 1, 15, 16, 31, 32, 33, 47, 48, 64, 65, 102
 
 pub fn numbers(start: Int, count: Int) -> List<Int> { List.filled_by(count, i => start + i) }
 
-// Expects leaves at one depth, nodes that are at least half full below the root, and true sizes.
+// Expects leaves at one depth, nodes that are at least half full below the root, true sizes, and
+// that each child is found at its own positions.
 pub fn expect_balanced<T: Owned + Copy>(root: Node<T>) {
   expect root.width() <= 32
   :branch(branch) = root else return
   expect branch.children.size >= 2
   expect branch.size == branch.children.sum(child => child.size())
-  for child in branch.children {
+
+  var start = 0
+  for slot, child in branch.children {
+    last = child.size() - 1
+    expect branch.locate(start) == (slot, 0) and branch.locate(start + last) == (slot, last)
+    start += child.size()
     expect child.width() >= 16 and child.height() == branch.height - 1
     expect_balanced(child)
   }

@@ -89,15 +89,57 @@ pub fn Node.get(self, at: Int) -> read T {
   }
 }
 
-// Replaces an item. It copies only those nodes on the way to it that another version shares.
-pub fn Node.set(edit self, at: Int, take item: T) {
+// The three edits below work in place, and copy only those nodes on their way that another version
+// shares.
+
+// Exchanges an item with the one at a position.
+pub fn Node.exchange(edit self, at: Int, edit item: T) {
   match edit self {
-    :leaf(leaf) => leaf.edit_value(items => items[at] = item)
+    :leaf(leaf) => leaf.edit_value(items => swap(edit items[at], edit item))
     :branch(branch) => {
       (slot, within) = branch.locate(at)
-      branch.edit_value(it => it.children[slot].set(within, item))
+      branch.edit_value(it => it.children[slot].exchange(within, edit item))
     }
   }
+}
+
+// Adds a full leaf at the end, or returns false if that would take any rebalancing.
+pub fn Node.try_push_leaf(edit self, leaf: Frozen<List<T>>) -> Bool {
+  :branch(shared) = edit self else return false
+  shared.edit_value(branch => {
+    last = branch.children.size - 1
+    if branch.height > 1 {
+      if not branch.children[last].try_push_leaf(leaf) { return false }
+      if not branch.ends.is_empty() { branch.ends[last] += max_width }
+    } else {
+      if last + 1 == max_width or branch.children[last].width() < max_width { return false }
+      branch.children.push(:leaf(leaf))
+      if not branch.ends.is_empty() { branch.ends.push(branch.size + max_width) }
+    }
+
+    branch.size += max_width
+    true
+  })
+}
+
+// Removes the last leaf, which has `count` items, or returns false if that would take any
+// rebalancing.
+pub fn Node.try_pop_leaf(edit self, count: Int) -> Bool {
+  :branch(shared) = edit self else return false
+  shared.edit_value(branch => {
+    last = branch.children.size - 1
+    if branch.height > 1 {
+      if not branch.children[last].try_pop_leaf(count) { return false }
+      if not branch.ends.is_empty() { branch.ends[last] -= count }
+    } else {
+      if last < min_width { return false }
+      branch.children.pop()
+      if not branch.ends.is_empty() { branch.ends.pop() }
+    }
+
+    branch.size -= count
+    true
+  })
 }
 
 pub fn Node.last_leaf(self) -> Frozen<List<T>> {

@@ -1,23 +1,22 @@
 // Packs items into leaves, and nodes into branches, as densely as the rule on siblings allows.
 import ./node { Node, branch_of, leaf_of, max_width, min_width }
 
-// How many of the entries that are left go in the next node. It's filled, unless that would leave
-// too few for the one after it.
-fn next_width(left: Int) -> Int {
-  if left <= max_width { left } else { min(max_width, left - min_width) }
-}
+// How many of `count` entries go in the last node. It gets what's left when the others are full, or
+// borrows enough from the one before it to be half full.
+fn last_width(count: Int) -> Int { max((count - 1) % max_width + 1, min_width) }
 
+// It works from the end, where entries can be moved out of the list without copying them.
 fn groups<E: Owned + Copy>(take entries: List<E>) -> List<List<E>> {
   if entries.is_empty() { return [] }
-  if entries.size <= max_width { return [entries] }
 
-  var groups = List<List<E>>(), done = 0
-  while done < entries.size {
-    end = done + next_width(entries.size - done)
-    groups.push(copy entries[done..end])
-    done = end
+  var groups = List<List<E>>(), rest = entries
+  while rest.size > max_width {
+    groups.push(rest.split_off(rest.size - last_width(rest.size)))
   }
 
+  rest.shrink_to_fit()
+  groups.push(rest)
+  groups.reverse()
   groups
 }
 
