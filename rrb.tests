@@ -1,4 +1,5 @@
 import random
+import sim
 import ./tree/checks { edge_sizes, expect_balanced, numbers }
 
 fn expect_holds(vector: Vector<Int>, items: [Int]) {
@@ -578,4 +579,38 @@ test "pops and pushes keep the size tables of a ragged tree right" {
     if item % 100 == 0 { expect_holds(vector, items[..item]) }
     vector = vector.push(item)
   }
+}
+
+// The longest vector has ten levels, and a full branch takes under 1 KB.
+test "an edit of the longest vector copies only the nodes along its path or its seam" {
+  vector = longest().slice(5, max_size - 100)
+  at = each(0, 123_456_789_012_345, vector.size() - 1)
+  expect sim.bytes_allocated(() => _ = vector.get(at)) == 0
+  expect sim.bytes_allocated(() => _ = vector.set(at, 0)) < 10_000
+  expect sim.bytes_allocated(() => _ = vector.insert(at, 0)) < 30_000
+  expect sim.bytes_allocated(() => _ = vector.split(at)) < 60_000
+
+  (left, right) = vector.split(at)
+  expect sim.bytes_allocated(() => _ = right.concat(left)) < 100_000
+}
+
+fn set_each(size: Int, count: Int) {
+  var vector = Vector.of(numbers(0, size))
+  for at in 0..count { vector = vector.set(at, -1) }
+}
+
+// Each Frozen on the path gets a new header, but a copy of one leaf's Ints would alone take 256
+// bytes.
+test "a set copies no leaf of a version that nothing else needs" {
+  for_sets =
+    sim.bytes_allocated(() => set_each(5000, 5000)) - sim.bytes_allocated(() => set_each(5000, 0))
+  expect for_sets / 5000 < 256
+}
+
+unique type Ticket { number: Int }
+
+test "items that can't be copied go in as Frozen values" {
+  var tickets = Vector<Frozen<Ticket>>.new()
+  for number in 0..100 { tickets = tickets.push(Frozen.of(Ticket { number })) }
+  expect tickets.remove(0).get(50)?.number == 51 and tickets.get(50)?.number == 50
 }
