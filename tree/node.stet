@@ -4,6 +4,8 @@
 // child may be thinner. That lets a cut or a join pass a few items up through any number of levels,
 // until there's a sibling to merge them with or they become the root.
 
+part proofs/node
+
 const bits = 5
 
 // The most items in a leaf, and the most children of a branch.
@@ -21,14 +23,80 @@ pub type Branch<T: Owned + Copy> {
   // last is full, since a position's bits then say which child has it.
   ends: List<Int>,
 }
+  claim 1 <= @children.size <= max_width and @height >= 1
+  claim are_level(@children, @height - 1) and are_mended(@children)
+  claim @size == items_of(@children).size
+  claim @ends.size == 0 or @ends.size == @children.size
+  claim every slot, end in @ends { end == items_of(@children[..slot + 1]).size }
+  claim if @ends.size == 0 {
+    every slot in 0..@children.size { items_of(@children[..slot]).size == slot * capacity(@height) }
+  }
+
+// The items below a node, in order. Every claim about contents comes down to this.
+pub spec fn Node.items(self) -> [T] {
+  match self {
+    :leaf(items) => items.value
+    :branch(branch) => branch.children.flat_map(child => child.items())
+  }
+}
+
+pub spec fn items_of<T: Owned + Copy>(nodes: [Node<T>]) -> [T] {
+  nodes.flat_map(node => node.items())
+}
+
+// The nodes all have one height, and none is too wide.
+pub spec fn are_level<T: Owned + Copy>(nodes: [Node<T>], height: Int) -> Bool {
+  every node in nodes { node.height() == height and node.width() <= max_width }
+}
+
+// Each node is at least half full, unless it's alone.
+pub spec fn are_mended<T: Owned + Copy>(nodes: [Node<T>]) -> Bool {
+  nodes.size <= 1 or every node in nodes { node.width() >= min_width }
+}
+
+// A root can be thin, but it doesn't waste a level on an only child.
+pub spec fn is_root<T: Owned + Copy>(node: Node<T>) -> Bool {
+  node.width() <= max_width and (node.height() == 0 or node.width() >= 2)
+}
+
+// A change of width leaves a node within each limit that it was within before.
+pub spec fn is_still_fit(width: Int, old_width: Int) -> Bool {
+  min(old_width, min_width) <= width <= max(old_width, max_width)
+}
+
+// The items of the last leaf below a node.
+pub spec fn Node.last_items(self) -> [T] {
+  match self {
+    :leaf(items) => items.value
+    :branch(branch) => branch.children[branch.children.size - 1].last_items()
+  }
+}
+
+// The most items that a child of a branch of this height holds.
+spec fn capacity(height: Int) -> Int {
+  require height >= 0
+
+  1 << (bits * height)
+}
 
 pub fn leaf_of<T: Owned + Copy>(take items: List<T>) -> Node<T> { :leaf(Frozen.of(items)) }
 
 pub fn branch_of<T: Owned + Copy>(take children: List<Node<T>>) -> Node<T> {
+  proved require 1 <= children.size <= max_width
+  proved require are_level(children, children[0].height()) and are_mended(children)
+  claim result is :branch(branch) and identical(branch.children, children)
+
   height = children[0].height() + 1
   var ends = List<Int>(), size = 0, is_dense = true
   ends.reserve_exact(children.size)
   for slot, child in children {
+    invariant size == items_of(children[..slot]).size and ends.size == slot
+    invariant every i, end in ends { end == items_of(children[..i + 1]).size }
+    invariant if is_dense {
+      every i in 0..slot { items_of(children[..i]).size == i * capacity(height) }
+    }
+
+    proof items_around(children, slot)
     if size != slot << (bits * height) { is_dense = false }
     size += child.size()
     ends.push(size)
@@ -40,6 +108,8 @@ pub fn branch_of<T: Owned + Copy>(take children: List<Node<T>>) -> Node<T> {
 
 // The number of items below this node.
 pub fn Node.size(self) -> Int {
+  claim result == @items().size
+
   match self {
     :leaf(items) => items.size
     :branch(branch) => branch.size
@@ -64,26 +134,60 @@ pub fn Node.width(self) -> Int {
 
 // Returns the slot of the child that has a position, and the position within that child.
 pub fn Branch.locate(self, at: Int) -> (Int, Int) {
+  proved require 0 <= at < @size
+  claim 0 <= result.0 < @children.size and 0 <= result.1 < @children[result.0].items().size
+  claim at == items_of(@children[..result.0]).size + result.1
+
+  prove every child in @children { child.items().size <= capacity(@height) } by {
+    fits_capacity(child)
+  }
+
+  prove every i in 0..=@children.size {
+    items_of(@children[..i]).size <= i * capacity(@height)
+  } by {
+    items_at_most(@children[..i], capacity(@height))
+  }
+
+  prove every i in 0..@children.size {
+    items_of(@children[..i + 1]).size == items_of(@children[..i]).size + @children[i].items().size
+  } by {
+    items_around(@children, i)
+  }
+
   shift = bits * @height
   var slot = at >> shift
   if @ends.is_empty() { return (slot, at - (slot << shift)) }
 
   // No child holds more than a full one does, so the radix never overshoots.
-  while @ends[slot] <= at { slot += 1 }
+  while @ends[slot] <= at {
+    invariant 0 <= slot < @children.size and items_of(@children[..slot]).size <= at
+
+    slot += 1
+  }
+
   (slot, if slot == 0 { at } else { at - @ends[slot - 1] })
 }
 
 // Like `locate`, but for the gap before a position, which may also be the end of the branch.
 pub fn Branch.locate_gap(self, at: Int) -> (Int, Int) {
+  proved require 0 <= at <= @size
+  claim 0 <= result.0 < @children.size and 0 <= result.1 <= @children[result.0].items().size
+  claim at == items_of(@children[..result.0]).size + result.1
+
+  proof items_around(@children, @children.size - 1)
   last = @children.size - 1
   if at == @size { (last, @children[last].size()) } else { @locate(at) }
 }
 
 pub fn Node.get(self, at: Int) -> read T {
+  proved require 0 <= at < @size()
+  claim identical(result, @items()[at])
+
   match self {
     :leaf(items) => items[at]
     :branch(branch) => {
       (slot, within) = branch.locate(at)
+      proof items_around(branch.children, slot)
       branch.children[slot].get(within)
     }
   }
@@ -94,26 +198,46 @@ pub fn Node.get(self, at: Int) -> read T {
 
 // Exchanges an item with the one at a position.
 pub fn Node.exchange(edit self, at: Int, edit item: T) {
+  proved require 0 <= at < @size()
+  claim identical(@items(), (old self).items().with_item_at(at, old item))
+  claim @height() == (old self).height() and @width() == (old self).width()
+
   match edit self {
     :leaf(leaf) => leaf.edit_value(items => swap(edit items[at], edit item))
     :branch(branch) => {
       (slot, within) = branch.locate(at)
-      branch.edit_value(it => it.children[slot].exchange(within, edit item))
+      branch.edit_value(it => {
+        spec before = it.children
+        it.children[slot].exchange(within, edit item)
+        proof child_replaced(before, it.children, slot)
+      })
     }
   }
 }
 
 // Adds a full leaf at the end, or returns false if that would take any rebalancing.
 pub fn Node.try_push_leaf(edit self, leaf: Frozen<List<T>>) -> Bool {
+  proved require leaf.size == max_width
+  claim identical(
+    @items(),
+    if result { (old self).items() + leaf.value } else { (old self).items() },
+  )
+  claim @height() == (old self).height() and is_still_fit(@width(), (old self).width())
+
   :branch(shared) = edit self else return false
   shared.edit_value(branch => {
+    spec before = branch.children
     last = branch.children.size - 1
     if branch.height > 1 {
-      if not branch.children[last].try_push_leaf(leaf) { return false }
+      is_pushed = branch.children[last].try_push_leaf(leaf)
+      proof child_replaced(before, branch.children, last)
+      if not is_pushed { return false }
       if not branch.ends.is_empty() { branch.ends[last] += max_width }
     } else {
       if last + 1 == max_width or branch.children[last].width() < max_width { return false }
       branch.children.push(:leaf(leaf))
+      proof items_around(before, last)
+      proof child_added(before, branch.children)
       if not branch.ends.is_empty() { branch.ends.push(branch.size + max_width) }
     }
 
@@ -125,15 +249,26 @@ pub fn Node.try_push_leaf(edit self, leaf: Frozen<List<T>>) -> Bool {
 // Removes the last leaf, which has `count` items, or returns false if that would take any
 // rebalancing.
 pub fn Node.try_pop_leaf(edit self, count: Int) -> Bool {
+  proved require count == @last_items().size
+  claim identical(
+    (old self).items(),
+    if result { @items() + (old self).last_items() } else { @items() },
+  )
+  claim @height() == (old self).height() and is_still_fit(@width(), (old self).width())
+
   :branch(shared) = edit self else return false
   shared.edit_value(branch => {
+    spec before = branch.children
     last = branch.children.size - 1
     if branch.height > 1 {
-      if not branch.children[last].try_pop_leaf(count) { return false }
+      is_popped = branch.children[last].try_pop_leaf(count)
+      proof child_replaced(before, branch.children, last)
+      if not is_popped { return false }
       if not branch.ends.is_empty() { branch.ends[last] -= count }
     } else {
       if last < min_width { return false }
       branch.children.pop()
+      proof child_added(branch.children, before)
       if not branch.ends.is_empty() { branch.ends.pop() }
     }
 
@@ -143,6 +278,8 @@ pub fn Node.try_pop_leaf(edit self, count: Int) -> Bool {
 }
 
 pub fn Node.last_leaf(self) -> Frozen<List<T>> {
+  claim identical(result.value, @last_items())
+
   match self {
     :leaf(items) => items
     :branch(branch) => branch.children[branch.children.size - 1].last_leaf()
@@ -150,8 +287,15 @@ pub fn Node.last_leaf(self) -> Frozen<List<T>> {
 }
 
 pub fn Node.add_items_to(self, edit out: List<T>) {
+  claim identical(out, old out + @items())
+
   match self {
     :leaf(items) => out.extend(items.value)
-    :branch(branch) => for child in branch.children { child.add_items_to(edit out) }
+    :branch(branch) => for slot, child in branch.children {
+      invariant identical(out, old out + items_of(branch.children[..slot]))
+
+      proof items_around(branch.children, slot)
+      child.add_items_to(edit out)
+    }
   }
 }

@@ -1,0 +1,105 @@
+part of node
+
+pub proof fn items_join<T: Owned + Copy>(a: [Node<T>], b: [Node<T>]) {
+  claim identical(items_of(a + b), items_of(a) + items_of(b))
+
+  flat_map_join(a, b, node => node.items())
+}
+
+pub proof fn items_split<T: Owned + Copy>(nodes: [Node<T>], at: Int) {
+  require 0 <= at <= nodes.size
+  claim identical(items_of(nodes), items_of(nodes[..at]) + items_of(nodes[at..]))
+
+  items_join(nodes[..at], nodes[at..])
+}
+
+pub proof fn items_around<T: Owned + Copy>(nodes: [Node<T>], slot: Int) {
+  require 0 <= slot < nodes.size
+  claim identical(items_of(nodes[..slot + 1]), items_of(nodes[..slot]) + nodes[slot].items())
+  claim identical(
+    items_of(nodes),
+    items_of(nodes[..slot]) + nodes[slot].items() + items_of(nodes[slot + 1..]),
+  )
+
+  items_split(nodes, slot + 1)
+  items_split(nodes[..slot + 1], slot)
+}
+
+proof fn items_at_most<T: Owned + Copy>(nodes: [Node<T>], most: Int) {
+  require every node in nodes { node.items().size <= most }
+  claim items_of(nodes).size <= nodes.size * most
+
+  if nodes.size > 0 {
+    items_at_most(nodes[..nodes.size - 1], most)
+    items_around(nodes, nodes.size - 1)
+  }
+}
+
+proof fn fits_capacity<T: Owned + Copy>(node: Node<T>) {
+  require node.width() <= max_width
+  claim node.items().size <= capacity(node.height() + 1)
+
+  if node is :branch(branch) {
+    prove every child in branch.children { child.items().size <= capacity(branch.height) } by {
+      fits_capacity(child)
+    }
+
+    items_at_most(branch.children, capacity(branch.height))
+  }
+}
+
+proof fn child_replaced<T: Owned + Copy>(before: [Node<T>], after: [Node<T>], slot: Int) {
+  require 0 <= slot < before.size, after.size == before.size
+  require identical(after, before.with_item_at(slot, after[slot]))
+
+  spec left = items_of(before[..slot])
+  spec right = items_of(before[slot + 1..])
+  spec growth = after[slot].items().size - before[slot].items().size
+  claim identical(items_of(before), left + before[slot].items() + right)
+  claim identical(items_of(after), left + after[slot].items() + right)
+  claim every end in 0..=before.size {
+    items_of(after[..end]).size
+      == items_of(before[..end]).size + if end > slot { growth } else { 0 }
+  } by {
+    if end > slot {
+      items_around(before[..end], slot)
+      items_around(after[..end], slot)
+      prove identical(after[..end][..slot], before[..end][..slot])
+      prove identical(after[..end][slot + 1..], before[..end][slot + 1..])
+    } else {
+      prove identical(after[..end], before[..end])
+    }
+  }
+
+  items_around(before, slot)
+  items_around(after, slot)
+  prove identical(after[..slot], before[..slot])
+  prove identical(after[slot + 1..], before[slot + 1..])
+}
+
+proof fn child_added<T: Owned + Copy>(before: [Node<T>], after: [Node<T>]) {
+  require after.size == before.size + 1, identical(after[..before.size], before)
+  claim identical(items_of(after), items_of(before) + after[before.size].items())
+  claim every end in 0..=before.size {
+    items_of(after[..end]).size == items_of(before[..end]).size
+  } by {
+    prove identical(after[..end], before[..end])
+  }
+
+  items_around(after, before.size)
+}
+
+pub proof fn ends_with_last_items<T: Owned + Copy>(node: Node<T>) {
+  require node.width() <= max_width
+
+  spec kept = node.items().size - node.last_items().size
+  claim node.last_items().size <= max_width and kept >= 0
+  claim identical(node.items(), node.items()[..kept] + node.last_items())
+  claim if is_root(node) and node.items().size > 0 { node.last_items().size > 0 }
+  claim if node.width() >= min_width { node.last_items().size > 0 }
+
+  if node is :branch(branch) {
+    ends_with_last_items(branch.children[branch.children.size - 1])
+    items_around(branch.children, branch.children.size - 1)
+  }
+}
