@@ -8,7 +8,9 @@ pub module
 part vector/builder, vector/cursor, vector/order, vector/traversal
 
 import ./tree/finger { Chunk, Finger }
-import ./tree/node { Node, leaf_of, max_width }
+import ./tree/node {
+  Node, ends_with_last_items, is_root, items_around, items_of, leaf_of, max_width,
+}
 import ./tree/pack
 import ./tree/seam
 
@@ -45,6 +47,10 @@ pub type Vector<T: Owned + Copy> {
   // The last few items wait here until they fill a leaf, so most pushes don't touch the tree.
   tail: Frozen<List<T>>,
 }
+  claim is_root(@root) and @tail.size <= max_width
+
+// The plain list that a vector stands for. Each operation claims what it does in terms of this.
+pub spec fn Vector.items(self) -> [T] { @root.items() + @tail.value }
 
 // A vector prints as a list of its items does.
 Vector<T: Shown> is Shown {
@@ -60,6 +66,8 @@ pub fn Vector.of(take items: List<T>) -> Vector<T> {
 }
 
 fn vector_of<T: Owned + Copy>(take root: Node<T>) -> Vector<T> {
+  proved require is_root(root)
+
   Vector { root, tail: Frozen.of(List<T>()) }
 }
 
@@ -73,6 +81,9 @@ pub fn Vector.get(self, at: Int) -> read T? {
 }
 
 fn Vector.item_at(self, at: Int) -> read T {
+  proved require 0 <= at < @size()
+  claim identical(result, @items()[at])
+
   if at < @root.size() { @root.get(at) } else { @tail[at - @root.size()] }
 }
 
@@ -116,6 +127,7 @@ pub fn Vector.push(take self, take item: T) -> Vector<T> fails TooLong {
 pub fn Vector.pop(take self) -> (Vector<T>, T)? {
   var root = @root, tail = @tail
   if tail.is_empty() {
+    proof ends_with_last_items(root)
     tail = root.last_leaf()
     if not root.try_pop_leaf(tail.size) {
       root = seam.replace_range(root, root.size() - tail.size, root.size(), [])
@@ -175,6 +187,9 @@ pub fn Vector.list(self) -> List<T> {
 
 // Replaces a range, which may lie in the tree, in the tail or across both.
 fn Vector.replaced(self, start: Int, end: Int, items: [T]) -> Vector<T> {
+  proved require 0 <= start <= end <= @size()
+  claim identical(result.items(), @items()[..start] + items + @items()[end..])
+
   if start == end and items.is_empty() { return self }
 
   in_tree = @root.size()

@@ -7,7 +7,7 @@ fn leaves(widths: [Int]) -> List<Node<Int>> {
   List.filled_by(widths.size, i => leaf_of(numbers(widths[..i].sum(), widths[i])))
 }
 
-fn items_of(nodes: [Node<Int>]) -> List<Int> {
+fn listed(nodes: [Node<Int>]) -> List<Int> {
   var items = List<Int>()
   for node in nodes { node.add_items_to(edit items) }
   items
@@ -16,7 +16,7 @@ fn items_of(nodes: [Node<Int>]) -> List<Int> {
 test "mending leaves no thin node that has a sibling" (widths: List<Width>) {
   var nodes = leaves(widths.map(width => Int(width)))
   mend(edit nodes)
-  expect items_of(nodes) == numbers(0, widths.sum(width => Int(width)))
+  expect listed(nodes) == numbers(0, widths.sum(width => Int(width)))
   expect nodes.size == 1 or nodes.all(node => 16 <= node.width() <= 32)
 }
 
@@ -35,7 +35,7 @@ test "compacting leaves at most the tolerated number of extra nodes" (widths: Li
   count = nodes.size
   compact(edit nodes, tolerance)
   total = widths.sum(width => Int(width))
-  expect items_of(nodes) == numbers(0, total)
+  expect listed(nodes) == numbers(0, total)
   expect nodes.size == min(count, total.ceil_div(32) + tolerance)
   expect nodes.size == 1 or nodes.all(node => 16 <= node.width() <= 32)
 }

@@ -49,9 +49,18 @@ pub spec fn are_level<T: Owned + Copy>(nodes: [Node<T>], height: Int) -> Bool {
   every node in nodes { node.height() == height and node.width() <= max_width }
 }
 
+// The nodes are level with the first of them.
+pub spec fn is_row<T: Owned + Copy>(nodes: [Node<T>]) -> Bool {
+  nodes.size == 0 or are_level(nodes, nodes[0].height())
+}
+
+pub spec fn are_half_full<T: Owned + Copy>(nodes: [Node<T>]) -> Bool {
+  every node in nodes { node.width() >= min_width }
+}
+
 // Each node is at least half full, unless it's alone.
 pub spec fn are_mended<T: Owned + Copy>(nodes: [Node<T>]) -> Bool {
-  nodes.size <= 1 or every node in nodes { node.width() >= min_width }
+  nodes.size <= 1 or are_half_full(nodes)
 }
 
 // A root can be thin, but it doesn't waste a level on an only child.
@@ -83,7 +92,7 @@ pub fn leaf_of<T: Owned + Copy>(take items: List<T>) -> Node<T> { :leaf(Frozen.o
 
 pub fn branch_of<T: Owned + Copy>(take children: List<Node<T>>) -> Node<T> {
   proved require 1 <= children.size <= max_width
-  proved require are_level(children, children[0].height()) and are_mended(children)
+  proved require is_row(children) and are_mended(children)
   claim result is :branch(branch) and identical(branch.children, children)
 
   height = children[0].height() + 1

@@ -3,6 +3,8 @@ part of rrb
 // Assembles a vector from first item to last, in linear time. It fills each leaf once, and builds
 // the branches only at the end.
 pub type Builder<T: Owned + Copy> { full_leaves: List<Node<T>>, pending: List<T> }
+  claim every leaf in @full_leaves { leaf.height() == 0 and leaf.width() == max_width }
+  claim @pending.size <= max_width
 
 pub fn Builder.new() -> Builder<T> { Builder { full_leaves: [], pending: [] } }
 
