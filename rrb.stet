@@ -57,11 +57,22 @@ Vector<T: Shown> is Shown {
   fn text(self) -> Text { "{@list()}" }
 }
 
-pub fn Vector.new() -> Vector<T> { vector_of(leaf_of<T>([])) }
+pub fn Vector.new() -> Vector<T> {
+  claim result.items().size == 0
+
+  vector_of(leaf_of<T>([]))
+}
 
 pub fn Vector.of(take items: List<T>) -> Vector<T> {
+  claim identical(result.items(), items)
+
   var builder = Builder<T>.new()
-  for item in take items { builder.push(item) }
+  for done, item in take items {
+    invariant identical(builder.items(), (old items)[..done])
+
+    builder.push(item)
+  }
+
   builder.finish()
 }
 
@@ -71,12 +82,23 @@ fn vector_of<T: Owned + Copy>(take root: Node<T>) -> Vector<T> {
   Vector { root, tail: Frozen.of(List<T>()) }
 }
 
-pub fn Vector.size(self) -> Int { @root.size() + @tail.size }
+pub fn Vector.size(self) -> Int {
+  claim result == @items().size
 
-pub fn Vector.is_empty(self) -> Bool { @size() == 0 }
+  @root.size() + @tail.size
+}
+
+pub fn Vector.is_empty(self) -> Bool {
+  claim result == (@items().size == 0)
+
+  @size() == 0
+}
 
 // Returns the item at a position, counting from 0, or none if the position is out of range.
 pub fn Vector.get(self, at: Int) -> read T? {
+  claim (result is not none) == (0 <= at < @items().size)
+  claim if result is some(item) { identical(item, @items()[at]) }
+
   if 0 <= at < @size() { @item_at(at) } else { none }
 }
 
@@ -87,15 +109,28 @@ fn Vector.item_at(self, at: Int) -> read T {
   if at < @root.size() { @root.get(at) } else { @tail[at - @root.size()] }
 }
 
-pub fn Vector.first(self) -> read T? { @get(0) }
+pub fn Vector.first(self) -> read T? {
+  claim (result is not none) == (@items().size > 0)
+  claim if result is some(item) { identical(item, @items()[0]) }
 
-pub fn Vector.last(self) -> read T? { @get(@size() - 1) }
+  @get(0)
+}
+
+pub fn Vector.last(self) -> read T? {
+  claim (result is not none) == (@items().size > 0)
+  claim if result is some(item) { identical(item, @items()[@items().size - 1]) }
+
+  @get(@size() - 1)
+}
 
 // Returns a version in which the item at a position is replaced.
 //
 // This, `push` and `pop` take the vector so that they can reuse its memory if nothing else needs
 // it, as in `vector = vector.set(at, item)`. A vector that's used again is left as it was.
 pub fn Vector.set(take self, at: Int, take item: T) -> Vector<T> fails OutOfRange {
+  claim succeeds == (0 <= at < @items().size)
+  claim if succeeds { identical(result.items(), @items().with_item_at(at, item)) }
+
   @check_item(at)
   var root = @root, tail = @tail, spare = item
   in_tree = root.size()
@@ -110,6 +145,9 @@ pub fn Vector.set(take self, at: Int, take item: T) -> Vector<T> fails OutOfRang
 
 // Returns a version with an item added at the end.
 pub fn Vector.push(take self, take item: T) -> Vector<T> fails TooLong {
+  claim succeeds == (@items().size < max_size)
+  claim if succeeds { identical(result.items(), @items() + [item]) }
+
   check_size(@size() + 1)
   var root = @root, tail = @tail
   if tail.size == max_width {
@@ -125,6 +163,9 @@ pub fn Vector.push(take self, take item: T) -> Vector<T> fails TooLong {
 
 // Returns a version without the last item, and that item, or none if the vector is empty.
 pub fn Vector.pop(take self) -> (Vector<T>, T)? {
+  claim (result is not none) == (@items().size > 0)
+  claim if result is some((rest, last)) { identical(rest.items() + [last], @items()) }
+
   var root = @root, tail = @tail
   if tail.is_empty() {
     proof ends_with_last_items(root)
@@ -140,6 +181,11 @@ pub fn Vector.pop(take self) -> (Vector<T>, T)? {
 
 // Returns a version with an item added before a position, or at the end if that's the size.
 pub fn Vector.insert(self, at: Int, take item: T) -> Vector<T> fails OutOfRange | TooLong {
+  claim succeeds == (0 <= at <= @items().size < max_size)
+  claim if succeeds {
+    identical(result.items(), @items()[..at] + [item] + @items()[at..])
+  }
+
   @check_gap(at)
   check_size(@size() + 1)
   @replaced(at, at, [item])
@@ -147,18 +193,31 @@ pub fn Vector.insert(self, at: Int, take item: T) -> Vector<T> fails OutOfRange 
 
 // Returns a version without the item at a position.
 pub fn Vector.remove(self, at: Int) -> Vector<T> fails OutOfRange {
+  claim succeeds == (0 <= at < @items().size)
+  claim if succeeds {
+    identical(result.items(), @items()[..at] + @items()[at + 1..])
+  }
+
   @check_item(at)
   @replaced(at, at + 1, [])
 }
 
 // Returns the items before a position, and the items from there on.
 pub fn Vector.split(self, at: Int) -> (Vector<T>, Vector<T>) fails OutOfRange {
+  claim succeeds == (0 <= at <= @items().size)
+  claim if succeeds {
+    identical(result.0.items(), @items()[..at]) and identical(result.1.items(), @items()[at..])
+  }
+
   @check_gap(at)
   (@replaced(at, @size(), []), @replaced(0, at, []))
 }
 
 // Returns the items from `start` up to, but not including, `end`.
 pub fn Vector.slice(self, start: Int, end: Int) -> Vector<T> fails OutOfRange | ReversedRange {
+  claim succeeds == (0 <= start <= end <= @items().size)
+  claim if succeeds { identical(result.items(), @items()[start..end]) }
+
   @check_range(start, end)
   @replaced(end, @size(), []).replaced(0, start, [])
 }
@@ -166,18 +225,29 @@ pub fn Vector.slice(self, start: Int, end: Int) -> Vector<T> fails OutOfRange | 
 // Returns a version in which the items from `start` up to `end` are replaced by another vector's.
 pub fn Vector.splice(self, start: Int, end: Int, other: Vector<T>) -> Vector<T>
     fails OutOfRange | ReversedRange | TooLong {
+  spec new_size = @items().size - (end - start) + other.items().size
+  claim succeeds == (0 <= start <= end <= @items().size and new_size <= max_size)
+  claim if succeeds {
+    identical(result.items(), @items()[..start] + other.items() + @items()[end..])
+  }
+
   @check_range(start, end)
   @replaced(start, @size(), []).concat(other).concat(@replaced(0, end, []))
 }
 
 // Returns this vector's items followed by the other's.
 pub fn Vector.concat(self, other: Vector<T>) -> Vector<T> fails TooLong {
+  claim succeeds == (@items().size + other.items().size <= max_size)
+  claim if succeeds { identical(result.items(), @items() + other.items()) }
+
   check_size(@size() + other.size())
   Vector { root: seam.join(@root, @tail.value, other.root), tail: other.tail }
 }
 
 // Copies the items into a plain list.
 pub fn Vector.list(self) -> List<T> {
+  claim identical(result, @items())
+
   var items = List<T>()
   items.reserve_exact(@size())
   @root.add_items_to(edit items)
