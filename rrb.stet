@@ -7,7 +7,7 @@ pub module
 
 part vector/builder, vector/cursor, vector/order, vector/traversal
 
-import ./tree/finger { Chunk, Finger }
+import ./tree/finger { Chunk, Finger, is_part }
 import ./tree/node {
   Node, ends_with_last_items, is_root, items_around, items_of, leaf_of, max_width,
 }
@@ -103,7 +103,7 @@ pub fn Vector.get(self, at: Int) -> read T? {
 }
 
 fn Vector.item_at(self, at: Int) -> read T {
-  proved require 0 <= at < @size()
+  proved require 0 <= at < @items().size
   claim identical(result, @items()[at])
 
   if at < @root.size() { @root.get(at) } else { @tail[at - @root.size()] }
@@ -257,7 +257,7 @@ pub fn Vector.list(self) -> List<T> {
 
 // Replaces a range, which may lie in the tree, in the tail or across both.
 fn Vector.replaced(self, start: Int, end: Int, items: [T]) -> Vector<T> {
-  proved require 0 <= start <= end <= @size()
+  proved require 0 <= start <= end <= @items().size
   claim identical(result.items(), @items()[..start] + items + @items()[end..])
 
   if start == end and items.is_empty() { return self }

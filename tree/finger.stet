@@ -2,7 +2,7 @@
 //
 // A search climbs only as far as the nearest node that has the position. So visiting the leaves in
 // order, in either direction, enters each node once.
-import ./node { Node }
+import ./node { Node, items_around }
 
 // A leaf's items, and the position of the first of them.
 pub data Chunk<T: Owned + Copy> { items: Frozen<List<T>>, start: Int }
@@ -17,21 +17,51 @@ type Frame<T: Owned + Copy> { node: Node<T>, start: Int }
 
 // The path leads from the root down to the last leaf that was found.
 pub type Finger<T: Owned + Copy> { path: List<Frame<T>> }
+  claim @path.size >= 1 and @path[0].start == 0
+  claim every frame in @path {
+    is_part(frame.node.items(), @path[0].node.items(), frame.start)
+  }
+
+// The items of the tree that the finger is in.
+pub spec fn Finger.items(self) -> [T] { @path[0].node.items() }
+
+// The whole has these items, from `start` on.
+pub spec fn is_part<T: Owned + Copy>(items: [T], whole: [T], start: Int) -> Bool {
+  0 <= start <= whole.size - items.size and identical(items, whole[start..start + items.size])
+}
 
 pub fn Finger.new(take root: Node<T>) -> Finger<T> {
+  claim identical(result.items(), root.items())
+
   Finger { path: [Frame { node: root, start: 0 }] }
 }
 
 // Returns the leaf that has a position, which has to be in the tree.
 pub fn Finger.seek(edit self, at: Int) -> Chunk<T> {
-  while not @path[@path.size - 1].has(at) { @path.pop() }
+  proved require 0 <= at < @items().size
+  claim identical(@items(), (old self).items())
+  claim is_part(result.items.value, @items(), result.start)
+    and result.start <= at < result.start + result.items.size
+
+  while not @path[@path.size - 1].has(at) {
+    invariant 1 <= @path.size <= (old @path).size and identical(@path, (old @path)[..@path.size])
+
+    @path.pop()
+  }
+
   loop {
+    invariant @path.size >= 1
+      and identical(@path[0], (old @path)[0])
+      and @path[@path.size - 1].has(at)
+    invariant every frame in @path { is_part(frame.node.items(), (old self).items(), frame.start) }
+
     frame = @path[@path.size - 1]
     match frame.node {
       :leaf(items) => return Chunk { items, start: frame.start }
       :branch(branch) => {
         (slot, within) = branch.locate(at - frame.start)
         child = Frame { node: branch.children[slot], start: at - within }
+        proof items_around(branch.children, slot)
         @path.push(child)
       }
     }

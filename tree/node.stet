@@ -189,7 +189,7 @@ pub fn Branch.locate_gap(self, at: Int) -> (Int, Int) {
 }
 
 pub fn Node.get(self, at: Int) -> read T {
-  proved require 0 <= at < @size()
+  proved require 0 <= at < @items().size
   claim identical(result, @items()[at])
 
   match self {
@@ -207,7 +207,7 @@ pub fn Node.get(self, at: Int) -> read T {
 
 // Exchanges an item with the one at a position.
 pub fn Node.exchange(edit self, at: Int, edit item: T) {
-  proved require 0 <= at < @size()
+  proved require 0 <= at < @items().size
   claim identical(@items(), (old self).items().with_item_at(at, old item))
   claim @height() == (old self).height() and @width() == (old self).width()
 

@@ -16,7 +16,7 @@ const edit_tolerance = max_width
 
 // Returns a tree in which the items from `start` up to `end` are replaced.
 pub fn replace_range<T: Owned + Copy>(root: Node<T>, start: Int, end: Int, items: [T]) -> Node<T> {
-  proved require is_root(root), 0 <= start <= end <= root.size()
+  proved require is_root(root), 0 <= start <= end <= root.items().size
   claim identical(result.items(), root.items()[..start] + items + root.items()[end..])
     and is_root(result)
 
@@ -70,7 +70,7 @@ fn sew<T: Owned + Copy>(
   tolerance: Int,
 ) -> List<Node<T>> {
   proved require left.height() == right.height(), tolerance >= 0
-  proved require 0 <= left_end <= left.size(), 0 <= right_start <= right.size()
+  proved require 0 <= left_end <= left.items().size, 0 <= right_start <= right.items().size
   claim identical(
     items_of(result),
     left.items()[..left_end] + middle + right.items()[right_start..],

@@ -3,10 +3,16 @@ part of rrb
 // Two vectors are equal if their items are, wherever their leaves happen to end.
 Vector<T: Equal> is Equal {
   fn equals(self, other: Self) -> Bool {
+    claim result == (@items() == other.items())
+
     if @size() != other.size() { return false }
 
     var finger = Finger.new(@root), other_finger = Finger.new(other.root), done = 0
     while done < @size() {
+      invariant 0 <= done <= @items().size and @items()[..done] == other.items()[..done]
+      invariant identical(finger.items(), @root.items())
+        and identical(other_finger.items(), other.root.items())
+
       ours = @chunk_at(edit finger, done)
       theirs = other.chunk_at(edit other_finger, done)
       end = min(ours.end(), theirs.end())

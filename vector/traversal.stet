@@ -2,6 +2,12 @@ part of rrb
 
 // Returns the leaf or the tail that has a position. The finger has to be in this vector's tree.
 fn Vector.chunk_at(self, edit finger: Finger<T>, at: Int) -> Chunk<T> {
+  proved require identical(finger.items(), @root.items()), 0 <= at <= @items().size
+  claim identical(finger.items(), @root.items())
+    and is_part(result.items.value, @items(), result.start)
+  claim result.start <= at <= result.start + result.items.size
+  claim if at < @items().size { at < result.start + result.items.size }
+
   if at < @root.size() { finger.seek(at) } else { Chunk { items: @tail, start: @root.size() } }
 }
 
@@ -9,6 +15,8 @@ fn Vector.chunk_at(self, edit finger: Finger<T>, at: Int) -> Chunk<T> {
 pub fn Vector.each<T: Owned + Copy, E>(self, visit: fn(T) fails E) fails E {
   var finger = Finger.new(@root), done = 0
   while done < @size() {
+    invariant 0 <= done <= @items().size and identical(finger.items(), @root.items())
+
     chunk = @chunk_at(edit finger, done)
     for item in chunk.items { visit(item) }
     done = chunk.end()
@@ -23,6 +31,8 @@ pub fn Vector.fold<T: Owned + Copy, A: Owned, E>(
 ) -> A fails E {
   var finger = Finger.new(@root), done = 0, total = initial
   while done < @size() {
+    invariant 0 <= done <= @items().size and identical(finger.items(), @root.items())
+
     chunk = @chunk_at(edit finger, done)
     for item in chunk.items { total = combine(total, item) }
     done = chunk.end()
@@ -52,6 +62,8 @@ pub fn Vector.filter<T: Owned + Copy, E>(self, keep: fn(T) -> Bool fails E) -> V
 pub fn Vector.find_where<T: Owned + Copy, E>(self, matches: fn(T) -> Bool fails E) -> Int? fails E {
   var finger = Finger.new(@root), done = 0
   while done < @size() {
+    invariant 0 <= done <= @items().size and identical(finger.items(), @root.items())
+
     chunk = @chunk_at(edit finger, done)
     if chunk.items.find_where(matches) is some(at) { return done + at }
     done = chunk.end()
