@@ -5,11 +5,12 @@
 
 pub module
 
-part vector/builder, vector/cursor, vector/order, vector/traversal
+part vector/builder, vector/cursor, vector/laws, vector/order, vector/traversal
 
 import ./tree/finger { Chunk, Finger, is_part }
 import ./tree/node {
-  Node, ends_with_last_items, is_root, items_around, items_of, leaf_of, max_width,
+  Node, ends_with_last_items, size_grows_with_height, is_root, items_around, items_of, leaf_of,
+  max_width,
 }
 import ./tree/pack
 import ./tree/seam

@@ -8,17 +8,22 @@ import ./pack
 // Merges each node that's under half full with a neighbor, unless it has none.
 pub fn mend<T: Owned + Copy>(edit nodes: List<Node<T>>) {
   proved require is_row(nodes)
+  claim terminates
+  decreases (if nodes.size == 0 { 0 } else { nodes[0].height() }, 1)
   claim identical(items_of(nodes), items_of(old nodes)) and nodes.size <= (old nodes).size
   claim (old nodes).size == 0 or are_level(nodes, (old nodes)[0].height()), are_mended(nodes)
   claim if are_half_full(old nodes) { identical(nodes, old nodes) }
 
   while nodes.size > 1 {
+    decreases (nodes.size, nodes.count(node => node.width() < min_width))
     invariant identical(items_of(nodes), items_of(old nodes)) and nodes.size <= (old nodes).size
     invariant (old nodes).size == 0 or are_level(nodes, (old nodes)[0].height())
     invariant if are_half_full(old nodes) { identical(nodes, old nodes) }
 
     thin = nodes.find_where(node => node.width() < min_width) else return
     start = max(thin - 1, 0)
+
+    // allow(deep-input): it goes one level down the tree each time, and a tree has at most 12.
     merged = repacked(nodes[start..start + 2])
     proof run_replaced(nodes, start, start + 2, merged)
     nodes.replace_range(start, start + 2, merged)
@@ -50,6 +55,7 @@ pub fn compact<T: Owned + Copy>(edit nodes: List<Node<T>>, tolerance: Int) {
 // Moves the entries of some siblings into as few nodes as will hold them.
 fn repacked<T: Owned + Copy>(nodes: [Node<T>]) -> List<Node<T>> {
   proved require nodes.size >= 1 and is_row(nodes)
+  decreases (nodes[0].height(), 0)
   claim identical(items_of(result), items_of(nodes)) and result.size <= nodes.size
   claim are_level(result, nodes[0].height()) and are_mended(result)
   claim if are_half_full(nodes) { are_half_full(result) }

@@ -38,6 +38,11 @@ pub fn Vector.sorted_by<T: Owned + Copy, K: Ordered, E>(self, key: fn(T) -> K fa
 // belongs strictly before its second. Items that tie stay in the order that they had.
 pub fn Vector.sorted_with<T: Owned + Copy, E>(self, before: fn(T, T) -> Bool fails E) -> Vector<T>
     fails E {
+  claim if succeeds { is_permutation(result.items(), @items()) }
+  claim if succeeds and is_strict_weak_order(@items(), before) {
+    result.items().sorted(before) and keeps_ties(result.items(), @items(), before)
+  }
+
   var items = @list()
   items.sort_with(before)
   Vector.of(items)

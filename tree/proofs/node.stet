@@ -103,3 +103,27 @@ pub proof fn ends_with_last_items<T: Owned + Copy>(node: Node<T>) {
     items_around(branch.children, branch.children.size - 1)
   }
 }
+
+proof fn items_at_least<T: Owned + Copy>(nodes: [Node<T>], least: Int) {
+  require every node in nodes { node.items().size >= least }
+  claim items_of(nodes).size >= nodes.size * least
+
+  if nodes.size > 0 {
+    items_at_least(nodes[..nodes.size - 1], least)
+    items_around(nodes, nodes.size - 1)
+  }
+}
+
+// Each level below a node that has several entries multiplies its size by at least 16.
+pub proof fn size_grows_with_height<T: Owned + Copy>(node: Node<T>) {
+  require node.width() >= 2
+  claim node.items().size >= node.width() * (1 << (4 * node.height()))
+
+  if node is :branch(branch) {
+    prove every child in branch.children { child.items().size >= 1 << (4 * branch.height) } by {
+      size_grows_with_height(child)
+    }
+
+    items_at_least(branch.children, 1 << (4 * branch.height))
+  }
+}
