@@ -7,13 +7,13 @@ pub module
 
 part vector/builder, vector/cursor, vector/laws, vector/order, vector/traversal
 
-import ./tree/finger { Chunk, Finger, is_part }
-import ./tree/node {
+import ./finger { Chunk, Finger, is_part }
+import ./node {
   Node, ends_with_last_items, size_grows_with_height, is_root, items_around, items_of, leaf_of,
   max_width,
 }
-import ./tree/pack
-import ./tree/seam
+import ./pack
+import ./seam
 
 // The most items that a vector holds, which is also the most that a List does. Joins share their
 // parts, so doubling a vector reaches this long before memory runs out.

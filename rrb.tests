@@ -1,6 +1,6 @@
 import random
 import sim
-import ./tree/checks { edge_sizes, expect_balanced, numbers }
+import ./checks { edge_sizes, expect_balanced, numbers }
 
 fn expect_holds(vector: Vector<Int>, items: [Int]) {
   expect vector.size() == items.size and vector.is_empty() == items.is_empty()

@@ -15,7 +15,12 @@ const join_tolerance = 2
 const edit_tolerance = max_width
 
 // Returns a tree in which the items from `start` up to `end` are replaced.
-pub fn replace_range<T: Owned + Copy>(root: Node<T>, start: Int, end: Int, items: [T]) -> Node<T> {
+internal fn replace_range<T: Owned + Copy>(
+  root: Node<T>,
+  start: Int,
+  end: Int,
+  items: [T],
+) -> Node<T> {
   proved require is_root(root), 0 <= start <= end <= root.items().size
   claim identical(result.items(), root.items()[..start] + items + root.items()[end..])
     and is_root(result)
@@ -25,7 +30,7 @@ pub fn replace_range<T: Owned + Copy>(root: Node<T>, start: Int, end: Int, items
 
 // Returns a tree with more items at its end. It tolerates no extra nodes, so that a tree which only
 // grows this way is dense, apart from its right edge.
-pub fn append<T: Owned + Copy>(root: Node<T>, items: [T]) -> Node<T> {
+internal fn append<T: Owned + Copy>(root: Node<T>, items: [T]) -> Node<T> {
   proved require is_root(root)
   claim identical(result.items(), root.items() + items) and is_root(result)
 
@@ -33,7 +38,7 @@ pub fn append<T: Owned + Copy>(root: Node<T>, items: [T]) -> Node<T> {
 }
 
 // Returns a tree of all of left's items, then the middle ones, and then all of right's.
-pub fn join<T: Owned + Copy>(left: Node<T>, middle: [T], right: Node<T>) -> Node<T> {
+internal fn join<T: Owned + Copy>(left: Node<T>, middle: [T], right: Node<T>) -> Node<T> {
   proved require is_root(left), is_root(right)
   claim identical(result.items(), left.items() + middle + right.items()) and is_root(result)
 
@@ -108,7 +113,7 @@ fn sew<T: Owned + Copy>(
 }
 
 // The same as `before + middle + after`, in one allocation with no room to spare.
-pub fn joined<E: Owned + Copy>(before: [E], middle: [E], after: [E]) -> List<E> {
+internal fn joined<E: Owned + Copy>(before: [E], middle: [E], after: [E]) -> List<E> {
   claim identical(result, before + middle + after)
 
   var all = List<E>()

@@ -1,19 +1,19 @@
 part of node
 
-pub proof fn items_join<T: Owned + Copy>(a: [Node<T>], b: [Node<T>]) {
+internal proof fn items_join<T: Owned + Copy>(a: [Node<T>], b: [Node<T>]) {
   claim identical(items_of(a + b), items_of(a) + items_of(b))
 
   flat_map_join(a, b, node => node.items())
 }
 
-pub proof fn items_split<T: Owned + Copy>(nodes: [Node<T>], at: Int) {
+internal proof fn items_split<T: Owned + Copy>(nodes: [Node<T>], at: Int) {
   require 0 <= at <= nodes.size
   claim identical(items_of(nodes), items_of(nodes[..at]) + items_of(nodes[at..]))
 
   items_join(nodes[..at], nodes[at..])
 }
 
-pub proof fn items_around<T: Owned + Copy>(nodes: [Node<T>], slot: Int) {
+internal proof fn items_around<T: Owned + Copy>(nodes: [Node<T>], slot: Int) {
   require 0 <= slot < nodes.size
   claim identical(items_of(nodes[..slot + 1]), items_of(nodes[..slot]) + nodes[slot].items())
   claim identical(
@@ -89,7 +89,7 @@ proof fn child_added<T: Owned + Copy>(before: [Node<T>], after: [Node<T>]) {
   items_around(after, before.size)
 }
 
-pub proof fn ends_with_last_items<T: Owned + Copy>(node: Node<T>) {
+internal proof fn ends_with_last_items<T: Owned + Copy>(node: Node<T>) {
   require node.width() <= max_width
 
   spec kept = node.items().size - node.last_items().size
@@ -115,7 +115,7 @@ proof fn items_at_least<T: Owned + Copy>(nodes: [Node<T>], least: Int) {
 }
 
 // Each level below a node that has several entries multiplies its size by at least 16.
-pub proof fn size_grows_with_height<T: Owned + Copy>(node: Node<T>) {
+internal proof fn size_grows_with_height<T: Owned + Copy>(node: Node<T>) {
   require node.width() >= 2
   claim node.items().size >= node.width() * (1 << (4 * node.height()))
 

@@ -6,7 +6,7 @@ import ./node {
 import ./pack
 
 // Merges each node that's under half full with a neighbor, unless it has none.
-pub fn mend<T: Owned + Copy>(edit nodes: List<Node<T>>) {
+internal fn mend<T: Owned + Copy>(edit nodes: List<Node<T>>) {
   proved require is_row(nodes)
   claim terminates
   decreases (if nodes.size == 0 { 0 } else { nodes[0].height() }, 1)
@@ -32,7 +32,7 @@ pub fn mend<T: Owned + Copy>(edit nodes: List<Node<T>>) {
 
 // Repacks one run of the nodes, so that there are at most `tolerance` more of them than their
 // entries need. The others stay shared with the versions that they came from.
-pub fn compact<T: Owned + Copy>(edit nodes: List<Node<T>>, tolerance: Int) {
+internal fn compact<T: Owned + Copy>(edit nodes: List<Node<T>>, tolerance: Int) {
   proved require is_row(nodes), are_mended(nodes), tolerance >= 0
   claim identical(items_of(nodes), items_of(old nodes)) and nodes.size <= (old nodes).size
   claim (old nodes).size == 0 or are_level(nodes, (old nodes)[0].height()), are_mended(nodes)

@@ -5,39 +5,41 @@
 import ./node { Node, items_around }
 
 // A leaf's items, and the position of the first of them.
-pub data Chunk<T: Owned + Copy> { items: Frozen<List<T>>, start: Int }
+internal data Chunk<T: Owned + Copy> { items: Frozen<List<T>>, start: Int }
 
-pub fn Chunk.end(self) -> Int { @start + @items.size }
+internal fn Chunk.end(self) -> Int { @start + @items.size }
 
 // Returns the items from one position up to another, both of which have to be in the chunk.
-pub fn Chunk.between(self, start: Int, end: Int) -> [T] { @items[start - @start..end - @start] }
+internal fn Chunk.between(self, start: Int, end: Int) -> [T] {
+  @items[start - @start..end - @start]
+}
 
 // A node, and the position of its first item.
 type Frame<T: Owned + Copy> { node: Node<T>, start: Int }
 
 // The path leads from the root down to the last leaf that was found.
-pub type Finger<T: Owned + Copy> { path: List<Frame<T>> }
+internal type Finger<T: Owned + Copy> { path: List<Frame<T>> }
   claim @path.size >= 1 and @path[0].start == 0
   claim every frame in @path {
     is_part(frame.node.items(), @path[0].node.items(), frame.start)
   }
 
 // The items of the tree that the finger is in.
-pub spec fn Finger.items(self) -> [T] { @path[0].node.items() }
+internal spec fn Finger.items(self) -> [T] { @path[0].node.items() }
 
 // The whole has these items, from `start` on.
-pub spec fn is_part<T: Owned + Copy>(items: [T], whole: [T], start: Int) -> Bool {
+internal spec fn is_part<T: Owned + Copy>(items: [T], whole: [T], start: Int) -> Bool {
   0 <= start <= whole.size - items.size and identical(items, whole[start..start + items.size])
 }
 
-pub fn Finger.new(take root: Node<T>) -> Finger<T> {
+internal fn Finger.new(take root: Node<T>) -> Finger<T> {
   claim identical(result.items(), root.items())
 
   Finger { path: [Frame { node: root, start: 0 }] }
 }
 
 // Returns the leaf that has a position, which has to be in the tree.
-pub fn Finger.seek(edit self, at: Int) -> Chunk<T> {
+internal fn Finger.seek(edit self, at: Int) -> Chunk<T> {
   proved require 0 <= at < @items().size
   claim identical(@items(), (old self).items())
   claim is_part(result.items.value, @items(), result.start)

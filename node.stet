@@ -3,21 +3,24 @@
 // All leaves are at the same depth, and a node that has a sibling is at least half full. An only
 // child may be thinner. That lets a cut or a join pass a few items up through any number of levels,
 // until there's a sibling to merge them with or they become the root.
+//
+// Keep the functions of this module, and of those built on it, `internal`. A `proved require` on a
+// `pub` function would be proved again in the release of every program that uses the package.
 
 part proofs/node
 
 const bits = 5
 
 // The most items in a leaf, and the most children of a branch.
-pub const max_width = 1 << bits
-pub const min_width = max_width / 2
+internal const max_width = 1 << bits
+internal const min_width = max_width / 2
 
-pub type Node<T: Owned + Copy> = leaf(Frozen<List<T>>) | branch(Frozen<Branch<T>>)
+internal type Node<T: Owned + Copy> = leaf(Frozen<List<T>>) | branch(Frozen<Branch<T>>)
 
-pub type Branch<T: Owned + Copy> {
-  pub readonly height: Int,
-  pub readonly size: Int,
-  pub readonly children: List<Node<T>>,
+internal type Branch<T: Owned + Copy> {
+  internal readonly height: Int,
+  internal readonly size: Int,
+  internal readonly children: List<Node<T>>,
 
   // How many items there are up to the end of each child. This is left empty if every child but the
   // last is full, since a position's bits then say which child has it.
@@ -33,48 +36,48 @@ pub type Branch<T: Owned + Copy> {
   }
 
 // The items below a node, in order. Every claim about contents comes down to this.
-pub spec fn Node.items(self) -> [T] {
+internal spec fn Node.items(self) -> [T] {
   match self {
     :leaf(items) => items.value
     :branch(branch) => branch.children.flat_map(child => child.items())
   }
 }
 
-pub spec fn items_of<T: Owned + Copy>(nodes: [Node<T>]) -> [T] {
+internal spec fn items_of<T: Owned + Copy>(nodes: [Node<T>]) -> [T] {
   nodes.flat_map(node => node.items())
 }
 
 // The nodes all have one height, and none is too wide.
-pub spec fn are_level<T: Owned + Copy>(nodes: [Node<T>], height: Int) -> Bool {
+internal spec fn are_level<T: Owned + Copy>(nodes: [Node<T>], height: Int) -> Bool {
   every node in nodes { node.height() == height and node.width() <= max_width }
 }
 
 // The nodes are level with the first of them.
-pub spec fn is_row<T: Owned + Copy>(nodes: [Node<T>]) -> Bool {
+internal spec fn is_row<T: Owned + Copy>(nodes: [Node<T>]) -> Bool {
   nodes.size == 0 or are_level(nodes, nodes[0].height())
 }
 
-pub spec fn are_half_full<T: Owned + Copy>(nodes: [Node<T>]) -> Bool {
+internal spec fn are_half_full<T: Owned + Copy>(nodes: [Node<T>]) -> Bool {
   every node in nodes { node.width() >= min_width }
 }
 
 // Each node is at least half full, unless it's alone.
-pub spec fn are_mended<T: Owned + Copy>(nodes: [Node<T>]) -> Bool {
+internal spec fn are_mended<T: Owned + Copy>(nodes: [Node<T>]) -> Bool {
   nodes.size <= 1 or are_half_full(nodes)
 }
 
 // A root can be thin, but it doesn't waste a level on an only child.
-pub spec fn is_root<T: Owned + Copy>(node: Node<T>) -> Bool {
+internal spec fn is_root<T: Owned + Copy>(node: Node<T>) -> Bool {
   node.width() <= max_width and (node.height() == 0 or node.width() >= 2)
 }
 
 // A change of width leaves a node within each limit that it was within before.
-pub spec fn is_still_fit(width: Int, old_width: Int) -> Bool {
+internal spec fn is_still_fit(width: Int, old_width: Int) -> Bool {
   min(old_width, min_width) <= width <= max(old_width, max_width)
 }
 
 // The items of the last leaf below a node.
-pub spec fn Node.last_items(self) -> [T] {
+internal spec fn Node.last_items(self) -> [T] {
   match self {
     :leaf(items) => items.value
     :branch(branch) => branch.children[branch.children.size - 1].last_items()
@@ -88,9 +91,9 @@ spec fn capacity(height: Int) -> Int {
   1 << (bits * height)
 }
 
-pub fn leaf_of<T: Owned + Copy>(take items: List<T>) -> Node<T> { :leaf(Frozen.of(items)) }
+internal fn leaf_of<T: Owned + Copy>(take items: List<T>) -> Node<T> { :leaf(Frozen.of(items)) }
 
-pub fn branch_of<T: Owned + Copy>(take children: List<Node<T>>) -> Node<T> {
+internal fn branch_of<T: Owned + Copy>(take children: List<Node<T>>) -> Node<T> {
   proved require 1 <= children.size <= max_width
   proved require is_row(children) and are_mended(children)
   claim result is :branch(branch) and identical(branch.children, children)
@@ -116,7 +119,7 @@ pub fn branch_of<T: Owned + Copy>(take children: List<Node<T>>) -> Node<T> {
 }
 
 // The number of items below this node.
-pub fn Node.size(self) -> Int {
+internal fn Node.size(self) -> Int {
   claim result == @items().size
 
   match self {
@@ -126,7 +129,7 @@ pub fn Node.size(self) -> Int {
 }
 
 // The number of levels below this node.
-pub fn Node.height(self) -> Int {
+internal fn Node.height(self) -> Int {
   match self {
     :leaf(_) => 0
     :branch(branch) => branch.height
@@ -134,7 +137,7 @@ pub fn Node.height(self) -> Int {
 }
 
 // The number of a leaf's items, or of a branch's children.
-pub fn Node.width(self) -> Int {
+internal fn Node.width(self) -> Int {
   match self {
     :leaf(items) => items.size
     :branch(branch) => branch.children.size
@@ -142,7 +145,7 @@ pub fn Node.width(self) -> Int {
 }
 
 // Returns the slot of the child that has a position, and the position within that child.
-pub fn Branch.locate(self, at: Int) -> (Int, Int) {
+internal fn Branch.locate(self, at: Int) -> (Int, Int) {
   proved require 0 <= at < @size
   claim 0 <= result.0 < @children.size and 0 <= result.1 < @children[result.0].items().size
   claim at == items_of(@children[..result.0]).size + result.1
@@ -178,7 +181,7 @@ pub fn Branch.locate(self, at: Int) -> (Int, Int) {
 }
 
 // Like `locate`, but for the gap before a position, which may also be the end of the branch.
-pub fn Branch.locate_gap(self, at: Int) -> (Int, Int) {
+internal fn Branch.locate_gap(self, at: Int) -> (Int, Int) {
   proved require 0 <= at <= @size
   claim 0 <= result.0 < @children.size and 0 <= result.1 <= @children[result.0].items().size
   claim at == items_of(@children[..result.0]).size + result.1
@@ -188,7 +191,7 @@ pub fn Branch.locate_gap(self, at: Int) -> (Int, Int) {
   if at == @size { (last, @children[last].size()) } else { @locate(at) }
 }
 
-pub fn Node.get(self, at: Int) -> read T {
+internal fn Node.get(self, at: Int) -> read T {
   proved require 0 <= at < @items().size
   claim identical(result, @items()[at])
 
@@ -206,7 +209,7 @@ pub fn Node.get(self, at: Int) -> read T {
 // shares.
 
 // Exchanges an item with the one at a position.
-pub fn Node.exchange(edit self, at: Int, edit item: T) {
+internal fn Node.exchange(edit self, at: Int, edit item: T) {
   proved require 0 <= at < @items().size
   claim identical(@items(), (old self).items().with_item_at(at, old item))
   claim @height() == (old self).height() and @width() == (old self).width()
@@ -225,7 +228,7 @@ pub fn Node.exchange(edit self, at: Int, edit item: T) {
 }
 
 // Adds a full leaf at the end, or returns false if that would take any rebalancing.
-pub fn Node.try_push_leaf(edit self, leaf: Frozen<List<T>>) -> Bool {
+internal fn Node.try_push_leaf(edit self, leaf: Frozen<List<T>>) -> Bool {
   proved require leaf.size == max_width
   claim identical(
     @items(),
@@ -257,7 +260,7 @@ pub fn Node.try_push_leaf(edit self, leaf: Frozen<List<T>>) -> Bool {
 
 // Removes the last leaf, which has `count` items, or returns false if that would take any
 // rebalancing.
-pub fn Node.try_pop_leaf(edit self, count: Int) -> Bool {
+internal fn Node.try_pop_leaf(edit self, count: Int) -> Bool {
   proved require count == @last_items().size
   claim identical(
     (old self).items(),
@@ -286,7 +289,7 @@ pub fn Node.try_pop_leaf(edit self, count: Int) -> Bool {
   })
 }
 
-pub fn Node.last_leaf(self) -> Frozen<List<T>> {
+internal fn Node.last_leaf(self) -> Frozen<List<T>> {
   claim identical(result.value, @last_items())
 
   match self {
@@ -295,7 +298,7 @@ pub fn Node.last_leaf(self) -> Frozen<List<T>> {
   }
 }
 
-pub fn Node.add_items_to(self, edit out: List<T>) {
+internal fn Node.add_items_to(self, edit out: List<T>) {
   claim identical(out, old out + @items())
 
   match self {

@@ -34,7 +34,7 @@ fn groups<E: Owned + Copy>(take entries: List<E>) -> List<List<E>> {
   groups
 }
 
-pub fn leaves_of<T: Owned + Copy>(take items: List<T>) -> List<Node<T>> {
+internal fn leaves_of<T: Owned + Copy>(take items: List<T>) -> List<Node<T>> {
   claim identical(items_of(result), items) and result.size == items.size.ceil_div(max_width)
   claim are_level(result, 0) and are_mended(result)
   claim if items.size >= min_width { are_half_full(result) }
@@ -54,7 +54,7 @@ pub fn leaves_of<T: Owned + Copy>(take items: List<T>) -> List<Node<T>> {
   leaves
 }
 
-pub fn parents_of<T: Owned + Copy>(take nodes: List<Node<T>>) -> List<Node<T>> {
+internal fn parents_of<T: Owned + Copy>(take nodes: List<Node<T>>) -> List<Node<T>> {
   proved require is_row(nodes), are_mended(nodes)
   claim identical(items_of(result), items_of(nodes))
     and result.size == nodes.size.ceil_div(max_width)
@@ -81,7 +81,7 @@ pub fn parents_of<T: Owned + Copy>(take nodes: List<Node<T>>) -> List<Node<T>> {
 }
 
 // Puts siblings under one root, with no more levels than they need.
-pub fn root_of<T: Owned + Copy>(take nodes: List<Node<T>>) -> Node<T> {
+internal fn root_of<T: Owned + Copy>(take nodes: List<Node<T>>) -> Node<T> {
   proved require is_row(nodes), are_mended(nodes)
   claim identical(result.items(), items_of(nodes)) and is_root(result)
 
