@@ -18,3 +18,11 @@
    logarithmic time, and a new version shares all but a few nodes with the old one.
 6. Walking a cursor over the whole vector takes linear time, in either direction.
 7. Sorting loses nothing, and keeps items that tie in the order that they had.
+
+## Other rules
+- The user's function is called once for each item, from first to last, by `each`, `map`, `filter`
+  and `fold`. `find_where` stops at the first match.
+- `fold` can't build a value that borrows, such as a Str.
+- A builder can carry on after `finish`, and a copy of a cursor moves and edits on its own.
+- A cursor that has no item before it refuses an edit there as `OutOfRange` at position -1.
+- A range with an end outside the vector is `OutOfRange`, even if it's also reversed.

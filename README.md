@@ -1,3 +1,96 @@
 # rrb
 
-An immutable vector for Stet programs, on relaxed radix balanced trees.
+An immutable vector for Stet programs. Every edit returns a new version and leaves the old one
+usable, and versions share what they have in common. Indexing, updating, splitting and joining take
+logarithmic time, so it suits a long undo history, or cutting and splicing very long sequences.
+
+Add it to a project with `stet add PATH/TO/THIS/FOLDER local/rrb`, and then:
+
+```stet
+import local/rrb { Builder, Vector }
+
+fn main() {
+  first = Vector<Int>.of([3, 1, 2])
+  second = first.push(4).set(0, 5)
+  Console.print("{first} {second}")  // [3, 1, 2] [5, 1, 2, 4]
+
+  (left, right) = second.split(1)
+  Console.print("{right.concat(left)} {second.sorted()}")  // [1, 2, 4, 5] [1, 2, 4, 5]
+
+  var squares = Builder<Int>.new()
+  for n in 1..=4 { squares.push(n * n) }
+
+  var cursor = squares.finish().cursor(2)  // It stands between 4 and 9.
+  cursor.remove_previous()
+  cursor.insert_next(0)
+  Console.print("{cursor.vector()}")  // [1, 0, 9, 16]
+}
+```
+
+demo/main.stet has an editor's undo history, and a splice in three billion bases.
+
+## The interface
+| `Vector<T>` | Time |
+|-|-|
+| `Vector.new()`, `size()`, `is_empty()`, a copy | constant |
+| `get(at)`, `first()`, `last()`, `set(at, item)`, `insert(at, item)`, `remove(at)` | log n |
+| `push(item)`, and `pop()`, which returns `(rest, last)` | log n, and constant for most calls |
+| `split(at)`, `concat(other)`, `slice(start, end)`, `splice(start, end, other)` | log n |
+| `Vector.of(list)`, `list()`, `==`, printing | n |
+| `each(f)`, `map(f)`, `filter(f)`, `fold(initial, f)`, `find_where(f)`, `for item in v.iter()` | n |
+| `partition_point(f)`, a binary search | log n calls of `f` |
+| `sorted()`, `sorted_by(key)`, `sorted_with(before)`, all stable | n log n |
+
+A **`Builder<T>`** has `push`, `extend`, `size` and `finish`, and takes linear time in all.
+
+A **`Cursor<T>`** comes from `cursor(at)` or `iter()`, and stands between two items, as a caret does.
+- It moves with `next()`, `previous()` and `seek(at)`, and has `position()` and `size()`.
+- `peek_next`, `set_next`, `insert_next` and `remove_next` act on the item after it, and each has a
+  `_previous` twin.
+- `vector()` returns a version with its edits so far. The vector that it came from never changes.
+- A full walk takes linear time, either way. Edits are gathered, and cost one logarithmic write for
+  each leaf's worth of items that they touch.
+
+Positions count from 0, and a range leaves out its end. Reading where there's no item returns none.
+An edit or a move fails with `OutOfRange` or `ReversedRange` for a bad position, or with `TooLong`
+if it would pass `max_size`, which is 2^48 items. A failure of your own function is passed on.
+
+An edit copies a leaf of up to 32 items, so `T` has to be `Owned + Copy`. Hold items that are large,
+or can't be copied, as `Frozen<T>`.
+
+## How it works
+Nodes are 32 wide, and at least half full below the root. A dense branch is indexed by a position's
+bits, and a relaxed one has a table of sizes too (node.stet). Cuts, joins and inserts all rebuild
+just one seam (seam.stet). Along a join's seam, children are repacked until there are at most two
+more than needed (balance.stet). Up to 32 items at the end wait in a tail buffer.
+
+bench/main.stet times each operation. With a million Ints, on one machine, a push took 20 ns, a
+cursor's step 3 ns, a random `get` 130 ns, a `set` 1 µs, an insert 2 µs and a split 6 µs, and a split
+followed by a join took 20 µs.
+
+## What's proved
+The code is generic, and the proofs are checked for vectors of Int and of the demo's item types.
+They cover the calls that return.
+- Making, reading, setting, pushing, popping, inserting, removing, splitting, slicing, splicing and
+  joining give the same items as on a plain list. So splitting and then joining restores the items.
+- A builder gives the items that were added, and a cursor moves and edits as a caret in a plain list
+  would.
+- Those calls are refused exactly when a position is out of range or the result would be too long,
+  and a cursor that refuses a call keeps its items and its position.
+- Two vectors are equal exactly when their items are.
+- A vector of n items has no branches, or at most log16(n / 2) levels of them.
+- `sorted_with` loses nothing. Given a valid order that can't fail, it sorts, and keeps ties as they
+  were.
+
+Old versions can't change, because the language doesn't let a shared `Frozen` change.
+
+## What's only tested
+- `each`, `map`, `filter`, `fold`, the searches, `sorted`, `sorted_by` and printing, and which
+  failure a refusal gives.
+- Time and memory: that an edit copies only its path or its seam, that a walk climbs the tree no
+  higher than it must, and that repacking meets its tolerance. test/large.stet cuts and joins a
+  vector of over 2^47 items, and walks one of ten million.
+- That no call panics or runs forever. Indexes and sums that aren't proved are checked at run time.
+
+The tests also run generated series of edits and cursor moves beside a plain list, and then check
+every earlier version.
