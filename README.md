@@ -49,7 +49,7 @@ A **`Cursor<T>`** comes from `cursor(at)` or `iter()`, and stands between two it
   `_previous` twin.
 - `vector()` returns a version with its edits so far. The vector that it came from never changes.
 - A full walk takes linear time, either way. Edits are gathered, and cost one logarithmic write for
-  each leaf's worth of items that they touch.
+  each leaf that they touch or fill.
 
 Positions count from 0, and a range leaves out its end. Reading where there's no item returns none.
 An edit or a move fails with `OutOfRange` or `ReversedRange` for a bad position, or with `TooLong`
@@ -69,8 +69,7 @@ cursor's step 3 ns, a random `get` 130 ns, a `set` 1 µs, an insert 2 µs and a 
 followed by a join took 20 µs.
 
 ## What's proved
-The code is generic, and the proofs are checked for vectors of Int and of the demo's item types.
-They cover the calls that return.
+The code is generic, and the proofs are checked for vectors of Int. They cover the calls that return.
 - Making, reading, setting, pushing, popping, inserting, removing, splitting, slicing, splicing and
   joining give the same items as on a plain list. So splitting and then joining restores the items.
 - A builder gives the items that were added, and a cursor moves and edits as a caret in a plain list

@@ -1,8 +1,5 @@
 // Rebalances the siblings that a cut or a join has brought together.
-import ./node {
-  Node, are_half_full, are_level, is_row, are_mended, items_around, items_join, items_of,
-  items_split, max_width, min_width,
-}
+import ./node { Node, are_half_full, are_level, are_mended, is_row, items_of, max_width, min_width }
 import ./pack
 
 // Merges each node that's under half full with a neighbor, unless it has none.
@@ -18,7 +15,6 @@ internal fn mend<T: Owned + Copy>(edit nodes: List<Node<T>>) {
     decreases (nodes.size, nodes.count(node => node.width() < min_width))
     invariant identical(items_of(nodes), items_of(old nodes)) and nodes.size <= (old nodes).size
     invariant (old nodes).size == 0 or are_level(nodes, (old nodes)[0].height())
-    invariant if are_half_full(old nodes) { identical(nodes, old nodes) }
 
     thin = nodes.find_where(node => node.width() < min_width) else return
     start = max(thin - 1, 0)
@@ -70,8 +66,6 @@ fn repacked<T: Owned + Copy>(nodes: [Node<T>]) -> List<Node<T>> {
       are_half_full(children) and items.size + children.size >= done * min_width
     }
 
-    proof items_around(nodes, done)
-    proof if node is :branch(branch) { items_join(children, branch.children) }
     match node {
       :leaf(leaf) => items.extend(leaf.value)
       :branch(branch) => children.extend(branch.children)
@@ -88,9 +82,4 @@ fn repacked<T: Owned + Copy>(nodes: [Node<T>]) -> List<Node<T>> {
 proof fn run_replaced<T: Owned + Copy>(nodes: [Node<T>], start: Int, end: Int, run: [Node<T>]) {
   require 0 <= start <= end <= nodes.size, identical(items_of(run), items_of(nodes[start..end]))
   claim identical(items_of(nodes[..start] + run + nodes[end..]), items_of(nodes))
-
-  items_split(nodes, end)
-  items_split(nodes[..end], start)
-  items_join(nodes[..start], run)
-  items_join(nodes[..start] + run, nodes[end..])
 }

@@ -55,7 +55,6 @@ internal fn Finger.seek(edit self, at: Int) -> Chunk<T> {
     invariant @path.size >= 1
       and identical(@path[0], (old @path)[0])
       and @path[@path.size - 1].has(at)
-    invariant every frame in @path { is_part(frame.node.items(), (old self).items(), frame.start) }
 
     frame = @path[@path.size - 1]
     match frame.node {

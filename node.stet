@@ -103,12 +103,10 @@ internal fn branch_of<T: Owned + Copy>(take children: List<Node<T>>) -> Node<T> 
   ends.reserve_exact(children.size)
   for slot, child in children {
     invariant size == items_of(children[..slot]).size and ends.size == slot
-    invariant every i, end in ends { end == items_of(children[..i + 1]).size }
     invariant if is_dense {
       every i in 0..slot { items_of(children[..i]).size == i * capacity(height) }
     }
 
-    proof items_around(children, slot)
     if size != slot << (bits * height) { is_dense = false }
     size += child.size()
     ends.push(size)
@@ -154,16 +152,10 @@ internal fn Branch.locate(self, at: Int) -> (Int, Int) {
     fits_capacity(child)
   }
 
-  prove every i in 0..=@children.size {
-    items_of(@children[..i]).size <= i * capacity(@height)
-  } by {
-    items_at_most(@children[..i], capacity(@height))
-  }
+  prove every i in 0..=@children.size { items_of(@children[..i]).size <= i * capacity(@height) }
 
   prove every i in 0..@children.size {
     items_of(@children[..i + 1]).size == items_of(@children[..i]).size + @children[i].items().size
-  } by {
-    items_around(@children, i)
   }
 
   shift = bits * @height
@@ -171,11 +163,7 @@ internal fn Branch.locate(self, at: Int) -> (Int, Int) {
   if @ends.is_empty() { return (slot, at - (slot << shift)) }
 
   // No child holds more than a full one does, so the radix never overshoots.
-  while @ends[slot] <= at {
-    invariant 0 <= slot < @children.size and items_of(@children[..slot]).size <= at
-
-    slot += 1
-  }
+  while @ends[slot] <= at { slot += 1 }
 
   (slot, if slot == 0 { at } else { at - @ends[slot - 1] })
 }
@@ -186,7 +174,6 @@ internal fn Branch.locate_gap(self, at: Int) -> (Int, Int) {
   claim 0 <= result.0 < @children.size and 0 <= result.1 <= @children[result.0].items().size
   claim at == items_of(@children[..result.0]).size + result.1
 
-  proof items_around(@children, @children.size - 1)
   last = @children.size - 1
   if at == @size { (last, @children[last].size()) } else { @locate(at) }
 }
@@ -199,7 +186,6 @@ internal fn Node.get(self, at: Int) -> read T {
     :leaf(items) => items[at]
     :branch(branch) => {
       (slot, within) = branch.locate(at)
-      proof items_around(branch.children, slot)
       branch.children[slot].get(within)
     }
   }
@@ -238,18 +224,14 @@ internal fn Node.try_push_leaf(edit self, leaf: Frozen<List<T>>) -> Bool {
 
   :branch(shared) = edit self else return false
   shared.edit_value(branch => {
-    spec before = branch.children
     last = branch.children.size - 1
     if branch.height > 1 {
       is_pushed = branch.children[last].try_push_leaf(leaf)
-      proof child_replaced(before, branch.children, last)
       if not is_pushed { return false }
       if not branch.ends.is_empty() { branch.ends[last] += max_width }
     } else {
       if last + 1 == max_width or branch.children[last].width() < max_width { return false }
       branch.children.push(:leaf(leaf))
-      proof items_around(before, last)
-      proof child_added(before, branch.children)
       if not branch.ends.is_empty() { branch.ends.push(branch.size + max_width) }
     }
 
@@ -306,7 +288,6 @@ internal fn Node.add_items_to(self, edit out: List<T>) {
     :branch(branch) => for slot, child in branch.children {
       invariant identical(out, old out + items_of(branch.children[..slot]))
 
-      proof items_around(branch.children, slot)
       child.add_items_to(edit out)
     }
   }

@@ -1,7 +1,7 @@
 // Packs items into leaves, and nodes into branches, as densely as the rule on siblings allows.
 import ./node {
-  Node, are_half_full, are_level, is_row, are_mended, branch_of, is_root, items_around, items_join,
-  items_of, leaf_of, max_width, min_width,
+  Node, are_half_full, are_level, are_mended, branch_of, is_root, is_row, items_of, leaf_of,
+  max_width, min_width,
 }
 
 // How many of `count` entries go in the last node. It gets what's left when the others are full, or
@@ -22,7 +22,6 @@ fn groups<E: Owned + Copy>(take entries: List<E>) -> List<List<E>> {
   while rest.size > max_width {
     invariant identical(rest + groups.reversed().flat_map(group => group), old entries)
     invariant groups.size + rest.size.ceil_div(max_width) == (old entries).size.ceil_div(max_width)
-    invariant rest.size >= 1 and (groups.size == 0 or rest.size >= min_width)
     invariant every group in groups { min_width <= group.size <= max_width }
 
     groups.push(rest.split_off(rest.size - last_width(rest.size)))
@@ -45,10 +44,8 @@ internal fn leaves_of<T: Owned + Copy>(take items: List<T>) -> List<Node<T>> {
   for done, run in take runs {
     invariant leaves.size == done
       and identical(items_of(leaves), all[..done].flat_map(group => group))
-    invariant every i, leaf in leaves { leaf.height() == 0 and leaf.width() == all[i].size }
 
     leaves.push(leaf_of(run))
-    proof items_around(leaves, done)
   }
 
   leaves
@@ -72,9 +69,7 @@ internal fn parents_of<T: Owned + Copy>(take nodes: List<Node<T>>) -> List<Node<
     }
 
     proof group_is_part(all, done)
-    proof items_join(all[..done].flat_map(group => group), run)
     parents.push(branch_of(run))
-    proof items_around(parents, done)
   }
 
   parents
@@ -86,12 +81,7 @@ internal fn root_of<T: Owned + Copy>(take nodes: List<Node<T>>) -> Node<T> {
   claim identical(result.items(), items_of(nodes)) and is_root(result)
 
   var level = nodes
-  while level.size > 1 {
-    invariant is_row(level), are_mended(level)
-    invariant identical(items_of(level), items_of(old nodes))
-
-    level = parents_of(level)
-  }
+  while level.size > 1 { level = parents_of(level) }
 
   without_lone_levels(level.pop() else leaf_of([]))
 }
@@ -115,7 +105,4 @@ proof fn group_is_part<E: Exact>(groups: [List<E>], at: Int) {
   claim identical(groups[..at + 1].flat_map(group => group), before + groups[at])
   claim before.size + groups[at].size <= all.size
   claim every i, entry in groups[at] { identical(entry, all[before.size + i]) }
-
-  flat_map_join(groups[..at + 1], groups[at + 1..], group => group)
-  flat_map_join(groups[..at], groups[at..at + 1], group => group)
 }

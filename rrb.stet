@@ -9,8 +9,7 @@ part vector/builder, vector/cursor, vector/laws, vector/order, vector/traversal
 
 import ./finger { Chunk, Finger, is_part }
 import ./node {
-  Node, ends_with_last_items, size_grows_with_height, is_root, items_around, items_of, leaf_of,
-  max_width,
+  Node, ends_with_last_items, is_root, items_of, leaf_of, max_width, size_grows_with_height,
 }
 import ./pack
 import ./seam

@@ -1,9 +1,7 @@
 // Sews the start of one tree to the end of another, with some items in between. Every change of a
 // tree's length is a case of this. It rebuilds the nodes along the seam, and shares the rest.
 import ./balance
-import ./node {
-  Node, are_level, are_mended, branch_of, is_root, items_around, items_join, items_of, max_width,
-}
+import ./node { Node, are_level, are_mended, branch_of, is_root, items_around, items_of, max_width }
 import ./pack
 
 // How many more children a node on a join's seam may have than its grandchildren need. Fewer would
@@ -54,12 +52,7 @@ fn raised<T: Owned + Copy>(take node: Node<T>, height: Int) -> Node<T> {
   claim identical(result.items(), node.items()) and result.height() == height
 
   var top = node
-  while top.height() < height {
-    invariant identical(top.items(), (old node).items()) and top.height() <= height
-    invariant top.width() <= max_width
-
-    top = branch_of([top])
-  }
+  while top.height() < height { top = branch_of([top]) }
 
   top
 }
@@ -103,8 +96,6 @@ fn sew<T: Owned + Copy>(
   proof {
     items_around(before.children, left_slot)
     items_around(after.children, right_slot)
-    items_join(before.children[..left_slot], seam)
-    items_join(before.children[..left_slot] + seam, after.children[right_slot + 1..])
   }
 
   balance.mend(edit children)

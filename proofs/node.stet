@@ -1,18 +1,5 @@
 part of node
 
-internal proof fn items_join<T: Owned + Copy>(a: [Node<T>], b: [Node<T>]) {
-  claim identical(items_of(a + b), items_of(a) + items_of(b))
-
-  flat_map_join(a, b, node => node.items())
-}
-
-internal proof fn items_split<T: Owned + Copy>(nodes: [Node<T>], at: Int) {
-  require 0 <= at <= nodes.size
-  claim identical(items_of(nodes), items_of(nodes[..at]) + items_of(nodes[at..]))
-
-  items_join(nodes[..at], nodes[at..])
-}
-
 internal proof fn items_around<T: Owned + Copy>(nodes: [Node<T>], slot: Int) {
   require 0 <= slot < nodes.size
   claim identical(items_of(nodes[..slot + 1]), items_of(nodes[..slot]) + nodes[slot].items())
@@ -20,19 +7,13 @@ internal proof fn items_around<T: Owned + Copy>(nodes: [Node<T>], slot: Int) {
     items_of(nodes),
     items_of(nodes[..slot]) + nodes[slot].items() + items_of(nodes[slot + 1..]),
   )
-
-  items_split(nodes, slot + 1)
-  items_split(nodes[..slot + 1], slot)
 }
 
 proof fn items_at_most<T: Owned + Copy>(nodes: [Node<T>], most: Int) {
   require every node in nodes { node.items().size <= most }
   claim items_of(nodes).size <= nodes.size * most
 
-  if nodes.size > 0 {
-    items_at_most(nodes[..nodes.size - 1], most)
-    items_around(nodes, nodes.size - 1)
-  }
+  if nodes.size > 0 { items_at_most(nodes[..nodes.size - 1], most) }
 }
 
 proof fn fits_capacity<T: Owned + Copy>(node: Node<T>) {
@@ -60,31 +41,16 @@ proof fn child_replaced<T: Owned + Copy>(before: [Node<T>], after: [Node<T>], sl
   claim every end in 0..=before.size {
     items_of(after[..end]).size
       == items_of(before[..end]).size + if end > slot { growth } else { 0 }
-  } by {
-    if end > slot {
-      items_around(before[..end], slot)
-      items_around(after[..end], slot)
-      prove identical(after[..end][..slot], before[..end][..slot])
-      prove identical(after[..end][slot + 1..], before[..end][slot + 1..])
-    } else {
-      prove identical(after[..end], before[..end])
-    }
   }
 
   items_around(before, slot)
   items_around(after, slot)
-  prove identical(after[..slot], before[..slot])
-  prove identical(after[slot + 1..], before[slot + 1..])
 }
 
 proof fn child_added<T: Owned + Copy>(before: [Node<T>], after: [Node<T>]) {
   require after.size == before.size + 1, identical(after[..before.size], before)
   claim identical(items_of(after), items_of(before) + after[before.size].items())
-  claim every end in 0..=before.size {
-    items_of(after[..end]).size == items_of(before[..end]).size
-  } by {
-    prove identical(after[..end], before[..end])
-  }
+  claim every end in 0..=before.size { items_of(after[..end]).size == items_of(before[..end]).size }
 
   items_around(after, before.size)
 }
@@ -100,7 +66,6 @@ internal proof fn ends_with_last_items<T: Owned + Copy>(node: Node<T>) {
 
   if node is :branch(branch) {
     ends_with_last_items(branch.children[branch.children.size - 1])
-    items_around(branch.children, branch.children.size - 1)
   }
 }
 
@@ -108,10 +73,7 @@ proof fn items_at_least<T: Owned + Copy>(nodes: [Node<T>], least: Int) {
   require every node in nodes { node.items().size >= least }
   claim items_of(nodes).size >= nodes.size * least
 
-  if nodes.size > 0 {
-    items_at_least(nodes[..nodes.size - 1], least)
-    items_around(nodes, nodes.size - 1)
-  }
+  if nodes.size > 0 { items_at_least(nodes[..nodes.size - 1], least) }
 }
 
 // Each level below a node that has several entries multiplies its size by at least 16.

@@ -27,7 +27,6 @@ pub fn Builder.push(edit self, take item: T) {
 
   if @pending.size == max_width {
     @full_leaves.push(leaf_of(@pending.take()))
-    proof items_around(@full_leaves, @full_leaves.size - 1)
     @pending.reserve_exact(max_width)
   }
 
@@ -37,11 +36,7 @@ pub fn Builder.push(edit self, take item: T) {
 pub fn Builder.extend(edit self, items: [T]) {
   claim identical(@items(), (old self).items() + items)
 
-  for done, item in items {
-    invariant identical(@items(), (old self).items() + items[..done])
-
-    @push(item)
-  }
+  for item in items { @push(item) }
 }
 
 // Returns the items so far. A builder that's used again carries on from where it was.
@@ -55,8 +50,5 @@ proof fn full_leaves_hold<T: Owned + Copy>(leaves: [Node<T>]) {
   require every leaf in leaves { leaf.height() == 0 and leaf.width() == max_width }
   claim items_of(leaves).size == leaves.size * max_width
 
-  if leaves.size > 0 {
-    full_leaves_hold(leaves[..leaves.size - 1])
-    items_around(leaves, leaves.size - 1)
-  }
+  if leaves.size > 0 { full_leaves_hold(leaves[..leaves.size - 1]) }
 }

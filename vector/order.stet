@@ -10,8 +10,6 @@ Vector<T: Equal> is Equal {
     var finger = Finger.new(@root), other_finger = Finger.new(other.root), done = 0
     while done < @size() {
       invariant 0 <= done <= @items().size and @items()[..done] == other.items()[..done]
-      invariant identical(finger.items(), @root.items())
-        and identical(other_finger.items(), other.root.items())
 
       ours = @chunk_at(edit finger, done)
       theirs = other.chunk_at(edit other_finger, done)

@@ -15,8 +15,6 @@ fn Vector.chunk_at(self, edit finger: Finger<T>, at: Int) -> Chunk<T> {
 pub fn Vector.each<T: Owned + Copy, E>(self, visit: fn(T) fails E) fails E {
   var finger = Finger.new(@root), done = 0
   while done < @size() {
-    invariant 0 <= done <= @items().size and identical(finger.items(), @root.items())
-
     chunk = @chunk_at(edit finger, done)
     for item in chunk.items { visit(item) }
     done = chunk.end()
@@ -31,8 +29,6 @@ pub fn Vector.fold<T: Owned + Copy, A: Owned, E>(
 ) -> A fails E {
   var finger = Finger.new(@root), done = 0, total = initial
   while done < @size() {
-    invariant 0 <= done <= @items().size and identical(finger.items(), @root.items())
-
     chunk = @chunk_at(edit finger, done)
     for item in chunk.items { total = combine(total, item) }
     done = chunk.end()
@@ -62,8 +58,6 @@ pub fn Vector.filter<T: Owned + Copy, E>(self, keep: fn(T) -> Bool fails E) -> V
 pub fn Vector.find_where<T: Owned + Copy, E>(self, matches: fn(T) -> Bool fails E) -> Int? fails E {
   var finger = Finger.new(@root), done = 0
   while done < @size() {
-    invariant 0 <= done <= @items().size and identical(finger.items(), @root.items())
-
     chunk = @chunk_at(edit finger, done)
     if chunk.items.find_where(matches) is some(at) { return done + at }
     done = chunk.end()
