@@ -9,10 +9,8 @@
 
 part proofs/node
 
-const bits = 5
-
 // The most items in a leaf, and the most children of a branch.
-internal const max_width = 1 << bits
+internal const max_width = 32
 internal const min_width = max_width / 2
 
 internal type Node<T: Owned + Copy> = leaf(Frozen<List<T>>) | branch(Frozen<Branch<T>>)
@@ -22,18 +20,18 @@ internal type Branch<T: Owned + Copy> {
   internal readonly size: Int,
   internal readonly children: List<Node<T>>,
 
-  // How many items there are up to the end of each child. This is left empty if every child but the
-  // last is full, since a position's bits then say which child has it.
+  // How many items there are up to the end of each child.
   ends: List<Int>,
+
+  // The radix is the mean size of the children before the last, and this is 2^64 divided by it. It
+  // only says where a search of `ends` starts, so no answer depends on it.
+  inverse_radix: u64,
 }
   claim 1 <= @children.size <= max_width and @height >= 1
   claim are_level(@children, @height - 1) and are_mended(@children)
   claim @size == items_of(@children).size
-  claim @ends.size == 0 or @ends.size == @children.size
+  claim @ends.size == @children.size
   claim every slot, end in @ends { end == items_of(@children[..slot + 1]).size }
-  claim if @ends.size == 0 {
-    every slot in 0..@children.size { items_of(@children[..slot]).size == slot * capacity(@height) }
-  }
 
 // The items below a node, in order. Every claim about contents comes down to this.
 internal spec fn Node.items(self) -> [T] {
@@ -84,13 +82,6 @@ internal spec fn Node.last_items(self) -> [T] {
   }
 }
 
-// The most items that a child of a branch of this height holds.
-spec fn capacity(height: Int) -> Int {
-  require height >= 0
-
-  1 << (bits * height)
-}
-
 internal fn leaf_of<T: Owned + Copy>(take items: List<T>) -> Node<T> { :leaf(Frozen.of(items)) }
 
 internal fn branch_of<T: Owned + Copy>(take children: List<Node<T>>) -> Node<T> {
@@ -99,21 +90,21 @@ internal fn branch_of<T: Owned + Copy>(take children: List<Node<T>>) -> Node<T> 
   claim result is :branch(branch) and identical(branch.children, children)
 
   height = children[0].height() + 1
-  var ends = List<Int>(), size = 0, is_dense = true
+  var ends = List<Int>(), size = 0
   ends.reserve_exact(children.size)
   for slot, child in children {
     invariant size == items_of(children[..slot]).size and ends.size == slot
-    invariant if is_dense {
-      every i in 0..slot { items_of(children[..i]).size == i * capacity(height) }
-    }
 
-    if size != slot << (bits * height) { is_dense = false }
     size += child.size()
     ends.push(size)
   }
 
-  if is_dense { ends = [] }
-  :branch(Frozen.of(Branch { height, size, children, ends }))
+  :branch(Frozen.of(Branch { height, size, children, inverse_radix: inverse_radix(ends), ends }))
+}
+
+fn inverse_radix(ends: [Int]) -> u64 {
+  if ends.size < 2 { return 0 }
+  u64.max_value() / u64(max(ends[ends.size - 2] / (ends.size - 1), 1))
 }
 
 // The number of items below this node.
@@ -148,24 +139,23 @@ internal fn Branch.locate(self, at: Int) -> (Int, Int) {
   claim 0 <= result.0 < @children.size and 0 <= result.1 < @children[result.0].items().size
   claim at == items_of(@children[..result.0]).size + result.1
 
-  prove every child in @children { child.items().size <= capacity(@height) } by {
-    fits_capacity(child)
-  }
-
-  prove every i in 0..=@children.size { items_of(@children[..i]).size <= i * capacity(@height) }
-
-  prove every i in 0..@children.size {
-    items_of(@children[..i + 1]).size == items_of(@children[..i]).size + @children[i].items().size
-  }
-
-  shift = bits * @height
-  var slot = at >> shift
-  if @ends.is_empty() { return (slot, at - (slot << shift)) }
-
-  // No child holds more than a full one does, so the radix never overshoots.
+  var slot = @likely_slot(at)
   while @ends[slot] <= at { slot += 1 }
 
-  (slot, if slot == 0 { at } else { at - @ends[slot - 1] })
+  while slot > 0 and @ends[slot - 1] > at { slot -= 1 }
+
+  (slot, at - @start_of(slot))
+}
+
+// Divides a position by the radix. That's the right slot if the children before the last have one
+// size, and is usually next to it if they don't.
+internal fn Branch.likely_slot(self, at: Int) -> Int {
+  min(Int(u64(at + 1).mul_high(@inverse_radix)), @ends.size - 1)
+}
+
+// The number of items before a child.
+internal fn Branch.start_of(self, slot: Int) -> Int {
+  if slot == 0 { 0 } else { @ends[slot - 1] }
 }
 
 // Like `locate`, but for the gap before a position, which may also be the end of the branch.
@@ -228,11 +218,11 @@ internal fn Node.try_push_leaf(edit self, leaf: Frozen<List<T>>) -> Bool {
     if branch.height > 1 {
       is_pushed = branch.children[last].try_push_leaf(leaf)
       if not is_pushed { return false }
-      if not branch.ends.is_empty() { branch.ends[last] += max_width }
+      branch.ends[last] += max_width
     } else {
       if last + 1 == max_width or branch.children[last].width() < max_width { return false }
       branch.children.push(:leaf(leaf))
-      if not branch.ends.is_empty() { branch.ends.push(branch.size + max_width) }
+      branch.ends.push(branch.size + max_width)
     }
 
     branch.size += max_width
@@ -258,12 +248,12 @@ internal fn Node.try_pop_leaf(edit self, count: Int) -> Bool {
       is_popped = branch.children[last].try_pop_leaf(count)
       proof child_replaced(before, branch.children, last)
       if not is_popped { return false }
-      if not branch.ends.is_empty() { branch.ends[last] -= count }
+      branch.ends[last] -= count
     } else {
       if last < min_width { return false }
       branch.children.pop()
       proof child_added(branch.children, before)
-      if not branch.ends.is_empty() { branch.ends.pop() }
+      branch.ends.pop()
     }
 
     branch.size -= count

@@ -9,26 +9,6 @@ internal proof fn items_around<T: Owned + Copy>(nodes: [Node<T>], slot: Int) {
   )
 }
 
-proof fn items_at_most<T: Owned + Copy>(nodes: [Node<T>], most: Int) {
-  require every node in nodes { node.items().size <= most }
-  claim items_of(nodes).size <= nodes.size * most
-
-  if nodes.size > 0 { items_at_most(nodes[..nodes.size - 1], most) }
-}
-
-proof fn fits_capacity<T: Owned + Copy>(node: Node<T>) {
-  require node.width() <= max_width
-  claim node.items().size <= capacity(node.height() + 1)
-
-  if node is :branch(branch) {
-    prove every child in branch.children { child.items().size <= capacity(branch.height) } by {
-      fits_capacity(child)
-    }
-
-    items_at_most(branch.children, capacity(branch.height))
-  }
-}
-
 proof fn child_replaced<T: Owned + Copy>(before: [Node<T>], after: [Node<T>], slot: Int) {
   require 0 <= slot < before.size, after.size == before.size
   require identical(after, before.with_item_at(slot, after[slot]))
