@@ -1,85 +1,91 @@
-// Rebalances the siblings that a cut or a join has brought together.
-import ./node { Node, are_half_full, are_level, are_mended, is_row, items_of, max_width, min_width }
-import ./pack
+// Rebalances the siblings that an edit has changed, or that a cut or a join has brought together.
+import ./node { Node, branch_of, leaf_of, max_width, min_width }
+import ./row { Row }
 
-// Merges each node that's under half full with a neighbor, unless it has none.
-internal fn mend<T: Owned + Copy>(edit nodes: List<Node<T>>) {
-  proved require is_row(nodes)
-  claim terminates
-  decreases (if nodes.size == 0 { 0 } else { nodes[0].height() }, 1)
-  claim identical(items_of(nodes), items_of(old nodes)) and nodes.size <= (old nodes).size
-  claim (old nodes).size == 0 or are_level(nodes, (old nodes)[0].height()), are_mended(nodes)
-  claim if are_half_full(old nodes) { identical(nodes, old nodes) }
+// Which neighbors are merged. A join also merges the two leaves at its seam if they fit in one,
+// or cutting and joining would leave ever smaller leaves.
+internal type Merging = if_thin | whole_seam
 
-  while nodes.size > 1 {
-    decreases (nodes.size, nodes.count(node => node.width() < min_width))
-    invariant identical(items_of(nodes), items_of(old nodes)) and nodes.size <= (old nodes).size
-    invariant (old nodes).size == 0 or are_level(nodes, (old nodes)[0].height())
-
-    thin = nodes.find_where(node => node.width() < min_width) else return
-    start = max(thin - 1, 0)
-
-    // allow(deep-input): it goes one level down the tree each time, and a tree has at most 12.
-    merged = repacked(nodes[start..start + 2])
-    proof run_replaced(nodes, start, start + 2, merged)
-    nodes.replace_range(start, start + 2, merged)
+// Splits the child in a slot if it's too wide, or merges it with a neighbor if it's too thin.
+internal fn mend<T: Owned + Copy>(edit row: Row<T>, slot: Int) {
+  width = row.children[slot].width()
+  if width > max_width {
+    split_wide(edit row, slot)
+  } else if width < min_width and row.width() > 1 {
+    mend_pair(edit row, max(slot - 1, 0), :if_thin)
   }
 }
 
-// Repacks one run of the nodes, so that there are at most `tolerance` more of them than their
-// entries need. The others stay shared with the versions that they came from.
-internal fn compact<T: Owned + Copy>(edit nodes: List<Node<T>>, tolerance: Int) {
-  proved require is_row(nodes), are_mended(nodes), tolerance >= 0
-  claim identical(items_of(nodes), items_of(old nodes)) and nodes.size <= (old nodes).size
-  claim (old nodes).size == 0 or are_level(nodes, (old nodes)[0].height()), are_mended(nodes)
+// Rebalances the child in a slot and the one after it.
+internal fn mend_pair<T: Owned + Copy>(edit row: Row<T>, slot: Int, merging: Merging) {
+  (left_width, right_width) = (row.children[slot].width(), row.children[slot + 1].width())
+  is_thin = left_width < min_width or right_width < min_width
+  is_on_seam = merging is :whole_seam and (row.level > 0 or left_width + right_width <= max_width)
+  if not is_thin and not is_on_seam { return }
 
-  excess = nodes.sum(node => max_width - node.width()) / max_width - tolerance
-  if excess <= 0 { return }
-
-  start = nodes.find_where(node => node.width() < max_width) else panic("some node has room")
-  var end = start, room = 0
-  while room < excess * max_width {
-    room += max_width - nodes[end].width()
-    end += 1
-  }
-
-  fewer = repacked(nodes[start..end])
-  proof run_replaced(nodes, start, end, fewer)
-  nodes.replace_range(start, end, fewer)
+  right = row.remove(slot + 1)
+  left = row.remove(slot)
+  row.insert(slot, merged(left, right, merging))
+  split_wide(edit row, slot)
 }
 
-// Moves the entries of some siblings into as few nodes as will hold them.
-fn repacked<T: Owned + Copy>(nodes: [Node<T>]) -> List<Node<T>> {
-  proved require nodes.size >= 1 and is_row(nodes)
-  decreases (nodes[0].height(), 0)
-  claim identical(items_of(result), items_of(nodes)) and result.size <= nodes.size
-  claim are_level(result, nodes[0].height()) and are_mended(result)
-  claim if are_half_full(nodes) { are_half_full(result) }
-
-  var items = List<T>(), children = List<Node<T>>()
-  for done, node in nodes {
-    invariant identical(items + items_of(children), items_of(nodes[..done]))
-    invariant if nodes[0].height() == 0 { children.size == 0 } else { items.size == 0 }
-    invariant are_level(children, nodes[0].height() - 1)
-    invariant items.size + children.size <= done * max_width
-    invariant if are_half_full(nodes) {
-      are_half_full(children) and items.size + children.size >= done * min_width
-    }
-
-    match node {
-      :leaf(leaf) => items.extend(leaf.value)
-      :branch(branch) => children.extend(branch.children)
-    }
+// Returns one node with the entries of two, which may be too wide.
+fn merged<T: Owned + Copy>(take left: Node<T>, take right: Node<T>, merging: Merging) -> Node<T> {
+  if left.height() == 0 {
+    var items = left.into_items()
+    items.reserve_exact(right.width())
+    items.append(right.into_items())
+    return leaf_of(items)
   }
 
-  if children.is_empty() { return pack.leaves_of(items) }
+  var row = left.into_row()
+  seam = row.width() - 1
+  row.append(right.into_row())
 
-  // An only child may be thin, and now it has siblings.
-  mend(edit children)
-  pack.parents_of(children)
+  // allow(deep-input): it goes one level down the tree each time, and a tree has at most 12.
+  mend_pair(edit row, seam, merging)
+  branch_of(row)
 }
 
-proof fn run_replaced<T: Owned + Copy>(nodes: [Node<T>], start: Int, end: Int, run: [Node<T>]) {
-  require 0 <= start <= end <= nodes.size, identical(items_of(run), items_of(nodes[start..end]))
-  claim identical(items_of(nodes[..start] + run + nodes[end..]), items_of(nodes))
+// Halves a child until its parts aren't too wide.
+internal fn split_wide<T: Owned + Copy>(edit row: Row<T>, slot: Int) {
+  if row.children[slot].width() <= max_width { return }
+
+  (left, right) = halves(row.remove(slot))
+  row.insert(slot, left)
+  row.insert(slot + 1, right)
+  split_wide(edit row, slot + 1)
+  split_wide(edit row, slot)
+}
+
+fn halves<T: Owned + Copy>(take node: Node<T>) -> (Node<T>, Node<T>) {
+  middle = node.width() / 2
+  if node.height() == 0 {
+    var items = node.into_items()
+    rest = items.split_off(middle)
+    items.shrink_to_fit()
+    return (leaf_of(items), leaf_of(rest))
+  }
+
+  var row = node.into_row()
+  rest = row.split_off(middle)
+  (branch_of(row), branch_of(rest))
+}
+
+// Makes a root of a node that may be too wide, or have an only child.
+internal fn root_of<T: Owned + Copy>(take node: Node<T>) -> Node<T> {
+  var root = node
+  while root.width() > max_width {
+    var row = Row<T>.new(root.height(), 2)
+    row.push(root)
+    split_wide(edit row, 0)
+    root = branch_of(row)
+  }
+
+  while root.height() > 0 and root.width() == 1 {
+    var row = root.into_row()
+    root = row.remove(0)
+  }
+
+  root
 }

@@ -1,47 +1,48 @@
-import ./checks { numbers }
-import ./node { branch_of, leaf_of }
+import ./checks { expect_balanced, leaf_widths, numbers }
 
-type Width = Int where 1 <= it <= 32
-
-fn leaves(widths: [Int]) -> List<Node<Int>> {
-  List.filled_by(widths.size, i => leaf_of(numbers(widths[..i].sum(), widths[i])))
+// Returns a row of leaves whose items count up from `start`.
+fn leaves(start: Int, widths: [Int]) -> Row<Int> {
+  var row = Row<Int>.new(0, widths.size)
+  for width in widths { row.push(leaf_of(numbers(start + row.size(), width))) }
+  row
 }
 
-fn listed(nodes: [Node<Int>]) -> List<Int> {
+fn listed(node: Node<Int>) -> List<Int> {
   var items = List<Int>()
-  for node in nodes { node.add_items_to(edit items) }
+  node.add_items_to(edit items)
   items
 }
 
-test "mending leaves no thin node that has a sibling" (widths: List<Width>) {
-  var nodes = leaves(widths.map(width => Int(width)))
-  mend(edit nodes)
-  expect listed(nodes) == numbers(0, widths.sum(width => Int(width)))
-  expect nodes.size == 1 or nodes.all(node => 16 <= node.width() <= 32)
+test "mending leaves no child too thin or too wide" (width: u8) {
+  slot = each(0, 1, 2)
+  var widths: List<Int> = [each(16, 32), each(16, 32)]
+  widths.insert(slot, width)
+  var row = leaves(0, widths)
+  mend(edit row, slot)
+  expect row.children.all(node => 16 <= node.width() <= 32)
+  expect listed(branch_of(row)) == numbers(0, widths.sum())
 }
 
 test "mending reaches a thin only child" {
-  row = leaves([3] + List.filled(20, 32))
-  var nodes: List<Node<Int>> = [branch_of([row[0]]), branch_of(row[1..])]
-  mend(edit nodes)
-  [:branch(merged)] = nodes else panic("21 leaves fit in one branch")
-  expect merged.children.map(leaf => leaf.width()) == [19, 16] + List.filled(19, 32)
+  var row = Row<Int>.new(1, 2)
+  row.push(branch_of(leaves(0, [3])))
+  row.push(branch_of(leaves(3, List.filled(20, 32))))
+  mend(edit row, 0)
+  expect row.width() == 1 and leaf_widths(row.children[0]) == [17, 18] + List.filled(19, 32)
 }
 
-test "compacting leaves at most the tolerated number of extra nodes" (widths: List<Width>) {
-  tolerance = each(0, 2)
-  var nodes = leaves(widths.map(width => Int(width)))
-  mend(edit nodes)
-  count = nodes.size
-  compact(edit nodes, tolerance)
-  total = widths.sum(width => Int(width))
-  expect listed(nodes) == numbers(0, total)
-  expect nodes.size == min(count, total.ceil_div(32) + tolerance)
-  expect nodes.size == 1 or nodes.all(node => 16 <= node.width() <= 32)
+test "a join merges the leaves at its seam only if they fit in one" {
+  last = each(16, 17)
+  var row = Row<Int>.new(1, 2)
+  row.push(branch_of(leaves(0, List.filled(16, last))))
+  row.push(branch_of(leaves(16 * last, List.filled(16, 16))))
+  mend_pair(edit row, 0, :whole_seam)
+  expect leaf_widths(branch_of(row)).size == if last == 16 { 31 } else { 32 }
 }
 
-test "compacting repacks no more than it has to" {
-  var nodes = leaves([32, 16, 32, 16, 16, 16, 16, 16])
-  compact(edit nodes, 2)
-  expect nodes.map(node => node.width()) == [32, 32, 32, 16, 16, 16, 16]
+test "a leaf of any width becomes a balanced tree" {
+  items = numbers(0, each(0, 32, 33, 1000, 5000))
+  root = root_of(leaf_of(items))
+  expect_balanced(root)
+  expect listed(root) == items
 }

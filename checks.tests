@@ -11,15 +11,20 @@ pub fn numbers(start: Int, count: Int) -> List<Int> { List.filled_by(count, i =>
 pub fn expect_balanced<T: Owned + Copy>(root: Node<T>) {
   expect root.width() <= 32
   :branch(branch) = root else return
-  expect branch.children.size >= 2
-  expect branch.size == branch.children.sum(child => child.size())
+  expect branch.row.children.size >= 2
+  expect branch.size == branch.row.children.sum(child => child.size())
 
   var start = 0
-  for slot, child in branch.children {
+  for slot, child in branch.row.children {
     last = child.size() - 1
     expect branch.locate(start) == (slot, 0) and branch.locate(start + last) == (slot, last)
     start += child.size()
-    expect child.width() >= 16 and child.height() == branch.height - 1
+    expect child.width() >= 16 and child.height() == root.height() - 1
     expect_balanced(child)
   }
+}
+
+pub fn leaf_widths<T: Owned + Copy>(node: Node<T>) -> List<Int> {
+  :branch(branch) = node else return [node.width()]
+  branch.row.children.flat_map(child => leaf_widths(child))
 }

@@ -61,8 +61,8 @@ internal fn Finger.seek(edit self, at: Int) -> Chunk<T> {
       :leaf(items) => return Chunk { items, start: frame.start }
       :branch(branch) => {
         (slot, within) = branch.locate(at - frame.start)
-        child = Frame { node: branch.children[slot], start: at - within }
-        proof items_around(branch.children, slot)
+        child = Frame { node: branch.row.children[slot], start: at - within }
+        proof items_around(branch.row.children, slot)
         @path.push(child)
       }
     }

@@ -4,11 +4,11 @@ import ./pack
 import ./seam
 
 fn tree_of(start: Int, count: Int) -> Node<Int> {
-  pack.root_of(pack.leaves_of(numbers(start, count)))
+  pack.tree_of(pack.leaves_of(numbers(start, count)))
 }
 
 test "a finger finds the leaf that has a position, from anywhere" (positions: List<u16>) {
-  var finger = Finger.new(seam.join(tree_of(0, 1500), [], tree_of(1500, 1500)))
+  var finger = Finger.new(seam.join(tree_of(0, 1500), tree_of(1500, 1500)))
   for position in positions {
     at = Int(position) % 3000
     chunk = finger.seek(at)

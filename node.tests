@@ -4,8 +4,9 @@ type Width = Int where 16 <= it <= 32
 type Widths = List<Width> where 1 <= it.size <= 32
 
 fn branch_with(widths: [Int]) -> Frozen<Branch<Int>> {
-  leaves = widths.map(width => leaf_of(numbers(0, width)))
-  :branch(branch) = branch_of(leaves) else panic("it's a branch")
+  var row = Row<Int>.new(0, widths.size)
+  for width in widths { row.push(leaf_of(numbers(0, width))) }
+  :branch(branch) = branch_of(row) else panic("it's a branch")
   branch
 }
 

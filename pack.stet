@@ -1,8 +1,8 @@
 // Packs items into leaves, and nodes into branches, as densely as the rule on siblings allows.
 import ./node {
-  Node, are_half_full, are_level, are_mended, branch_of, is_root, is_row, items_of, leaf_of,
-  max_width, min_width,
+  Node, are_half_full, are_mended, branch_of, items_of, leaf_of, max_width, min_width,
 }
+import ./row { Row }
 
 // How many of `count` entries go in the last node. It gets what's left when the others are full, or
 // borrows enough from the one before it to be half full.
@@ -35,7 +35,7 @@ fn groups<E: Owned + Copy>(take entries: List<E>) -> List<List<E>> {
 
 internal fn leaves_of<T: Owned + Copy>(take items: List<T>) -> List<Node<T>> {
   claim identical(items_of(result), items) and result.size == items.size.ceil_div(max_width)
-  claim are_level(result, 0) and are_mended(result)
+  claim are_mended(result)
   claim if items.size >= min_width { are_half_full(result) }
 
   var leaves = List<Node<T>>()
@@ -51,58 +51,21 @@ internal fn leaves_of<T: Owned + Copy>(take items: List<T>) -> List<Node<T>> {
   leaves
 }
 
-internal fn parents_of<T: Owned + Copy>(take nodes: List<Node<T>>) -> List<Node<T>> {
-  proved require is_row(nodes), are_mended(nodes)
-  claim identical(items_of(result), items_of(nodes))
-    and result.size == nodes.size.ceil_div(max_width)
-  claim nodes.size == 0 or are_level(result, nodes[0].height() + 1), are_mended(result)
-  claim if nodes.size >= min_width { are_half_full(result) }
-
+fn parents_of<T: Owned + Copy>(take nodes: List<Node<T>>) -> List<Node<T>> {
   var parents = List<Node<T>>()
-  runs = groups(nodes)
-  spec all = runs
-  for done, run in take runs {
-    invariant parents.size == done
-      and identical(items_of(parents), items_of(all[..done].flat_map(group => group)))
-    invariant every i, parent in parents {
-      parent.height() == (old nodes)[0].height() + 1 and parent.width() == all[i].size
-    }
-
-    proof group_is_part(all, done)
-    parents.push(branch_of(run))
+  for group in take groups(nodes) {
+    var row = Row<T>.new(group[0].height(), group.size)
+    for child in take group { row.push(child) }
+    parents.push(branch_of(row))
   }
 
   parents
 }
 
-// Puts siblings under one root, with no more levels than they need.
-internal fn root_of<T: Owned + Copy>(take nodes: List<Node<T>>) -> Node<T> {
-  proved require is_row(nodes), are_mended(nodes)
-  claim identical(result.items(), items_of(nodes)) and is_root(result)
-
-  var level = nodes
+// Puts leaves under one root, with no more levels than they need.
+internal fn tree_of<T: Owned + Copy>(take leaves: List<Node<T>>) -> Node<T> {
+  var level = leaves
   while level.size > 1 { level = parents_of(level) }
 
-  without_lone_levels(level.pop() else leaf_of([]))
-}
-
-fn without_lone_levels<T: Owned + Copy>(node: Node<T>) -> Node<T> {
-  proved require node.width() <= max_width
-  claim identical(result.items(), node.items()) and is_root(result)
-
-  if node is :branch(branch) and branch.children.size == 1 {
-    without_lone_levels(branch.children[0])
-  } else {
-    node
-  }
-}
-
-proof fn group_is_part<E: Exact>(groups: [List<E>], at: Int) {
-  require 0 <= at < groups.size
-
-  spec all = groups.flat_map(group => group)
-  spec before = groups[..at].flat_map(group => group)
-  claim identical(groups[..at + 1].flat_map(group => group), before + groups[at])
-  claim before.size + groups[at].size <= all.size
-  claim every i, entry in groups[at] { identical(entry, all[before.size + i]) }
+  level.pop() else leaf_of([])
 }

@@ -7,10 +7,9 @@ pub module
 
 part vector/builder, vector/cursor, vector/laws, vector/order, vector/traversal
 
+import ./balance
 import ./finger { Chunk, Finger, is_part }
-import ./node {
-  Node, ends_with_last_items, is_root, items_of, leaf_of, max_width, size_grows_with_height,
-}
+import ./node { Node, is_root, items_of, leaf_of, max_width, size_grows_with_height }
 import ./pack
 import ./seam
 
@@ -125,7 +124,7 @@ pub fn Vector.last(self) -> read T? {
 
 // Returns a version in which the item at a position is replaced.
 //
-// This, `push` and `pop` take the vector so that they can reuse its memory if nothing else needs
+// This and the other edits take the vector so that they can reuse its memory if nothing else needs
 // it, as in `vector = vector.set(at, item)`. A vector that's used again is left as it was.
 pub fn Vector.set(take self, at: Int, take item: T) -> Vector<T> fails OutOfRange {
   claim succeeds == (0 <= at < @items().size)
@@ -151,7 +150,7 @@ pub fn Vector.push(take self, take item: T) -> Vector<T> fails TooLong {
   check_size(@size() + 1)
   var root = @root, tail = @tail
   if tail.size == max_width {
-    if not root.try_push_leaf(tail) { root = seam.append(root, tail.value) }
+    root = seam.join(root, :leaf(tail))
     var room = List<T>()
     room.reserve_exact(max_width)
     tail = Frozen.of(room)
@@ -168,11 +167,8 @@ pub fn Vector.pop(take self) -> (Vector<T>, T)? {
 
   var root = @root, tail = @tail
   if tail.is_empty() {
-    proof ends_with_last_items(root)
-    tail = root.last_leaf()
-    if not root.try_pop_leaf(tail.size) {
-      root = seam.replace_range(root, root.size() - tail.size, root.size(), [])
-    }
+    tail = Frozen.of(copy root.last_leaf().last_items(max_width))
+    root = balance.root_of(seam.replaced(root, root.size() - tail.size, root.size(), []))
   }
 
   item = try tail.edit_value(items => items.pop())
@@ -180,7 +176,7 @@ pub fn Vector.pop(take self) -> (Vector<T>, T)? {
 }
 
 // Returns a version with an item added before a position, or at the end if that's the size.
-pub fn Vector.insert(self, at: Int, take item: T) -> Vector<T> fails OutOfRange | TooLong {
+pub fn Vector.insert(take self, at: Int, take item: T) -> Vector<T> fails OutOfRange | TooLong {
   claim succeeds == (0 <= at <= @items().size < max_size)
   claim if succeeds {
     identical(result.items(), @items()[..at] + [item] + @items()[at..])
@@ -192,7 +188,7 @@ pub fn Vector.insert(self, at: Int, take item: T) -> Vector<T> fails OutOfRange 
 }
 
 // Returns a version without the item at a position.
-pub fn Vector.remove(self, at: Int) -> Vector<T> fails OutOfRange {
+pub fn Vector.remove(take self, at: Int) -> Vector<T> fails OutOfRange {
   claim succeeds == (0 <= at < @items().size)
   claim if succeeds {
     identical(result.items(), @items()[..at] + @items()[at + 1..])
@@ -203,14 +199,15 @@ pub fn Vector.remove(self, at: Int) -> Vector<T> fails OutOfRange {
 }
 
 // Returns the items before a position, and the items from there on.
-pub fn Vector.split(self, at: Int) -> (Vector<T>, Vector<T>) fails OutOfRange {
+pub fn Vector.split(take self, at: Int) -> (Vector<T>, Vector<T>) fails OutOfRange {
   claim succeeds == (0 <= at <= @items().size)
   claim if succeeds {
     identical(result.0.items(), @items()[..at]) and identical(result.1.items(), @items()[at..])
   }
 
   @check_gap(at)
-  (@replaced(at, @size(), []), @replaced(0, at, []))
+  (left, right) = seam.cut(@into_tree(), at)
+  (vector_of(balance.root_of(left)), vector_of(balance.root_of(right)))
 }
 
 // Returns the items from `start` up to, but not including, `end`.
@@ -219,29 +216,36 @@ pub fn Vector.slice(self, start: Int, end: Int) -> Vector<T> fails OutOfRange | 
   claim if succeeds { identical(result.items(), @items()[start..end]) }
 
   @check_range(start, end)
-  @replaced(end, @size(), []).replaced(0, start, [])
+  if start == end { return Vector.new() }
+  if end <= @root.size() { return vector_of(seam.slice(@root, start, end)) }
+  vector_of(seam.slice(@into_tree(), start, end))
 }
 
 // Returns a version in which the items from `start` up to `end` are replaced by another vector's.
-pub fn Vector.splice(self, start: Int, end: Int, other: Vector<T>) -> Vector<T>
+pub fn Vector.splice(take self, start: Int, end: Int, take other: Vector<T>) -> Vector<T>
     fails OutOfRange | ReversedRange | TooLong {
-  spec new_size = @items().size - (end - start) + other.items().size
+  spec new_size = (old self).items().size - (end - start) + (old other).items().size
   claim succeeds == (0 <= start <= end <= @items().size and new_size <= max_size)
   claim if succeeds {
     identical(result.items(), @items()[..start] + other.items() + @items()[end..])
   }
 
   @check_range(start, end)
-  @replaced(start, @size(), []).concat(other).concat(@replaced(0, end, []))
+  check_size(@size() - (end - start) + other.size())
+  middle = other.into_tree()
+  if middle.height() == 0 { return @replaced(start, end, middle.into_items()) }
+
+  (left, right) = @replaced(start, end, []).split(start)
+  left.concat(vector_of(middle)).concat(right)
 }
 
 // Returns this vector's items followed by the other's.
-pub fn Vector.concat(self, other: Vector<T>) -> Vector<T> fails TooLong {
+pub fn Vector.concat(take self, take other: Vector<T>) -> Vector<T> fails TooLong {
   claim succeeds == (@items().size + other.items().size <= max_size)
   claim if succeeds { identical(result.items(), @items() + other.items()) }
 
   check_size(@size() + other.size())
-  Vector { root: seam.join(@root, @tail.value, other.root), tail: other.tail }
+  Vector { root: seam.join(@into_tree(), other.root), tail: other.tail }
 }
 
 // Copies the items into a plain list.
@@ -256,25 +260,21 @@ pub fn Vector.list(self) -> List<T> {
 }
 
 // Replaces a range, which may lie in the tree, in the tail or across both.
-fn Vector.replaced(self, start: Int, end: Int, items: [T]) -> Vector<T> {
+fn Vector.replaced(take self, start: Int, end: Int, take items: List<T>) -> Vector<T> {
   proved require 0 <= start <= end <= @items().size
   claim identical(result.items(), @items()[..start] + items + @items()[end..])
 
   if start == end and items.is_empty() { return self }
 
-  in_tree = @root.size()
-  if start < in_tree {
-    root = seam.replace_range(@root, start, min(end, in_tree), items)
-    return Vector {
-      root,
-      tail: if end <= in_tree { @tail } else { Frozen.of(copy @tail[end - in_tree..]) },
-    }
+  if end > @root.size() {
+    return vector_of(balance.root_of(seam.replaced(@into_tree(), start, end, items)))
   }
 
-  tail = seam.joined(@tail[..start - in_tree], items, @tail[end - in_tree..])
-  if tail.size > max_width { return vector_of(seam.append(@root, tail)) }
-  Vector { root: @root, tail: Frozen.of(tail) }
+  Vector { root: balance.root_of(seam.replaced(@root, start, end, items)), tail: @tail }
 }
+
+// Returns a tree that has the tail's items too.
+fn Vector.into_tree(take self) -> Node<T> { seam.join(@root, :leaf(@tail)) }
 
 fn Vector.check_item(self, at: Int) {
   if at < 0 or at >= @size() { fail OutOfRange { position: at, size: @size() } }

@@ -1,6 +1,6 @@
 import random
 import sim
-import ./checks { edge_sizes, expect_balanced, numbers }
+import ./checks { edge_sizes, expect_balanced, leaf_widths, numbers }
 
 fn expect_holds(vector: Vector<Int>, items: [Int]) {
   expect vector.size() == items.size and vector.is_empty() == items.is_empty()
@@ -70,7 +70,7 @@ test "the longest vector can be indexed, but can't be joined to more" {
 // The last five items are in the tail.
 fn with_tail(items: [Int]) -> Vector<Int> {
   cut = max(items.size - 5, 0)
-  Vector { root: pack.root_of(pack.leaves_of(items[..cut])), tail: Frozen.of(copy items[cut..]) }
+  Vector { root: pack.tree_of(pack.leaves_of(items[..cut])), tail: Frozen.of(copy items[cut..]) }
 }
 
 test "splitting anywhere and joining the halves restores the items" {
@@ -112,7 +112,7 @@ test "a range can be sliced out or replaced" {
 test "a short slice of a deep tree is shallow, even across the root's children" {
   vector = longest()
   :branch(root) = vector.root else panic("the longest vector has branches")
-  middle = root.children[0].size()
+  middle = root.row.children[0].size()
   pair = vector.slice(middle - 1, middle + 1)
   expect pair.list() == [(middle - 1) % 64, middle % 64] and pair.root.height() == 0
 }
@@ -174,17 +174,13 @@ test "every version that pushes and pops pass through is kept" {
   for n, version in versions { expect version.list() == numbers(0, n) }
 }
 
-test "pushes fill every node but the last two on each level" {
+test "pushes fill every leaf" {
   var vector = Vector<Int>.new()
   for n in 0..70_000 { vector = vector.push(n) }
   expect vector.list() == numbers(0, 70_000)
   expect_balanced(vector.root)
 
-  var level = [vector.root].list()
-  while not level.is_empty() {
-    expect level[..max(level.size - 2, 0)].all(node => node.width() == 32)
-    level = level.flat_map(node => if node is :branch(branch) { branch.children } else { [] })
-  }
+  expect leaf_widths(vector.root).all(width => width == 32)
 }
 
 test "nothing can be pushed onto the longest vector" {
@@ -605,6 +601,14 @@ test "a set copies no leaf of a version that nothing else needs" {
   for_sets =
     sim.bytes_allocated(() => set_each(5000, 5000)) - sim.bytes_allocated(() => set_each(5000, 0))
   expect for_sets / 5000 < 256
+}
+
+test "an insert copies no branch of a version that nothing else needs" {
+  kept = Vector.of(numbers(0, 40_000))
+  var vector = kept.insert(20_000, -1)
+  when_shared = sim.bytes_allocated(() => _ = kept.insert(20_000, -1))
+  when_alone = sim.bytes_allocated(() => vector = replace(edit vector, kept).insert(20_000, -2))
+  expect when_shared > 1500 and when_alone < 500
 }
 
 unique type Ticket { number: Int }

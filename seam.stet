@@ -1,116 +1,127 @@
-// Sews the start of one tree to the end of another, with some items in between. Every change of a
-// tree's length is a case of this. It rebuilds the nodes along the seam, and shares the rest.
-import ./balance
-import ./node { Node, are_level, are_mended, branch_of, is_root, items_around, items_of, max_width }
-import ./pack
+// Cuts trees, joins them and replaces parts of them. Each of those changes only the nodes along one
+// or two seams, and does so in place unless another version shares the node.
+//
+// A function that doesn't say that it returns a root keeps the height, and may return a node that's
+// too wide or too thin. Its caller mends that.
+import ./balance { mend, mend_pair, root_of }
+import ./node { Node, branch_of, leaf_of }
+import ./row { Row }
 
-// How many more children a node on a join's seam may have than its grandchildren need. Fewer would
-// shorten the scan in `Branch.locate`, but a join would copy more nodes and share fewer.
-const join_tolerance = 2
-
-// An edit within one tree never compacts. That would refill the leaves that the last insert split,
-// only for the next one to split them again.
-const edit_tolerance = max_width
-
-// Returns a tree in which the items from `start` up to `end` are replaced.
-internal fn replace_range<T: Owned + Copy>(
-  root: Node<T>,
+// Replaces the items from `start` up to `end`.
+internal fn replaced<T: Owned + Copy>(
+  take node: Node<T>,
   start: Int,
   end: Int,
-  items: [T],
+  take items: List<T>,
 ) -> Node<T> {
-  proved require is_root(root), 0 <= start <= end <= root.items().size
-  claim identical(result.items(), root.items()[..start] + items + root.items()[end..])
-    and is_root(result)
+  :branch(branch) = node else return replaced_in_leaf(node, start, end, items)
+  (first, from) = branch.locate_gap(start)
+  if end <= branch.row.ends[first] {
+    var row = node.into_row()
+    row.replace_in(first, from, from + end - start, items)
+    mend(edit row, first)
+    return branch_of(row)
+  }
 
-  pack.root_of(sew(root, start, items, root, end, edit_tolerance))
+  (last, last_removed) = branch.locate(end - 1)
+  var row = node.into_row()
+  row.replace_in(last, 0, last_removed + 1, [])
+  row.remove_range(first + 1, last)
+  row.replace_in(first, from, row.children[first].size(), items)
+  mend_pair(edit row, first, :whole_seam)
+  mend(edit row, first)
+  branch_of(row)
 }
 
-// Returns a tree with more items at its end. It tolerates no extra nodes, so that a tree which only
-// grows this way is dense, apart from its right edge.
-internal fn append<T: Owned + Copy>(root: Node<T>, items: [T]) -> Node<T> {
-  proved require is_root(root)
-  claim identical(result.items(), root.items() + items) and is_root(result)
+fn replaced_in_leaf<T: Owned + Copy>(
+  take leaf: Node<T>,
+  start: Int,
+  end: Int,
+  take items: List<T>,
+) -> Node<T> {
+  if start == 0 and end == leaf.width() { return leaf_of(items) }
 
-  pack.root_of(sew(root, root.size(), items, root, root.size(), 0))
+  var all = leaf.into_items()
+  all.replace_range(start, end, items)
+  leaf_of(all)
 }
 
-// Returns a tree of all of left's items, then the middle ones, and then all of right's.
-internal fn join<T: Owned + Copy>(left: Node<T>, middle: [T], right: Node<T>) -> Node<T> {
-  proved require is_root(left), is_root(right)
-  claim identical(result.items(), left.items() + middle + right.items()) and is_root(result)
+// Returns the items before a position, and the items from there on.
+internal fn cut<T: Owned + Copy>(take node: Node<T>, at: Int) -> (Node<T>, Node<T>) {
+  :branch(branch) = node else {
+    var items = node.into_items()
+    rest = items.split_off(at)
+    return (leaf_of(items), leaf_of(rest))
+  }
+
+  (slot, within) = branch.locate_gap(at)
+  var left = node.into_row(), right = left.split_off(slot)
+  (before, after) = cut(right.remove(0), within)
+  left.push(before)
+  right.insert(0, after)
+  mend(edit left, slot)
+  mend(edit right, 0)
+  (branch_of(left), branch_of(right))
+}
+
+// Returns the root of a tree of the items from `start` up to `end`, which has to be after it.
+internal fn slice<T: Owned + Copy>(node: Node<T>, start: Int, end: Int) -> Node<T> {
+  if node is :branch(branch) {
+    (slot, from) = branch.locate(start)
+    if end <= branch.row.ends[slot] {
+      return slice(branch.row.children[slot], from, from + end - start)
+    }
+  }
+
+  root_of(part_of(node, start, end))
+}
+
+fn part_of<T: Owned + Copy>(node: Node<T>, start: Int, end: Int) -> Node<T> {
+  if start == 0 and end == node.size() { return node }
+
+  match node {
+    :leaf(items) => leaf_of(copy items[start..end])
+    :branch(branch) => {
+      (first, from) = branch.locate(start)
+      (last, to) = branch.locate(end - 1)
+      children = branch.row.children
+      var row = Row<T>.new(branch.row.level, last - first + 1)
+      if first == last {
+        row.push(part_of(children[first], from, to + 1))
+      } else {
+        row.push(part_of(children[first], from, children[first].size()))
+        row.extend(branch.row, first + 1, last)
+        mend(edit row, 0)
+        row.push(part_of(children[last], 0, to + 1))
+        mend_pair(edit row, row.width() - 2, :if_thin)
+      }
+
+      branch_of(row)
+    }
+  }
+}
+
+// Returns the root of a tree of all of left's items and then all of right's.
+internal fn join<T: Owned + Copy>(take left: Node<T>, take right: Node<T>) -> Node<T> {
+  if left.width() == 0 { return right }
+  if right.width() == 0 { return left }
 
   height = max(left.height(), right.height())
-  pack.root_of(
-    sew(raised(left, height), left.size(), middle, raised(right, height), 0, join_tolerance)
-  )
+  var row = Row<T>.new(height, 2)
+  row.push(raised(left, height))
+  row.push(raised(right, height))
+  mend_pair(edit row, 0, :whole_seam)
+  root_of(branch_of(row))
 }
 
 // Makes a node an only child, as many times as it takes to reach a height.
 fn raised<T: Owned + Copy>(take node: Node<T>, height: Int) -> Node<T> {
-  proved require node.height() <= height, node.width() <= max_width
-  claim identical(result.items(), node.items()) and result.height() == height
-
   var top = node
-  while top.height() < height { top = branch_of([top]) }
+  while top.height() < height {
+    var row = Row<T>.new(top.height(), 1)
+    row.push(top)
+    top = branch_of(row)
+  }
 
   top
-}
-
-// Returns siblings that hold left's items before `left_end`, the middle ones, and right's from
-// `right_start` on. Left and right have the same height, and so do the siblings.
-fn sew<T: Owned + Copy>(
-  left: Node<T>,
-  left_end: Int,
-  middle: [T],
-  right: Node<T>,
-  right_start: Int,
-  tolerance: Int,
-) -> List<Node<T>> {
-  proved require left.height() == right.height(), tolerance >= 0
-  proved require 0 <= left_end <= left.items().size, 0 <= right_start <= right.items().size
-  claim identical(
-    items_of(result),
-    left.items()[..left_end] + middle + right.items()[right_start..],
-  )
-  claim are_level(result, left.height()) and are_mended(result)
-
-  if left is :leaf(before) and right is :leaf(after) {
-    return pack.leaves_of(joined(before[..left_end], middle, after[right_start..]))
-  }
-
-  :branch(before) = left else panic("the two sides have the same height")
-  :branch(after) = right else panic("the two sides have the same height")
-  (left_slot, left_cut) = before.locate_gap(left_end)
-  (right_slot, right_cut) = after.locate_gap(right_start)
-  seam = sew(
-    before.children[left_slot],
-    left_cut,
-    middle,
-    after.children[right_slot],
-    right_cut,
-    tolerance,
-  )
-
-  var children = joined(before.children[..left_slot], seam, after.children[right_slot + 1..])
-  proof {
-    items_around(before.children, left_slot)
-    items_around(after.children, right_slot)
-  }
-
-  balance.mend(edit children)
-  balance.compact(edit children, tolerance)
-  pack.parents_of(children)
-}
-
-// The same as `before + middle + after`, in one allocation with no room to spare.
-internal fn joined<E: Owned + Copy>(before: [E], middle: [E], after: [E]) -> List<E> {
-  claim identical(result, before + middle + after)
-
-  var all = List<E>()
-  all.reserve_exact(before.size + middle.size + after.size)
-  all.extend(before)
-  all.extend(middle)
-  all.extend(after)
-  all
 }

@@ -43,7 +43,7 @@ pub fn Builder.extend(edit self, items: [T]) {
 pub fn Builder.finish(take self) -> Vector<T> {
   claim identical(result.items(), @items())
 
-  Vector { root: pack.root_of(@full_leaves), tail: Frozen.of(@pending) }
+  Vector { root: pack.tree_of(@full_leaves), tail: Frozen.of(@pending) }
 }
 
 proof fn full_leaves_hold<T: Owned + Copy>(leaves: [Node<T>]) {

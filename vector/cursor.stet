@@ -89,7 +89,7 @@ pub fn Cursor.size(self) -> Int {
 pub fn Cursor.vector(self) -> Vector<T> {
   claim identical(result.items(), @items())
 
-  if @is_edited { @base.replaced(@start, @end, @window.value) } else { @base }
+  if @is_edited { @base.replaced(@start, @end, copy @window.value) } else { @base }
 }
 
 // Moves the cursor so that it has `at` items before it.
