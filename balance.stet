@@ -1,5 +1,5 @@
 // Rebalances the siblings that an edit has changed, or that a cut or a join has brought together.
-import ./node { Node, branch_of, leaf_of, max_width, min_width }
+import ./node { Node, branch_of, leaf_of, min_width }
 import ./row { Row }
 
 // Which neighbors are merged. A join also merges the two leaves at its seam if they fit in one,
@@ -7,30 +7,40 @@ import ./row { Row }
 internal type Merging = if_thin | whole_seam
 
 // Splits the child in a slot if it's too wide, or merges it with a neighbor if it's too thin.
-internal fn mend<T: Owned + Copy>(edit row: Row<T>, slot: Int) {
-  width = row.children[slot].width()
-  if width > max_width {
-    split_wide(edit row, slot)
-  } else if width < min_width and row.width() > 1 {
-    mend_pair(edit row, max(slot - 1, 0), :if_thin)
+internal fn mend<T: Owned + Copy>(edit row: Row<T>, slot: Int, leaf_width: Int) {
+  child = row.children[slot]
+  if child.width() > child.room(leaf_width) {
+    split_wide(edit row, slot, leaf_width)
+  } else if child.width() < min_width and row.width() > 1 {
+    mend_pair(edit row, max(slot - 1, 0), :if_thin, leaf_width)
   }
 }
 
 // Rebalances the child in a slot and the one after it.
-internal fn mend_pair<T: Owned + Copy>(edit row: Row<T>, slot: Int, merging: Merging) {
+internal fn mend_pair<T: Owned + Copy>(
+  edit row: Row<T>,
+  slot: Int,
+  merging: Merging,
+  leaf_width: Int,
+) {
   (left_width, right_width) = (row.children[slot].width(), row.children[slot + 1].width())
   is_thin = left_width < min_width or right_width < min_width
-  is_on_seam = merging is :whole_seam and (row.level > 0 or left_width + right_width <= max_width)
+  is_on_seam = merging is :whole_seam and (row.level > 0 or left_width + right_width <= leaf_width)
   if not is_thin and not is_on_seam { return }
 
   right = row.remove(slot + 1)
   left = row.remove(slot)
-  row.insert(slot, merged(left, right, merging))
-  split_wide(edit row, slot)
+  row.insert(slot, merged(left, right, merging, leaf_width))
+  split_wide(edit row, slot, leaf_width)
 }
 
 // Returns one node with the entries of two, which may be too wide.
-fn merged<T: Owned + Copy>(take left: Node<T>, take right: Node<T>, merging: Merging) -> Node<T> {
+fn merged<T: Owned + Copy>(
+  take left: Node<T>,
+  take right: Node<T>,
+  merging: Merging,
+  leaf_width: Int,
+) -> Node<T> {
   if left.height() == 0 {
     var items = left.into_items()
     items.reserve_exact(right.width())
@@ -42,20 +52,20 @@ fn merged<T: Owned + Copy>(take left: Node<T>, take right: Node<T>, merging: Mer
   seam = row.width() - 1
   row.append(right.into_row())
 
-  // allow(deep-input): it goes one level down the tree each time, and a tree has at most 12.
-  mend_pair(edit row, seam, merging)
+  // allow(may-not-terminate): it goes one level down the tree each time, and a tree has at most 12.
+  mend_pair(edit row, seam, merging, leaf_width)
   branch_of(row)
 }
 
 // Halves a child until its parts aren't too wide.
-internal fn split_wide<T: Owned + Copy>(edit row: Row<T>, slot: Int) {
-  if row.children[slot].width() <= max_width { return }
+internal fn split_wide<T: Owned + Copy>(edit row: Row<T>, slot: Int, leaf_width: Int) {
+  if row.children[slot].width() <= row.children[slot].room(leaf_width) { return }
 
   (left, right) = halves(row.remove(slot))
   row.insert(slot, left)
   row.insert(slot + 1, right)
-  split_wide(edit row, slot + 1)
-  split_wide(edit row, slot)
+  split_wide(edit row, slot + 1, leaf_width)
+  split_wide(edit row, slot, leaf_width)
 }
 
 fn halves<T: Owned + Copy>(take node: Node<T>) -> (Node<T>, Node<T>) {
@@ -73,12 +83,12 @@ fn halves<T: Owned + Copy>(take node: Node<T>) -> (Node<T>, Node<T>) {
 }
 
 // Makes a root of a node that may be too wide, or have an only child.
-internal fn root_of<T: Owned + Copy>(take node: Node<T>) -> Node<T> {
+internal fn root_of<T: Owned + Copy>(take node: Node<T>, leaf_width: Int) -> Node<T> {
   var root = node
-  while root.width() > max_width {
+  while root.width() > root.room(leaf_width) {
     var row = Row<T>.new(root.height(), 2)
     row.push(root)
-    split_wide(edit row, 0)
+    split_wide(edit row, 0, leaf_width)
     root = branch_of(row)
   }
 

@@ -18,7 +18,7 @@ test "mending leaves no child too thin or too wide" (width: u8) {
   var widths: List<Int> = [each(16, 32), each(16, 32)]
   widths.insert(slot, width)
   var row = leaves(0, widths)
-  mend(edit row, slot)
+  mend(edit row, slot, 32)
   expect row.children.all(node => 16 <= node.width() <= 32)
   expect listed(branch_of(row)) == numbers(0, widths.sum())
 }
@@ -27,7 +27,7 @@ test "mending reaches a thin only child" {
   var row = Row<Int>.new(1, 2)
   row.push(branch_of(leaves(0, [3])))
   row.push(branch_of(leaves(3, List.filled(20, 32))))
-  mend(edit row, 0)
+  mend(edit row, 0, 32)
   expect row.width() == 1 and leaf_widths(row.children[0]) == [17, 18] + List.filled(19, 32)
 }
 
@@ -36,13 +36,13 @@ test "a join merges the leaves at its seam only if they fit in one" {
   var row = Row<Int>.new(1, 2)
   row.push(branch_of(leaves(0, List.filled(16, last))))
   row.push(branch_of(leaves(16 * last, List.filled(16, 16))))
-  mend_pair(edit row, 0, :whole_seam)
+  mend_pair(edit row, 0, :whole_seam, 32)
   expect leaf_widths(branch_of(row)).size == if last == 16 { 31 } else { 32 }
 }
 
 test "a leaf of any width becomes a balanced tree" {
   items = numbers(0, each(0, 32, 33, 1000, 5000))
-  root = root_of(leaf_of(items))
+  root = root_of(leaf_of(items), 32)
   expect_balanced(root)
   expect listed(root) == items
 }

@@ -6,10 +6,10 @@ pub const edge_sizes: List<Int> = [0, 1, 15, 16, 31, 32, 33, 47, 48, 64, 65, 102
 
 pub fn numbers(start: Int, count: Int) -> List<Int> { List.filled_by(count, i => start + i) }
 
-// Expects leaves at one depth, nodes that are at least half full below the root, true sizes, and
+// Expects leaves at one depth, nodes with at least 16 entries below the root, true sizes, and
 // that each child is found at its own positions.
 pub fn expect_balanced<T: Owned + Copy>(root: Node<T>) {
-  expect root.width() <= 32
+  expect root.width() <= if root is :leaf(_) { 4096 } else { 32 }
   :branch(branch) = root else return
   expect branch.row.children.size >= 2
   expect branch.size == branch.row.children.sum(child => child.size())

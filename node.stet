@@ -11,9 +11,23 @@ part proofs/node
 
 import ./row { Row }
 
-// The most items in a leaf, and the most children of a branch.
+// The most children of a branch.
 internal const max_width = 32
+
+// The fewest items or children of a node that has a sibling.
 internal const min_width = max_width / 2
+
+// The most items in any leaf.
+internal const max_leaf_width = 4096
+
+// How many items a leaf should hold in a vector of some size.
+//
+// Wide leaves keep a long vector's branches few enough to stay in the processor's cache. Narrow
+// ones are cheap to copy, which matters when items are large. Generic code can't ask how large an
+// item is, but only small ones fit in memory by the million, so the width goes by their number.
+internal fn leaf_width_for(size: Int) -> Int {
+  (1 << (size >> 14).bit_width()).clamp(max_width, max_leaf_width)
+}
 
 internal type Node<T: Owned + Copy> = leaf(Frozen<List<T>>) | branch(Frozen<Branch<T>>)
 
@@ -42,7 +56,7 @@ internal spec fn items_of<T: Owned + Copy>(nodes: [Node<T>]) -> [T] {
 }
 
 internal spec fn are_narrow<T: Owned + Copy>(nodes: [Node<T>]) -> Bool {
-  every node in nodes { node.width() <= max_width }
+  every node in nodes { node.width() <= node.room(max_leaf_width) }
 }
 
 internal spec fn are_half_full<T: Owned + Copy>(nodes: [Node<T>]) -> Bool {
@@ -56,7 +70,7 @@ internal spec fn are_mended<T: Owned + Copy>(nodes: [Node<T>]) -> Bool {
 
 // A root can be thin, but it doesn't waste a level on an only child.
 internal spec fn is_root<T: Owned + Copy>(node: Node<T>) -> Bool {
-  node.width() <= max_width and (node.height() == 0 or node.width() >= 2)
+  node.width() <= node.room(max_leaf_width) and (node.height() == 0 or node.width() >= 2)
 }
 
 internal fn leaf_of<T: Owned + Copy>(take items: List<T>) -> Node<T> { :leaf(Frozen.of(items)) }
@@ -105,6 +119,11 @@ internal fn Node.width(self) -> Int {
     :leaf(items) => items.size
     :branch(branch) => branch.row.width()
   }
+}
+
+// The most entries that this node should have, in a vector whose leaves should have `leaf_width`.
+internal fn Node.room(self, leaf_width: Int) -> Int {
+  if self is :leaf(_) { leaf_width } else { max_width }
 }
 
 // Returns the slot of the child that has a position, and the position within that child.

@@ -24,3 +24,8 @@ test "the radix alone finds a position if the children before the last have one 
   branch = branch_with(List.filled(each(1, 2, 31), width) + [each(16, 32)])
   for at in 0..branch.size { expect branch.likely_slot(at) == branch.locate(at).0 }
 }
+
+test "leaves widen as a vector grows, up to a limit" {
+  sizes = [0, 500_000, 2_000_000, 5_000_000, 250_000_000, 1 << 48]
+  expect sizes.map(leaf_width_for) == [32, 32, 128, 512, 4096, 4096]
+}

@@ -91,12 +91,19 @@ internal fn Row.exchange(edit self, slot: Int, at: Int, edit item: T) {
 }
 
 // Replaces a range of one child's items, which may leave that child too wide or too thin.
-internal fn Row.replace_in(edit self, slot: Int, start: Int, end: Int, take items: List<T>) {
+internal fn Row.replace_in(
+  edit self,
+  slot: Int,
+  start: Int,
+  end: Int,
+  take items: List<T>,
+  leaf_width: Int,
+) {
   shift(edit @ends[slot..], items.size - (end - start))
 
   // The child is moved out and back. Assigning to it in place would share it during the call, and
   // so copy everything on the way down.
-  child = seam.replaced(@children.swap_remove(slot), start, end, items)
+  child = seam.replaced(@children.swap_remove(slot), start, end, items, leaf_width)
   @children.push(child)
   @children.swap(slot, @children.size - 1)
 }

@@ -7,9 +7,11 @@ pub module
 
 part vector/builder, vector/cursor, vector/laws, vector/order, vector/traversal
 
-import ./balance
 import ./finger { Chunk, Finger, is_part }
-import ./node { Node, is_root, items_of, leaf_of, max_width, size_grows_with_height }
+import ./node {
+  Node, is_root, items_of, leaf_of, leaf_width_for, max_leaf_width, max_width, min_width,
+  size_grows_with_height,
+}
 import ./pack
 import ./seam
 
@@ -43,7 +45,7 @@ ReversedRange is Shown {
 pub type Vector<T: Owned + Copy> {
   root: Node<T>,
 
-  // The last few items wait here until they fill a leaf, so most pushes don't touch the tree.
+  // The last few items wait here, so most pushes don't touch the tree.
   tail: Frozen<List<T>>,
 }
   claim is_root(@root) and @tail.size <= max_width
@@ -65,14 +67,7 @@ pub fn Vector.new() -> Vector<T> {
 pub fn Vector.of(take items: List<T>) -> Vector<T> {
   claim identical(result.items(), items)
 
-  var builder = Builder<T>.new()
-  for done, item in take items {
-    invariant identical(builder.items(), (old items)[..done])
-
-    builder.push(item)
-  }
-
-  builder.finish()
+  vector_of(pack.tree_of(pack.leaves_of(items)))
 }
 
 fn vector_of<T: Owned + Copy>(take root: Node<T>) -> Vector<T> {
@@ -168,7 +163,7 @@ pub fn Vector.pop(take self) -> (Vector<T>, T)? {
   var root = @root, tail = @tail
   if tail.is_empty() {
     tail = Frozen.of(copy root.last_leaf().last_items(max_width))
-    root = balance.root_of(seam.replaced(root, root.size() - tail.size, root.size(), []))
+    root = seam.replace_range(root, root.size() - tail.size, root.size(), [])
   }
 
   item = try tail.edit_value(items => items.pop())
@@ -206,8 +201,8 @@ pub fn Vector.split(take self, at: Int) -> (Vector<T>, Vector<T>) fails OutOfRan
   }
 
   @check_gap(at)
-  (left, right) = seam.cut(@into_tree(), at)
-  (vector_of(balance.root_of(left)), vector_of(balance.root_of(right)))
+  (left, right) = seam.split(@into_tree(), at)
+  (vector_of(left), vector_of(right))
 }
 
 // Returns the items from `start` up to, but not including, `end`.
@@ -267,10 +262,10 @@ fn Vector.replaced(take self, start: Int, end: Int, take items: List<T>) -> Vect
   if start == end and items.is_empty() { return self }
 
   if end > @root.size() {
-    return vector_of(balance.root_of(seam.replaced(@into_tree(), start, end, items)))
+    return vector_of(seam.replace_range(@into_tree(), start, end, items))
   }
 
-  Vector { root: balance.root_of(seam.replaced(@root, start, end, items)), tail: @tail }
+  Vector { root: seam.replace_range(@root, start, end, items), tail: @tail }
 }
 
 // Returns a tree that has the tail's items too.

@@ -296,6 +296,24 @@ test "any series of edits agrees with a plain list, and leaves old versions alon
   for version in history { expect_holds(version.vector, version.items) }
 }
 
+// Returns a vector whose leaves have one width, as a slice of a much longer vector's would.
+fn with_leaves_of(width: Int, items: [Int]) -> Vector<Int> {
+  vector_of(pack.tree_of(items.chunks(width).map(run => leaf_of(copy run))))
+}
+
+test "a series of edits agrees with a plain list when the leaves are wide" (steps: Steps) {
+  items = numbers(0, 8192)
+  var history: List<Version> = [Version { vector: with_leaves_of(each(256, 4096), items), items }]
+  for done, step in steps[..min(steps.size, 6)] {
+    history.push(history[done].after(step, history, (done + 1) * 10_000))
+  }
+
+  for version in history {
+    expect version.vector.list() == version.items
+    expect_balanced(version.vector.root)
+  }
+}
+
 // Generated lists of steps are short, and a tree only gets ragged after many cuts and joins.
 test "a long series of cuts and joins agrees with a plain list" {
   var rng = random.new(each(1, 2, 3))

@@ -4,32 +4,43 @@
 // A function that doesn't say that it returns a root keeps the height, and may return a node that's
 // too wide or too thin. Its caller mends that.
 import ./balance { mend, mend_pair, root_of }
-import ./node { Node, branch_of, leaf_of }
+import ./node { Node, branch_of, leaf_of, leaf_width_for, max_leaf_width }
 import ./row { Row }
 
-// Replaces the items from `start` up to `end`.
+// Returns the root of a tree in which the items from `start` up to `end` are replaced.
+internal fn replace_range<T: Owned + Copy>(
+  take root: Node<T>,
+  start: Int,
+  end: Int,
+  take items: List<T>,
+) -> Node<T> {
+  leaf_width = leaf_width_for(root.size() - (end - start) + items.size)
+  root_of(replaced(root, start, end, items, leaf_width), leaf_width)
+}
+
 internal fn replaced<T: Owned + Copy>(
   take node: Node<T>,
   start: Int,
   end: Int,
   take items: List<T>,
+  leaf_width: Int,
 ) -> Node<T> {
   :branch(branch) = node else return replaced_in_leaf(node, start, end, items)
   (first, from) = branch.locate_gap(start)
   if end <= branch.row.ends[first] {
     var row = node.into_row()
-    row.replace_in(first, from, from + end - start, items)
-    mend(edit row, first)
+    row.replace_in(first, from, from + end - start, items, leaf_width)
+    mend(edit row, first, leaf_width)
     return branch_of(row)
   }
 
   (last, last_removed) = branch.locate(end - 1)
   var row = node.into_row()
-  row.replace_in(last, 0, last_removed + 1, [])
+  row.replace_in(last, 0, last_removed + 1, [], leaf_width)
   row.remove_range(first + 1, last)
-  row.replace_in(first, from, row.children[first].size(), items)
-  mend_pair(edit row, first, :whole_seam)
-  mend(edit row, first)
+  row.replace_in(first, from, row.children[first].size(), items, leaf_width)
+  mend_pair(edit row, first, :whole_seam, leaf_width)
+  mend(edit row, first, leaf_width)
   branch_of(row)
 }
 
@@ -46,8 +57,13 @@ fn replaced_in_leaf<T: Owned + Copy>(
   leaf_of(all)
 }
 
-// Returns the items before a position, and the items from there on.
-internal fn cut<T: Owned + Copy>(take node: Node<T>, at: Int) -> (Node<T>, Node<T>) {
+// Returns the roots of a tree of the items before a position, and of one of the rest.
+internal fn split<T: Owned + Copy>(take root: Node<T>, at: Int) -> (Node<T>, Node<T>) {
+  (left, right) = cut(root, at)
+  (root_of(left, max_leaf_width), root_of(right, max_leaf_width))
+}
+
+fn cut<T: Owned + Copy>(take node: Node<T>, at: Int) -> (Node<T>, Node<T>) {
   :branch(branch) = node else {
     var items = node.into_items()
     rest = items.split_off(at)
@@ -59,8 +75,8 @@ internal fn cut<T: Owned + Copy>(take node: Node<T>, at: Int) -> (Node<T>, Node<
   (before, after) = cut(right.remove(0), within)
   left.push(before)
   right.insert(0, after)
-  mend(edit left, slot)
-  mend(edit right, 0)
+  mend(edit left, slot, max_leaf_width)
+  mend(edit right, 0, max_leaf_width)
   (branch_of(left), branch_of(right))
 }
 
@@ -73,7 +89,7 @@ internal fn slice<T: Owned + Copy>(node: Node<T>, start: Int, end: Int) -> Node<
     }
   }
 
-  root_of(part_of(node, start, end))
+  root_of(part_of(node, start, end), max_leaf_width)
 }
 
 fn part_of<T: Owned + Copy>(node: Node<T>, start: Int, end: Int) -> Node<T> {
@@ -91,9 +107,9 @@ fn part_of<T: Owned + Copy>(node: Node<T>, start: Int, end: Int) -> Node<T> {
       } else {
         row.push(part_of(children[first], from, children[first].size()))
         row.extend(branch.row, first + 1, last)
-        mend(edit row, 0)
+        mend(edit row, 0, max_leaf_width)
         row.push(part_of(children[last], 0, to + 1))
-        mend_pair(edit row, row.width() - 2, :if_thin)
+        mend_pair(edit row, row.width() - 2, :if_thin, max_leaf_width)
       }
 
       branch_of(row)
@@ -107,11 +123,12 @@ internal fn join<T: Owned + Copy>(take left: Node<T>, take right: Node<T>) -> No
   if right.width() == 0 { return left }
 
   height = max(left.height(), right.height())
+  leaf_width = leaf_width_for(left.size() + right.size())
   var row = Row<T>.new(height, 2)
   row.push(raised(left, height))
   row.push(raised(right, height))
-  mend_pair(edit row, 0, :whole_seam)
-  root_of(branch_of(row))
+  mend_pair(edit row, 0, :whole_seam, leaf_width)
+  root_of(branch_of(row), leaf_width)
 }
 
 // Makes a node an only child, as many times as it takes to reach a height.

@@ -1,5 +1,5 @@
-// Runs the package on vectors that are too long to compare with a plain list. An operation that
-// took linear time would never finish here.
+// Runs the package on very long vectors. An operation that took linear time would never finish
+// here.
 import random
 import rrb { Builder, Vector, max_size }
 
@@ -55,7 +55,58 @@ fn walk_ten_million() {
   verify(total == 0 and cursor.vector().sorted() == counting(size), "walk")
 }
 
+fn any_bytes(count: Int, edit rng: random.Rng) -> List<u8> {
+  List.filled_by(count, _ => u8(rng.below(256)))
+}
+
+// Leaves are only at their widest in a vector of tens of millions of items. This edits the end of
+// one, where a plain list can keep up, and then checks each version that it kept.
+fn edit_wide_leaves() {
+  var rng = random.new(2), builder = Builder<u8>.new(), kept = List<(Vector<u8>, List<u8>)>()
+  block = any_bytes(period, edit rng)
+  while builder.size() < 70_000_000 { builder.extend(block) }
+
+  skipped = builder.size()
+  var items = any_bytes(200_000, edit rng)
+  builder.extend(items)
+  var vector = builder.finish()
+  for round in 0..3000 {
+    start = rng.below(items.size)
+    end = min(start + rng.below(1 << rng.below(16)), items.size)
+    stretch = vector.slice(skipped + start, skipped + end)
+    vector = vector.splice(skipped + start, skipped + end, Vector.new())
+    moved = copy items[start..end]
+    items.remove_range(start, end)
+
+    to = rng.below(items.size + 1)
+    (left, right) = vector.split(skipped + to)
+    vector = left.concat(stretch).concat(right)
+    items.replace_range(to, to, moved)
+
+    at = rng.below(items.size)
+    vector = vector.insert(skipped + at, 1).remove(skipped + start).set(skipped + at, 2).push(3)
+    items.insert(at, 1)
+    items.remove(start)
+    items[at] = 2
+    items.push(3)
+
+    var cursor = vector.cursor(skipped + at)
+    for byte in any_bytes(rng.below(1 << rng.below(8)), edit rng) {
+      cursor.insert_next(byte)
+      items.insert(at, byte)
+    }
+
+    vector = cursor.vector()
+    if round % 50 == 0 { kept.push((vector, items)) }
+  }
+
+  for (version, expected) in kept {
+    verify(version.slice(skipped, version.size()).list() == expected, "wide leaves")
+  }
+}
+
 fn main() {
+  edit_wide_leaves()
   rotate_the_longest()
   walk_ten_million()
 }

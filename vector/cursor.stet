@@ -1,8 +1,5 @@
 part of rrb
 
-// A window that inserts have grown to this size is written back, so that no edit moves more items.
-const max_window = 2 * max_width
-
 // Stands in a gap between two items, or at either end, as a text editor's caret does. It moves and
 // edits in both directions. Its edits go to a version of its own, which `vector` returns.
 //
@@ -167,7 +164,9 @@ pub fn Cursor.insert_next(edit self, take item: T) fails TooLong {
   claim identical(@items(), if succeeds { items[..at] + [item] + items[at..] } else { items })
 
   check_size(@size() + 1)
-  if @window.size >= max_window { self = cursor_at(@vector(), @position()) }
+
+  // A window that has grown to twice a leaf's width is written back, so no edit moves more items.
+  if @window.size >= 2 * leaf_width_for(@size()) { self = cursor_at(@vector(), @position()) }
   offset = @offset
   @window.edit_value(items => items.insert(offset, item))
   @is_edited = true
