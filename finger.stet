@@ -17,53 +17,43 @@ internal fn Chunk.between(self, start: Int, end: Int) -> [T] {
 // A node, and the position of its first item.
 type Frame<T: Owned + Copy> { node: Node<T>, start: Int }
 
-// The path leads from the root down to the last leaf that was found.
+// The path leads from a tree's root down to the parent of the last leaf that was found. It's empty
+// before the first search.
 internal type Finger<T: Owned + Copy> { path: List<Frame<T>> }
-  claim @path.size >= 1 and @path[0].start == 0
-  claim every frame in @path {
-    is_part(frame.node.items(), @path[0].node.items(), frame.start)
-  }
 
-// The items of the tree that the finger is in.
-internal spec fn Finger.items(self) -> [T] { @path[0].node.items() }
+// The finger can be used in a tree that has these items.
+internal spec fn Finger.is_in(self, items: [T]) -> Bool {
+  every frame in @path { is_part(frame.node.items(), items, frame.start) }
+}
 
 // The whole has these items, from `start` on.
 internal spec fn is_part<T: Owned + Copy>(items: [T], whole: [T], start: Int) -> Bool {
   0 <= start <= whole.size - items.size and identical(items, whole[start..start + items.size])
 }
 
-internal fn Finger.new(take root: Node<T>) -> Finger<T> {
-  claim identical(result.items(), root.items())
+internal fn Finger.new() -> Finger<T> { Finger { path: [] } }
 
-  Finger { path: [Frame { node: root, start: 0 }] }
-}
+// Lets go of the tree's nodes, so that they can be edited in place.
+internal fn Finger.lift(edit self) { @path.clear() }
 
-// Returns the leaf that has a position, which has to be in the tree.
-internal fn Finger.seek(edit self, at: Int) -> Chunk<T> {
-  proved require 0 <= at < @items().size
-  claim identical(@items(), (old self).items())
-  claim is_part(result.items.value, @items(), result.start)
+// Returns the leaf that has a position.
+internal fn Finger.seek(edit self, root: Node<T>, at: Int) -> Chunk<T> {
+  proved require @is_in(root.items()), 0 <= at < root.items().size
+  claim @is_in(root.items())
+  claim is_part(result.items.value, root.items(), result.start)
     and result.start <= at < result.start + result.items.size
 
-  while not @path[@path.size - 1].has(at) {
-    invariant 1 <= @path.size <= (old @path).size and identical(@path, (old @path)[..@path.size])
+  while @path.last() is some(frame) and not frame.has(at) { @path.pop() }
 
-    @path.pop()
-  }
-
+  var frame = @path.pop() else Frame { node: root, start: 0 }
   loop {
-    invariant @path.size >= 1
-      and identical(@path[0], (old @path)[0])
-      and @path[@path.size - 1].has(at)
-
-    frame = @path[@path.size - 1]
     match frame.node {
       :leaf(items) => return Chunk { items, start: frame.start }
       :branch(branch) => {
         (slot, within) = branch.locate(at - frame.start)
         child = Frame { node: branch.row.children[slot], start: at - within }
         proof items_around(branch.row.children, slot)
-        @path.push(child)
+        @path.push(replace(edit frame, child))
       }
     }
   }

@@ -7,6 +7,7 @@ pub module
 
 part vector/builder, vector/cursor, vector/laws, vector/order, vector/traversal
 
+import ./draft { Draft }
 import ./finger { Chunk, Finger, is_part }
 import ./node {
   Node, is_root, items_of, leaf_of, leaf_width_for, max_leaf_width, max_width, min_width,
@@ -42,16 +43,28 @@ ReversedRange is Shown {
   fn text(self) -> Text { "the range {@start}..{@end} ends before it starts" }
 }
 
+// A vector's items are those of its tree, with `patch` in place of the ones from `start` to `end`.
+//
+// The patch holds recent changes that aren't in the tree yet, so that a version which differs only
+// in those shares the whole tree. They are the last few items that were pushed, or what a cursor
+// has just changed. With no such changes, it's empty and at the end.
 pub type Vector<T: Owned + Copy> {
   root: Node<T>,
-
-  // The last few items wait here, so most pushes don't touch the tree.
-  tail: Frozen<List<T>>,
+  start: Int,
+  end: Int,
+  patch: Frozen<List<T>>,
+  size: Int,
 }
-  claim is_root(@root) and @tail.size <= max_width
+  claim is_root(@root) and 0 <= @start <= @end <= @root.items().size
+  claim @size == @root.items().size - (@end - @start) + @patch.size
+
+// The most items that pushes and pops keep in the patch.
+const max_tail = 32
 
 // The plain list that a vector stands for. Each operation claims what it does in terms of this.
-pub spec fn Vector.items(self) -> [T] { @root.items() + @tail.value }
+pub spec fn Vector.items(self) -> [T] {
+  @root.items()[..@start] + @patch.value + @root.items()[@end..]
+}
 
 // A vector prints as a list of its items does.
 Vector<T: Shown> is Shown {
@@ -73,13 +86,21 @@ pub fn Vector.of(take items: List<T>) -> Vector<T> {
 fn vector_of<T: Owned + Copy>(take root: Node<T>) -> Vector<T> {
   proved require is_root(root)
 
-  Vector { root, tail: Frozen.of(List<T>()) }
+  with_tail(root, [])
+}
+
+// Returns a vector of a tree's items and then some more.
+fn with_tail<T: Owned + Copy>(take root: Node<T>, take tail: List<T>) -> Vector<T> {
+  proved require is_root(root)
+
+  end = root.size()
+  Vector { root, start: end, end, size: end + tail.size, patch: Frozen.of(tail) }
 }
 
 pub fn Vector.size(self) -> Int {
   claim result == @items().size
 
-  @root.size() + @tail.size
+  @size
 }
 
 pub fn Vector.is_empty(self) -> Bool {
@@ -100,7 +121,16 @@ fn Vector.item_at(self, at: Int) -> read T {
   proved require 0 <= at < @items().size
   claim identical(result, @items()[at])
 
-  if at < @root.size() { @root.get(at) } else { @tail[at - @root.size()] }
+  if @is_patched(at) { @patch[at - @start] } else { @root.get(@in_tree(at)) }
+}
+
+fn Vector.patch_end(self) -> Int { @start + @patch.size }
+
+fn Vector.is_patched(self, at: Int) -> Bool { @start <= at < @patch_end() }
+
+// Where the tree has the item at a position that isn't in the patch.
+fn Vector.in_tree(self, at: Int) -> Int {
+  if at < @start { at } else { at - @patch_end() + @end }
 }
 
 pub fn Vector.first(self) -> read T? {
@@ -126,15 +156,15 @@ pub fn Vector.set(take self, at: Int, take item: T) -> Vector<T> fails OutOfRang
   claim if succeeds { identical(result.items(), @items().with_item_at(at, item)) }
 
   @check_item(at)
-  var root = @root, tail = @tail, spare = item
-  in_tree = root.size()
-  if at < in_tree {
-    root.exchange(at, edit spare)
+  var vector = self, spare = item
+  if vector.is_patched(at) {
+    within = at - vector.start
+    vector.patch.edit_value(items => swap(edit items[within], edit spare))
   } else {
-    tail.edit_value(items => swap(edit items[at - in_tree], edit spare))
+    vector.root.exchange(vector.in_tree(at), edit spare)
   }
 
-  Vector { root, tail }
+  vector
 }
 
 // Returns a version with an item added at the end.
@@ -143,16 +173,24 @@ pub fn Vector.push(take self, take item: T) -> Vector<T> fails TooLong {
   claim if succeeds { identical(result.items(), @items() + [item]) }
 
   check_size(@size() + 1)
-  var root = @root, tail = @tail
-  if tail.size == max_width {
-    root = seam.join(root, :leaf(tail))
-    var room = List<T>()
-    room.reserve_exact(max_width)
-    tail = Frozen.of(room)
+  has_room = @patch_end() == @size and @patch.size < max_tail
+  vector = if has_room { self } else { @with_room() }
+  var tail = vector.patch.into_owned()
+  tail.push(item)
+  Vector {
+    root: vector.root,
+    start: vector.start,
+    end: vector.end,
+    size: vector.size + 1,
+    patch: Frozen.of(tail),
   }
+}
 
-  tail.edit_value(items => items.push(item))
-  Vector { root, tail }
+// Empties the patch, and moves it to the end.
+fn Vector.with_room(take self) -> Vector<T> {
+  var room = List<T>()
+  room.reserve_exact(max_tail)
+  with_tail(@into_tree(), room)
 }
 
 // Returns a version without the last item, and that item, or none if the vector is empty.
@@ -160,14 +198,28 @@ pub fn Vector.pop(take self) -> (Vector<T>, T)? {
   claim (result is not none) == (@items().size > 0)
   claim if result is some((rest, last)) { identical(rest.items() + [last], @items()) }
 
-  var root = @root, tail = @tail
-  if tail.is_empty() {
-    tail = Frozen.of(copy root.last_leaf().last_items(max_width))
-    root = seam.replace_range(root, root.size() - tail.size, root.size(), [])
-  }
+  has_tail = @patch_end() == @size and not @patch.is_empty()
+  vector = if has_tail { self } else { @with_last_items() }
+  var tail = vector.patch.into_owned()
+  item = try tail.pop()
+  (
+    Vector {
+      root: vector.root,
+      start: vector.start,
+      end: vector.end,
+      size: vector.size - 1,
+      patch: Frozen.of(tail),
+    },
+    item,
+  )
+}
 
-  item = try tail.edit_value(items => items.pop())
-  (Vector { root, tail }, item)
+// Moves the last few items into the patch.
+fn Vector.with_last_items(take self) -> Vector<T> {
+  root = @into_tree()
+  tail = copy root.last_leaf().last_items(max_tail)
+  size = root.size()
+  with_tail(seam.replace_range(root, size - tail.size, size, []), tail)
 }
 
 // Returns a version with an item added before a position, or at the end if that's the size.
@@ -212,7 +264,10 @@ pub fn Vector.slice(self, start: Int, end: Int) -> Vector<T> fails OutOfRange | 
 
   @check_range(start, end)
   if start == end { return Vector.new() }
-  if end <= @root.size() { return vector_of(seam.slice(@root, start, end)) }
+  if end <= @start or start >= @patch_end() {
+    return vector_of(seam.slice(@root, @in_tree(start), @in_tree(start) + end - start))
+  }
+
   vector_of(seam.slice(@into_tree(), start, end))
 }
 
@@ -240,7 +295,7 @@ pub fn Vector.concat(take self, take other: Vector<T>) -> Vector<T> fails TooLon
   claim if succeeds { identical(result.items(), @items() + other.items()) }
 
   check_size(@size() + other.size())
-  Vector { root: seam.join(@into_tree(), other.root), tail: other.tail }
+  vector_of(seam.join(@into_tree(), other.into_tree()))
 }
 
 // Copies the items into a plain list.
@@ -249,27 +304,38 @@ pub fn Vector.list(self) -> List<T> {
 
   var items = List<T>()
   items.reserve_exact(@size())
-  @root.add_items_to(edit items)
-  items.extend(@tail.value)
+  @into_tree().add_items_to(edit items)
   items
 }
 
-// Replaces a range, which may lie in the tree, in the tail or across both.
 fn Vector.replaced(take self, start: Int, end: Int, take items: List<T>) -> Vector<T> {
   proved require 0 <= start <= end <= @items().size
   claim identical(result.items(), @items()[..start] + items + @items()[end..])
 
   if start == end and items.is_empty() { return self }
 
-  if end > @root.size() {
+  if end > @start {
     return vector_of(seam.replace_range(@into_tree(), start, end, items))
   }
 
-  Vector { root: seam.replace_range(@root, start, end, items), tail: @tail }
+  growth = items.size - (end - start)
+  Vector {
+    start: @start + growth,
+    end: @end + growth,
+    size: @size + growth,
+    root: seam.replace_range(@root, start, end, items),
+    patch: @patch,
+  }
 }
 
-// Returns a tree that has the tail's items too.
-fn Vector.into_tree(take self) -> Node<T> { seam.join(@root, :leaf(@tail)) }
+fn Vector.has_changes(self) -> Bool { @start < @end or not @patch.is_empty() }
+
+// Returns a tree that has the patch's changes.
+fn Vector.into_tree(take self) -> Node<T> {
+  if not @has_changes() { return @root }
+  if @start == @root.size() { return seam.append(@root, @patch) }
+  seam.replace_range(@root, @start, @end, @patch.into_owned())
+}
 
 fn Vector.check_item(self, at: Int) {
   if at < 0 or at >= @size() { fail OutOfRange { position: at, size: @size() } }

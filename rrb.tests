@@ -6,9 +6,9 @@ fn expect_holds(vector: Vector<Int>, items: [Int]) {
   expect vector.size() == items.size and vector.is_empty() == items.is_empty()
   expect vector.list() == items
   for at, item in items { expect vector.get(at) == item }
+  expect vector.iter().list() == items
   expect vector.first() == items.first() and vector.last() == items.last()
   expect_balanced(vector.root)
-  expect vector.tail.size <= 32
 }
 
 test "a vector holds the items that it was made of" {
@@ -67,15 +67,15 @@ test "the longest vector can be indexed, but can't be joined to more" {
   expect vector.concat(Vector.of([1])) fails TooLong {}
 }
 
-// The last five items are in the tail.
-fn with_tail(items: [Int]) -> Vector<Int> {
+// The last five items are in the patch, as after pushes.
+fn pushed(items: [Int]) -> Vector<Int> {
   cut = max(items.size - 5, 0)
-  Vector { root: pack.tree_of(pack.leaves_of(items[..cut])), tail: Frozen.of(copy items[cut..]) }
+  with_tail(Vector.of(items[..cut]).root, items[cut..])
 }
 
 test "splitting anywhere and joining the halves restores the items" {
   items = numbers(0, each(0, 3, 70, 1100))
-  vector = with_tail(items)
+  vector = pushed(items)
   for at in 0..=items.size {
     (left, right) = vector.split(at)
     whole = left.concat(right)
@@ -86,7 +86,7 @@ test "splitting anywhere and joining the halves restores the items" {
 
 test "an item can be inserted or removed anywhere" {
   items = numbers(0, each(0, 3, 70, 1029))
-  vector = with_tail(items)
+  vector = pushed(items)
   for at in 0..=items.size {
     longer = vector.insert(at, -1)
     expect longer.list() == items[..at] + [-1] + items[at..]
@@ -104,8 +104,8 @@ test "a range can be sliced out or replaced" {
   ends = [0, 1, 32, 500, 607, 608, 609, 1094, 1095, 1097, 1100]
   start = each(ends)
   end = each(ends.filter(end => end >= start))
-  expect_holds(with_tail(items).slice(start, end), items[start..end])
-  spliced = with_tail(items).splice(start, end, with_tail(numbers(-40, 40)))
+  expect_holds(pushed(items).slice(start, end), items[start..end])
+  spliced = pushed(items).splice(start, end, pushed(numbers(-40, 40)))
   expect_holds(spliced, items[..start] + numbers(-40, 40) + items[end..])
 }
 
@@ -118,7 +118,7 @@ test "a short slice of a deep tree is shallow, even across the root's children" 
 }
 
 test "cuts and inserts that are out of range are refused" {
-  vector = with_tail(numbers(0, 40))
+  vector = pushed(numbers(0, 40))
   at = each(Int.min_value(), -1, 41, Int.max_value())
   expect vector.split(at) fails OutOfRange { position: at, size: 40 }
   expect vector.insert(at, 0) fails OutOfRange { position: at, size: 40 }
@@ -147,7 +147,7 @@ test "a refusal says what was wrong" {
 
 test "setting an item changes only that item, and only in the new version" {
   items = numbers(0, 1100)
-  vector = with_tail(items[..500]).concat(with_tail(items[500..]))
+  vector = pushed(items[..500]).concat(pushed(items[500..]))
   for at in 0..items.size {
     expect vector.set(at, -1).list() == items[..at] + [-1] + items[at + 1..]
   }
@@ -207,6 +207,7 @@ type Step =
   | append(u8)
   | prepend(u8)
   | splice(Place, Place, u8)
+  | retype(Place, u8, u8)
 
 type Version { vector: Vector<Int>, items: List<Int> }
 
@@ -277,6 +278,15 @@ fn Version.after(self, step: Step, history: [Version], fresh: Int) -> Version {
       vector = vector.splice(start, end, other.vector)
       items.replace_range(start, end, other.items)
     }
+    :retype(place, removed, typed) => {
+      start = gap(place, items.size)
+      end = min(start + removed % 40, items.size)
+      var cursor = vector.cursor(start)
+      for _ in start..end { cursor.remove_next() }
+      for item in numbers(fresh, typed % 40) { cursor.insert_previous(item) }
+      vector = cursor.vector()
+      items.replace_range(start, end, numbers(fresh, typed % 40))
+    }
   }
 
   Version { vector, items }
@@ -287,7 +297,7 @@ type Steps = List<Step> where it.size <= 12
 
 test "any series of edits agrees with a plain list, and leaves old versions alone" (steps: Steps) {
   var history: List<Version> = [
-    Version { vector: with_tail(numbers(0, 1100)), items: numbers(0, 1100) },
+    Version { vector: pushed(numbers(0, 1100)), items: numbers(0, 1100) },
   ]
   for done, step in steps {
     history.push(history[done].after(step, history, (done + 1) * 10_000))
@@ -334,6 +344,7 @@ test "a long series of cuts and joins agrees with a plain list" {
         :rotate(a),
         :prepend(pick),
         :splice(a, b, pick),
+        :retype(a, pick, u8.wrap(b)),
       ]
     }
 
@@ -373,7 +384,7 @@ test "a builder that carries on doesn't change what it has finished" {
 // Joins pieces of uneven sizes, so that the tree has size tables and leaves that aren't full.
 fn ragged(items: [Int]) -> Vector<Int> {
   var vector = Vector<Int>.new()
-  for piece in items.chunks(53) { vector = vector.concat(with_tail(piece)) }
+  for piece in items.chunks(53) { vector = vector.concat(pushed(piece)) }
   vector
 }
 
@@ -429,7 +440,7 @@ test "a failure of the user's function ends the traversal, and reaches the calle
 test "equality goes by the items, and not by the tree's shape" {
   items = numbers(0, each(edge_sizes))
   vector = ragged(items)
-  expect vector == Vector.of(items) and Vector.of(items) == vector and vector == with_tail(items)
+  expect vector == Vector.of(items) and Vector.of(items) == vector and vector == pushed(items)
   expect vector != Vector.of(items + [0]) and Vector.of(items + [0]) != vector
   for at in 0..items.size { expect vector != Vector.of(items).set(at, -1) }
 }
@@ -571,7 +582,7 @@ test "a cursor agrees with a caret in a plain list, and leaves old versions alon
     }
 
     expect cursor.position() == caret.at and cursor.size() == caret.items.size
-    expect cursor.window.size <= 64
+    expect cursor.window.items().size <= 64
     history.push(Version { vector: cursor.vector(), items: caret.items })
   }
 
@@ -627,6 +638,20 @@ test "an insert copies no branch of a version that nothing else needs" {
   when_shared = sim.bytes_allocated(() => _ = kept.insert(20_000, -1))
   when_alone = sim.bytes_allocated(() => vector = replace(edit vector, kept).insert(20_000, -2))
   expect when_shared > 1500 and when_alone < 500
+}
+
+test "a version from a cursor shares the whole tree, and copies only what was typed" {
+  var cursor = longest().slice(0, 1 << 47).cursor(123_456_789_012_345)
+  for item in 0..3 { cursor.insert_previous(item) }
+  expect sim.bytes_allocated(() => _ = cursor.vector()) < 100
+}
+
+test "a copy of a cursor edits on its own" {
+  var cursor = Vector.of([1, 2]).cursor(1)
+  cursor.insert_previous(3)
+  var other = copy cursor
+  other.set_previous(4)
+  expect cursor.vector().list() == [1, 3, 2] and other.vector().list() == [1, 4, 2]
 }
 
 unique type Ticket { number: Int }

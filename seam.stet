@@ -131,6 +131,17 @@ internal fn join<T: Owned + Copy>(take left: Node<T>, take right: Node<T>) -> No
   root_of(branch_of(row), leaf_width)
 }
 
+// Returns the root of a tree with more items at its end. They start a new leaf unless they fit in
+// the last one, so a tree that only grows this way has full leaves.
+internal fn append<T: Owned + Copy>(take root: Node<T>, take items: Frozen<List<T>>) -> Node<T> {
+  size = root.size()
+  if size == 0 or root.last_leaf().size + items.size > leaf_width_for(size) {
+    return join(root, root_of(:leaf(items), max_leaf_width))
+  }
+
+  replace_range(root, size, size, items.into_owned())
+}
+
 // Makes a node an only child, as many times as it takes to reach a height.
 fn raised<T: Owned + Copy>(take node: Node<T>, height: Int) -> Node<T> {
   var top = node

@@ -11,20 +11,38 @@ pub type Cursor<T: Owned + Copy> {
   base: Vector<T>,
   start: Int,
   end: Int,
-  window: Frozen<List<T>>,
-  is_edited: Bool,
+  window: Window<T>,
 
   // How many of the window's items are before the cursor.
   offset: Int,
   finger: Finger<T>,
 }
-  claim 0 <= @start <= @end <= @base.items().size and 0 <= @offset <= @window.size
-  claim @is_edited or identical(@window.value, @base.items()[@start..@end])
-  claim identical(@finger.items(), @base.root.items())
+  claim 0 <= @start <= @end <= @base.items().size and 0 <= @offset <= @window.items().size
+  claim @window.is_over(@base.items()[@start..@end])
+  claim @window is :shared(_) or not @base.has_changes()
+  claim @finger.is_in(@base.root.items())
+
+// A window shares its items with the vector until the first edit.
+type Window<T: Owned + Copy> = shared(Frozen<List<T>>) | edited(Draft<T>)
+
+fn Window.items(self) -> [T] {
+  match self {
+    :shared(items) => items.value
+    :edited(draft) => draft.items
+  }
+}
+
+// The window had these items before any edits.
+spec fn Window.is_over(self, items: [T]) -> Bool {
+  match self {
+    :shared(shared) => identical(shared.value, items)
+    :edited(draft) => draft.is_of(items)
+  }
+}
 
 // The plain list that the cursor stands in.
 pub spec fn Cursor.items(self) -> [T] {
-  @base.items()[..@start] + @window.value + @base.items()[@end..]
+  @base.items()[..@start] + @window.items() + @base.items()[@end..]
 }
 
 // How many of those items are before the cursor.
@@ -36,7 +54,7 @@ pub spec fn Cursor.has_moved(self, from: Cursor<T>, to: Int) -> Bool {
 }
 
 // Returns a cursor that has `at` items before it.
-pub fn Vector.cursor(self, at: Int) -> Cursor<T> fails OutOfRange {
+pub fn Vector.cursor(take self, at: Int) -> Cursor<T> fails OutOfRange {
   claim succeeds == (0 <= at <= @items().size)
   claim if succeeds {
     identical(result.items(), @items()) and result.position() == at
@@ -56,15 +74,13 @@ pub fn Vector.iter(self) -> Cursor<T> {
 fn cursor_at<T: Owned + Copy>(take base: Vector<T>, at: Int) -> Cursor<T> {
   proved require 0 <= at <= base.items().size
 
-  finger = Finger.new(base.root)
   Cursor {
     base,
     start: at,
     end: at,
-    window: Frozen.of(List<T>()),
-    is_edited: false,
+    window: :shared(Frozen.of(List<T>())),
     offset: 0,
-    finger,
+    finger: Finger.new(),
   }
 }
 
@@ -79,14 +95,21 @@ pub fn Cursor.position(self) -> Int {
 pub fn Cursor.size(self) -> Int {
   claim result == @items().size
 
-  @base.size() - (@end - @start) + @window.size
+  @base.size() - (@end - @start) + @window.items().size
 }
 
 // Returns the version that has the cursor's edits so far. Later edits don't change it.
 pub fn Cursor.vector(self) -> Vector<T> {
   claim identical(result.items(), @items())
 
-  if @is_edited { @base.replaced(@start, @end, copy @window.value) } else { @base }
+  :edited(draft) = @window else return @base
+  Vector {
+    root: @base.root,
+    start: @start + draft.same_before,
+    end: @end - draft.same_after,
+    patch: Frozen.of(copy draft.changed()),
+    size: @size(),
+  }
 }
 
 // Moves the cursor so that it has `at` items before it.
@@ -95,7 +118,13 @@ pub fn Cursor.seek(edit self, at: Int) fails OutOfRange {
   claim @has_moved(old self, if succeeds { at } else { (old self).gap() })
 
   if at < 0 or at > @size() { fail OutOfRange { position: at, size: @size() } }
-  if @start <= at <= @start + @window.size { @offset = at - @start } else { @move_window(at, at) }
+  if @start <= at <= @start + @window.items().size {
+    @offset = at - @start
+  } else if at < @size() {
+    @move_window(at, at)
+  } else {
+    @move_window(at - 1, at)
+  }
 }
 
 pub Cursor<T> is Iterator {
@@ -106,7 +135,7 @@ pub Cursor<T> is Iterator {
 
     if not @reach_next() { return none }
     @offset += 1
-    @window[@offset - 1]
+    @window.items()[@offset - 1]
   }
 }
 
@@ -117,7 +146,7 @@ pub fn Cursor.previous(edit self) -> T? {
 
   if not @reach_previous() { return none }
   @offset -= 1
-  @window[@offset]
+  @window.items()[@offset]
 }
 
 // These return the item on one side of the cursor, without moving it.
@@ -125,14 +154,14 @@ pub fn Cursor.peek_next(edit self) -> T? {
   spec at = (old self).gap()
   claim identical(result, @items().get(at)) and @has_moved(old self, at)
 
-  if @reach_next() { @window[@offset] } else { none }
+  if @reach_next() { @window.items()[@offset] } else { none }
 }
 
 pub fn Cursor.peek_previous(edit self) -> T? {
   spec at = (old self).gap()
   claim identical(result, @items().get(at - 1)) and @has_moved(old self, at)
 
-  if @reach_previous() { @window[@offset - 1] } else { none }
+  if @reach_previous() { @window.items()[@offset - 1] } else { none }
 }
 
 // These replace the item on one side of the cursor, and fail if there's none.
@@ -143,7 +172,7 @@ pub fn Cursor.set_next(edit self, take item: T) fails OutOfRange {
   claim identical(@items(), if succeeds { items.with_item_at(at, item) } else { items })
 
   if not @reach_next() { fail OutOfRange { position: @position(), size: @size() } }
-  @set_in_window(@offset, item)
+  @draft().set(@offset, item)
 }
 
 pub fn Cursor.set_previous(edit self, take item: T) fails OutOfRange {
@@ -153,7 +182,7 @@ pub fn Cursor.set_previous(edit self, take item: T) fails OutOfRange {
   claim identical(@items(), if succeeds { items.with_item_at(at - 1, item) } else { items })
 
   if not @reach_previous() { fail OutOfRange { position: -1, size: @size() } }
-  @set_in_window(@offset - 1, item)
+  @draft().set(@offset - 1, item)
 }
 
 // Inserts an item just after the cursor.
@@ -166,10 +195,8 @@ pub fn Cursor.insert_next(edit self, take item: T) fails TooLong {
   check_size(@size() + 1)
 
   // A window that has grown to twice a leaf's width is written back, so no edit moves more items.
-  if @window.size >= 2 * leaf_width_for(@size()) { self = cursor_at(@vector(), @position()) }
-  offset = @offset
-  @window.edit_value(items => items.insert(offset, item))
-  @is_edited = true
+  if @window.items().size >= 2 * leaf_width_for(@size()) { @close_window(@position()) }
+  @draft().insert(@offset, item)
 }
 
 // Inserts an item just before the cursor, as typing does.
@@ -192,7 +219,7 @@ pub fn Cursor.remove_next(edit self) -> ignorable T fails OutOfRange {
   claim if succeeds { identical(result, items[at]) }
 
   if not @reach_next() { fail OutOfRange { position: @position(), size: @size() } }
-  @remove_in_window()
+  @draft().remove(@offset)
 }
 
 // Removes the item before the cursor and returns it, as Backspace does. It fails if there's none.
@@ -205,34 +232,34 @@ pub fn Cursor.remove_previous(edit self) -> ignorable T fails OutOfRange {
 
   if not @reach_previous() { fail OutOfRange { position: -1, size: @size() } }
   @offset -= 1
-  @remove_in_window()
+  @draft().remove(@offset)
 }
 
-fn Cursor.set_in_window(edit self, at: Int, take item: T) {
-  proved require 0 <= at < @window.size
-  claim identical(@items(), (old self).items().with_item_at(@start + at, item))
-  claim @start == old @start and @offset == old @offset
-
-  @window.edit_value(items => items[at] = item)
-  @is_edited = true
+// Returns the window's draft, after starting one if there's none.
+fn Cursor.draft(edit self) -> edit Draft<T> {
+  if @window is :shared(_) { @start_draft() }
+  :edited(draft) = edit @window else panic("the draft has been started")
+  draft
 }
 
-fn Cursor.remove_in_window(edit self) -> T {
-  proved require @offset < @window.size
-  claim identical(@items(), (old self).items().without(@gap())) and @gap() == (old self).gap()
-  claim identical(result, (old self).items()[@gap()])
+fn Cursor.start_draft(edit self) {
+  @settle()
+  @window = :edited(Draft.of(@window.items(), @offset))
+}
 
-  @is_edited = true
-  offset = @offset
-  @window.edit_value(items => items.remove(offset))
+// Puts the base's patch in its tree.
+fn Cursor.settle(edit self) {
+  if not @base.has_changes() { return }
+  @finger.lift()
+  @base = vector_of(replace(edit @base, Vector.new()).into_tree())
 }
 
 // These bring the item on one side of the cursor into the window, or return false if there's none.
 fn Cursor.reach_next(edit self) -> Bool {
   claim @has_moved(old self, (old self).gap()) and result == (@gap() < @items().size)
-  claim if result { @offset < @window.size }
+  claim if result { @offset < @window.items().size }
 
-  if @offset < @window.size { return true }
+  if @offset < @window.items().size { return true }
   if @position() == @size() { return false }
   @move_window(@position(), @position())
   true
@@ -248,17 +275,28 @@ fn Cursor.reach_previous(edit self) -> Bool {
   true
 }
 
-// Writes back any edits, and moves the window to the leaf that has `item_at`, or to the tail if
-// that's the end. The cursor goes to `position`, which is the gap on either side of that item.
-fn Cursor.move_window(edit self, item_at: Int, position: Int) {
-  proved require 0 <= item_at <= position <= min(item_at + 1, @items().size)
-  claim @has_moved(old self, position) and @start <= item_at
-  claim if item_at < @items().size { item_at < @start + @window.size }
+// Writes back any edits, and leaves an empty window at a position.
+fn Cursor.close_window(edit self, at: Int) {
+  if replace(edit @window, :shared(Frozen.of(List<T>()))) is :edited(draft) {
+    @finger.lift()
+    @base = replace(edit @base, Vector.new()).replaced(@start, @end, draft.into_items())
+  }
 
-  if @is_edited { self = cursor_at(@vector(), @position()) }
-  chunk = @base.chunk_at(edit @finger, item_at)
-  @start = chunk.start
-  @end = chunk.end()
-  @window = chunk.items
-  @offset = position - chunk.start
+  (@start, @end, @offset) = (at, at, 0)
+}
+
+// Moves the window to the leaf or the patch that has `item_at`. The cursor goes to `position`,
+// which is the gap on either side of that item.
+fn Cursor.move_window(edit self, item_at: Int, position: Int) {
+  proved require 0 <= item_at < @items().size, item_at <= position <= item_at + 1
+  claim @has_moved(old self, position) and @start <= item_at < @start + @window.items().size
+
+  if @window is :edited(_) { @close_window(position) }
+  chunk = @base.chunk_at(edit @finger, item_at) else {
+    @settle()
+    @finger.seek(@base.root, item_at)
+  }
+
+  (@start, @end, @offset) = (chunk.start, chunk.end(), position - chunk.start)
+  @window = :shared(chunk.items)
 }

@@ -7,12 +7,13 @@ Vector<T: Equal> is Equal {
 
     if @size() != other.size() { return false }
 
-    var finger = Finger.new(@root), other_finger = Finger.new(other.root), done = 0
+    (root, other_root) = (@into_tree(), other.into_tree())
+    var finger = Finger<T>.new(), other_finger = Finger<T>.new(), done = 0
     while done < @size() {
       invariant 0 <= done <= @items().size and @items()[..done] == other.items()[..done]
 
-      ours = @chunk_at(edit finger, done)
-      theirs = other.chunk_at(edit other_finger, done)
+      ours = finger.seek(root, done)
+      theirs = other_finger.seek(other_root, done)
       end = min(ours.end(), theirs.end())
       if ours.between(done, end) != theirs.between(done, end) { return false }
       done = end

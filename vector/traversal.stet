@@ -1,21 +1,21 @@
 part of rrb
 
-// Returns the leaf or the tail that has a position. The finger has to be in this vector's tree.
-fn Vector.chunk_at(self, edit finger: Finger<T>, at: Int) -> Chunk<T> {
-  proved require identical(finger.items(), @root.items()), 0 <= at <= @items().size
-  claim identical(finger.items(), @root.items())
-    and is_part(result.items.value, @items(), result.start)
-  claim result.start <= at <= result.start + result.items.size
-  claim if at < @items().size { at < result.start + result.items.size }
+// Returns the leaf or the patch that has a position, or none if it's in a leaf that the patch cuts
+// into. The finger has to be in this vector's tree.
+fn Vector.chunk_at(self, edit finger: Finger<T>, at: Int) -> Chunk<T>? {
+  if @is_patched(at) { return Chunk { items: @patch, start: @start } }
 
-  if at < @root.size() { finger.seek(at) } else { Chunk { items: @tail, start: @root.size() } }
+  leaf = finger.seek(@root, @in_tree(at))
+  if @has_changes() and leaf.start < @end and @start < leaf.end() { return none }
+  Chunk { start: leaf.start + at - @in_tree(at), items: leaf.items }
 }
 
 // Calls `visit` with each item in order, and stops at the first call that fails.
 pub fn Vector.each<T: Owned + Copy, E>(self, visit: fn(T) fails E) fails E {
-  var finger = Finger.new(@root), done = 0
+  root = @into_tree()
+  var finger = Finger<T>.new(), done = 0
   while done < @size() {
-    chunk = @chunk_at(edit finger, done)
+    chunk = finger.seek(root, done)
     for item in chunk.items { visit(item) }
     done = chunk.end()
   }
@@ -27,9 +27,10 @@ pub fn Vector.fold<T: Owned + Copy, A: Owned, E>(
   take initial: A,
   combine: fn(take A, T) -> A fails E,
 ) -> A fails E {
-  var finger = Finger.new(@root), done = 0, total = initial
+  root = @into_tree()
+  var finger = Finger<T>.new(), done = 0, total = initial
   while done < @size() {
-    chunk = @chunk_at(edit finger, done)
+    chunk = finger.seek(root, done)
     for item in chunk.items { total = combine(total, item) }
     done = chunk.end()
   }
@@ -56,9 +57,10 @@ pub fn Vector.filter<T: Owned + Copy, E>(self, keep: fn(T) -> Bool fails E) -> V
 
 // Returns the position of the first item that passes a test, and tests none after it.
 pub fn Vector.find_where<T: Owned + Copy, E>(self, matches: fn(T) -> Bool fails E) -> Int? fails E {
-  var finger = Finger.new(@root), done = 0
+  root = @into_tree()
+  var finger = Finger<T>.new(), done = 0
   while done < @size() {
-    chunk = @chunk_at(edit finger, done)
+    chunk = finger.seek(root, done)
     if chunk.items.find_where(matches) is some(at) { return done + at }
     done = chunk.end()
   }

@@ -1,0 +1,52 @@
+// A copy of some items that's being edited, and that knows how many at each end are as they were.
+internal type Draft<T: Owned + Copy> {
+  internal readonly items: List<T>,
+  internal readonly same_before: Int,
+  internal readonly same_after: Int,
+}
+  claim 0 <= @same_before and 0 <= @same_after and @same_before + @same_after <= @items.size
+
+// The draft starts and ends as the original does.
+internal spec fn Draft.is_of(self, original: [T]) -> Bool {
+  @same_before + @same_after <= original.size
+    and identical(@items[..@same_before], original[..@same_before])
+    and identical(@items[@items.size - @same_after..], original[original.size - @same_after..])
+}
+
+// Starts a draft whose first edit will be next to the gap `at`.
+internal fn Draft.of(original: [T], at: Int) -> Draft<T> {
+  proved require 0 <= at <= original.size
+
+  Draft { items: original, same_before: at, same_after: original.size - at }
+}
+
+// The items from the first that has changed to the last.
+internal fn Draft.changed(self) -> [T] { @items[@same_before..@items.size - @same_after] }
+
+internal fn Draft.set(edit self, at: Int, take item: T) {
+  @mark(at, at + 1)
+  @items[at] = item
+}
+
+internal fn Draft.insert(edit self, at: Int, take item: T) {
+  @mark(at, at)
+  @items.insert(at, item)
+}
+
+internal fn Draft.remove(edit self, at: Int) -> T {
+  @mark(at, at + 1)
+  @items.remove(at)
+}
+
+// Counts the items from `start` up to `end` as changed.
+fn Draft.mark(edit self, start: Int, end: Int) {
+  @same_before = min(@same_before, start)
+  @same_after = min(@same_after, @items.size - end)
+}
+
+// Returns the items with no room to spare, since old versions may keep them for long.
+internal fn Draft.into_items(take self) -> List<T> {
+  var items = @items
+  items.shrink_to_fit()
+  items
+}
