@@ -445,6 +445,25 @@ test "equality goes by the items, and not by the tree's shape" {
   for at in 0..items.size { expect vector != Vector.of(items).set(at, -1) }
 }
 
+test "equality skips what two versions share" {
+  vector = longest().slice(0, 1 << 47)
+  at = each(0, 123_456_789_012_345, (1 << 47) - 1)
+  item = at % 64
+  expect vector == vector.remove(at).insert(at, item) and vector != vector.set(at, -1)
+
+  var cursor = vector.cursor(at)
+  cursor.insert_previous(item)
+  cursor.remove_next()
+  expect cursor.vector() == vector and cursor.vector().set(at, -1) != vector
+}
+
+test "a vector that holds a NaN isn't equal to itself, as a list isn't" {
+  items = List.filled_by(each(3, 2000), at => if at == 1 { 0.0 / 0.0 } else { F64(at) })
+  vector = Vector.of(items)
+  expect vector != vector.push(1.0).slice(0, items.size)
+    and vector != vector.set(items.size - 1, F64(items.size - 1))
+}
+
 test "vectors inside vectors are compared by their items too" {
   items = numbers(0, 200)
   expect Vector.of([ragged(items)]) == Vector.of([Vector.of(items)])

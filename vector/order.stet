@@ -5,22 +5,45 @@ Vector<T: Equal> is Equal {
   fn equals(self, other: Self) -> Bool {
     claim result == (@items() == other.items())
 
-    if @size() != other.size() { return false }
+    @size == other.size and are_equal(@into_tree(), 0, other.into_tree(), 0, @size)
+  }
+}
 
-    (root, other_root) = (@into_tree(), other.into_tree())
-    var finger = Finger<T>.new(), other_finger = Finger<T>.new(), done = 0
-    while done < @size() {
-      invariant 0 <= done <= @items().size and @items()[..done] == other.items()[..done]
+// Compares `count` items of two nodes, from a position in each.
+fn are_equal<T: Owned + Copy + Equal>(
+  left: Node<T>,
+  left_at: Int,
+  right: Node<T>,
+  right_at: Int,
+  count: Int,
+) -> Bool {
+  if left is :leaf(ours) and right is :leaf(theirs) {
+    if count == ours.size == theirs.size { return ours == theirs }
+    return ours[left_at..left_at + count] == theirs[right_at..right_at + count]
+  }
 
-      ours = finger.seek(root, done)
-      theirs = other_finger.seek(other_root, done)
-      end = min(ours.end(), theirs.end())
-      if ours.between(done, end) != theirs.between(done, end) { return false }
-      done = end
+  // Nodes that are equal in shape too are mostly shared ones, and `==` doesn't look inside those
+  // unless an item could be unequal to itself.
+  if count == left.size() == right.size() and left == right { return true }
+
+  is_left_taller = left.height() >= right.height()
+  :branch(taller) = (if is_left_taller { left } else { right }) else panic("one is a branch")
+  var done = 0
+  while done < count {
+    (slot, within) = taller.locate(done + if is_left_taller { left_at } else { right_at })
+    child = taller.row.children[slot]
+    step = min(child.size() - within, count - done)
+    is_equal = if is_left_taller {
+      are_equal(child, within, right, right_at + done, step)
+    } else {
+      are_equal(left, left_at + done, child, within, step)
     }
 
-    true
+    if not is_equal { return false }
+    done += step
   }
+
+  true
 }
 
 // Returns the items in ascending order. Equal items stay in the order that they had.
