@@ -9,7 +9,7 @@ fn leaves(start: Int, widths: [Int]) -> Row<Int> {
 
 fn listed(node: Node<Int>) -> List<Int> {
   var items = List<Int>()
-  node.add_items_to(edit items)
+  node.move_items_to(edit items)
   items
 }
 

@@ -192,15 +192,62 @@ internal fn Node.last_leaf(self) -> [T] {
   }
 }
 
-internal fn Node.add_items_to(self, edit out: List<T>) {
+// Moves the items to the end of a list, or copies those that another version shares.
+internal fn Node.move_items_to(take self, edit out: List<T>) {
   claim identical(out, old out + @items())
 
-  match self {
-    :leaf(items) => out.extend(items.value)
-    :branch(branch) => for slot, child in branch.row.children {
-      invariant identical(out, old out + items_of(branch.row.children[..slot]))
+  if self is :leaf(_) { return out.append(@into_items()) }
 
-      child.add_items_to(edit out)
+  children = @into_row().into_children()
+  spec all = children
+  for slot, child in take children {
+    invariant identical(out, old out + items_of(all[..slot]))
+
+    child.move_items_to(edit out)
+  }
+}
+
+// Calls `visit` with the items from `start` up to `end`, a leaf's at a time, for as long as it
+// returns true. Returns false if it stopped early.
+internal fn Node.all_runs<T: Owned + Copy, E>(
+  self,
+  start: Int,
+  end: Int,
+  visit: fn([T]) -> Bool fails E,
+) -> Bool fails E {
+  if start == end { return true }
+
+  match self {
+    :leaf(items) => visit(items[start..end])
+    :branch(branch) => {
+      row = branch.row
+      for slot in branch.locate(start).0..=branch.locate(end - 1).0 {
+        before = row.start_of(slot)
+        (from, to) = (max(start, before) - before, min(end, row.ends[slot]) - before)
+        row.prefetch(slot + 1)
+        if not row.children[slot].all_runs(from, to, visit) { return false }
+      }
+
+      true
+    }
+  }
+}
+
+// Returns a tree of the same shape, of what `convert` makes of each leaf's items.
+internal fn Node.map_runs<T: Owned + Copy, U: Owned + Copy, E>(
+  self,
+  convert: fn([T]) -> List<U> fails E,
+) -> Node<U> fails E {
+  match self {
+    :leaf(items) => leaf_of(convert(items.value))
+    :branch(branch) => {
+      var row = Row<U>.new(branch.row.level, branch.row.width())
+      for slot, child in branch.row.children {
+        branch.row.prefetch(slot + 1)
+        row.push(child.map_runs(convert))
+      }
+
+      branch_of(row)
     }
   }
 }

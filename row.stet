@@ -38,6 +38,15 @@ internal fn Row.start_of(self, slot: Int) -> Int {
 
 internal fn Row.size(self) -> Int { @start_of(@width()) }
 
+internal fn Row.into_children(take self) -> List<Node<T>> { @children }
+
+// Starts to load a child's first items into the cache, if there's such a child and it's a leaf.
+// Items may have any size, so the stride is a cache line's worth of middling ones.
+internal fn Row.prefetch(self, slot: Int) {
+  :leaf(items) = @children.get(slot) else return
+  for line in 0..8 { items.prefetch(line * 16) }
+}
+
 internal fn Row.push(edit self, take child: Node<T>) {
   @ends.push(@size() + child.size())
   @children.push(child)

@@ -299,12 +299,12 @@ pub fn Vector.concat(take self, take other: Vector<T>) -> Vector<T> fails TooLon
 }
 
 // Copies the items into a plain list.
-pub fn Vector.list(self) -> List<T> {
+pub fn Vector.list(take self) -> List<T> {
   claim identical(result, @items())
 
   var items = List<T>()
   items.reserve_exact(@size())
-  @into_tree().add_items_to(edit items)
+  @into_tree().move_items_to(edit items)
   items
 }
 

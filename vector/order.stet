@@ -47,19 +47,25 @@ fn are_equal<T: Owned + Copy + Equal>(
 }
 
 // Returns the items in ascending order. Equal items stay in the order that they had.
-pub fn Vector.sorted<T: Owned + Copy + Ordered>(self) -> Vector<T> { Vector.of(@list().sorted()) }
+pub fn Vector.sorted<T: Owned + Copy + Ordered>(take self) -> Vector<T> {
+  Vector.of(@list().sorted())
+}
 
 // Returns the items in ascending order of a key. Items with equal keys stay in the order that they
 // had.
-pub fn Vector.sorted_by<T: Owned + Copy, K: Ordered, E>(self, key: fn(T) -> K fails E) -> Vector<T>
-    fails E {
+pub fn Vector.sorted_by<T: Owned + Copy, K: Ordered, E>(
+  take self,
+  key: fn(T) -> K fails E,
+) -> Vector<T> fails E {
   Vector.of(@list().sorted_by(key))
 }
 
 // Returns the items in the order that `before` gives, which returns true if its first argument
 // belongs strictly before its second. Items that tie stay in the order that they had.
-pub fn Vector.sorted_with<T: Owned + Copy, E>(self, before: fn(T, T) -> Bool fails E) -> Vector<T>
-    fails E {
+pub fn Vector.sorted_with<T: Owned + Copy, E>(
+  take self,
+  before: fn(T, T) -> Bool fails E,
+) -> Vector<T> fails E {
   claim if succeeds { is_permutation(result.items(), @items()) }
   claim if succeeds and is_strict_weak_order(@items(), before) {
     result.items().sorted(before) and keeps_ties(result.items(), @items(), before)

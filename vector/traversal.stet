@@ -10,15 +10,19 @@ fn Vector.chunk_at(self, edit finger: Finger<T>, at: Int) -> Chunk<T>? {
   Chunk { start: leaf.start + at - @in_tree(at), items: leaf.items }
 }
 
+// Calls `visit` with the items in order, a leaf's at a time, for as long as it returns true.
+fn Vector.each_run<T: Owned + Copy, E>(self, visit: fn([T]) -> Bool fails E) fails E {
+  _ = @root.all_runs(0, @start, visit)
+    and visit(@patch.value)
+    and @root.all_runs(@end, @root.size(), visit)
+}
+
 // Calls `visit` with each item in order, and stops at the first call that fails.
 pub fn Vector.each<T: Owned + Copy, E>(self, visit: fn(T) fails E) fails E {
-  root = @into_tree()
-  var finger = Finger<T>.new(), done = 0
-  while done < @size() {
-    chunk = finger.seek(root, done)
-    for item in chunk.items { visit(item) }
-    done = chunk.end()
-  }
+  @each_run(run => {
+    for item in run { visit(item) }
+    true
+  })
 }
 
 // Combines the items from first to last. Each call of `combine` gets what the one before returned.
@@ -27,14 +31,22 @@ pub fn Vector.fold<T: Owned + Copy, A: Owned, E>(
   take initial: A,
   combine: fn(take A, T) -> A fails E,
 ) -> A fails E {
-  root = @into_tree()
-  var finger = Finger<T>.new(), done = 0, total = initial
-  while done < @size() {
-    chunk = finger.seek(root, done)
-    for item in chunk.items { total = combine(total, item) }
-    done = chunk.end()
-  }
+  var total: A? = some(initial)
+  @each_run(run => {
+    total = some(fold_run(run, total.take() else panic("each run leaves a total"), combine))
+    true
+  })
 
+  total else panic("each run leaves a total")
+}
+
+simd fn fold_run<T, A: Owned, E>(
+  run: [T],
+  take initial: A,
+  combine: fn(take A, T) -> A fails E,
+) -> A fails E {
+  var total = initial
+  for item in run { total = combine(total, item) }
   total
 }
 
@@ -43,9 +55,11 @@ pub fn Vector.map<T: Owned + Copy, U: Owned + Copy, E>(
   self,
   convert: fn(T) -> U fails E,
 ) -> Vector<U> fails E {
-  var builder = Builder<U>.new()
-  @each(item => builder.push(convert(item)))
-  builder.finish()
+  vector_of(@into_tree().map_runs(run => map_run(run, convert)))
+}
+
+simd fn map_run<T, U, E>(run: [T], convert: fn(T) -> U fails E) -> List<U> fails E {
+  run.map(convert)
 }
 
 // Returns a vector of the items that pass a test.
@@ -57,12 +71,19 @@ pub fn Vector.filter<T: Owned + Copy, E>(self, keep: fn(T) -> Bool fails E) -> V
 
 // Returns the position of the first item that passes a test, and tests none after it.
 pub fn Vector.find_where<T: Owned + Copy, E>(self, matches: fn(T) -> Bool fails E) -> Int? fails E {
-  root = @into_tree()
-  var finger = Finger<T>.new(), done = 0
-  while done < @size() {
-    chunk = finger.seek(root, done)
-    if chunk.items.find_where(matches) is some(at) { return done + at }
-    done = chunk.end()
+  var skipped = 0
+  @each_run(run => {
+    found = find_in_run(run, matches)
+    skipped += found else run.size
+    found is none
+  })
+
+  if skipped < @size { skipped } else { none }
+}
+
+simd fn find_in_run<T, E>(run: [T], matches: fn(T) -> Bool fails E) -> Int? fails E {
+  for at, item in run {
+    if matches(item) { return at }
   }
 
   none
