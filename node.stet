@@ -26,7 +26,7 @@ internal const max_leaf_width = 4096
 // ones are cheap to copy, which matters when items are large. Generic code can't ask how large an
 // item is, but only small ones fit in memory by the million, so the width goes by their number.
 internal fn leaf_width_for(size: Int) -> Int {
-  (1 << (size >> 14).bit_width()).clamp(max_width, max_leaf_width)
+  (1 << (size >> 13).bit_width()).clamp(max_width, max_leaf_width)
 }
 
 internal type Node<T: Owned + Copy> = leaf(Frozen<List<T>>) | branch(Frozen<Branch<T>>)
@@ -76,7 +76,7 @@ internal spec fn is_root<T: Owned + Copy>(node: Node<T>) -> Bool {
 internal fn leaf_of<T: Owned + Copy>(take items: List<T>) -> Node<T> { :leaf(Frozen.of(items)) }
 
 internal fn branch_of<T: Owned + Copy>(take row: Row<T>) -> Node<T> {
-  :branch(Frozen.of(Branch { size: row.size(), inverse_radix: inverse_radix(row.ends), row }))
+  :branch(Frozen.of(Branch { size: row.size(), inverse_radix: inverse_radix(row.starts), row }))
 }
 
 // These two open a node to edit it. They copy its entries only if another version shares them.
@@ -90,9 +90,21 @@ internal fn Node.into_row(take self) -> Row<T> {
   branch.into_owned().row
 }
 
-fn inverse_radix(ends: [Int]) -> u64 {
-  if ends.size < 2 { return 0 }
-  u64.max_value() / u64(max(ends[ends.size - 2] / (ends.size - 1), 1))
+// Edits a branch's row in place, after copying it if another version shares it.
+internal inline fn edit_row<T: Owned + Copy>(
+  edit branch: Frozen<Branch<T>>,
+  change: nonblocking fn(edit Row<T>),
+) {
+  branch.edit_value(it => {
+    change(edit it.row)
+    it.size = it.row.size()
+    it.inverse_radix = inverse_radix(it.row.starts)
+  })
+}
+
+fn inverse_radix(starts: [Int]) -> u64 {
+  last = starts.size - 2
+  if last < 1 { 0 } else { u64.max_value() / u64(max(starts[last] / last, 1)) }
 }
 
 // The number of items below this node.
@@ -132,18 +144,19 @@ internal fn Branch.locate(self, at: Int) -> (Int, Int) {
   claim 0 <= result.0 < @row.children.size and 0 <= result.1 < @row.children[result.0].items().size
   claim at == items_of(@row.children[..result.0]).size + result.1
 
+  starts = @row.starts
   var slot = @likely_slot(at)
-  while @row.ends[slot] <= at { slot += 1 }
 
-  while slot > 0 and @row.ends[slot - 1] > at { slot -= 1 }
+  while starts[slot + 1] <= at { slot += 1 }
+  while starts[slot] > at { slot -= 1 }
 
-  (slot, at - @row.start_of(slot))
+  (slot, at - starts[slot])
 }
 
 // Divides a position by the radix. That's the right slot if the children before the last have one
 // size, and is usually next to it if they don't.
 internal fn Branch.likely_slot(self, at: Int) -> Int {
-  min(Int(u64(at + 1).mul_high(@inverse_radix)), @row.ends.size - 1)
+  min(Int(u64(at + 1).mul_high(@inverse_radix)), @row.starts.size - 2)
 }
 
 // Like `locate`, but for the gap before a position, which may also be the end of the branch.
@@ -222,8 +235,8 @@ internal fn Node.all_runs<T: Owned + Copy, E>(
     :branch(branch) => {
       row = branch.row
       for slot in branch.locate(start).0..=branch.locate(end - 1).0 {
-        before = row.start_of(slot)
-        (from, to) = (max(start, before) - before, min(end, row.ends[slot]) - before)
+        before = row.starts[slot]
+        (from, to) = (max(start, before) - before, min(end, row.starts[slot + 1]) - before)
         row.prefetch(slot + 1)
         if not row.children[slot].all_runs(from, to, visit) { return false }
       }

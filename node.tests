@@ -26,6 +26,6 @@ test "the radix alone finds a position if the children before the last have one 
 }
 
 test "leaves widen as a vector grows, up to a limit" {
-  sizes = [0, 500_000, 2_000_000, 5_000_000, 250_000_000, 1 << 48]
-  expect sizes.map(leaf_width_for) == [32, 32, 128, 512, 4096, 4096]
+  sizes = [0, 250_000, 2_000_000, 5_000_000, 250_000_000, 1 << 48]
+  expect sizes.map(leaf_width_for) == [32, 32, 256, 1024, 4096, 4096]
 }

@@ -6,37 +6,33 @@ import ./seam
 internal type Row<T: Owned + Copy> {
   // The height of the children.
   internal readonly level: Int,
-  internal readonly children: List<Node<T>> = [],
+  internal readonly children: List<Node<T>>,
 
-  // How many items there are up to the end of each child.
-  internal readonly ends: List<Int> = [],
+  // How many items there are before each child, and then how many there are in all.
+  internal readonly starts: List<Int>,
 }
   claim @level >= 0 and every child in @children { child.height() == @level }
-  claim are_ends(@ends, @children)
+  claim are_starts(@starts, @children)
 
-spec fn are_ends<T: Owned + Copy>(ends: [Int], children: [Node<T>]) -> Bool {
-  ends.size == children.size
-    and every slot, end in ends { end == items_of(children[..slot + 1]).size }
+spec fn are_starts<T: Owned + Copy>(starts: [Int], children: [Node<T>]) -> Bool {
+  starts.size == children.size + 1
+    and every slot, start in starts { start == items_of(children[..slot]).size }
 }
 
 internal spec fn Row.items(self) -> [T] { items_of(@children) }
 
 // Returns an empty row with room for some children.
 internal fn Row.new(level: Int, room: Int) -> Row<T> {
-  var row = Row<T> { level }
-  row.children.reserve_exact(room)
-  row.ends.reserve_exact(room)
-  row
+  var children = List<Node<T>>(), starts = List<Int>()
+  children.reserve_exact(room)
+  starts.reserve_exact(room + 1)
+  starts.push(0)
+  Row { level, children, starts }
 }
 
 internal fn Row.width(self) -> Int { @children.size }
 
-// The number of items before a child, or in all of them if `slot` is the width.
-internal fn Row.start_of(self, slot: Int) -> Int {
-  if slot == 0 { 0 } else { @ends[slot - 1] }
-}
-
-internal fn Row.size(self) -> Int { @start_of(@width()) }
+internal fn Row.size(self) -> Int { @starts[@starts.size - 1] }
 
 internal fn Row.into_children(take self) -> List<Node<T>> { @children }
 
@@ -48,50 +44,50 @@ internal fn Row.prefetch(self, slot: Int) {
 }
 
 internal fn Row.push(edit self, take child: Node<T>) {
-  @ends.push(@size() + child.size())
+  @starts.push(@size() + child.size())
   @children.push(child)
 }
 
 internal fn Row.insert(edit self, slot: Int, take child: Node<T>) {
-  @ends.insert(slot, @start_of(slot))
-  shift(edit @ends[slot..], child.size())
+  @starts.insert(slot + 1, @starts[slot])
+  shift(edit @starts[slot + 1..], child.size())
   @children.insert(slot, child)
 }
 
 internal fn Row.remove(edit self, slot: Int) -> Node<T> {
-  child = @children.remove(slot)
-  @ends.remove(slot)
-  shift(edit @ends[slot..], -child.size())
-  child
+  count = @starts.remove(slot + 1) - @starts[slot]
+  shift(edit @starts[slot + 1..], -count)
+  @children.remove(slot)
 }
 
 internal fn Row.remove_range(edit self, start: Int, end: Int) {
-  count = @start_of(end) - @start_of(start)
+  count = @starts[end] - @starts[start]
+  @starts.remove_range(start + 1, end + 1)
+  shift(edit @starts[start + 1..], -count)
   @children.remove_range(start, end)
-  @ends.remove_range(start, end)
-  shift(edit @ends[start..], -count)
 }
 
 // Adds a range of another row's children, which are then shared.
 internal fn Row.extend(edit self, other: Row<T>, start: Int, end: Int) {
-  (width, offset) = (@width(), @size() - other.start_of(start))
+  offset = @size() - other.starts[start]
+  @starts.extend(other.starts[start + 1..=end])
+  shift(edit @starts[@width() + 1..], offset)
   @children.extend(other.children[start..end])
-  @ends.extend(other.ends[start..end])
-  shift(edit @ends[width..], offset)
 }
 
 internal fn Row.append(edit self, take other: Row<T>) {
-  (width, offset) = (@width(), @size())
-  @ends.extend(other.ends)
-  shift(edit @ends[width..], offset)
+  offset = @size()
+  @starts.extend(other.starts[1..])
+  shift(edit @starts[@width() + 1..], offset)
   @children.append(other.children)
 }
 
 // Removes and returns the children from a slot on.
 internal fn Row.split_off(edit self, slot: Int) -> Row<T> {
-  var ends = @ends.split_off(slot)
-  shift(edit ends, -@start_of(slot))
-  Row { level: @level, children: @children.split_off(slot), ends }
+  var starts = copy @starts[slot..]
+  shift(edit starts, -@starts[slot])
+  @starts.truncate(slot + 1)
+  Row { level: @level, children: @children.split_off(slot), starts }
 }
 
 // Exchanges an item with the one at a position in a child.
@@ -108,15 +104,10 @@ internal fn Row.replace_in(
   take items: List<T>,
   leaf_width: Int,
 ) {
-  shift(edit @ends[slot..], items.size - (end - start))
-
-  // The child is moved out and back. Assigning to it in place would share it during the call, and
-  // so copy everything on the way down.
-  child = seam.replaced(@children.swap_remove(slot), start, end, items, leaf_width)
-  @children.push(child)
-  @children.swap(slot, @children.size - 1)
+  shift(edit @starts[slot + 1..], items.size - (end - start))
+  seam.replace_in(edit @children[slot], start, end, items, leaf_width)
 }
 
-fn shift(edit ends: [Int], by: Int) {
-  for edit end in ends { end += by }
+fn shift(edit starts: [Int], by: Int) {
+  for edit start in starts { start += by }
 }

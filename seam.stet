@@ -4,7 +4,7 @@
 // A function that doesn't say that it returns a root keeps the height, and may return a node that's
 // too wide or too thin. Its caller mends that.
 import ./balance { mend, mend_pair, root_of }
-import ./node { Node, branch_of, leaf_of, leaf_width_for, max_leaf_width }
+import ./node { Node, branch_of, edit_row, leaf_of, leaf_width_for, max_leaf_width }
 import ./row { Row }
 
 // Returns the root of a tree in which the items from `start` up to `end` are replaced.
@@ -15,46 +15,43 @@ internal fn replace_range<T: Owned + Copy>(
   take items: List<T>,
 ) -> Node<T> {
   leaf_width = leaf_width_for(root.size() - (end - start) + items.size)
-  root_of(replaced(root, start, end, items, leaf_width), leaf_width)
+  var node = root
+  replace_in(edit node, start, end, items, leaf_width)
+  root_of(node, leaf_width)
 }
 
-internal fn replaced<T: Owned + Copy>(
-  take node: Node<T>,
+internal fn replace_in<T: Owned + Copy>(
+  edit node: Node<T>,
   start: Int,
   end: Int,
   take items: List<T>,
   leaf_width: Int,
-) -> Node<T> {
-  :branch(branch) = node else return replaced_in_leaf(node, start, end, items)
-  (first, from) = branch.locate_gap(start)
-  if end <= branch.row.ends[first] {
-    var row = node.into_row()
-    row.replace_in(first, from, from + end - start, items, leaf_width)
-    mend(edit row, first, leaf_width)
-    return branch_of(row)
+) {
+  match edit node {
+    :leaf(leaf) => if start == 0 and end == leaf.size {
+      leaf = Frozen.of(items)
+    } else {
+      leaf.edit_value(all => all.replace_range(start, end, items.take()))
+    }
+    :branch(branch) => {
+      (first, from) = branch.locate_gap(start)
+      if end <= branch.row.starts[first + 1] {
+        return edit_row(edit branch, row => {
+          row.replace_in(first, from, from + end - start, items.take(), leaf_width)
+          mend(edit row, first, leaf_width)
+        })
+      }
+
+      (last, last_removed) = branch.locate(end - 1)
+      edit_row(edit branch, row => {
+        row.replace_in(last, 0, last_removed + 1, [], leaf_width)
+        row.remove_range(first + 1, last)
+        row.replace_in(first, from, row.children[first].size(), items.take(), leaf_width)
+        mend_pair(edit row, first, :whole_seam, leaf_width)
+        mend(edit row, first, leaf_width)
+      })
+    }
   }
-
-  (last, last_removed) = branch.locate(end - 1)
-  var row = node.into_row()
-  row.replace_in(last, 0, last_removed + 1, [], leaf_width)
-  row.remove_range(first + 1, last)
-  row.replace_in(first, from, row.children[first].size(), items, leaf_width)
-  mend_pair(edit row, first, :whole_seam, leaf_width)
-  mend(edit row, first, leaf_width)
-  branch_of(row)
-}
-
-fn replaced_in_leaf<T: Owned + Copy>(
-  take leaf: Node<T>,
-  start: Int,
-  end: Int,
-  take items: List<T>,
-) -> Node<T> {
-  if start == 0 and end == leaf.width() { return leaf_of(items) }
-
-  var all = leaf.into_items()
-  all.replace_range(start, end, items)
-  leaf_of(all)
 }
 
 // Returns the roots of a tree of the items before a position, and of one of the rest.
@@ -84,7 +81,7 @@ fn cut<T: Owned + Copy>(take node: Node<T>, at: Int) -> (Node<T>, Node<T>) {
 internal fn slice<T: Owned + Copy>(node: Node<T>, start: Int, end: Int) -> Node<T> {
   if node is :branch(branch) {
     (slot, from) = branch.locate(start)
-    if end <= branch.row.ends[slot] {
+    if end <= branch.row.starts[slot + 1] {
       return slice(branch.row.children[slot], from, from + end - start)
     }
   }
