@@ -41,7 +41,7 @@ test "a join merges the leaves at its seam only if they fit in one" {
 }
 
 test "a leaf of any width becomes a balanced tree" {
-  items = numbers(0, each(0, 32, 33, 1000, 5000))
+  items = numbers(0, each(0, 32, 33, 1000, 5000, 100_000))
   root = root_of(leaf_of(items), 32)
   expect_balanced(root)
   expect listed(root) == items

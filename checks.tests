@@ -2,14 +2,14 @@
 import ./node { Node }
 
 // Sizes on both sides of each point where a leaf or a level fills up.
-pub const edge_sizes: List<Int> = [0, 1, 15, 16, 31, 32, 33, 47, 48, 64, 65, 1023, 1024, 1025, 1057]
+pub const edge_sizes: List<Int> = [0, 1, 15, 16, 31, 32, 33, 47, 48, 64, 65, 2047, 2048, 2049, 2081]
 
 pub fn numbers(start: Int, count: Int) -> List<Int> { List.filled_by(count, i => start + i) }
 
 // Expects leaves at one depth, nodes with at least 16 entries below the root, true sizes, and
 // that each child is found at its own positions.
 pub fn expect_balanced<T: Owned + Copy>(root: Node<T>) {
-  expect root.width() <= if root is :leaf(_) { 4096 } else { 32 }
+  expect root.width() <= if root is :leaf(_) { 8192 } else { 64 }
   :branch(branch) = root else return
   expect branch.row.children.size >= 2
   expect branch.size == branch.row.children.sum(child => child.size())

@@ -8,10 +8,10 @@ fn tree_of(start: Int, count: Int) -> Node<Int> {
 }
 
 test "a finger finds the leaf that has a position, from anywhere" (positions: List<u16>) {
-  root = seam.join(tree_of(0, 1500), tree_of(1500, 1500))
+  root = seam.join(tree_of(0, 3000), tree_of(3000, 3000))
   var finger = Finger<Int>.new()
   for position in positions {
-    at = Int(position) % 3000
+    at = Int(position) % 6000
     chunk = finger.seek(root, at)
     expect chunk.items[at - chunk.start] == at
   }
@@ -19,11 +19,11 @@ test "a finger finds the leaf that has a position, from anywhere" (positions: Li
 
 test "a finger climbs no higher than it has to" {
   var finger = Finger<Int>.new()
-  _ = finger.seek(tree_of(0, 4096), 1500)
+  _ = finger.seek(tree_of(0, 8192), 3000)
 
-  // With the root gone, the leaves from 1024 to 2047 can only be reached through their parent.
+  // With the root gone, the leaves from 2048 to 4095 can only be reached through their parent.
   finger.path[0].node = leaf_of([])
-  for at in numbers(1500, 548) + numbers(1024, 1024).reversed() {
+  for at in numbers(3000, 1096) + numbers(2048, 2048).reversed() {
     chunk = finger.seek(leaf_of([]), at)
     expect chunk.items[at - chunk.start] == at
   }

@@ -12,13 +12,14 @@ part proofs/node
 import ./row { Row }
 
 // The most children of a branch.
-internal const max_width = 32
+internal const max_width = 64
 
 // The fewest items or children of a node that has a sibling.
-internal const min_width = max_width / 2
+internal const min_width = 16
 
-// The most items in any leaf.
-internal const max_leaf_width = 4096
+// A leaf is meant to hold a number of items in this range, which `leaf_width_for` picks.
+internal const min_leaf_width = 2 * min_width
+internal const max_leaf_width = 8192
 
 // How many items a leaf should hold in a vector of some size.
 //
@@ -26,7 +27,7 @@ internal const max_leaf_width = 4096
 // ones are cheap to copy, which matters when items are large. Generic code can't ask how large an
 // item is, but only small ones fit in memory by the million, so the width goes by their number.
 internal fn leaf_width_for(size: Int) -> Int {
-  (1 << (size >> 13).bit_width()).clamp(max_width, max_leaf_width)
+  (1 << (size >> 13).bit_width()).clamp(min_leaf_width, max_leaf_width)
 }
 
 internal type Node<T: Owned + Copy> = leaf(Frozen<List<T>>) | branch(Frozen<Branch<T>>)

@@ -10,7 +10,7 @@ part vector/builder, vector/cursor, vector/laws, vector/order, vector/traversal
 import ./draft { Draft }
 import ./finger { Chunk, Finger, is_part }
 import ./node {
-  Node, is_root, items_of, leaf_of, leaf_width_for, max_leaf_width, max_width, min_width,
+  Node, is_root, items_of, leaf_of, leaf_width_for, max_leaf_width, min_leaf_width, min_width,
   size_grows_with_height,
 }
 import ./pack

@@ -12,7 +12,7 @@ fn expect_holds(vector: Vector<Int>, items: [Int]) {
 }
 
 test "a vector holds the items that it was made of" {
-  items = numbers(0, each(edge_sizes + [32_768, 32_769]))
+  items = numbers(0, each(edge_sizes + [131_072, 131_073]))
   expect_holds(Vector.of(items), items)
 }
 
@@ -25,7 +25,7 @@ test "there's no item at a position that's out of range" {
 }
 
 test "joining two vectors gives the items of one and then the other" {
-  sizes = edge_sizes + [33_000]
+  sizes = edge_sizes + [132_000]
   left = numbers(0, each(sizes))
   right = numbers(left.size, each(sizes))
   joined = Vector.of(left).concat(Vector.of(right))
@@ -37,7 +37,7 @@ test "many small joins at either end keep the tree balanced" {
   piece_size = each(1, 17, 33)
   is_at_front = each(false, true)
   var vector = Vector<Int>.new(), items = List<Int>()
-  while items.size < 2000 {
+  while items.size < 4000 {
     piece = numbers(items.size, piece_size)
     vector = if is_at_front {
       Vector.of(piece).concat(vector)
@@ -74,7 +74,7 @@ fn pushed(items: [Int]) -> Vector<Int> {
 }
 
 test "splitting anywhere and joining the halves restores the items" {
-  items = numbers(0, each(0, 3, 70, 1100))
+  items = numbers(0, each(0, 3, 70, 2100))
   vector = pushed(items)
   for at in 0..=items.size {
     (left, right) = vector.split(at)
@@ -85,7 +85,7 @@ test "splitting anywhere and joining the halves restores the items" {
 }
 
 test "an item can be inserted or removed anywhere" {
-  items = numbers(0, each(0, 3, 70, 1029))
+  items = numbers(0, each(0, 3, 70, 2053))
   vector = pushed(items)
   for at in 0..=items.size {
     longer = vector.insert(at, -1)
@@ -100,8 +100,8 @@ test "an item can be inserted or removed anywhere" {
 }
 
 test "a range can be sliced out or replaced" {
-  items = numbers(0, 1100)
-  ends = [0, 1, 32, 500, 607, 608, 609, 1094, 1095, 1097, 1100]
+  items = numbers(0, 2100)
+  ends = [0, 1, 32, 500, 1599, 1600, 1601, 2094, 2095, 2097, 2100]
   start = each(ends)
   end = each(ends.filter(end => end >= start))
   expect_holds(pushed(items).slice(start, end), items[start..end])
@@ -146,24 +146,24 @@ test "a refusal says what was wrong" {
 }
 
 test "setting an item changes only that item, and only in the new version" {
-  items = numbers(0, 1100)
+  items = numbers(0, 2100)
   vector = pushed(items[..500]).concat(pushed(items[500..]))
   for at in 0..items.size {
     expect vector.set(at, -1).list() == items[..at] + [-1] + items[at + 1..]
   }
 
   expect_holds(vector, items)
-  for at in [Int.min_value(), -1, 1100, Int.max_value()] {
-    expect vector.set(at, 0) fails OutOfRange { position: at, size: 1100 }
+  for at in [Int.min_value(), -1, 2100, Int.max_value()] {
+    expect vector.set(at, 0) fails OutOfRange { position: at, size: 2100 }
   }
 }
 
 test "every version that pushes and pops pass through is kept" {
   var versions: List<Vector<Int>> = [Vector.new()]
-  for n in 0..1200 { versions.push(versions[n].push(n)) }
+  for n in 0..2200 { versions.push(versions[n].push(n)) }
 
-  var vector = versions[1200]
-  for n in reverse 0..1200 {
+  var vector = versions[2200]
+  for n in reverse 0..2200 {
     (rest, last) = try vector.pop()
     expect last == n and rest.list() == numbers(0, n)
     expect_balanced(rest.root)
@@ -218,7 +218,7 @@ fn Version.after(self, step: Step, history: [Version], fresh: Int) -> Version {
   var vector = @vector, items = @items
   match step {
     :fresh(size) => {
-      items = numbers(fresh, size % 2500)
+      items = numbers(fresh, size % 5000)
       vector = Vector.of(items)
     }
     :go_back(pick) => return history[pick % history.size]
@@ -297,7 +297,7 @@ type Steps = List<Step> where it.size <= 12
 
 test "any series of edits agrees with a plain list, and leaves old versions alone" (steps: Steps) {
   var history: List<Version> = [
-    Version { vector: pushed(numbers(0, 1100)), items: numbers(0, 1100) },
+    Version { vector: pushed(numbers(0, 2100)), items: numbers(0, 2100) },
   ]
   for done, step in steps {
     history.push(history[done].after(step, history, (done + 1) * 10_000))
@@ -312,8 +312,8 @@ fn with_leaves_of(width: Int, items: [Int]) -> Vector<Int> {
 }
 
 test "a series of edits agrees with a plain list when the leaves are wide" (steps: Steps) {
-  items = numbers(0, 8192)
-  var history: List<Version> = [Version { vector: with_leaves_of(each(256, 4096), items), items }]
+  items = numbers(0, 16_384)
+  var history: List<Version> = [Version { vector: with_leaves_of(each(256, 8192), items), items }]
   for done, step in steps[..min(steps.size, 6)] {
     history.push(history[done].after(step, history, (done + 1) * 10_000))
   }
@@ -398,15 +398,15 @@ test "mapping, filtering and folding go through the items in order" {
 }
 
 test "a search finds the first match, and looks no further" {
-  vector = ragged(numbers(0, 1200))
-  for wanted in 0..=1200 {
+  vector = ragged(numbers(0, 2200))
+  for wanted in 0..=2200 {
     var tested = 0
     found = vector.find_where(n => {
       tested += 1
       n >= wanted
     })
 
-    expect found == (if wanted < 1200 { wanted } else { none }) and tested == min(wanted + 1, 1200)
+    expect found == (if wanted < 2200 { wanted } else { none }) and tested == min(wanted + 1, 2200)
     expect vector.partition_point(n => n < wanted) == wanted
   }
 }
@@ -586,7 +586,7 @@ fn press(key: Key, edit cursor: Cursor<Int>, edit caret: Caret, fresh: Int) {
 test "a cursor agrees with a caret in a plain list, and leaves old versions alone" (
   strokes: List<Stroke>,
 ) {
-  items = numbers(0, each(0, 70, 1200))
+  items = numbers(0, each(0, 70, 2200))
   var history: List<Version> = [Version { vector: ragged(items), items }]
   var caret = Caret { items, at: items.size / 2 }, cursor = history[0].vector.cursor(caret.at)
   for done, stroke in strokes {
@@ -625,12 +625,12 @@ test "pops and pushes keep the size tables of a ragged tree right" {
   }
 }
 
-// The longest vector has ten levels, and a full branch takes under 1 KB.
+// The longest vector has nine levels, and a full branch takes under 1.7 KB.
 test "an edit of the longest vector copies only the nodes along its path or its seam" {
   vector = longest().slice(5, max_size - 100)
   at = each(0, 123_456_789_012_345, vector.size() - 1)
   expect sim.bytes_allocated(() => _ = vector.get(at)) == 0
-  expect sim.bytes_allocated(() => _ = vector.set(at, 0)) < 10_000
+  expect sim.bytes_allocated(() => _ = vector.set(at, 0)) < 15_000
   expect sim.bytes_allocated(() => _ = vector.insert(at, 0)) < 30_000
   expect sim.bytes_allocated(() => _ = vector.split(at)) < 60_000
 

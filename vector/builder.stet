@@ -8,13 +8,13 @@ pub type Builder<T: Owned + Copy> {
 
   // The leaf that's being filled, and how many items it will have.
   pending: List<T> = [],
-  leaf_width: Int = max_width,
+  leaf_width: Int = min_leaf_width,
 }
   claim every leaf in @full_leaves {
     leaf.height() == 0 and min_width <= leaf.width() <= max_leaf_width
   }
   claim @size_of_full == items_of(@full_leaves).size
-  claim @pending.size <= @leaf_width and max_width <= @leaf_width <= max_leaf_width
+  claim @pending.size <= @leaf_width and min_leaf_width <= @leaf_width <= max_leaf_width
 
 // The items that have been added so far.
 pub spec fn Builder.items(self) -> [T] { items_of(@full_leaves) + @pending }
