@@ -51,7 +51,7 @@ internal fn Finger.seek(edit self, root: Node<T>, at: Int) -> Chunk<T> {
       :leaf(items) => return Chunk { items, start: frame.start }
       :branch(branch) => {
         (slot, within) = branch.locate(at - frame.start)
-        branch.row.prefetch(slot + 1)
+        branch.row.prefetch_after(slot)
         child = Frame { node: branch.row.children[slot], start: at - within }
         proof items_around(branch.row.children, slot)
         @path.push(replace(edit frame, child))

@@ -238,7 +238,7 @@ internal fn Node.all_runs<T: Owned + Copy, E>(
       for slot in branch.locate(start).0..=branch.locate(end - 1).0 {
         before = row.starts[slot]
         (from, to) = (max(start, before) - before, min(end, row.starts[slot + 1]) - before)
-        row.prefetch(slot + 1)
+        row.prefetch_after(slot)
         if not row.children[slot].all_runs(from, to, visit) { return false }
       }
 
@@ -257,7 +257,7 @@ internal fn Node.map_runs<T: Owned + Copy, U: Owned + Copy, E>(
     :branch(branch) => {
       var row = Row<U>.new(branch.row.level, branch.row.width())
       for slot, child in branch.row.children {
-        branch.row.prefetch(slot + 1)
+        branch.row.prefetch_after(slot)
         row.push(child.map_runs(convert))
       }
 

@@ -174,16 +174,10 @@ pub fn Vector.push(take self, take item: T) -> Vector<T> fails TooLong {
 
   check_size(@size() + 1)
   has_room = @patch_end() == @size and @patch.size < max_tail
-  vector = if has_room { self } else { @with_room() }
-  var tail = vector.patch.into_owned()
-  tail.push(item)
-  Vector {
-    root: vector.root,
-    start: vector.start,
-    end: vector.end,
-    size: vector.size + 1,
-    patch: Frozen.of(tail),
-  }
+  var vector = if has_room { self } else { @with_room() }, spare = some(item)
+  vector.patch.edit_value(tail => if spare.take() is some(it) { tail.push(it) })
+  vector.size += 1
+  vector
 }
 
 // Empties the patch, and moves it to the end.
@@ -199,19 +193,10 @@ pub fn Vector.pop(take self) -> (Vector<T>, T)? {
   claim if result is some((rest, last)) { identical(rest.items() + [last], @items()) }
 
   has_tail = @patch_end() == @size and not @patch.is_empty()
-  vector = if has_tail { self } else { @with_last_items() }
-  var tail = vector.patch.into_owned()
-  item = try tail.pop()
-  (
-    Vector {
-      root: vector.root,
-      start: vector.start,
-      end: vector.end,
-      size: vector.size - 1,
-      patch: Frozen.of(tail),
-    },
-    item,
-  )
+  var vector = if has_tail { self } else { @with_last_items() }
+  item = try vector.patch.edit_value(tail => tail.pop())
+  vector.size -= 1
+  (vector, item)
 }
 
 // Moves the last few items into the patch.

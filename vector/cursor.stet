@@ -133,6 +133,12 @@ pub Cursor<T> is Iterator {
     spec at = (old self).gap()
     claim identical(result, @items().get(at)) and @has_moved(old self, min(at + 1, @items().size))
 
+    // Most steps are in a shared window, so they get a path of their own with fewer tests.
+    if @window is :shared(items) and @offset < items.size {
+      @offset += 1
+      return items[@offset - 1]
+    }
+
     if not @reach_next() { return none }
     @offset += 1
     @window.items()[@offset - 1]
