@@ -31,7 +31,12 @@ internal fn replace_in<T: Owned + Copy>(
     :leaf(leaf) => if start == 0 and end == leaf.size {
       leaf = Frozen.of(items)
     } else {
-      leaf.edit_value(all => all.replace_range(start, end, items.take()))
+      leaf.edit_value(all => {
+        all.replace_range(start, end, items.take())
+
+        // A small removal leaves its room for the next insert.
+        if end - start > all.size / 4 { all.shrink_to_fit() }
+      })
     }
     :branch(branch) => {
       (first, from) = branch.locate_gap(start)
@@ -64,6 +69,7 @@ fn cut<T: Owned + Copy>(take node: Node<T>, at: Int) -> (Node<T>, Node<T>) {
   :branch(branch) = node else {
     var items = node.into_items()
     rest = items.split_off(at)
+    items.shrink_to_fit()
     return (leaf_of(items), leaf_of(rest))
   }
 
