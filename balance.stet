@@ -2,7 +2,7 @@
 import ./node { Node, branch_of, leaf_of, min_width }
 import ./row { Row }
 
-// Which neighbors are merged. A join also merges the two leaves at its seam if they fit in one,
+// Which neighbors are merged. A join also merges the leaves around its seam where two fit in one,
 // or cutting and joining would leave ever smaller leaves.
 internal type Merging = if_thin | whole_seam
 
@@ -54,7 +54,16 @@ fn merged<T: Owned + Copy>(
 
   // allow(may-not-terminate): it goes one level down the tree each time, and a tree has at most 12.
   mend_pair(edit row, seam, merging, leaf_width)
+  if merging is :whole_seam and row.level == 0 { merge_leaves_around(edit row, seam, leaf_width) }
   branch_of(row)
+}
+
+// Merges the leaves at a seam with their other neighbors too, since a cut may have left them small.
+// It leaves enough of them that their parent doesn't become thin.
+fn merge_leaves_around<T: Owned + Copy>(edit row: Row<T>, seam: Int, leaf_width: Int) {
+  for slot in reverse max(seam - 1, 0)..seam + 2 {
+    if row.width() > max(slot + 1, min_width) { mend_pair(edit row, slot, :whole_seam, leaf_width) }
+  }
 }
 
 // Halves a child until its parts aren't too wide.

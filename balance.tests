@@ -34,10 +34,18 @@ test "mending reaches a thin only child" {
 test "a join merges the leaves at its seam only if they fit in one" {
   last = each(16, 17)
   var row = Row<Int>.new(1, 2)
-  row.push(branch_of(leaves(0, List.filled(16, last))))
-  row.push(branch_of(leaves(16 * last, List.filled(16, 16))))
+  row.push(branch_of(leaves(0, List.filled(15, 32) + [last])))
+  row.push(branch_of(leaves(480 + last, [16] + List.filled(15, 32))))
   mend_pair(edit row, 0, :whole_seam, 32)
   expect leaf_widths(branch_of(row)).size == if last == 16 { 31 } else { 32 }
+}
+
+test "a join merges a small leaf at its seam with the leaf behind it" {
+  var row = Row<Int>.new(1, 2)
+  row.push(branch_of(leaves(0, List.filled(16, 16))))
+  row.push(branch_of(leaves(256, List.filled(16, 32))))
+  mend_pair(edit row, 0, :whole_seam, 32)
+  expect leaf_widths(branch_of(row)) == List.filled(14, 16) + List.filled(17, 32)
 }
 
 test "a leaf of any width becomes a balanced tree" {
