@@ -2,7 +2,7 @@ import ./checks { expect_balanced, leaf_widths, numbers }
 
 // Returns a row of leaves whose items count up from `start`.
 fn leaves(start: Int, widths: [Int]) -> Row<Int> {
-  var row = Row<Int>.new(0, widths.size)
+  var row = Row<Int>.new(1, widths.size)
   for width in widths { row.push(leaf_of(numbers(start + row.size(), width))) }
   row
 }
@@ -24,7 +24,7 @@ test "mending leaves no child too thin or too wide" (width: u8) {
 }
 
 test "mending reaches a thin only child" {
-  var row = Row<Int>.new(1, 2)
+  var row = Row<Int>.new(2, 2)
   row.push(branch_of(leaves(0, [3])))
   row.push(branch_of(leaves(3, List.filled(20, 32))))
   mend(edit row, 0, 32)
@@ -33,7 +33,7 @@ test "mending reaches a thin only child" {
 
 test "a join merges the leaves at its seam only if they fit in one" {
   last = each(16, 17)
-  var row = Row<Int>.new(1, 2)
+  var row = Row<Int>.new(2, 2)
   row.push(branch_of(leaves(0, List.filled(15, 32) + [last])))
   row.push(branch_of(leaves(480 + last, [16] + List.filled(15, 32))))
   mend_pair(edit row, 0, :whole_seam, 32)
@@ -41,7 +41,7 @@ test "a join merges the leaves at its seam only if they fit in one" {
 }
 
 test "a join merges a small leaf at its seam with the leaf behind it" {
-  var row = Row<Int>.new(1, 2)
+  var row = Row<Int>.new(2, 2)
   row.push(branch_of(leaves(0, List.filled(16, 16))))
   row.push(branch_of(leaves(256, List.filled(16, 32))))
   mend_pair(edit row, 0, :whole_seam, 32)

@@ -13,9 +13,17 @@ internal spec fn Draft.is_of(self, original: [T]) -> Bool {
     and identical(@items[@items.size - @same_after..], original[original.size - @same_after..])
 }
 
+// The draft counts no more items as unchanged than an earlier one did, and those are the same.
+internal spec fn Draft.keeps(self, earlier: Draft<T>) -> Bool {
+  @same_before <= earlier.same_before
+    and @same_after <= earlier.same_after
+    and @is_of(earlier.items)
+}
+
 // Starts a draft whose first edit will be next to the gap `at`.
 internal fn Draft.of(original: [T], at: Int) -> Draft<T> {
   proved require 0 <= at <= original.size
+  claim identical(result.items, original) and result.is_of(original)
 
   Draft { items: original, same_before: at, same_after: original.size - at }
 }
@@ -24,22 +32,34 @@ internal fn Draft.of(original: [T], at: Int) -> Draft<T> {
 internal fn Draft.changed(self) -> [T] { @items[@same_before..@items.size - @same_after] }
 
 internal fn Draft.set(edit self, at: Int, take item: T) {
+  proved require 0 <= at < @items.size
+  claim identical(@items, (old @items).with_item_at(at, item)) and @keeps(old self)
+
   @mark(at, at + 1)
   @items[at] = item
 }
 
 internal fn Draft.insert(edit self, at: Int, take item: T) {
+  proved require 0 <= at <= @items.size
+  claim identical(@items, (old @items)[..at] + [item] + (old @items)[at..]) and @keeps(old self)
+
   @mark(at, at)
   @items.insert(at, item)
 }
 
 internal fn Draft.remove(edit self, at: Int) -> T {
+  proved require 0 <= at < @items.size
+  claim identical(@items, (old @items).without(at)) and @keeps(old self)
+  claim identical(result, (old @items)[at])
+
   @mark(at, at + 1)
   @items.remove(at)
 }
 
 // Counts the items from `start` up to `end` as changed.
 fn Draft.mark(edit self, start: Int, end: Int) {
+  proved require 0 <= start <= end <= @items.size
+
   @same_before = min(@same_before, start)
   @same_after = min(@same_after, @items.size - end)
 }

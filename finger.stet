@@ -9,11 +9,6 @@ internal data Chunk<T: Owned + Copy> { items: Frozen<List<T>>, start: Int }
 
 internal fn Chunk.end(self) -> Int { @start + @items.size }
 
-// Returns the items from one position up to another, both of which have to be in the chunk.
-internal fn Chunk.between(self, start: Int, end: Int) -> [T] {
-  @items[start - @start..end - @start]
-}
-
 // A node, and the position of its first item.
 type Frame<T: Owned + Copy> { node: Node<T>, start: Int }
 

@@ -1,6 +1,6 @@
 // The nodes of a relaxed radix balanced tree, and how a position is found in one.
 //
-// All leaves are at the same depth, and a node that has a sibling is at least half full. An only
+// All leaves are at the same depth, and a node that has a sibling has at least 16 entries. An only
 // child may be thinner. That lets a cut or a join pass a few items up through any number of levels,
 // until there's a sibling to merge them with or they become the root.
 //
@@ -9,7 +9,7 @@
 
 part proofs/node
 
-import ./row { Row }
+import ./row { Row, child_replaced, starts_add_up }
 
 // The most children of a branch.
 internal const max_width = 64
@@ -27,8 +27,12 @@ internal const max_leaf_width = 8192
 // ones are cheap to copy, which matters when items are large. Generic code can't ask how large an
 // item is, but only small ones fit in memory by the million, so the width goes by their number.
 internal fn leaf_width_for(size: Int) -> Int {
+  claim is_leaf_width(result)
+
   (1 << (size >> 13).bit_width()).clamp(min_leaf_width, max_leaf_width)
 }
+
+internal spec fn is_leaf_width(width: Int) -> Bool { min_leaf_width <= width <= max_leaf_width }
 
 internal type Node<T: Owned + Copy> = leaf(Frozen<List<T>>) | branch(Frozen<Branch<T>>)
 
@@ -42,7 +46,7 @@ internal type Branch<T: Owned + Copy> {
   inverse_radix: u64,
 }
   claim @row.children.size >= 1 and @size == @row.items().size
-  claim are_narrow(@row.children) and are_mended(@row.children)
+  claim are_mended(@row.children)
 
 // The items below a node, in order. Every claim about contents comes down to this.
 internal spec fn Node.items(self) -> [T] {
@@ -56,37 +60,58 @@ internal spec fn items_of<T: Owned + Copy>(nodes: [Node<T>]) -> [T] {
   nodes.flat_map(node => node.items())
 }
 
-internal spec fn are_narrow<T: Owned + Copy>(nodes: [Node<T>]) -> Bool {
-  every node in nodes { node.width() <= node.room(max_leaf_width) }
-}
+internal fn Node.is_narrow(self) -> Bool { @width() <= @room(max_leaf_width) }
 
-internal spec fn are_half_full<T: Owned + Copy>(nodes: [Node<T>]) -> Bool {
-  every node in nodes { node.width() >= min_width }
-}
+// The node is neither too thin nor too wide to have siblings.
+internal fn Node.is_fit(self) -> Bool { @width() >= min_width and @is_narrow() }
 
-// Each node is at least half full, unless it's alone.
+// Each node is fit, except that an only child may be thin.
 internal spec fn are_mended<T: Owned + Copy>(nodes: [Node<T>]) -> Bool {
-  nodes.size <= 1 or are_half_full(nodes)
+  every node in nodes {
+    node.is_narrow() and (nodes.size == 1 or node.width() >= min_width)
+  }
+}
+
+// Each node is fit, except perhaps those from `start` up to `end`.
+internal spec fn are_fit_outside<T: Owned + Copy>(nodes: [Node<T>], start: Int, end: Int) -> Bool {
+  every slot, node in nodes { start <= slot < end or node.is_fit() }
 }
 
 // A root can be thin, but it doesn't waste a level on an only child.
 internal spec fn is_root<T: Owned + Copy>(node: Node<T>) -> Bool {
-  node.width() <= node.room(max_leaf_width) and (node.height() == 0 or node.width() >= 2)
+  node.is_narrow() and (node.height() == 0 or node.width() >= 2)
+}
+
+// The items of the last leaf below a node.
+internal spec fn Node.last_items(self) -> [T] {
+  match self {
+    :leaf(items) => items.value
+    :branch(branch) => branch.row.children[branch.row.children.size - 1].last_items()
+  }
 }
 
 internal fn leaf_of<T: Owned + Copy>(take items: List<T>) -> Node<T> { :leaf(Frozen.of(items)) }
 
 internal fn branch_of<T: Owned + Copy>(take row: Row<T>) -> Node<T> {
+  proved require row.children.size >= 1, are_mended(row.children)
+  claim result is :branch(branch) and identical(branch.row, row)
+
   :branch(Frozen.of(Branch { size: row.size(), inverse_radix: inverse_radix(row.starts), row }))
 }
 
 // These two open a node to edit it. They copy its entries only if another version shares them.
 internal fn Node.into_items(take self) -> List<T> {
+  proved require @height() == 0
+  claim identical(result, @items()) and result.size == @width()
+
   :leaf(items) = take self else panic("it's a leaf")
   items.into_owned()
 }
 
 internal fn Node.into_row(take self) -> Row<T> {
+  proved require @height() > 0
+  claim self is :branch(branch) and identical(result, branch.row)
+
   :branch(branch) = take self else panic("it's a branch")
   branch.into_owned().row
 }
@@ -122,7 +147,7 @@ internal fn Node.size(self) -> Int {
 internal fn Node.height(self) -> Int {
   match self {
     :leaf(_) => 0
-    :branch(branch) => branch.row.level + 1
+    :branch(branch) => branch.row.height
   }
 }
 
@@ -143,14 +168,19 @@ internal fn Node.room(self, leaf_width: Int) -> Int {
 internal fn Branch.locate(self, at: Int) -> (Int, Int) {
   proved require 0 <= at < @size
   claim 0 <= result.0 < @row.children.size and 0 <= result.1 < @row.children[result.0].items().size
-  claim at == items_of(@row.children[..result.0]).size + result.1
+  claim at - result.1 == @row.starts[result.0] == items_of(@row.children[..result.0]).size
 
   starts = @row.starts
   var slot = @likely_slot(at)
-
   while starts[slot + 1] <= at { slot += 1 }
-  while starts[slot] > at { slot -= 1 }
 
+  while starts[slot] > at {
+    invariant at < starts[slot + 1]
+
+    slot -= 1
+  }
+
+  proof starts_add_up(@row, slot)
   (slot, at - starts[slot])
 }
 
@@ -164,9 +194,11 @@ internal fn Branch.likely_slot(self, at: Int) -> Int {
 internal fn Branch.locate_gap(self, at: Int) -> (Int, Int) {
   proved require 0 <= at <= @size
   claim 0 <= result.0 < @row.children.size and 0 <= result.1 <= @row.children[result.0].items().size
-  claim at == items_of(@row.children[..result.0]).size + result.1
+  claim at - result.1 == @row.starts[result.0] == items_of(@row.children[..result.0]).size
 
   last = @row.children.size - 1
+  proof starts_add_up(@row, last)
+  proof items_around(@row.children, last)
   if at == @size { (last, @row.children[last].size()) } else { @locate(at) }
 }
 
@@ -194,12 +226,18 @@ internal fn Node.exchange(edit self, at: Int, edit item: T) {
     :leaf(leaf) => leaf.edit_value(items => swap(edit items[at], edit item))
     :branch(branch) => {
       (slot, within) = branch.locate(at)
-      branch.edit_value(it => it.row.exchange(slot, within, edit item))
+      spec before = branch.row
+      branch.edit_value(it => {
+        it.row.exchange(slot, within, edit item)
+        proof child_replaced(before, it.row, slot)
+      })
     }
   }
 }
 
 internal fn Node.last_leaf(self) -> [T] {
+  claim identical(result, @last_items())
+
   match self {
     :leaf(items) => items.value
     :branch(branch) => branch.row.children[branch.row.width() - 1].last_leaf()
@@ -217,6 +255,7 @@ internal fn Node.move_items_to(take self, edit out: List<T>) {
   for slot, child in take children {
     invariant identical(out, old out + items_of(all[..slot]))
 
+    // allow(may-not-terminate): it goes one level down the tree each time.
     child.move_items_to(edit out)
   }
 }
@@ -229,6 +268,8 @@ internal fn Node.all_runs<T: Owned + Copy, E>(
   end: Int,
   visit: fn([T]) -> Bool fails E,
 ) -> Bool fails E {
+  proved require 0 <= start <= end <= @items().size
+
   if start == end { return true }
 
   match self {
@@ -247,21 +288,32 @@ internal fn Node.all_runs<T: Owned + Copy, E>(
   }
 }
 
-// Returns a tree of the same shape, of what `convert` makes of each leaf's items.
-internal fn Node.map_runs<T: Owned + Copy, U: Owned + Copy, E>(
+// Returns a tree of the same shape, of what `convert` makes of each item.
+internal fn Node.map<T: Owned + Copy, U: Owned + Copy, E>(
   self,
-  convert: fn([T]) -> List<U> fails E,
+  convert: fn(T) -> U fails E,
 ) -> Node<U> fails E {
+  claim if succeeds { result.height() == @height() and result.width() == @width() }
+
   match self {
-    :leaf(items) => leaf_of(convert(items.value))
+    :leaf(items) => leaf_of(map_run(items.value, convert))
     :branch(branch) => {
-      var row = Row<U>.new(branch.row.level, branch.row.width())
+      var row = Row<U>.new(branch.row.height, branch.row.width())
       for slot, child in branch.row.children {
+        invariant row.height == branch.row.height and row.children.size == slot
+        invariant every i, mapped in row.children {
+          mapped.width() == branch.row.children[i].width()
+        }
+
         branch.row.prefetch_after(slot)
-        row.push(child.map_runs(convert))
+        row.push(child.map(convert))
       }
 
       branch_of(row)
     }
   }
+}
+
+simd fn map_run<T, U, E>(run: [T], convert: fn(T) -> U fails E) -> List<U> fails E {
+  run.map(convert)
 }

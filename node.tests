@@ -4,7 +4,7 @@ type Width = Int where 16 <= it <= 32
 type Widths = List<Width> where 1 <= it.size <= 64
 
 fn branch_with(widths: [Int]) -> Frozen<Branch<Int>> {
-  var row = Row<Int>.new(0, widths.size)
+  var row = Row<Int>.new(1, widths.size)
   for width in widths { row.push(leaf_of(numbers(0, width))) }
   :branch(branch) = branch_of(row) else panic("it's a branch")
   branch

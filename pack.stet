@@ -1,18 +1,21 @@
 // Packs items into leaves, and nodes into branches, as densely as the rule on siblings allows.
 import ./node {
-  Node, are_half_full, are_mended, branch_of, items_of, leaf_of, leaf_width_for, max_width,
-  min_width,
+  Node, are_mended, branch_of, is_root, items_of, leaf_of, leaf_width_for, max_width, min_width,
 }
 import ./row { Row }
 
+spec fn are_level<T: Owned + Copy>(nodes: [Node<T>], height: Int) -> Bool {
+  every node in nodes { node.height() == height }
+}
+
 // How many of `count` entries go in the last node. It gets what's left when the others are full, or
-// borrows enough from the one before it to be half full.
+// borrows enough from the one before it not to be thin.
 fn last_width(count: Int, width: Int) -> Int { max((count - 1) % width + 1, min_width) }
 
 // It works from the end, where entries can be moved out of the list without copying them.
 fn groups<E: Owned + Copy>(take entries: List<E>, width: Int) -> List<List<E>> {
+  proved require width >= 2 * min_width
   claim identical(result.flat_map(group => group), entries)
-  claim result.size == entries.size.ceil_div(width)
   claim every group in result {
     1 <= group.size <= width and (result.size == 1 or group.size >= min_width)
   }
@@ -22,7 +25,7 @@ fn groups<E: Owned + Copy>(take entries: List<E>, width: Int) -> List<List<E>> {
   var groups = List<List<E>>(), rest = entries
   while rest.size > width {
     invariant identical(rest + groups.reversed().flat_map(group => group), old entries)
-    invariant groups.size + rest.size.ceil_div(width) == (old entries).size.ceil_div(width)
+    invariant rest.size >= 1 and (groups.size == 0 or rest.size >= min_width)
     invariant every group in groups { min_width <= group.size <= width }
 
     groups.push(rest.split_off(rest.size - last_width(rest.size, width)))
@@ -36,8 +39,7 @@ fn groups<E: Owned + Copy>(take entries: List<E>, width: Int) -> List<List<E>> {
 
 internal fn leaves_of<T: Owned + Copy>(take items: List<T>) -> List<Node<T>> {
   claim identical(items_of(result), items)
-  claim are_mended(result)
-  claim if items.size >= min_width { are_half_full(result) }
+  claim are_level(result, 0) and are_mended(result)
 
   var leaves = List<Node<T>>()
   width = leaf_width_for(items.size)
@@ -46,6 +48,7 @@ internal fn leaves_of<T: Owned + Copy>(take items: List<T>) -> List<Node<T>> {
   for done, run in take runs {
     invariant leaves.size == done
       and identical(items_of(leaves), all[..done].flat_map(group => group))
+    invariant every i, leaf in leaves { leaf.height() == 0 and leaf.width() == all[i].size }
 
     leaves.push(leaf_of(run))
   }
@@ -54,20 +57,66 @@ internal fn leaves_of<T: Owned + Copy>(take items: List<T>) -> List<Node<T>> {
 }
 
 fn parents_of<T: Owned + Copy>(take nodes: List<Node<T>>) -> List<Node<T>> {
+  proved require nodes.size >= 2, are_level(nodes, nodes[0].height()), are_mended(nodes)
+  claim identical(items_of(result), items_of(nodes))
+  claim are_level(result, nodes[0].height() + 1) and are_mended(result)
+  claim result.size != 1 or result[0].width() == nodes.size
+
   var parents = List<Node<T>>()
-  for group in take groups(nodes, max_width) {
-    var row = Row<T>.new(group[0].height(), group.size)
-    for child in take group { row.push(child) }
-    parents.push(branch_of(row))
+  runs = groups(nodes, max_width)
+  spec all = runs
+  for done, run in take runs {
+    invariant parents.size == done
+      and identical(items_of(parents), items_of(all[..done].flat_map(group => group)))
+    invariant every i, parent in parents {
+      parent.height() == (old nodes)[0].height() + 1 and parent.width() == all[i].size
+    }
+
+    proof group_is_part(all, done)
+    parents.push(branch_of(row_of(run)))
   }
 
   parents
 }
 
+fn row_of<T: Owned + Copy>(take children: List<Node<T>>) -> Row<T> {
+  proved require children.size >= 1, are_level(children, children[0].height())
+  claim result.height == children[0].height() + 1 and identical(result.children, children)
+
+  var row = Row<T>.new(children[0].height() + 1, children.size)
+  for done, child in take children {
+    invariant row.height == (old children)[0].height() + 1
+      and identical(row.children, (old children)[..done])
+
+    row.push(child)
+  }
+
+  row
+}
+
 // Puts leaves under one root, with no more levels than they need.
 internal fn tree_of<T: Owned + Copy>(take leaves: List<Node<T>>) -> Node<T> {
+  proved require are_level(leaves, 0), are_mended(leaves)
+  claim identical(result.items(), items_of(leaves)) and is_root(result)
+
   var level = leaves
-  while level.size > 1 { level = parents_of(level) }
+  while level.size > 1 {
+    invariant identical(items_of(level), items_of(old leaves)) and are_mended(level)
+    invariant level.size == 0 or are_level(level, level[0].height())
+    invariant level.size != 1 or is_root(level[0])
+
+    level = parents_of(level)
+  }
 
   level.pop() else leaf_of([])
+}
+
+proof fn group_is_part<E: Exact>(groups: [List<E>], at: Int) {
+  require 0 <= at < groups.size
+
+  spec all = groups.flat_map(group => group)
+  spec before = groups[..at].flat_map(group => group)
+  claim identical(groups[..at + 1].flat_map(group => group), before + groups[at])
+  claim before.size + groups[at].size <= all.size
+  claim every i, entry in groups[at] { identical(entry, all[before.size + i]) }
 }

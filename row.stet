@@ -1,38 +1,51 @@
 // The children of a branch, with their table of sizes. An edit takes the row out of a branch, moves
 // children around in it, and makes a branch of it again.
-import ./node { Node, items_of }
+part proofs/row
+
+import ./node { Node, is_leaf_width, items_around, items_of }
 import ./seam
 
 internal type Row<T: Owned + Copy> {
-  // The height of the children.
-  internal readonly level: Int,
+  // The height of the branch, which is one more than its children's.
+  internal readonly height: Int,
   internal readonly children: List<Node<T>>,
 
   // How many items there are before each child, and then how many there are in all.
   internal readonly starts: List<Int>,
 }
-  claim @level >= 0 and every child in @children { child.height() == @level }
-  claim are_starts(@starts, @children)
-
-spec fn are_starts<T: Owned + Copy>(starts: [Int], children: [Node<T>]) -> Bool {
-  starts.size == children.size + 1
-    and every slot, start in starts { start == items_of(children[..slot]).size }
-}
+  claim @height >= 1 and every child in @children { child.height() == @height - 1 }
+  claim @starts.size == @children.size + 1 and @starts[0] == 0
+  claim every slot, child in @children { @starts[slot + 1] == @starts[slot] + child.items().size }
 
 internal spec fn Row.items(self) -> [T] { items_of(@children) }
 
+// The row is the same as another, apart from the child in one slot.
+internal spec fn Row.differs_at(self, other: Row<T>, slot: Int) -> Bool {
+  @height == other.height
+    and @children.size == other.children.size
+    and every i, child in @children { i == slot or identical(child, other.children[i]) }
+}
+
 // Returns an empty row with room for some children.
-internal fn Row.new(level: Int, room: Int) -> Row<T> {
+internal fn Row.new(height: Int, room: Int) -> Row<T> {
+  proved require height >= 1
+  claim result.height == height and result.children.size == 0
+
   var children = List<Node<T>>(), starts = List<Int>()
   children.reserve_exact(room)
   starts.reserve_exact(room + 1)
   starts.push(0)
-  Row { level, children, starts }
+  Row { height, children, starts }
 }
 
 internal fn Row.width(self) -> Int { @children.size }
 
-internal fn Row.size(self) -> Int { @starts[@starts.size - 1] }
+internal fn Row.size(self) -> Int {
+  claim result == @items().size
+
+  proof starts_add_up(self, @children.size)
+  @starts[@starts.size - 1]
+}
 
 internal fn Row.into_children(take self) -> List<Node<T>> { @children }
 
@@ -45,23 +58,38 @@ internal fn Row.prefetch_after(self, slot: Int) {
 }
 
 internal fn Row.push(edit self, take child: Node<T>) {
+  proved require child.height() == @height - 1
+  claim @height == old @height and identical(@children, old @children + [child])
+
   @starts.push(@size() + child.size())
   @children.push(child)
 }
 
 internal fn Row.insert(edit self, slot: Int, take child: Node<T>) {
+  proved require child.height() == @height - 1, 0 <= slot <= @children.size
+  claim @height == old @height
+    and identical(@children, (old @children)[..slot] + [child] + (old @children)[slot..])
+
   @starts.insert(slot + 1, @starts[slot])
   shift(edit @starts[slot + 1..], child.size())
   @children.insert(slot, child)
 }
 
 internal fn Row.remove(edit self, slot: Int) -> Node<T> {
+  proved require 0 <= slot < @children.size
+  claim @height == old @height and identical(@children, (old @children).without(slot))
+  claim identical(result, (old @children)[slot])
+
   count = @starts.remove(slot + 1) - @starts[slot]
   shift(edit @starts[slot + 1..], -count)
   @children.remove(slot)
 }
 
 internal fn Row.remove_range(edit self, start: Int, end: Int) {
+  proved require 0 <= start <= end <= @children.size
+  claim @height == old @height
+    and identical(@children, (old @children)[..start] + (old @children)[end..])
+
   count = @starts[end] - @starts[start]
   @starts.remove_range(start + 1, end + 1)
   shift(edit @starts[start + 1..], -count)
@@ -70,29 +98,43 @@ internal fn Row.remove_range(edit self, start: Int, end: Int) {
 
 // Adds a range of another row's children, which are then shared.
 internal fn Row.extend(edit self, other: Row<T>, start: Int, end: Int) {
+  proved require other.height == @height, 0 <= start <= end <= other.children.size
+  claim @height == old @height and identical(@children, old @children + other.children[start..end])
+
   offset = @size() - other.starts[start]
   @starts.extend(other.starts[start + 1..=end])
-  shift(edit @starts[@width() + 1..], offset)
+  shift(edit @starts[@children.size + 1..], offset)
   @children.extend(other.children[start..end])
 }
 
 internal fn Row.append(edit self, take other: Row<T>) {
+  proved require other.height == @height
+  claim @height == old @height and identical(@children, old @children + other.children)
+
   offset = @size()
   @starts.extend(other.starts[1..])
-  shift(edit @starts[@width() + 1..], offset)
+  shift(edit @starts[@children.size + 1..], offset)
   @children.append(other.children)
 }
 
 // Removes and returns the children from a slot on.
 internal fn Row.split_off(edit self, slot: Int) -> Row<T> {
+  proved require 0 <= slot <= @children.size
+  claim @height == old @height and identical(@children, (old @children)[..slot])
+  claim result.height == @height and identical(result.children, (old @children)[slot..])
+
   var starts = copy @starts[slot..]
   shift(edit starts, -@starts[slot])
   @starts.truncate(slot + 1)
-  Row { level: @level, children: @children.split_off(slot), starts }
+  Row { height: @height, children: @children.split_off(slot), starts }
 }
 
 // Exchanges an item with the one at a position in a child.
 internal fn Row.exchange(edit self, slot: Int, at: Int, edit item: T) {
+  proved require 0 <= slot < @children.size, 0 <= at < @children[slot].items().size
+  claim @differs_at(old self, slot) and @children[slot].width() == (old @children)[slot].width()
+  claim identical(@children[slot].items(), (old @children)[slot].items().with_item_at(at, old item))
+
   @children[slot].exchange(at, edit item)
 }
 
@@ -105,10 +147,21 @@ internal fn Row.replace_in(
   take items: List<T>,
   leaf_width: Int,
 ) {
+  proved require 0 <= slot < @children.size, 0 <= start <= end <= @children[slot].items().size
+  proved require is_leaf_width(leaf_width)
+  spec before = (old @children)[slot].items()
+  claim @differs_at(old self, slot)
+  claim identical(@children[slot].items(), before[..start] + items + before[end..])
+
   shift(edit @starts[slot + 1..], items.size - (end - start))
+
+  // allow(may-not-terminate): it goes one level down the tree each time, and a tree has at most 12.
   seam.replace_in(edit @children[slot], start, end, items, leaf_width)
 }
 
 fn shift(edit starts: [Int], by: Int) {
+  claim starts.size == old starts.size
+  claim every i, start in starts { start == (old starts)[i] + by }
+
   for edit start in starts { start += by }
 }

@@ -10,8 +10,8 @@ part vector/builder, vector/cursor, vector/laws, vector/order, vector/traversal
 import ./draft { Draft }
 import ./finger { Chunk, Finger, is_part }
 import ./node {
-  Node, is_root, items_of, leaf_of, leaf_width_for, max_leaf_width, min_leaf_width, min_width,
-  size_grows_with_height,
+  Node, ends_with_last_items, is_root, items_around, items_of, leaf_of, leaf_width_for,
+  max_leaf_width, min_leaf_width, min_width, size_grows_with_height,
 }
 import ./pack
 import ./seam
@@ -57,6 +57,12 @@ pub type Vector<T: Owned + Copy> {
 }
   claim is_root(@root) and 0 <= @start <= @end <= @root.items().size
   claim @size == @root.items().size - (@end - @start) + @patch.size
+  claim @start == @end or is_shallow(@root.height(), @root.items().size - (@end - @start))
+
+// A tree of this height isn't too tall for this many items.
+spec fn is_shallow(height: Int, size: Int) -> Bool {
+  height <= 0 or size >= 2 * (1 << (4 * height))
+}
 
 // The most items that pushes and pops keep in the patch.
 const max_tail = 32
@@ -182,6 +188,10 @@ pub fn Vector.push(take self, take item: T) -> Vector<T> fails TooLong {
 
 // Empties the patch, and moves it to the end.
 fn Vector.with_room(take self) -> Vector<T> {
+  claim identical(result.items(), @items())
+    and result.patch.size == 0
+    and result.start == result.size
+
   var room = List<T>()
   room.reserve_exact(max_tail)
   with_tail(@into_tree(), room)
@@ -201,7 +211,11 @@ pub fn Vector.pop(take self) -> (Vector<T>, T)? {
 
 // Moves the last few items into the patch.
 fn Vector.with_last_items(take self) -> Vector<T> {
+  claim identical(result.items(), @items()) and result.start + result.patch.size == result.size
+  claim (result.patch.size == 0) == (@items().size == 0)
+
   root = @into_tree()
+  proof ends_with_last_items(root)
   tail = copy root.last_leaf().last_items(max_tail)
   size = root.size()
   with_tail(seam.replace_range(root, size - tail.size, size, []), tail)
@@ -299,7 +313,8 @@ fn Vector.replaced(take self, start: Int, end: Int, take items: List<T>) -> Vect
 
   if start == end and items.is_empty() { return self }
 
-  if end > @start {
+  // A patch that only adds items, after the range, can stay out of the tree.
+  if end > @start or @start < @end {
     return vector_of(seam.replace_range(@into_tree(), start, end, items))
   }
 
@@ -317,6 +332,8 @@ fn Vector.has_changes(self) -> Bool { @start < @end or not @patch.is_empty() }
 
 // Returns a tree that has the patch's changes.
 fn Vector.into_tree(take self) -> Node<T> {
+  claim identical(result.items(), @items()) and is_root(result)
+
   if not @has_changes() { return @root }
   if @start == @root.size() { return seam.append(@root, @patch) }
   seam.replace_range(@root, @start, @end, @patch.into_owned())

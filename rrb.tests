@@ -665,6 +665,12 @@ test "a version from a cursor shares the whole tree, and copies only what was ty
   expect sim.bytes_allocated(() => _ = cursor.vector()) < 100
 }
 
+test "a cursor that removes most of the items leaves no needless branch" {
+  var cursor = Vector.of(numbers(0, 48)).cursor(0)
+  for _ in 0..20 { cursor.remove_next() }
+  expect cursor.vector().root.height() == 0 and cursor.vector().list() == numbers(20, 28)
+}
+
 test "a copy of a cursor edits on its own" {
   var cursor = Vector.of([1, 2]).cursor(1)
   cursor.insert_previous(3)

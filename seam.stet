@@ -4,8 +4,11 @@
 // A function that doesn't say that it returns a root keeps the height, and may return a node that's
 // too wide or too thin. Its caller mends that.
 import ./balance { mend, mend_pair, root_of }
-import ./node { Node, branch_of, edit_row, leaf_of, leaf_width_for, max_leaf_width }
-import ./row { Row }
+import ./node {
+  Node, are_mended, branch_of, edit_row, is_leaf_width, is_root, items_around, items_of, leaf_of,
+  leaf_width_for, max_leaf_width,
+}
+import ./row { Row, child_replaced }
 
 // Returns the root of a tree in which the items from `start` up to `end` are replaced.
 internal fn replace_range<T: Owned + Copy>(
@@ -14,6 +17,10 @@ internal fn replace_range<T: Owned + Copy>(
   end: Int,
   take items: List<T>,
 ) -> Node<T> {
+  proved require 0 <= start <= end <= root.items().size
+  claim identical(result.items(), root.items()[..start] + items + root.items()[end..])
+  claim is_root(result)
+
   leaf_width = leaf_width_for(root.size() - (end - start) + items.size)
   var node = root
   replace_in(edit node, start, end, items, leaf_width)
@@ -27,6 +34,10 @@ internal fn replace_in<T: Owned + Copy>(
   take items: List<T>,
   leaf_width: Int,
 ) {
+  proved require 0 <= start <= end <= node.items().size, is_leaf_width(leaf_width)
+  claim identical(node.items(), (old node).items()[..start] + items + (old node).items()[end..])
+  claim node.height() == (old node).height()
+
   match edit node {
     :leaf(leaf) => if start == 0 and end == leaf.size {
       leaf = Frozen.of(items)
@@ -42,30 +53,68 @@ internal fn replace_in<T: Owned + Copy>(
       (first, from) = branch.locate_gap(start)
       if end <= branch.row.starts[first + 1] {
         return edit_row(edit branch, row => {
+          spec before = row
           row.replace_in(first, from, from + end - start, items.take(), leaf_width)
+          proof child_replaced(before, row, first)
           mend(edit row, first, leaf_width)
         })
       }
 
       (last, last_removed) = branch.locate(end - 1)
+      proof items_around(branch.row.children, first)
+      proof items_around(branch.row.children, last)
       edit_row(edit branch, row => {
-        row.replace_in(last, 0, last_removed + 1, [], leaf_width)
-        row.remove_range(first + 1, last)
-        row.replace_in(first, from, row.children[first].size(), items.take(), leaf_width)
-        mend_pair(edit row, first, :whole_seam, leaf_width)
-        mend(edit row, first, leaf_width)
+        replace_across(edit row, first, from, last, last_removed + 1, items.take(), leaf_width)
       })
     }
   }
 }
 
+// Replaces the items from a position in one child up to a position in a later one.
+fn replace_across<T: Owned + Copy>(
+  edit row: Row<T>,
+  first: Int,
+  from: Int,
+  last: Int,
+  to: Int,
+  take items: List<T>,
+  leaf_width: Int,
+) {
+  proved require 0 <= first < last < row.children.size, are_mended(row.children)
+  proved require 0 <= from <= row.children[first].items().size
+  proved require 0 <= to <= row.children[last].items().size, is_leaf_width(leaf_width)
+  spec children = old row.children
+  spec before = items_of(children[..first]) + children[first].items()[..from]
+  spec after = children[last].items()[to..] + items_of(children[last + 1..])
+  claim identical(row.items(), before + items + after)
+  claim row.height == old row.height and row.children.size >= 1 and are_mended(row.children)
+
+  row.remove_range(first + 1, last)
+  row.replace_in(first + 1, 0, to, [], leaf_width)
+  row.replace_in(first, from, row.children[first].size(), items, leaf_width)
+  prove identical(row.children[..first], children[..first])
+  prove identical(row.children[first + 2..], children[last + 1..])
+  proof items_around(row.children, first)
+  proof items_around(row.children, first + 1)
+  mend_pair(edit row, first, :whole_seam, leaf_width)
+  mend(edit row, first, leaf_width)
+}
+
 // Returns the roots of a tree of the items before a position, and of one of the rest.
 internal fn split<T: Owned + Copy>(take root: Node<T>, at: Int) -> (Node<T>, Node<T>) {
+  proved require 0 <= at <= root.items().size
+  claim identical(result.0.items(), root.items()[..at]) and is_root(result.0)
+  claim identical(result.1.items(), root.items()[at..]) and is_root(result.1)
+
   (left, right) = cut(root, at)
   (root_of(left, max_leaf_width), root_of(right, max_leaf_width))
 }
 
 fn cut<T: Owned + Copy>(take node: Node<T>, at: Int) -> (Node<T>, Node<T>) {
+  proved require 0 <= at <= node.items().size
+  claim identical(result.0.items(), node.items()[..at]) and result.0.height() == node.height()
+  claim identical(result.1.items(), node.items()[at..]) and result.1.height() == node.height()
+
   :branch(branch) = node else {
     var items = node.into_items()
     rest = items.split_off(at)
@@ -75,6 +124,8 @@ fn cut<T: Owned + Copy>(take node: Node<T>, at: Int) -> (Node<T>, Node<T>) {
 
   (slot, within) = branch.locate_gap(at)
   var left = node.into_row(), right = left.split_off(slot)
+
+  // allow(may-not-terminate): it goes one level down the tree each time, and a tree has at most 12.
   (before, after) = cut(right.remove(0), within)
   left.push(before)
   right.insert(0, after)
@@ -85,6 +136,9 @@ fn cut<T: Owned + Copy>(take node: Node<T>, at: Int) -> (Node<T>, Node<T>) {
 
 // Returns the root of a tree of the items from `start` up to `end`, which has to be after it.
 internal fn slice<T: Owned + Copy>(node: Node<T>, start: Int, end: Int) -> Node<T> {
+  proved require 0 <= start < end <= node.items().size
+  claim identical(result.items(), node.items()[start..end]) and is_root(result)
+
   if node is :branch(branch) {
     (slot, from) = branch.locate(start)
     if end <= branch.row.starts[slot + 1] {
@@ -96,6 +150,9 @@ internal fn slice<T: Owned + Copy>(node: Node<T>, start: Int, end: Int) -> Node<
 }
 
 fn part_of<T: Owned + Copy>(node: Node<T>, start: Int, end: Int) -> Node<T> {
+  proved require 0 <= start < end <= node.items().size
+  claim identical(result.items(), node.items()[start..end]) and result.height() == node.height()
+
   if start == 0 and end == node.size() { return node }
 
   match node {
@@ -104,15 +161,16 @@ fn part_of<T: Owned + Copy>(node: Node<T>, start: Int, end: Int) -> Node<T> {
       (first, from) = branch.locate(start)
       (last, to) = branch.locate(end - 1)
       children = branch.row.children
-      var row = Row<T>.new(branch.row.level, last - first + 1)
+      var row = Row<T>.new(branch.row.height, last - first + 1)
       if first == last {
         row.push(part_of(children[first], from, to + 1))
+        mend(edit row, 0, max_leaf_width)
       } else {
         row.push(part_of(children[first], from, children[first].size()))
         row.extend(branch.row, first + 1, last)
         mend(edit row, 0, max_leaf_width)
         row.push(part_of(children[last], 0, to + 1))
-        mend_pair(edit row, row.width() - 2, :if_thin, max_leaf_width)
+        mend_pair(edit row, row.width() - 2, :if_unfit, max_leaf_width)
       }
 
       branch_of(row)
@@ -122,12 +180,15 @@ fn part_of<T: Owned + Copy>(node: Node<T>, start: Int, end: Int) -> Node<T> {
 
 // Returns the root of a tree of all of left's items and then all of right's.
 internal fn join<T: Owned + Copy>(take left: Node<T>, take right: Node<T>) -> Node<T> {
+  proved require is_root(left), is_root(right)
+  claim identical(result.items(), left.items() + right.items()) and is_root(result)
+
   if left.width() == 0 { return right }
   if right.width() == 0 { return left }
 
   height = max(left.height(), right.height())
   leaf_width = leaf_width_for(left.size() + right.size())
-  var row = Row<T>.new(height, 2)
+  var row = Row<T>.new(height + 1, 2)
   row.push(raised(left, height))
   row.push(raised(right, height))
   mend_pair(edit row, 0, :whole_seam, leaf_width)
@@ -137,6 +198,9 @@ internal fn join<T: Owned + Copy>(take left: Node<T>, take right: Node<T>) -> No
 // Returns the root of a tree with more items at its end. They start a new leaf unless they fit in
 // the last one, so a tree that only grows this way has full leaves.
 internal fn append<T: Owned + Copy>(take root: Node<T>, take items: Frozen<List<T>>) -> Node<T> {
+  proved require is_root(root)
+  claim identical(result.items(), root.items() + items.value) and is_root(result)
+
   size = root.size()
   if size == 0 or root.last_leaf().size + items.size > leaf_width_for(size) {
     return join(root, root_of(:leaf(items), max_leaf_width))
@@ -147,9 +211,12 @@ internal fn append<T: Owned + Copy>(take root: Node<T>, take items: Frozen<List<
 
 // Makes a node an only child, as many times as it takes to reach a height.
 fn raised<T: Owned + Copy>(take node: Node<T>, height: Int) -> Node<T> {
+  proved require node.height() <= height, node.is_narrow()
+  claim identical(result.items(), node.items()) and result.height() == height
+
   var top = node
   while top.height() < height {
-    var row = Row<T>.new(top.height(), 1)
+    var row = Row<T>.new(top.height() + 1, 1)
     row.push(top)
     top = branch_of(row)
   }

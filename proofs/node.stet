@@ -9,6 +9,29 @@ internal proof fn items_around<T: Owned + Copy>(nodes: [Node<T>], slot: Int) {
   )
 }
 
+// Merging two neighbors doesn't change the items.
+internal proof fn pair_merged<T: Owned + Copy>(apart: [Node<T>], merged: [Node<T>], slot: Int) {
+  require 0 <= slot < merged.size, apart.size == merged.size + 1
+  require identical(apart[..slot], merged[..slot]), identical(apart[slot + 2..], merged[slot + 1..])
+  require identical(apart[slot].items() + apart[slot + 1].items(), merged[slot].items())
+  claim identical(items_of(apart), items_of(merged))
+
+  items_around(merged, slot)
+  items_around(apart, slot)
+  items_around(apart, slot + 1)
+}
+
+internal proof fn ends_with_last_items<T: Owned + Copy>(node: Node<T>) {
+  spec kept = node.items().size - node.last_items().size
+  claim kept >= 0 and identical(node.items(), node.items()[..kept] + node.last_items())
+  claim if is_root(node) and node.items().size > 0 { node.last_items().size > 0 }
+  claim if node.width() >= min_width { node.last_items().size > 0 }
+
+  if node is :branch(branch) {
+    ends_with_last_items(branch.row.children[branch.row.children.size - 1])
+  }
+}
+
 proof fn items_at_least<T: Owned + Copy>(nodes: [Node<T>], least: Int) {
   require every node in nodes { node.items().size >= least }
   claim items_of(nodes).size >= nodes.size * least

@@ -43,6 +43,8 @@ pub fn Builder.extend(edit self, items: [T]) {
 
   var done = 0
   while done < items.size {
+    invariant 0 <= done <= items.size and identical(@items(), (old self).items() + items[..done])
+
     if @pending.size == @leaf_width { @start_leaf() }
     end = min(done + @leaf_width - @pending.size, items.size)
     @pending.extend(items[done..end])
@@ -51,6 +53,9 @@ pub fn Builder.extend(edit self, items: [T]) {
 }
 
 fn Builder.start_leaf(edit self) {
+  proved require @pending.size == @leaf_width
+  claim identical(@items(), (old self).items()) and @pending.size == 0
+
   @size_of_full += @pending.size
   @full_leaves.push(leaf_of(@pending.take()))
   @leaf_width = leaf_width_for(@size_of_full)

@@ -32,6 +32,11 @@ fn Window.items(self) -> [T] {
   }
 }
 
+fn Window.draft(self) -> edit Draft<T> {
+  :edited(draft) = edit self else panic("the draft has been started")
+  draft
+}
+
 // The window had these items before any edits.
 spec fn Window.is_over(self, items: [T]) -> Bool {
   match self {
@@ -103,13 +108,16 @@ pub fn Cursor.vector(self) -> Vector<T> {
   claim identical(result.items(), @items())
 
   :edited(draft) = @window else return @base
-  Vector {
-    root: @base.root,
-    start: @start + draft.same_before,
-    end: @end - draft.same_after,
-    patch: Frozen.of(copy draft.changed()),
-    size: @size(),
+  (start, end) = (@start + draft.same_before, @end - draft.same_after)
+  root = @base.root
+  changed = copy draft.changed()
+
+  // A patch can't hide so many items that the tree is too tall for the rest.
+  if root.height() > 0 and root.size() - (end - start) < 2 * (1 << (4 * root.height())) {
+    return vector_of(seam.replace_range(root, start, end, changed))
   }
+
+  Vector { root, start, end, patch: Frozen.of(changed), size: @size() }
 }
 
 // Moves the cursor so that it has `at` items before it.
@@ -178,7 +186,7 @@ pub fn Cursor.set_next(edit self, take item: T) fails OutOfRange {
   claim identical(@items(), if succeeds { items.with_item_at(at, item) } else { items })
 
   if not @reach_next() { fail OutOfRange { position: @position(), size: @size() } }
-  @draft().set(@offset, item)
+  @set_in_window(@offset, item)
 }
 
 pub fn Cursor.set_previous(edit self, take item: T) fails OutOfRange {
@@ -188,7 +196,7 @@ pub fn Cursor.set_previous(edit self, take item: T) fails OutOfRange {
   claim identical(@items(), if succeeds { items.with_item_at(at - 1, item) } else { items })
 
   if not @reach_previous() { fail OutOfRange { position: -1, size: @size() } }
-  @draft().set(@offset - 1, item)
+  @set_in_window(@offset - 1, item)
 }
 
 // Inserts an item just after the cursor.
@@ -202,7 +210,7 @@ pub fn Cursor.insert_next(edit self, take item: T) fails TooLong {
 
   // A window that has grown to twice a leaf's width is written back, so no edit moves more items.
   if @window.items().size >= 2 * leaf_width_for(@size()) { @close_window(@position()) }
-  @draft().insert(@offset, item)
+  @insert_in_window(item)
 }
 
 // Inserts an item just before the cursor, as typing does.
@@ -225,7 +233,7 @@ pub fn Cursor.remove_next(edit self) -> ignorable T fails OutOfRange {
   claim if succeeds { identical(result, items[at]) }
 
   if not @reach_next() { fail OutOfRange { position: @position(), size: @size() } }
-  @draft().remove(@offset)
+  @remove_in_window()
 }
 
 // Removes the item before the cursor and returns it, as Backspace does. It fails if there's none.
@@ -238,26 +246,57 @@ pub fn Cursor.remove_previous(edit self) -> ignorable T fails OutOfRange {
 
   if not @reach_previous() { fail OutOfRange { position: -1, size: @size() } }
   @offset -= 1
-  @draft().remove(@offset)
+  @remove_in_window()
 }
 
-// Returns the window's draft, after starting one if there's none.
-fn Cursor.draft(edit self) -> edit Draft<T> {
+// These edit the window, after making a draft of it if it's shared.
+fn Cursor.set_in_window(edit self, at: Int, take item: T) {
+  proved require 0 <= at < @window.items().size
+  claim identical(@items(), (old self).items().with_item_at(@start + at, item))
+  claim @start == old @start and @offset == old @offset
+
   if @window is :shared(_) { @start_draft() }
-  :edited(draft) = edit @window else panic("the draft has been started")
-  draft
+  @window.draft().set(at, item)
 }
 
+fn Cursor.insert_in_window(edit self, take item: T) {
+  spec items = (old self).items()
+  claim identical(@items(), items[..@gap()] + [item] + items[@gap()..])
+  claim @gap() == (old self).gap() and @offset < @window.items().size
+
+  if @window is :shared(_) { @start_draft() }
+  @window.draft().insert(@offset, item)
+}
+
+fn Cursor.remove_in_window(edit self) -> T {
+  proved require @offset < @window.items().size
+  claim identical(@items(), (old self).items().without(@gap())) and @gap() == (old self).gap()
+  claim identical(result, (old self).items()[@gap()])
+
+  if @window is :shared(_) { @start_draft() }
+  @window.draft().remove(@offset)
+}
+
+// A version from a draft has the draft's changes as its patch, so the base can't have one too.
 fn Cursor.start_draft(edit self) {
-  @settle()
+  proved require @window is :shared(_)
+  claim @window is :edited(_) and identical(@window.items(), (old @window).items())
+  claim identical(@base.items(), (old @base).items())
+  claim @start == old @start and @end == old @end and @offset == old @offset
+
+  settle(edit @base, edit @finger)
   @window = :edited(Draft.of(@window.items(), @offset))
 }
 
-// Puts the base's patch in its tree.
-fn Cursor.settle(edit self) {
-  if not @base.has_changes() { return }
-  @finger.lift()
-  @base = vector_of(replace(edit @base, Vector.new()).into_tree())
+// Puts a vector's patch in its tree.
+fn settle<T: Owned + Copy>(edit vector: Vector<T>, edit finger: Finger<T>) {
+  proved require finger.is_in(vector.root.items())
+  claim identical(vector.items(), (old vector).items()) and not vector.has_changes()
+  claim finger.is_in(vector.root.items())
+
+  if not vector.has_changes() { return }
+  finger.lift()
+  vector = vector_of(replace(edit vector, Vector.new()).into_tree())
 }
 
 // These bring the item on one side of the cursor into the window, or return false if there's none.
@@ -283,6 +322,9 @@ fn Cursor.reach_previous(edit self) -> Bool {
 
 // Writes back any edits, and leaves an empty window at a position.
 fn Cursor.close_window(edit self, at: Int) {
+  proved require 0 <= at <= @items().size
+  claim @has_moved(old self, at) and @window is :shared(_)
+
   if replace(edit @window, :shared(Frozen.of(List<T>()))) is :edited(draft) {
     @finger.lift()
     @base = replace(edit @base, Vector.new()).replaced(@start, @end, draft.into_items())
@@ -299,7 +341,7 @@ fn Cursor.move_window(edit self, item_at: Int, position: Int) {
 
   if @window is :edited(_) { @close_window(position) }
   chunk = @base.chunk_at(edit @finger, item_at) else {
-    @settle()
+    settle(edit @base, edit @finger)
     @finger.seek(@base.root, item_at)
   }
 

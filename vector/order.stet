@@ -17,6 +17,11 @@ fn are_equal<T: Owned + Copy + Equal>(
   right_at: Int,
   count: Int,
 ) -> Bool {
+  proved require count >= 0, 0 <= left_at <= left.items().size - count
+  proved require 0 <= right_at <= right.items().size - count
+  claim result
+    == (left.items()[left_at..left_at + count] == right.items()[right_at..right_at + count])
+
   if left is :leaf(ours) and right is :leaf(theirs) {
     if count == ours.size == theirs.size { return ours == theirs }
     return ours[left_at..left_at + count] == theirs[right_at..right_at + count]
@@ -30,8 +35,12 @@ fn are_equal<T: Owned + Copy + Equal>(
   :branch(taller) = (if is_left_taller { left } else { right }) else panic("one is a branch")
   var done = 0
   while done < count {
+    invariant 0 <= done <= count
+    invariant left.items()[left_at..left_at + done] == right.items()[right_at..right_at + done]
+
     (slot, within) = taller.locate(done + if is_left_taller { left_at } else { right_at })
     child = taller.row.children[slot]
+    proof items_around(taller.row.children, slot)
     step = min(child.size() - within, count - done)
     is_equal = if is_left_taller {
       are_equal(child, within, right, right_at + done, step)

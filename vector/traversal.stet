@@ -3,6 +3,13 @@ part of rrb
 // Returns the leaf or the patch that has a position, or none if it's in a leaf that the patch cuts
 // into. The finger has to be in this vector's tree.
 fn Vector.chunk_at(self, edit finger: Finger<T>, at: Int) -> Chunk<T>? {
+  proved require finger.is_in(@root.items()), 0 <= at < @items().size
+  claim finger.is_in(@root.items())
+  claim if result is some(chunk) {
+    is_part(chunk.items.value, @items(), chunk.start)
+      and chunk.start <= at < chunk.start + chunk.items.size
+  }
+
   if @is_patched(at) { return Chunk { items: @patch, start: @start } }
 
   leaf = finger.seek(@root, @in_tree(at))
@@ -55,11 +62,7 @@ pub fn Vector.map<T: Owned + Copy, U: Owned + Copy, E>(
   self,
   convert: fn(T) -> U fails E,
 ) -> Vector<U> fails E {
-  vector_of(@into_tree().map_runs(run => map_run(run, convert)))
-}
-
-simd fn map_run<T, U, E>(run: [T], convert: fn(T) -> U fails E) -> List<U> fails E {
-  run.map(convert)
+  vector_of(@into_tree().map(convert))
 }
 
 // Returns a vector of the items that pass a test.
