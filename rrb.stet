@@ -86,6 +86,7 @@ pub fn Vector.new() -> Vector<T> {
 pub fn Vector.of(take items: List<T>) -> Vector<T> {
   claim identical(result.items(), items)
 
+  if items.size <= max_tail { return with_tail(leaf_of<T>([]), items) }
   vector_of(pack.tree_of(pack.leaves_of(items)))
 }
 

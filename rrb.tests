@@ -70,7 +70,7 @@ test "the longest vector can be indexed, but can't be joined to more" {
 // The last five items are in the patch, as after pushes.
 fn pushed(items: [Int]) -> Vector<Int> {
   cut = max(items.size - 5, 0)
-  with_tail(Vector.of(items[..cut]).root, items[cut..])
+  with_tail(Vector.of(items[..cut]).into_tree(), items[cut..])
 }
 
 test "splitting anywhere and joining the halves restores the items" {
