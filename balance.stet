@@ -109,11 +109,7 @@ fn split_wide<T: Owned + Copy>(edit row: Row<T>, slot: Int, leaf_width: Int) {
 
   room = row.children[slot].room(leaf_width)
   while row.children[slot].width() > room {
-    invariant row.height == old row.height and identical(row.items(), (old row).items())
-    invariant row.children.size >= old row.children.size
-      and are_fit_outside(row.children, slot, slot + 1)
     invariant row.children[slot].room(leaf_width) == room
-    invariant row.children[slot].width() >= min_width or identical(row, old row)
 
     spec before = row.children
     (left, right) = split_end(row.remove(slot), room)

@@ -2,7 +2,7 @@
 //
 // A search climbs only as far as the nearest node that has the position. So visiting the leaves in
 // order, in either direction, enters each node once.
-import ./node { Node, items_around }
+import ./node { Node }
 
 // A leaf's items, and the position of the first of them.
 internal data Chunk<T: Owned + Copy> { items: Frozen<List<T>>, start: Int }
@@ -48,7 +48,6 @@ internal fn Finger.seek(edit self, root: Node<T>, at: Int) -> Chunk<T> {
         (slot, within) = branch.locate(at - frame.start)
         branch.row.prefetch_after(slot)
         child = Frame { node: branch.row.children[slot], start: at - within }
-        proof items_around(branch.row.children, slot)
         @path.push(replace(edit frame, child))
       }
     }

@@ -174,11 +174,7 @@ internal fn Branch.locate(self, at: Int) -> (Int, Int) {
   var slot = @likely_slot(at)
   while starts[slot + 1] <= at { slot += 1 }
 
-  while starts[slot] > at {
-    invariant at < starts[slot + 1]
-
-    slot -= 1
-  }
+  while starts[slot] > at { slot -= 1 }
 
   proof starts_add_up(@row, slot)
   (slot, at - starts[slot])

@@ -25,7 +25,6 @@ fn groups<E: Owned + Copy>(take entries: List<E>, width: Int) -> List<List<E>> {
   var groups = List<List<E>>(), rest = entries
   while rest.size > width {
     invariant identical(rest + groups.reversed().flat_map(group => group), old entries)
-    invariant rest.size >= 1 and (groups.size == 0 or rest.size >= min_width)
     invariant every group in groups { min_width <= group.size <= width }
 
     groups.push(rest.split_off(rest.size - last_width(rest.size, width)))
@@ -44,14 +43,7 @@ internal fn leaves_of<T: Owned + Copy>(take items: List<T>) -> List<Node<T>> {
   var leaves = List<Node<T>>()
   width = leaf_width_for(items.size)
   runs = groups(items, width)
-  spec all = runs
-  for done, run in take runs {
-    invariant leaves.size == done
-      and identical(items_of(leaves), all[..done].flat_map(group => group))
-    invariant every i, leaf in leaves { leaf.height() == 0 and leaf.width() == all[i].size }
-
-    leaves.push(leaf_of(run))
-  }
+  for run in take runs { leaves.push(leaf_of(run)) }
 
   leaves
 }
@@ -84,12 +76,7 @@ fn row_of<T: Owned + Copy>(take children: List<Node<T>>) -> Row<T> {
   claim result.height == children[0].height() + 1 and identical(result.children, children)
 
   var row = Row<T>.new(children[0].height() + 1, children.size)
-  for done, child in take children {
-    invariant row.height == (old children)[0].height() + 1
-      and identical(row.children, (old children)[..done])
-
-    row.push(child)
-  }
+  for child in take children { row.push(child) }
 
   row
 }
@@ -100,13 +87,7 @@ internal fn tree_of<T: Owned + Copy>(take leaves: List<Node<T>>) -> Node<T> {
   claim identical(result.items(), items_of(leaves)) and is_root(result)
 
   var level = leaves
-  while level.size > 1 {
-    invariant identical(items_of(level), items_of(old leaves)) and are_mended(level)
-    invariant level.size == 0 or are_level(level, level[0].height())
-    invariant level.size != 1 or is_root(level[0])
-
-    level = parents_of(level)
-  }
+  while level.size > 1 { level = parents_of(level) }
 
   level.pop() else leaf_of([])
 }

@@ -93,8 +93,6 @@ fn replace_across<T: Owned + Copy>(
   row.replace_in(first + 1, 0, to, [], leaf_width)
   row.replace_in(first, from, row.children[first].size(), items, leaf_width)
   prove identical(row.children[..first], children[..first])
-  prove identical(row.children[first + 2..], children[last + 1..])
-  proof items_around(row.children, first)
   proof items_around(row.children, first + 1)
   mend_pair(edit row, first, :whole_seam, leaf_width)
   mend(edit row, first, leaf_width)

@@ -18,7 +18,6 @@ internal proof fn pair_merged<T: Owned + Copy>(apart: [Node<T>], merged: [Node<T
 
   items_around(merged, slot)
   items_around(apart, slot)
-  items_around(apart, slot + 1)
 }
 
 internal proof fn ends_with_last_items<T: Owned + Copy>(node: Node<T>) {

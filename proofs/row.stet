@@ -4,10 +4,7 @@ internal proof fn starts_add_up<T: Owned + Copy>(row: Row<T>, slot: Int) {
   require 0 <= slot <= row.children.size
   claim row.starts[slot] == items_of(row.children[..slot]).size
 
-  if slot > 0 {
-    starts_add_up(row, slot - 1)
-    items_around(row.children, slot - 1)
-  }
+  if slot > 0 { starts_add_up(row, slot - 1) }
 }
 
 internal proof fn child_replaced<T: Owned + Copy>(before: Row<T>, after: Row<T>, slot: Int) {
@@ -18,8 +15,5 @@ internal proof fn child_replaced<T: Owned + Copy>(before: Row<T>, after: Row<T>,
   claim identical(before.items(), left + before.children[slot].items() + right)
   claim identical(after.items(), left + after.children[slot].items() + right)
 
-  prove identical(after.children[..slot], before.children[..slot])
-  prove identical(after.children[slot + 1..], before.children[slot + 1..])
-  items_around(before.children, slot)
   items_around(after.children, slot)
 }

@@ -43,8 +43,6 @@ pub fn Builder.extend(edit self, items: [T]) {
 
   var done = 0
   while done < items.size {
-    invariant 0 <= done <= items.size and identical(@items(), (old self).items() + items[..done])
-
     if @pending.size == @leaf_width { @start_leaf() }
     end = min(done + @leaf_width - @pending.size, items.size)
     @pending.extend(items[done..end])

@@ -35,8 +35,9 @@ fn are_equal<T: Owned + Copy + Equal>(
   :branch(taller) = (if is_left_taller { left } else { right }) else panic("one is a branch")
   var done = 0
   while done < count {
+    // The prover finds this by itself, but it says why the answer is right.
     invariant 0 <= done <= count
-    invariant left.items()[left_at..left_at + done] == right.items()[right_at..right_at + done]
+      and left.items()[left_at..left_at + done] == right.items()[right_at..right_at + done]
 
     (slot, within) = taller.locate(done + if is_left_taller { left_at } else { right_at })
     child = taller.row.children[slot]
