@@ -6,6 +6,10 @@
   text as a Text. Is that enough?
 - SPEC.md gives no largest size, but joining a vector to itself doubles it at almost no cost, so a
   size could overflow. A vector holds up to 2^48 items, as a List does, and refuses to grow further.
+- Leaves widen with a vector's length, since generic code can't ask how large an item is. That makes
+  long vectors much faster to read and to edit in place, but a kept version of one costs a whole
+  leaf: 64 KB for 50 million Ints, or about 100 KB for 5 million lines of text. Is that the right
+  trade? `leaf_width_for` in node.stet sets it.
 
 ## Rules that must always hold
 1. An edit never changes a version that I already have.
@@ -23,6 +27,7 @@
 - The user's function is called once for each item, from first to last, by `each`, `map`, `filter`
   and `fold`. `find_where` stops at the first match.
 - `fold` can't build a value that borrows, such as a Str.
+- A vector that holds a NaN isn't equal to itself, as a list isn't.
 - A builder can carry on after `finish`, and a copy of a cursor moves and edits on its own.
 - A cursor that has no item before it refuses an edit there as `OutOfRange` at position -1.
 - A range with an end outside the vector is `OutOfRange`, even if it's also reversed.

@@ -36,7 +36,8 @@ demo/main.stet has an editor's undo history, and a splice in three billion bases
 | `get(at)`, `first()`, `last()`, `set(at, item)`, `insert(at, item)`, `remove(at)` | log n |
 | `push(item)`, and `pop()`, which returns `(rest, last)` | log n, and constant for most calls |
 | `split(at)`, `concat(other)`, `slice(start, end)`, `splice(start, end, other)` | log n |
-| `Vector.of(list)`, `list()`, `==`, printing | n |
+| `Vector.of(list)`, `list()`, printing | n |
+| `==` | n, but it usually skips what the two vectors share |
 | `each(f)`, `map(f)`, `filter(f)`, `fold(initial, f)`, `find_where(f)`, `for item in v.iter()` | n |
 | `partition_point(f)`, a binary search | log n calls of `f` |
 | `sorted()`, `sorted_by(key)`, `sorted_with(before)`, all stable | n log n |
@@ -47,7 +48,8 @@ A **`Cursor<T>`** comes from `cursor(at)` or `iter()`, and stands between two it
 - It moves with `next()`, `previous()` and `seek(at)`, and has `position()` and `size()`.
 - `peek_next`, `set_next`, `insert_next` and `remove_next` act on the item after it, and each has a
   `_previous` twin.
-- `vector()` returns a version with its edits so far. The vector that it came from never changes.
+- `vector()` returns a version with its edits so far, and usually copies only the latest of them.
+  The vector that it came from never changes.
 - A full walk takes linear time, either way. Edits are gathered, and cost one logarithmic write for
   each leaf that they touch or fill.
 
@@ -55,18 +57,35 @@ Positions count from 0, and a range leaves out its end. Reading where there's no
 An edit or a move fails with `OutOfRange` or `ReversedRange` for a bad position, or with `TooLong`
 if it would pass `max_size`, which is 2^48 items. A failure of your own function is passed on.
 
-An edit copies a leaf of up to 32 items, so `T` has to be `Owned + Copy`. Hold items that are large,
-or can't be copied, as `Frozen<T>`.
+An edit works in place if nothing else needs the old version, as in `v = v.insert(at, item)`.
+Otherwise it copies a leaf, so `T` has to be `Owned + Copy`. Leaves widen as a vector grows:
+
+| Items in the vector | up to 260,000 | 1 million | 5 million | 34 million or more |
+|-|-|-|-|-|
+| Items in a full leaf | 32 | 128 | 1,024 | 8,192 |
+
+So hold items as `Frozen<T>` if they can't be copied, or if they're large and you keep many versions
+of a vector that has millions of them.
 
 ## How it works
-Nodes are 32 wide, and at least half full below the root. A dense branch is indexed by a position's
-bits, and a relaxed one has a table of sizes too (node.stet). Cuts, joins and inserts all rebuild
-just one seam (seam.stet). Along a join's seam, children are repacked until there are at most two
-more than needed (balance.stet). Up to 32 items at the end wait in a tail buffer.
+A branch has up to 64 children, and each node below the root has at least 16 entries. A branch finds
+a position by dividing it by a radix, and corrects that from a table of sizes (node.stet, row.stet).
+Cuts, joins and inserts change only the nodes along their seams (seam.stet). A join merges them, and
+the leaves around them where two fit in one (balance.stet). The latest pushes, or a cursor's latest
+edits, wait in a patch beside the tree (rrb.stet), so a keystroke's version shares the whole tree.
 
-bench/main.stet times each operation. With a million Ints, on one machine, a push took 20 ns, a
-cursor's step 3 ns, a random `get` 130 ns, a `set` 1 µs, an insert 2 µs and a split 6 µs, and a split
-followed by a join took 20 µs.
+## Speed
+bench/load/main.stet times three callers. These figures are from one noisy machine.
+
+| Caller | Work | Time | Memory |
+|-|-|-|-|
+| An editor | 500,000 keystrokes and versions of 2 million characters, 100,000 screens read | 0.7 s | 162 MB |
+| A genome tool | 250 million bases, 100,000 moves, 6 million random sets and reads, a map | 2.0 s | 515 MB |
+| A table | 5 million Ints and 200,000 lines, pushed, sorted, walked, edited and popped | 2.3 s | 81 MB |
+
+bench/main.stet times each operation. With a million Ints, a push took 20 to 30 ns, a cursor's step
+2 ns and a random `get` 100 ns. Keeping the old version, a `set` took 1.2 µs, an insert 1.5 µs and a
+split 3 µs. With 50 million, whose leaves take 64 KB, those three took 5 to 13 µs.
 
 ## What's proved
 The code is generic, and the proofs are checked for vectors of Int. They cover the calls that return.
@@ -86,9 +105,10 @@ Old versions can't change, because the language doesn't let a shared `Frozen` ch
 ## What's only tested
 - `each`, `map`, `filter`, `fold`, the searches, `sorted`, `sorted_by` and printing, and which
   failure a refusal gives.
-- Time and memory: that an edit copies only its path or its seam, that a walk climbs the tree no
-  higher than it must, and that repacking meets its tolerance. test/large.stet cuts and joins a
-  vector of over 2^47 items, and walks one of ten million.
+- Time and memory: that an edit copies only its path or its seam, that `==` skips shared nodes,
+  that a walk climbs the tree no higher than it must, and that a join merges small leaves.
+  test/large.stet cuts and joins a vector of over 2^47 items, edits one of 70 million, and walks one
+  of ten million.
 - That no call panics or runs forever. Indexes and sums that aren't proved are checked at run time.
 
 The tests also run generated series of edits and cursor moves beside a plain list, and then check
