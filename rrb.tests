@@ -397,6 +397,26 @@ test "mapping, filtering and folding go through the items in order" {
     == (["start"] + items.map(n => "{n}")).join(" ")
 }
 
+test "traversals see a cursor's edits, wherever its patch is" {
+  var items = numbers(0, 2200), at = each(0, 31, 1000, 2197)
+  var cursor = Vector.of(items).cursor(at)
+  for _ in 0..3 { cursor.remove_next() }
+  typed = numbers(-5, each(0, 1, 5))
+  for item in typed { cursor.insert_previous(item) }
+  items.replace_range(at, at + 3, typed)
+
+  vector = cursor.vector()
+  expect vector.fold(List<Int>(), (seen, n) => seen + [n]) == items
+  expect vector.map(n => -n).list() == items.map(n => -n)
+  expect vector.filter(n => n % 2 == 0).list() == items.filter(n => n % 2 == 0)
+  for wanted in [-5, 0, at, at + 3, 2199] {
+    expect vector.find_where(n => n == wanted) == items.find(wanted)
+  }
+
+  var walker = vector.cursor(items.size)
+  for item in reverse items { expect walker.previous() == item }
+}
+
 test "a search finds the first match, and looks no further" {
   vector = ragged(numbers(0, 2200))
   for wanted in 0..=2200 {
