@@ -17,3 +17,19 @@ fn split_and_join(vector: Vector<Int>, at: Int) -> Vector<Int> {
   (left, right) = vector.split(at)
   left.concat(right)
 }
+
+// A generic claim is proved for the types that it's used with, so this uses `sorted` with one whose
+// ties can be told apart, as 0.0 and -0.0 can.
+fn sort_floats(vector: Vector<F64>) -> Vector<F64> {
+  claim result.items().size == vector.items().size
+
+  vector.sorted()
+}
+
+// Sorting by any key that can't fail puts the keys in order, and keeps ties as they were.
+fn sort_by_any_key(vector: Vector<Int>, key: fn(Int) -> Int) -> Vector<Int> {
+  claim result.items().sorted((a, b) => key(a) < key(b))
+  claim keeps_ties(result.items(), vector.items(), (a, b) => key(a) < key(b))
+
+  vector.sorted_by(key)
+}

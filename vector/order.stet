@@ -58,6 +58,13 @@ fn are_equal<T: Owned + Copy + Equal>(
 
 // Returns the items in ascending order. Equal items stay in the order that they had.
 pub fn Vector.sorted<T: Owned + Copy + Ordered>(take self) -> Vector<T> {
+  claim is_permutation(result.items(), @items())
+
+  // A NaN has no place in the order of `<`.
+  claim if every item in @items() { item == item } {
+    result.items().sorted((a, b) => a < b) and keeps_ties(result.items(), @items(), (a, b) => a < b)
+  }
+
   Vector.of(@list().sorted())
 }
 
@@ -67,6 +74,9 @@ pub fn Vector.sorted_by<T: Owned + Copy, K: Ordered, E>(
   take self,
   key: fn(T) -> K fails E,
 ) -> Vector<T> fails E {
+  claim if succeeds { is_permutation(result.items(), @items()) }
+  claim if succeeds { identical(result.items(), @list().sorted_by(key)) }
+
   Vector.of(@list().sorted_by(key))
 }
 
