@@ -15,10 +15,20 @@ type Frame<T: Owned + Copy> { node: Node<T>, start: Int }
 // The path leads from a tree's root down to the parent of the last leaf that was found. It's empty
 // before the first search.
 internal type Finger<T: Owned + Copy> { path: List<Frame<T>> }
+  claim every frame in @path { frame.node.height() > 0 }
 
 // The finger can be used in a tree that has these items.
 internal spec fn Finger.is_in(self, items: [T]) -> Bool {
   every frame in @path { is_part(frame.node.items(), items, frame.start) }
+}
+
+// The finger has left none of an earlier one's nodes that have a position.
+internal spec fn Finger.stays_with(self, earlier: Finger<T>, at: Int) -> Bool {
+  every depth, frame in earlier.path {
+    if frame.start <= at < frame.start + frame.node.items().size {
+      depth < @path.size and identical(@path[depth], frame)
+    }
+  }
 }
 
 // The whole has these items, from `start` on.
@@ -34,14 +44,19 @@ internal fn Finger.lift(edit self) { @path.clear() }
 // Returns the leaf that has a position.
 internal fn Finger.seek(edit self, root: Node<T>, at: Int) -> Chunk<T> {
   proved require @is_in(root.items()), 0 <= at < root.items().size
-  claim @is_in(root.items())
+  claim @is_in(root.items()) and @stays_with(old self, at)
   claim is_part(result.items.value, root.items(), result.start)
     and result.start <= at < result.start + result.items.size
 
-  while @path.last() is some(frame) and not frame.has(at) { @path.pop() }
-
+  @climb(at)
+  spec kept = @path
   var frame = @path.pop() else Frame { node: root, start: 0 }
   loop {
+    invariant kept.size <= @path.size + 1
+    invariant every depth, earlier in kept {
+      identical(earlier, if depth < @path.size { @path[depth] } else { frame })
+    }
+
     match frame.node {
       :leaf(items) => return Chunk { items, start: frame.start }
       :branch(branch) => {
@@ -52,6 +67,14 @@ internal fn Finger.seek(edit self, root: Node<T>, at: Int) -> Chunk<T> {
       }
     }
   }
+}
+
+// Leaves nodes until it reaches one that has a position.
+fn Finger.climb(edit self, at: Int) {
+  claim @path.size <= (old @path).size and identical(@path, (old @path)[..@path.size])
+  claim @stays_with(old self, at) and (@path.size == 0 or @path[@path.size - 1].has(at))
+
+  while @path.last() is some(frame) and not frame.has(at) { @path.pop() }
 }
 
 fn Frame.has(self, at: Int) -> Bool { @start <= at < @start + @node.size() }

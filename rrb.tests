@@ -666,6 +666,51 @@ test "a cursor walks all the items forward and then back" {
   expect cursor.previous() is none and cursor.position() == 0
 }
 
+fn Cursor.step(edit self, is_forward: Bool) -> T? {
+  if is_forward { @next() } else { @previous() }
+}
+
+test "a walk searches from the root only once" {
+  items = numbers(0, 8192 + 5)
+  is_forward = each(true, false)
+  var cursor = pushed(items).cursor(if is_forward { 0 } else { 8192 })
+  if each(false, true) {
+    cursor = with_leaves_of(32, items[..8192]).cursor(cursor.position())
+  }
+
+  _ = cursor.step(is_forward)
+
+  // A search that started again would now find the same items in narrower leaves.
+  cursor.base.root = with_leaves_of(16, items[..8192]).root
+  for _ in 1..8192 {
+    expect cursor.step(is_forward) is not none and cursor.window.items().size == 32
+  }
+}
+
+fn bytes_to_walk(vector: Vector<Int>, is_forward: Bool, is_editing: Bool) -> Int {
+  var cursor = vector.cursor(if is_forward { 0 } else { vector.size() })
+  sim.bytes_allocated(
+    () => while cursor.step(is_forward) is some(item) {
+      if not is_editing { continue }
+      if is_forward { cursor.set_previous(-item) } else { cursor.set_next(-item) }
+    }
+  )
+}
+
+// A patch inside a leaf is written to the tree, which copies two branches and makes one longer.
+test "a walk that only reads copies no more than one path, even across a patch" {
+  var cursor = Vector.of(numbers(0, 40_000)).cursor(20_010)
+  is_patched = each(false, true)
+  if is_patched { cursor.insert_next(-1) }
+  expect bytes_to_walk(cursor.vector(), each(true, false), false)
+    < if is_patched { 8000 } else { 500 }
+}
+
+// The items alone take 8 bytes each.
+test "a walk that edits every item writes each leaf once" {
+  expect bytes_to_walk(Vector.of(numbers(0, 40_000)), each(true, false), true) / 40_000 < 32
+}
+
 test "a cursor refuses to go or to edit out of range, and stays as it was" {
   vector = Vector.of([1, 2, 3])
   at = each(Int.min_value(), -1, 4, Int.max_value())

@@ -58,6 +58,14 @@ pub spec fn Cursor.has_moved(self, from: Cursor<T>, to: Int) -> Bool {
   identical(@items(), from.items()) and @gap() == to
 }
 
+// Unless there were edits to write back first, the cursor got to an item without leaving any branch
+// that has it. So a walk enters each branch once, which is why it takes linear time.
+spec fn Cursor.has_stayed_low(self, from: Cursor<T>, item_at: Int) -> Bool {
+  if from.window is :shared(_) and not from.base.has_changes() {
+    @window is :shared(_) and not @base.has_changes() and @finger.stays_with(from.finger, item_at)
+  }
+}
+
 // Returns a cursor that has `at` items before it.
 pub fn Vector.cursor(take self, at: Int) -> Cursor<T> fails OutOfRange {
   claim succeeds == (0 <= at <= @items().size)
@@ -140,6 +148,7 @@ pub Cursor<T> is Iterator {
   fn next(edit self) -> T? {
     spec at = (old self).gap()
     claim identical(result, @items().get(at)) and @has_moved(old self, min(at + 1, @items().size))
+    claim @has_stayed_low(old self, at)
 
     // Most steps are in a shared window, so they get a path of their own with fewer tests.
     if @window is :shared(items) and @offset < items.size {
@@ -157,6 +166,7 @@ pub Cursor<T> is Iterator {
 pub fn Cursor.previous(edit self) -> T? {
   spec at = (old self).gap()
   claim identical(result, @items().get(at - 1)) and @has_moved(old self, max(at - 1, 0))
+  claim @has_stayed_low(old self, at - 1)
 
   if not @reach_previous() { return none }
   @offset -= 1
@@ -303,6 +313,7 @@ fn settle<T: Owned + Copy>(edit vector: Vector<T>, edit finger: Finger<T>) {
 fn Cursor.reach_next(edit self) -> Bool {
   claim @has_moved(old self, (old self).gap()) and result == (@gap() < @items().size)
   claim if result { @offset < @window.items().size }
+  claim @has_stayed_low(old self, @gap())
 
   if @offset < @window.items().size { return true }
   if @position() == @size() { return false }
@@ -313,6 +324,7 @@ fn Cursor.reach_next(edit self) -> Bool {
 fn Cursor.reach_previous(edit self) -> Bool {
   claim @has_moved(old self, (old self).gap()) and result == (@gap() > 0)
   claim if result { @offset > 0 }
+  claim @has_stayed_low(old self, @gap() - 1)
 
   if @offset > 0 { return true }
   if @position() == 0 { return false }
@@ -338,6 +350,7 @@ fn Cursor.close_window(edit self, at: Int) {
 fn Cursor.move_window(edit self, item_at: Int, position: Int) {
   proved require 0 <= item_at < @items().size, item_at <= position <= item_at + 1
   claim @has_moved(old self, position) and @start <= item_at < @start + @window.items().size
+  claim @has_stayed_low(old self, item_at)
 
   if @window is :edited(_) { @close_window(position) }
   chunk = @base.chunk_at(edit @finger, item_at) else {

@@ -4,7 +4,8 @@ part of rrb
 // into. The finger has to be in this vector's tree.
 fn Vector.chunk_at(self, edit finger: Finger<T>, at: Int) -> Chunk<T>? {
   proved require finger.is_in(@root.items()), 0 <= at < @items().size
-  claim finger.is_in(@root.items())
+  claim finger.is_in(@root.items()) and finger.stays_with(old finger, @in_tree(at))
+  claim result is not none or @has_changes()
   claim if result is some(chunk) {
     is_part(chunk.items.value, @items(), chunk.start)
       and chunk.start <= at < chunk.start + chunk.items.size
