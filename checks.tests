@@ -6,10 +6,17 @@ pub const edge_sizes: List<Int> = [0, 1, 15, 16, 31, 32, 33, 47, 48, 64, 65, 204
 
 pub fn numbers(start: Int, count: Int) -> List<Int> { List.filled_by(count, i => start + i) }
 
-// Expects leaves at one depth, nodes with at least 16 entries below the root, true sizes, and
-// that each child is found at its own positions.
-pub fn expect_balanced<T: Owned + Copy>(root: Node<T>) {
-  expect root.width() <= if root is :leaf(_) { 8192 } else { 64 }
+// README.md's table of widths.
+pub fn full_leaf(size: Int) -> Int {
+  var width = 32, next_size = 262_144
+  while size >= next_size and width < 8192 { (width, next_size) = (2 * width, 2 * next_size) }
+  width
+}
+
+// Expects leaves at one depth and no wider than `leaf_width`, nodes with at least 16 entries below
+// the root, true sizes, and that each child is found at its own positions.
+pub fn expect_balanced<T: Owned + Copy>(root: Node<T>, leaf_width: Int = 32) {
+  expect root.width() <= if root is :leaf(_) { leaf_width } else { 64 }
   :branch(branch) = root else return
   expect branch.row.children.size >= 2
   expect branch.size == branch.row.children.sum(child => child.size())
@@ -20,7 +27,7 @@ pub fn expect_balanced<T: Owned + Copy>(root: Node<T>) {
     expect branch.locate(start) == (slot, 0) and branch.locate(start + last) == (slot, last)
     start += child.size()
     expect child.width() >= 16 and child.height() == root.height() - 1
-    expect_balanced(child)
+    expect_balanced(child, leaf_width)
   }
 }
 

@@ -1,14 +1,14 @@
 import random
 import sim
-import ./checks { edge_sizes, expect_balanced, leaf_widths, numbers }
+import ./checks { edge_sizes, expect_balanced, full_leaf, leaf_widths, numbers }
 
-fn expect_holds<T: Item>(vector: Vector<T>, items: [T]) {
+fn expect_holds<T: Item>(vector: Vector<T>, items: [T], leaf_width: Int = 32) {
   expect vector.size() == items.size and vector.is_empty() == items.is_empty()
   expect vector.list() == items
   for at, item in items { expect vector.get(at) == item }
   expect vector.iter().list() == items
   expect vector.first() == items.first() and vector.last() == items.last()
-  expect_balanced(vector.root)
+  expect_balanced(vector.root, leaf_width)
 }
 
 test "a vector holds the items that it was made of" {
@@ -30,7 +30,7 @@ test "joining two vectors gives the items of one and then the other" {
   right = numbers(left.size, each(sizes))
   joined = Vector.of(left).concat(Vector.of(right))
   expect joined.list() == left + right
-  expect_balanced(joined.root)
+  expect_balanced(joined.root, full_leaf(joined.size()))
 }
 
 test "many small joins at either end keep the tree balanced" {
@@ -82,6 +82,25 @@ test "splitting anywhere and joining the halves restores the items" {
     expect left.list() == items[..at] and right.list() == items[at..] and whole.list() == items
     for part in [left, right, whole] { expect_balanced(part.root) }
   }
+}
+
+// Each cut leaves 15 items over, which are too few for a leaf of their own.
+test "cuts and joins don't widen a leaf a little at a time" {
+  is_sliced = each(false, true)
+  var vector = Vector.of(numbers(0, 64))
+  for _ in 0..50 {
+    size = vector.size()
+    longer = vector.concat(Vector.of(numbers(size, 64)))
+    vector = if is_sliced { longer.slice(0, size + 15) } else { longer.split(size + 15).0 }
+  }
+
+  expect_holds(vector, numbers(0, 64 + 50 * 15))
+}
+
+test "what's typed at the end goes into leaves of the usual width" {
+  var cursor = Vector.of(numbers(0, 64)).cursor(64)
+  for item in numbers(64, 60) { cursor.insert_previous(item) }
+  expect_holds(cursor.vector().push(124), numbers(0, 125))
 }
 
 test "an item can be inserted or removed anywhere" {
@@ -345,7 +364,8 @@ test "any series of edits agrees with a plain list, and leaves old versions alon
     history.push(history[done].after(step, history, (done + 1) * 10_000))
   }
 
-  for version in history { expect_holds(version.vector, version.items) }
+  leaf_width = full_leaf(try history.map(version => version.items.size).max())
+  for version in history { expect_holds(version.vector, version.items, leaf_width) }
 }
 
 // Returns a vector whose leaves have one width, as a slice of a much longer vector's would.
@@ -355,16 +375,15 @@ fn with_leaves_of(width: Int, items: [Int]) -> Vector<Int> {
 
 test "a series of edits agrees with a plain list when the leaves are wide" (steps: Steps) {
   items = numbers(0, 16_384)
-  var history: List<Version<Int>> = [
-    Version { vector: with_leaves_of(each(256, 8192), items), items },
-  ]
+  leaf_width = each(256, 8192)
+  var history: List<Version<Int>> = [Version { vector: with_leaves_of(leaf_width, items), items }]
   for done, step in steps[..min(steps.size, 6)] {
     history.push(history[done].after(step, history, (done + 1) * 10_000))
   }
 
   for version in history {
     expect version.vector.list() == version.items
-    expect_balanced(version.vector.root)
+    expect_balanced(version.vector.root, leaf_width)
   }
 }
 

@@ -6,7 +6,7 @@
 import ./balance { mend, mend_pair, root_of }
 import ./node {
   Node, are_mended, branch_of, edit_row, is_leaf_width, is_root, items_around, items_of, leaf_of,
-  leaf_width_for, max_leaf_width,
+  leaf_width_for,
 }
 import ./row { Row, child_replaced }
 
@@ -104,12 +104,13 @@ internal fn split<T: Owned + Copy>(take root: Node<T>, at: Int) -> (Node<T>, Nod
   claim identical(result.0.items(), root.items()[..at]) and is_root(result.0)
   claim identical(result.1.items(), root.items()[at..]) and is_root(result.1)
 
-  (left, right) = cut(root, at)
-  (root_of(left, max_leaf_width), root_of(right, max_leaf_width))
+  leaf_width = leaf_width_for(root.size())
+  (left, right) = cut(root, at, leaf_width)
+  (root_of(left, leaf_width), root_of(right, leaf_width))
 }
 
-fn cut<T: Owned + Copy>(take node: Node<T>, at: Int) -> (Node<T>, Node<T>) {
-  proved require 0 <= at <= node.items().size
+fn cut<T: Owned + Copy>(take node: Node<T>, at: Int, leaf_width: Int) -> (Node<T>, Node<T>) {
+  proved require 0 <= at <= node.items().size, is_leaf_width(leaf_width)
   claim identical(result.0.items(), node.items()[..at]) and result.0.height() == node.height()
   claim identical(result.1.items(), node.items()[at..]) and result.1.height() == node.height()
 
@@ -124,31 +125,38 @@ fn cut<T: Owned + Copy>(take node: Node<T>, at: Int) -> (Node<T>, Node<T>) {
   var left = node.into_row(), right = left.split_off(slot)
 
   // allow(may-not-terminate): it goes one level down the tree each time, and a tree has at most 12.
-  (before, after) = cut(right.remove(0), within)
+  (before, after) = cut(right.remove(0), within, leaf_width)
   left.push(before)
   right.insert(0, after)
-  mend(edit left, slot, max_leaf_width)
-  mend(edit right, 0, max_leaf_width)
+  mend(edit left, slot, leaf_width)
+  mend(edit right, 0, leaf_width)
   (branch_of(left), branch_of(right))
 }
 
 // Returns the root of a tree of the items from `start` up to `end`, which has to be after it.
-internal fn slice<T: Owned + Copy>(node: Node<T>, start: Int, end: Int) -> Node<T> {
-  proved require 0 <= start < end <= node.items().size
+internal fn slice<T: Owned + Copy>(root: Node<T>, start: Int, end: Int) -> Node<T> {
+  proved require 0 <= start < end <= root.items().size
+  claim identical(result.items(), root.items()[start..end]) and is_root(result)
+
+  slice_in(root, start, end, leaf_width_for(root.size()))
+}
+
+fn slice_in<T: Owned + Copy>(node: Node<T>, start: Int, end: Int, leaf_width: Int) -> Node<T> {
+  proved require 0 <= start < end <= node.items().size, is_leaf_width(leaf_width)
   claim identical(result.items(), node.items()[start..end]) and is_root(result)
 
   if node is :branch(branch) {
     (slot, from) = branch.locate(start)
     if end <= branch.row.starts[slot + 1] {
-      return slice(branch.row.children[slot], from, from + end - start)
+      return slice_in(branch.row.children[slot], from, from + end - start, leaf_width)
     }
   }
 
-  root_of(part_of(node, start, end), max_leaf_width)
+  root_of(part_of(node, start, end, leaf_width), leaf_width)
 }
 
-fn part_of<T: Owned + Copy>(node: Node<T>, start: Int, end: Int) -> Node<T> {
-  proved require 0 <= start < end <= node.items().size
+fn part_of<T: Owned + Copy>(node: Node<T>, start: Int, end: Int, leaf_width: Int) -> Node<T> {
+  proved require 0 <= start < end <= node.items().size, is_leaf_width(leaf_width)
   claim identical(result.items(), node.items()[start..end]) and result.height() == node.height()
 
   if start == 0 and end == node.size() { return node }
@@ -161,14 +169,14 @@ fn part_of<T: Owned + Copy>(node: Node<T>, start: Int, end: Int) -> Node<T> {
       children = branch.row.children
       var row = Row<T>.new(branch.row.height, last - first + 1)
       if first == last {
-        row.push(part_of(children[first], from, to + 1))
-        mend(edit row, 0, max_leaf_width)
+        row.push(part_of(children[first], from, to + 1, leaf_width))
+        mend(edit row, 0, leaf_width)
       } else {
-        row.push(part_of(children[first], from, children[first].size()))
+        row.push(part_of(children[first], from, children[first].size(), leaf_width))
         row.extend(branch.row, first + 1, last)
-        mend(edit row, 0, max_leaf_width)
-        row.push(part_of(children[last], 0, to + 1))
-        mend_pair(edit row, row.width() - 2, :if_unfit, max_leaf_width)
+        mend(edit row, 0, leaf_width)
+        row.push(part_of(children[last], 0, to + 1, leaf_width))
+        mend_pair(edit row, row.width() - 2, :if_unfit, leaf_width)
       }
 
       branch_of(row)
@@ -200,8 +208,9 @@ internal fn append<T: Owned + Copy>(take root: Node<T>, take items: Frozen<List<
   claim identical(result.items(), root.items() + items.value) and is_root(result)
 
   size = root.size()
-  if size == 0 or root.last_leaf().size + items.size > leaf_width_for(size) {
-    return join(root, root_of(:leaf(items), max_leaf_width))
+  leaf_width = leaf_width_for(size)
+  if size == 0 or root.last_leaf().size + items.size > leaf_width {
+    return join(root, root_of(:leaf(items), leaf_width))
   }
 
   replace_range(root, size, size, items.into_owned())
