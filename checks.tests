@@ -7,7 +7,7 @@ pub const edge_sizes: List<Int> = [0, 1, 15, 16, 31, 32, 33, 47, 48, 64, 65, 204
 pub fn numbers(start: Int, count: Int) -> List<Int> { List.filled_by(count, i => start + i) }
 
 // README.md's table of widths.
-pub fn full_leaf(size: Int) -> Int {
+pub fn table_width(size: Int) -> Int {
   var width = 32, next_size = 262_144
   while size >= next_size and width < 8192 { (width, next_size) = (2 * width, 2 * next_size) }
   width

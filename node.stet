@@ -27,9 +27,25 @@ internal const max_leaf_width = 8192
 // ones are cheap to copy, which matters when items are large. Generic code can't ask how large an
 // item is, but only small ones fit in memory by the million, so the width goes by their number.
 internal fn leaf_width_for(size: Int) -> Int {
-  claim is_leaf_width(result)
+  proved require size >= 0
+  claim result == full_leaf(size) and is_leaf_width(result)
 
   (1 << (size >> 13).bit_width()).clamp(min_leaf_width, max_leaf_width)
+}
+
+// README.md's table of widths.
+internal spec fn full_leaf(size: Int) -> Int {
+  match size {
+    0..262_144 => 32
+    262_144..524_288 => 64
+    524_288..1_048_576 => 128
+    1_048_576..2_097_152 => 256
+    2_097_152..4_194_304 => 512
+    4_194_304..8_388_608 => 1024
+    8_388_608..16_777_216 => 2048
+    16_777_216..33_554_432 => 4096
+    else => 8192
+  }
 }
 
 internal spec fn is_leaf_width(width: Int) -> Bool { min_leaf_width <= width <= max_leaf_width }
@@ -58,6 +74,18 @@ internal spec fn Node.items(self) -> [T] {
 
 internal spec fn items_of<T: Owned + Copy>(nodes: [Node<T>]) -> [T] {
   nodes.flat_map(node => node.items())
+}
+
+// No leaf has more than `limit` items.
+internal spec fn Node.is_within(self, limit: Int) -> Bool {
+  match self {
+    :leaf(items) => items.size <= limit
+    :branch(branch) => every child in branch.row.children { child.is_within(limit) }
+  }
+}
+
+internal spec fn are_within<T: Owned + Copy>(nodes: [Node<T>], limit: Int) -> Bool {
+  every node in nodes { node.is_within(limit) }
 }
 
 internal fn Node.is_narrow(self) -> Bool { @width() <= @room(max_leaf_width) }

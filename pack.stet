@@ -1,6 +1,7 @@
 // Packs items into leaves, and nodes into branches, as densely as the rule on siblings allows.
 import ./node {
-  Node, are_mended, branch_of, is_root, items_of, leaf_of, leaf_width_for, max_width, min_width,
+  Node, are_mended, are_within, branch_of, full_leaf, is_root, items_of, leaf_of, leaf_width_for,
+  max_width, min_width,
 }
 import ./row { Row }
 
@@ -16,6 +17,7 @@ fn last_width(count: Int, width: Int) -> Int { max((count - 1) % width + 1, min_
 fn groups<E: Owned + Copy>(take entries: List<E>, width: Int) -> List<List<E>> {
   proved require width >= 2 * min_width
   claim identical(result.flat_map(group => group), entries)
+  claim result.size == entries.size.ceil_div(width)
   claim every group in result {
     1 <= group.size <= width and (result.size == 1 or group.size >= min_width)
   }
@@ -25,6 +27,7 @@ fn groups<E: Owned + Copy>(take entries: List<E>, width: Int) -> List<List<E>> {
   var groups = List<List<E>>(), rest = entries
   while rest.size > width {
     invariant identical(rest + groups.reversed().flat_map(group => group), old entries)
+    invariant groups.size + rest.size.ceil_div(width) == (old entries).size.ceil_div(width)
     invariant every group in groups { min_width <= group.size <= width }
 
     groups.push(rest.split_off(rest.size - last_width(rest.size, width)))
@@ -39,6 +42,8 @@ fn groups<E: Owned + Copy>(take entries: List<E>, width: Int) -> List<List<E>> {
 internal fn leaves_of<T: Owned + Copy>(take items: List<T>) -> List<Node<T>> {
   claim identical(items_of(result), items)
   claim are_level(result, 0) and are_mended(result)
+  claim are_within(result, full_leaf(items.size))
+  claim result.size == items.size.ceil_div(full_leaf(items.size))
 
   var leaves = List<Node<T>>()
   width = leaf_width_for(items.size)
@@ -53,6 +58,10 @@ fn parents_of<T: Owned + Copy>(take nodes: List<Node<T>>) -> List<Node<T>> {
   claim identical(items_of(result), items_of(nodes))
   claim are_level(result, nodes[0].height() + 1) and are_mended(result)
   claim result.size != 1 or result[0].width() == nodes.size
+  claim result.size == nodes.size.ceil_div(max_width)
+  claim every limit: Int {
+    if are_within(nodes, limit) { are_within(result, limit) }
+  }
 
   var parents = List<Node<T>>()
   runs = groups(nodes, max_width)
@@ -60,6 +69,10 @@ fn parents_of<T: Owned + Copy>(take nodes: List<Node<T>>) -> List<Node<T>> {
   for done, run in take runs {
     invariant parents.size == done
       and identical(items_of(parents), items_of(all[..done].flat_map(group => group)))
+    invariant every limit: Int {
+      if are_within(old nodes, limit) { are_within(parents, limit) }
+    }
+
     invariant every i, parent in parents {
       parent.height() == (old nodes)[0].height() + 1 and parent.width() == all[i].size
     }
@@ -85,6 +98,9 @@ fn row_of<T: Owned + Copy>(take children: List<Node<T>>) -> Row<T> {
 internal fn tree_of<T: Owned + Copy>(take leaves: List<Node<T>>) -> Node<T> {
   proved require are_level(leaves, 0), are_mended(leaves)
   claim identical(result.items(), items_of(leaves)) and is_root(result)
+  claim every limit: Int {
+    if limit >= 0 and are_within(leaves, limit) { result.is_within(limit) }
+  }
 
   var level = leaves
   while level.size > 1 { level = parents_of(level) }

@@ -10,8 +10,8 @@ part vector/builder, vector/cursor, vector/laws, vector/order, vector/traversal
 import ./draft { Draft }
 import ./finger { Chunk, Finger, is_part }
 import ./node {
-  Node, ends_with_last_items, is_root, items_around, items_of, leaf_of, leaf_width_for,
-  max_leaf_width, min_leaf_width, min_width, size_grows_with_height,
+  Node, are_within, ends_with_last_items, full_leaf, is_root, items_around, items_of, leaf_of,
+  leaf_width_for, max_leaf_width, min_leaf_width, min_width, size_grows_with_height,
 }
 import ./pack
 import ./seam
@@ -85,6 +85,7 @@ pub fn Vector.new() -> Vector<T> {
 
 pub fn Vector.of(take items: List<T>) -> Vector<T> {
   claim identical(result.items(), items)
+  claim result.root.is_within(full_leaf(items.size)) and result.patch.size <= max_tail
 
   if items.size <= max_tail { return with_tail(leaf_of<T>([]), items) }
   vector_of(pack.tree_of(pack.leaves_of(items)))

@@ -1,6 +1,6 @@
 import random
 import sim
-import ./checks { edge_sizes, expect_balanced, full_leaf, leaf_widths, numbers }
+import ./checks { edge_sizes, expect_balanced, table_width, leaf_widths, numbers }
 
 fn expect_holds<T: Item>(vector: Vector<T>, items: [T], leaf_width: Int = 32) {
   expect vector.size() == items.size and vector.is_empty() == items.is_empty()
@@ -30,7 +30,7 @@ test "joining two vectors gives the items of one and then the other" {
   right = numbers(left.size, each(sizes))
   joined = Vector.of(left).concat(Vector.of(right))
   expect joined.list() == left + right
-  expect_balanced(joined.root, full_leaf(joined.size()))
+  expect_balanced(joined.root, table_width(joined.size()))
 }
 
 test "many small joins at either end keep the tree balanced" {
@@ -364,7 +364,7 @@ test "any series of edits agrees with a plain list, and leaves old versions alon
     history.push(history[done].after(step, history, (done + 1) * 10_000))
   }
 
-  leaf_width = full_leaf(try history.map(version => version.items.size).max())
+  leaf_width = table_width(try history.map(version => version.items.size).max())
   for version in history { expect_holds(version.vector, version.items, leaf_width) }
 }
 
@@ -519,6 +519,34 @@ test "a builder that carries on doesn't change what it has finished" {
   builder.extend(numbers(70, 70))
   expect_holds(builder.finish(), numbers(0, 140))
   expect_holds(early, numbers(0, 70))
+}
+
+// A builder picks a leaf's width as it starts the leaf, and a push as it adds to it.
+test "a builder and pushes fill leaves that widen with the vector" {
+  items = List.filled(600_000, u8(0))
+  var builder = Builder<u8>.new(), vector = Vector<u8>.new()
+  is_built = each(true, false)
+  if is_built {
+    builder.extend(items)
+    vector = builder.finish()
+  } else {
+    for item in items { vector = vector.push(item) }
+  }
+
+  widths = leaf_widths(vector.root)
+  var before = 0
+  for width in widths[..widths.size - 1] {
+    expect width == table_width(if is_built { before } else { before + width })
+    before += width
+  }
+}
+
+test "a list is packed into full leaves, under as few branches as they need" {
+  size = each(33, 2048, 2049, 262_143, 262_144, 1_000_000, 5_000_000)
+  root = Vector.of(List.filled(size, u8(0))).root
+  widths = leaf_widths(root)
+  expect widths[..widths.size - 2].all(width => width == table_width(size))
+  expect widths.size == size.ceil_div(table_width(size)) and widths.size > 64.pow(root.height() - 1)
 }
 
 // Joins pieces of uneven sizes, so that the tree has size tables and leaves that aren't full.

@@ -11,10 +11,10 @@ pub type Builder<T: Owned + Copy> {
   leaf_width: Int = min_leaf_width,
 }
   claim every leaf in @full_leaves {
-    leaf.height() == 0 and min_width <= leaf.width() <= max_leaf_width
+    leaf.height() == 0 and min_leaf_width <= leaf.width() <= @leaf_width
   }
   claim @size_of_full == items_of(@full_leaves).size
-  claim @pending.size <= @leaf_width and min_leaf_width <= @leaf_width <= max_leaf_width
+  claim @pending.size <= @leaf_width and @leaf_width == full_leaf(@size_of_full)
 
 // The items that have been added so far.
 pub spec fn Builder.items(self) -> [T] { items_of(@full_leaves) + @pending }
