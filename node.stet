@@ -240,20 +240,27 @@ internal fn Node.get(self, at: Int) -> read T {
 }
 
 // Exchanges an item with the one at a position. It copies only those nodes on its way that another
-// version shares.
-internal fn Node.exchange(edit self, at: Int, edit item: T) {
+// version shares. If the leaf is wider than `leaf_width`, it leaves that alone and returns false.
+internal fn Node.exchange(edit self, at: Int, edit item: T, leaf_width: Int) -> Bool {
   proved require 0 <= at < @items().size
-  claim identical(@items(), (old self).items().with_item_at(at, old item))
+  spec before = (old self).items()
+  claim identical(@items(), if result { before.with_item_at(at, old item) } else { before })
+  claim result or identical(item, old item)
   claim @height() == (old self).height() and @width() == (old self).width()
 
   match edit self {
-    :leaf(leaf) => leaf.edit_value(items => swap(edit items[at], edit item))
+    :leaf(leaf) => {
+      if leaf.size > leaf_width { return false }
+      leaf.edit_value(items => swap(edit items[at], edit item))
+      true
+    }
     :branch(branch) => {
       (slot, within) = branch.locate(at)
-      spec before = branch.row
+      spec row = branch.row
       branch.edit_value(it => {
-        it.row.exchange(slot, within, edit item)
-        proof child_replaced(before, it.row, slot)
+        is_done = it.row.exchange(slot, within, edit item, leaf_width)
+        proof child_replaced(row, it.row, slot)
+        is_done
       })
     }
   }

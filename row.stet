@@ -129,13 +129,18 @@ internal fn Row.split_off(edit self, slot: Int) -> Row<T> {
   Row { height: @height, children: @children.split_off(slot), starts }
 }
 
-// Exchanges an item with the one at a position in a child.
-internal fn Row.exchange(edit self, slot: Int, at: Int, edit item: T) {
+// Exchanges an item with the one at a position in a child, as `Node.exchange` does.
+internal fn Row.exchange(edit self, slot: Int, at: Int, edit item: T, leaf_width: Int) -> Bool {
   proved require 0 <= slot < @children.size, 0 <= at < @children[slot].items().size
   claim @differs_at(old self, slot) and @children[slot].width() == (old @children)[slot].width()
-  claim identical(@children[slot].items(), (old @children)[slot].items().with_item_at(at, old item))
+  spec before = (old @children)[slot].items()
+  claim identical(
+    @children[slot].items(),
+    if result { before.with_item_at(at, old item) } else { before },
+  )
+  claim result or identical(item, old item)
 
-  @children[slot].exchange(at, edit item)
+  @children[slot].exchange(at, edit item, leaf_width)
 }
 
 // Replaces a range of one child's items, which may leave that child too wide or too thin.

@@ -46,8 +46,8 @@ ReversedRange is Shown {
 // A vector's items are those of its tree, with `patch` in place of the ones from `start` to `end`.
 //
 // The patch holds recent changes that aren't in the tree yet, so that a version which differs only
-// in those shares the whole tree. They are the last few items that were pushed, or what a cursor
-// has just changed. With no such changes, it's empty and at the end.
+// in those shares the whole tree. They are the last few items that were pushed, what a cursor has
+// just changed, or an item that was set in a wide leaf.
 pub type Vector<T: Owned + Copy> {
   root: Node<T>,
   start: Int,
@@ -103,6 +103,25 @@ fn with_tail<T: Owned + Copy>(take root: Node<T>, take tail: List<T>) -> Vector<
 
   end = root.size()
   Vector { root, start: end, end, size: end + tail.size, patch: Frozen.of(tail) }
+}
+
+// Returns a vector of a tree's items, with others in place of the ones from `start` to `end`.
+fn with_patch<T: Owned + Copy>(
+  take root: Node<T>,
+  start: Int,
+  end: Int,
+  take patch: List<T>,
+) -> Vector<T> {
+  proved require is_root(root), 0 <= start <= end <= root.items().size
+  claim identical(result.items(), root.items()[..start] + patch + root.items()[end..])
+
+  // A patch can't hide so many items that the tree is too tall for the rest.
+  shown = root.size() - (end - start)
+  if root.height() > 0 and shown < 2 * (1 << (4 * root.height())) {
+    return vector_of(seam.replace_range(root, start, end, patch))
+  }
+
+  Vector { root, start, end, size: shown + patch.size, patch: Frozen.of(patch) }
 }
 
 pub fn Vector.size(self) -> Int {
@@ -168,11 +187,22 @@ pub fn Vector.set(take self, at: Int, take item: T) -> Vector<T> fails OutOfRang
   if vector.is_patched(at) {
     within = at - vector.start
     vector.patch.edit_value(items => swap(edit items[within], edit spare))
-  } else {
-    vector.root.exchange(vector.in_tree(at), edit spare)
+  } else if not vector.root.exchange(vector.in_tree(at), edit spare, leaf_width_for(vector.size)) {
+    return vector.set_in_wide_leaf(at, spare)
   }
 
   vector
+}
+
+// A vector that was cut from a longer one still has that one's wide leaves, which would be costly
+// to copy for each version. So the item goes in the patch if that's free, and otherwise the leaf is
+// split into narrow ones, once.
+fn Vector.set_in_wide_leaf(take self, at: Int, take item: T) -> Vector<T> {
+  proved require 0 <= at < @items().size
+  claim identical(result.items(), @items().with_item_at(at, item))
+
+  if @has_changes() { return @replaced(at, at + 1, [item]) }
+  with_patch(@root, at, at + 1, [item])
 }
 
 // Returns a version with an item added at the end.

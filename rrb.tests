@@ -893,6 +893,63 @@ test "an edit of the longest vector copies only the nodes along its path or its 
   expect sim.bytes_allocated(() => _ = right.concat(left)) < 100_000
 }
 
+// Returns some of the items of a vector of 2^26, whose leaves are as wide as leaves get.
+fn slice_of_long(size: Int) -> Vector<Int> {
+  var vector = with_leaves_of(8192, numbers(0, 8192))
+  for _ in 0..13 { vector = vector.concat(vector) }
+  vector.slice(100_000, 100_000 + size)
+}
+
+type Edit = set | insert | remove
+
+// Returns the mean cost in bytes of some random edits, each of which keeps the version before it.
+fn bytes_per_version(start: Vector<Int>, kind: Edit, count: Int) -> Int {
+  var rng = random.new(9), vector = start
+  bytes = sim.bytes_allocated(
+    () => for _ in 0..count {
+      at = rng.below(vector.size())
+      kept = vector
+      vector = match kind {
+        :set => vector.set(at, -1)
+        :insert => vector.insert(at, -1)
+        :remove => vector.remove(at)
+      }
+
+      expect kept.size() > 0
+    }
+  )
+
+  bytes / count
+}
+
+// An edit copies a leaf and up to three branches. If it makes one of them longer, it moves that
+// too.
+test "a kept version costs about one leaf of the table's width, and its path" {
+  size = each(1000, 20_000, 262_000, 300_000, 1_000_000, 5_000_000)
+  var builder = Builder<Int>.new()
+  builder.extend(List.filled(size, 0))
+  vector = if each(false, true) { builder.finish() } else { Vector.of(builder.finish().list()) }
+  kind = each(Edit.all)
+  copies = if kind is :set { 1 } else { 4 }
+  expect bytes_per_version(vector, kind, 100) < copies * (8 * table_width(size) + 3 * 1700)
+}
+
+test "versions of a slice of a long vector cost little more than those of a new vector" {
+  slice = slice_of_long(each(8000, 20_000))
+  expect leaf_widths(slice.root).max() is some(width) and width > 4000
+  kind = each(Edit.all)
+  expect bytes_per_version(slice, kind, 2000)
+    < bytes_per_version(Vector.of(slice.list()), kind, 2000) + 1000
+}
+
+test "a set in a slice's wide leaf copies none of it, however often the slice is used again" {
+  slice = slice_of_long(20_000)
+  items = slice.list()
+  at = each(0, 10_000, 19_999)
+  expect sim.bytes_allocated(() => _ = slice.set(at, -1)) < 500
+  expect slice.set(at, -1).list() == items[..at] + [-1] + items[at + 1..]
+}
+
 fn set_each(size: Int, count: Int) {
   var vector = Vector.of(numbers(0, size))
   for at in 0..count { vector = vector.set(at, -1) }

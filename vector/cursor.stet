@@ -116,16 +116,7 @@ pub fn Cursor.vector(self) -> Vector<T> {
   claim identical(result.items(), @items())
 
   :edited(draft) = @window else return @base
-  (start, end) = (@start + draft.same_before, @end - draft.same_after)
-  root = @base.root
-  changed = copy draft.changed()
-
-  // A patch can't hide so many items that the tree is too tall for the rest.
-  if root.height() > 0 and root.size() - (end - start) < 2 * (1 << (4 * root.height())) {
-    return vector_of(seam.replace_range(root, start, end, changed))
-  }
-
-  Vector { root, start, end, patch: Frozen.of(changed), size: @size() }
+  with_patch(@base.root, @start + draft.same_before, @end - draft.same_after, copy draft.changed())
 }
 
 // Moves the cursor so that it has `at` items before it.
