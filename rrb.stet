@@ -57,11 +57,26 @@ pub type Vector<T: Owned + Copy> {
 }
   claim is_root(@root) and 0 <= @start <= @end <= @root.items().size
   claim @size == @root.items().size - (@end - @start) + @patch.size
+  claim fits_in_patch(@patch.size, @size)
   claim @start == @end or is_shallow(@root.height(), @root.items().size - (@end - @start))
 
 // A tree of this height isn't too tall for this many items.
 spec fn is_shallow(height: Int, size: Int) -> Bool {
   height <= 0 or size >= 2 * (1 << (4 * height))
+}
+
+// A patch of `count` items is no longer than two of the widest leaves, and is a small part of any
+// but a short vector.
+spec fn fits_in_patch(count: Int, size: Int) -> Bool {
+  count <= 16_384 and (count <= 64 or count * 2048 <= size)
+}
+
+// The most items that a cursor drafts, and so the most that it puts in a patch.
+fn max_patch(size: Int) -> Int {
+  proved require size >= 0
+  claim result >= 64 and fits_in_patch(result, size)
+
+  2 * leaf_width_for(size)
 }
 
 // The most items that pushes and pops keep in the patch.
@@ -99,7 +114,7 @@ fn vector_of<T: Owned + Copy>(take root: Node<T>) -> Vector<T> {
 
 // Returns a vector of a tree's items and then some more.
 fn with_tail<T: Owned + Copy>(take root: Node<T>, take tail: List<T>) -> Vector<T> {
-  proved require is_root(root)
+  proved require is_root(root), tail.size <= max_tail
 
   end = root.size()
   Vector { root, start: end, end, size: end + tail.size, patch: Frozen.of(tail) }
@@ -113,6 +128,7 @@ fn with_patch<T: Owned + Copy>(
   take patch: List<T>,
 ) -> Vector<T> {
   proved require is_root(root), 0 <= start <= end <= root.items().size
+  proved require fits_in_patch(patch.size, root.items().size - (end - start) + patch.size)
   claim identical(result.items(), root.items()[..start] + patch + root.items()[end..])
 
   // A patch can't hide so many items that the tree is too tall for the rest.
@@ -345,12 +361,13 @@ fn Vector.replaced(take self, start: Int, end: Int, take items: List<T>) -> Vect
 
   if start == end and items.is_empty() { return self }
 
-  // A patch that only adds items, after the range, can stay out of the tree.
-  if end > @start or @start < @end {
+  // A patch that only adds items, after the range, can stay out of the tree while it's short
+  // enough.
+  growth = items.size - (end - start)
+  if end > @start or @start < @end or @patch.size > max_patch(@size + growth) {
     return vector_of(seam.replace_range(@into_tree(), start, end, items))
   }
 
-  growth = items.size - (end - start)
   Vector {
     start: @start + growth,
     end: @end + growth,

@@ -8,11 +8,12 @@ fn expect_holds<T: Item>(vector: Vector<T>, items: [T], leaf_width: Int = 32) {
   for at, item in items { expect vector.get(at) == item }
   expect vector.iter().list() == items
   expect vector.first() == items.first() and vector.last() == items.last()
+  expect vector.patch.size <= 2 * leaf_width
   expect_balanced(vector.root, leaf_width)
 }
 
 test "a vector holds the items that it was made of" {
-  items = numbers(0, each(edge_sizes + [131_072, 131_073]))
+  items = numbers(0, each(edge_sizes + [131_072, 131_073, 262_143]))
   expect_holds(Vector.of(items), items)
 }
 
@@ -948,6 +949,40 @@ test "a set in a slice's wide leaf copies none of it, however often the slice is
   at = each(0, 10_000, 19_999)
   expect sim.bytes_allocated(() => _ = slice.set(at, -1)) < 500
   expect slice.set(at, -1).list() == items[..at] + [-1] + items[at + 1..]
+}
+
+test "a cursor's versions of a slice of a long vector hold only the items near its edits" {
+  var items = slice_of_long(6000).list()
+  var cursor = slice_of_long(6000).cursor(0)
+  var rng = random.new(10)
+  expect cursor.base.root.height() == 0
+  for _ in 0..200 {
+    at = 1 + rng.below(items.size - 1)
+    cursor.seek(at)
+    var caret = Caret { items, at }
+    press(try rng.choice(Key.all), edit cursor, edit caret, -at)
+    items = caret.items
+    expect cursor.vector().patch.size <= 64 and cursor.vector().list() == items
+  }
+}
+
+test "a long patch goes into the tree when the vector becomes short" {
+  var cursor = longest().slice(0, 1 << 40).cursor(1 << 40)
+  for item in numbers(0, 16_000) { cursor.insert_previous(item) }
+  expect cursor.vector().patch.size == 16_000
+  expect_holds(cursor.vector().splice(0, 1 << 40, Vector.new()), numbers(0, 16_000), 8192)
+  expect cursor.vector().splice(0, 1 << 40, Vector.new()).patch.size <= 64
+}
+
+test "typing never leaves more than two leaves' worth of items outside the tree" {
+  size = each(0, 1_000_000, 1 << 40)
+  var cursor = longest().slice(0, size).cursor(size / 2)
+  for item in 0..40_000 {
+    cursor.insert_previous(item)
+    if item % 997 == 0 {
+      expect cursor.vector().patch.size <= 2 * table_width(cursor.size())
+    }
+  }
 }
 
 fn set_each(size: Int, count: Int) {

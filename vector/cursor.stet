@@ -20,6 +20,7 @@ pub type Cursor<T: Owned + Copy> {
   claim 0 <= @start <= @end <= @base.items().size and 0 <= @offset <= @window.items().size
   claim @window.is_over(@base.items()[@start..@end])
   claim @window is :shared(_) or not @base.has_changes()
+  claim @window is :shared(_) or fits_in_patch(@window.items().size, @items().size)
   claim @finger.is_in(@base.root.items())
 
 // A window shares its items with the vector until the first edit.
@@ -187,7 +188,7 @@ pub fn Cursor.set_next(edit self, take item: T) fails OutOfRange {
   claim identical(@items(), if succeeds { items.with_item_at(at, item) } else { items })
 
   if not @reach_next() { fail OutOfRange { position: @position(), size: @size() } }
-  @set_in_window(@offset, item)
+  @set_in_window(item)
 }
 
 pub fn Cursor.set_previous(edit self, take item: T) fails OutOfRange {
@@ -197,7 +198,9 @@ pub fn Cursor.set_previous(edit self, take item: T) fails OutOfRange {
   claim identical(@items(), if succeeds { items.with_item_at(at - 1, item) } else { items })
 
   if not @reach_previous() { fail OutOfRange { position: -1, size: @size() } }
-  @set_in_window(@offset - 1, item)
+  @offset -= 1
+  @set_in_window(item)
+  @offset += 1
 }
 
 // Inserts an item just after the cursor.
@@ -210,7 +213,7 @@ pub fn Cursor.insert_next(edit self, take item: T) fails TooLong {
   check_size(@size() + 1)
 
   // A window that has grown to twice a leaf's width is written back, so no edit moves more items.
-  if @window.items().size >= 2 * leaf_width_for(@size()) { @close_window(@position()) }
+  if @window.items().size >= max_patch(@size()) { @close_window(@position()) }
   @insert_in_window(item)
 }
 
@@ -251,16 +254,17 @@ pub fn Cursor.remove_previous(edit self) -> ignorable T fails OutOfRange {
 }
 
 // These edit the window, after making a draft of it if it's shared.
-fn Cursor.set_in_window(edit self, at: Int, take item: T) {
-  proved require 0 <= at < @window.items().size
-  claim identical(@items(), (old self).items().with_item_at(@start + at, item))
-  claim @start == old @start and @offset == old @offset
+fn Cursor.set_in_window(edit self, take item: T) {
+  proved require @offset < @window.items().size
+  claim identical(@items(), (old self).items().with_item_at(@gap(), item))
+  claim @gap() == (old self).gap() and @offset < @window.items().size
 
   if @window is :shared(_) { @start_draft() }
-  @window.draft().set(at, item)
+  @window.draft().set(@offset, item)
 }
 
 fn Cursor.insert_in_window(edit self, take item: T) {
+  proved require fits_in_patch(@window.items().size + 1, @items().size)
   spec items = (old self).items()
   claim identical(@items(), items[..@gap()] + [item] + items[@gap()..])
   claim @gap() == (old self).gap() and @offset < @window.items().size
@@ -281,12 +285,17 @@ fn Cursor.remove_in_window(edit self) -> T {
 // A version from a draft has the draft's changes as its patch, so the base can't have one too.
 fn Cursor.start_draft(edit self) {
   proved require @window is :shared(_)
-  claim @window is :edited(_) and identical(@window.items(), (old @window).items())
-  claim identical(@base.items(), (old @base).items())
-  claim @start == old @start and @end == old @end and @offset == old @offset
+  claim @window is :edited(_) and @has_moved(old self, (old self).gap())
+  claim @window.items().size <= (old @window).items().size
+  claim (@offset < @window.items().size) == (old @offset < (old @window).items().size)
 
   settle(edit @base, edit @finger)
-  @window = :edited(Draft.of(@window.items(), @offset))
+
+  // A vector that was cut from a longer one may have a leaf that's too wide to draft whole.
+  reach = max_patch(@size()) / 2
+  (from, to) = (max(@offset - reach, 0), min(@offset + reach, @window.items().size))
+  @window = :edited(Draft.of(@window.items()[from..to], @offset - from))
+  (@start, @end, @offset) = (@start + from, @start + to, @offset - from)
 }
 
 // Puts a vector's patch in its tree.
@@ -326,7 +335,7 @@ fn Cursor.reach_previous(edit self) -> Bool {
 // Writes back any edits, and leaves an empty window at a position.
 fn Cursor.close_window(edit self, at: Int) {
   proved require 0 <= at <= @items().size
-  claim @has_moved(old self, at) and @window is :shared(_)
+  claim @has_moved(old self, at) and @window is :shared(_) and @window.items().size == 0
 
   if replace(edit @window, :shared(Frozen.of(List<T>()))) is :edited(draft) {
     @finger.lift()
