@@ -2,7 +2,7 @@
 //
 // A search climbs only as far as the nearest node that has the position. So visiting the leaves in
 // order, in either direction, enters each node once.
-import ./node { Node }
+import ./node { Node, is_part, prefetch_leaves }
 
 // A leaf's items, and the position of the first of them.
 internal data Chunk<T: Owned + Copy> { items: Frozen<List<T>>, start: Int }
@@ -31,11 +31,6 @@ internal spec fn Finger.stays_with(self, earlier: Finger<T>, at: Int) -> Bool {
   }
 }
 
-// The whole has these items, from `start` on.
-internal spec fn is_part<T: Owned + Copy>(items: [T], whole: [T], start: Int) -> Bool {
-  0 <= start <= whole.size - items.size and identical(items, whole[start..start + items.size])
-}
-
 internal fn Finger.new() -> Finger<T> { Finger { path: [] } }
 
 // Lets go of the tree's nodes, so that they can be edited in place.
@@ -61,7 +56,7 @@ internal fn Finger.seek(edit self, root: Node<T>, at: Int) -> Chunk<T> {
       :leaf(items) => return Chunk { items, start: frame.start }
       :branch(branch) => {
         (slot, within) = branch.locate(at - frame.start)
-        branch.row.prefetch_after(slot)
+        prefetch_leaves(branch.row.children[slot + 1..])
         child = Frame { node: branch.row.children[slot], start: at - within }
         @path.push(replace(edit frame, child))
       }

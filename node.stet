@@ -76,6 +76,17 @@ internal spec fn items_of<T: Owned + Copy>(nodes: [Node<T>]) -> [T] {
   nodes.flat_map(node => node.items())
 }
 
+// The whole has these items, from `start` on.
+internal spec fn is_part<T: Owned + Copy>(items: [T], whole: [T], start: Int) -> Bool {
+  0 <= start <= whole.size - items.size and identical(items, whole[start..start + items.size])
+}
+
+// The nodes are leaves that aren't empty, and the whole has their items from `start` on.
+internal spec fn are_leaves_at<T: Owned + Copy>(nodes: [Node<T>], whole: [T], start: Int) -> Bool {
+  is_part(items_of(nodes), whole, start)
+    and every node in nodes { node.height() == 0 and node.width() > 0 }
+}
+
 // No leaf has more than `limit` items.
 internal spec fn Node.is_within(self, limit: Int) -> Bool {
   match self {
@@ -291,30 +302,20 @@ internal fn Node.move_items_to(take self, edit out: List<T>) {
   }
 }
 
-// Calls `visit` with the items from `start` up to `end`, a leaf's at a time, for as long as it
-// returns true. Returns false if it stopped early.
-internal fn Node.all_runs<T: Owned + Copy, E>(
-  self,
-  start: Int,
-  end: Int,
-  visit: fn([T]) -> Bool fails E,
-) -> Bool fails E {
-  proved require 0 <= start <= end <= @items().size
-
-  if start == end { return true }
+// Returns the items from a position to the end of its leaf, and that leaf's later siblings.
+internal fn Node.run_at(self, at: Int) -> ([T], [Node<T>]) {
+  proved require 0 <= at < @items().size
+  claim result.0.size > 0 and is_part(result.0, @items(), at)
+  claim are_leaves_at(result.1, @items(), at + result.0.size)
 
   match self {
-    :leaf(items) => visit(items[start..end])
+    :leaf(items) => (items[at..], [])
     :branch(branch) => {
-      row = branch.row
-      for slot in branch.locate(start).0..=branch.locate(end - 1).0 {
-        before = row.starts[slot]
-        (from, to) = (max(start, before) - before, min(end, row.starts[slot + 1]) - before)
-        row.prefetch_after(slot)
-        if not row.children[slot].all_runs(from, to, visit) { return false }
-      }
-
-      true
+      (slot, within) = branch.locate(at)
+      children = branch.row.children
+      proof items_around(children, slot)
+      :leaf(items) = children[slot] else return children[slot].run_at(within)
+      (items[within..], children[slot + 1..])
     }
   }
 }
@@ -325,6 +326,7 @@ internal fn Node.map<T: Owned + Copy, U: Owned + Copy, E>(
   convert: fn(T) -> U fails E,
 ) -> Node<U> fails E {
   claim if succeeds { result.height() == @height() and result.width() == @width() }
+  claim if succeeds { identical(result.items(), @items().map(convert)) }
 
   match self {
     :leaf(items) => leaf_of(map_run(items.value, convert))
@@ -336,7 +338,10 @@ internal fn Node.map<T: Owned + Copy, U: Owned + Copy, E>(
           mapped.width() == branch.row.children[i].width()
         }
 
-        branch.row.prefetch_after(slot)
+        invariant identical(row.items(), items_of(branch.row.children[..slot]).map(convert))
+
+        proof items_around(branch.row.children, slot)
+        prefetch_leaves(branch.row.children[slot + 1..])
         row.push(child.map(convert))
       }
 
@@ -345,6 +350,16 @@ internal fn Node.map<T: Owned + Copy, U: Owned + Copy, E>(
   }
 }
 
+// Starts to load the first of some leaves into the cache, for a walk that will soon reach them.
+// Items may have any size, so the stride is a cache line's worth of middling ones.
+internal fn prefetch_leaves<T: Owned + Copy>(nodes: [Node<T>]) {
+  :leaf(next) = nodes.get(0) else return
+  for line in 0..16 { next.prefetch(line * 16) }
+  if nodes.get(1) is :leaf(later) { later.prefetch(0) }
+}
+
 simd fn map_run<T, U, E>(run: [T], convert: fn(T) -> U fails E) -> List<U> fails E {
+  claim if succeeds { identical(result, run.map(convert)) }
+
   run.map(convert)
 }

@@ -49,14 +49,6 @@ internal fn Row.size(self) -> Int {
 
 internal fn Row.into_children(take self) -> List<Node<T>> { @children }
 
-// Starts to load the leaves after a slot into the cache, for a walk that will soon reach them.
-// Items may have any size, so the stride is a cache line's worth of middling ones.
-internal fn Row.prefetch_after(self, slot: Int) {
-  :leaf(next) = @children.get(slot + 1) else return
-  for line in 0..16 { next.prefetch(line * 16) }
-  if @children.get(slot + 2) is :leaf(later) { later.prefetch(0) }
-}
-
 internal fn Row.push(edit self, take child: Node<T>) {
   proved require child.height() == @height - 1
   claim @height == old @height and identical(@children, old @children + [child])

@@ -566,6 +566,27 @@ test "mapping, filtering and folding go through the items in order" {
     == (["start"] + items.map(n => "{n}")).join(" ")
 }
 
+test "the user's function is called once for each item, from first to last" {
+  items = numbers(0, each(0, 3, 5000))
+  vector = ragged(items).splice(items.size / 2, items.size, pushed(items[items.size / 2..]))
+  var calls = List<Int>()
+  vector.each(n => calls.push(n))
+  _ = vector.map(n => calls.push(n))
+  _ = vector.fold((), (_, n) => calls.push(n))
+  _ = vector.filter(n => {
+    calls.push(n)
+    n % 2 == 0
+  })
+
+  expect calls == items.repeat(4)
+}
+
+test "a traversal allocates nothing of its own" {
+  vector = ragged(numbers(0, 5000))
+  expect sim.bytes_allocated(() => _ = vector.fold(0, (sum, n) => sum + n)) == 0
+  expect sim.bytes_allocated(() => _ = vector.find_where(n => n < 0)) == 0
+}
+
 test "traversals see a cursor's edits, wherever its patch is" {
   var items = numbers(0, 2200), at = each(0, 31, 1000, 2197)
   var cursor = Vector.of(items).cursor(at)

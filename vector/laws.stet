@@ -25,6 +25,15 @@ fn split_and_join(vector: Vector<Int>, at: Int) -> Vector<Int> {
   left.concat(right)
 }
 
+// `each` visits every item once, from first to last.
+fn visited_by_each(vector: Vector<Int>) -> List<Int> {
+  claim result == vector.items()
+
+  var visited = List<Int>()
+  vector.each(item => visited.push(item))
+  visited
+}
+
 // A generic claim is proved for the types that it's used with, so this uses `sorted` with one whose
 // ties can be told apart, as 0.0 and -0.0 can.
 fn sort_floats(vector: Vector<F64>) -> Vector<F64> {

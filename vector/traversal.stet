@@ -18,19 +18,61 @@ fn Vector.chunk_at(self, edit finger: Finger<T>, at: Int) -> Chunk<T>? {
   Chunk { start: leaf.start + at - @in_tree(at), items: leaf.items }
 }
 
-// Calls `visit` with the items in order, a leaf's at a time, for as long as it returns true.
-fn Vector.each_run<T: Owned + Copy, E>(self, visit: fn([T]) -> Bool fails E) fails E {
-  _ = @root.all_runs(0, @start, visit)
-    and visit(@patch.value)
-    and @root.all_runs(@end, @root.size(), visit)
+// Hands out a vector's items in order, a leaf's at a time. It goes down from the root only once for
+// all the leaves of a branch, and allocates nothing.
+type Runs<T: Owned + Copy> {
+  vector: read Vector<T>,
+  done: Int = 0,
+
+  // The leaves that come next in the tree, as far as they're known.
+  leaves: [Node<T>] = [],
+}
+  claim 0 <= @done <= @vector.items().size
+  claim @leaves.size == 0
+    or (not @vector.is_patched(@done)
+      and are_leaves_at(@leaves, @vector.root.items(), @vector.in_tree(@done)))
+
+fn Runs.next(edit self) -> [T]? {
+  spec items = (old self).vector.items()
+  claim identical(@vector, old @vector) and (result is none) == (old @done == items.size)
+  claim if result is some(run) {
+    old @done < @done and identical(run, items[old @done..@done])
+  } else {
+    @done == old @done
+  }
+
+  vector = @vector
+  if @done == vector.size { return none }
+  if vector.is_patched(@done) {
+    run = vector.patch[@done - vector.start..]
+    @done += run.size
+    return run
+  }
+
+  (run, leaves) = if @leaves.get(0) is :leaf(next) {
+    proof items_around(@leaves, 0)
+    (next.value[..], @leaves[1..])
+  } else {
+    vector.root.run_at(vector.in_tree(@done))
+  }
+
+  if @done < vector.start <= @done + run.size {
+    count = vector.start - @done
+    (@done, @leaves) = (vector.start, [])
+    return run[..count]
+  }
+
+  prefetch_leaves(leaves)
+  (@done, @leaves) = (@done + run.size, leaves)
+  run
 }
 
 // Calls `visit` with each item in order, and stops at the first call that fails.
 pub fn Vector.each<T: Owned + Copy, E>(self, visit: fn(T) fails E) fails E {
-  @each_run(run => {
+  var runs = Runs { vector: self }
+  while runs.next() is some(run) {
     for item in run { visit(item) }
-    true
-  })
+  }
 }
 
 // Combines the items from first to last. Each call of `combine` gets what the one before returned.
@@ -39,13 +81,9 @@ pub fn Vector.fold<T: Owned + Copy, A: Owned, E>(
   take initial: A,
   combine: fn(take A, T) -> A fails E,
 ) -> A fails E {
-  var total: A? = some(initial)
-  @each_run(run => {
-    total = some(fold_run(run, total.take() else panic("each run leaves a total"), combine))
-    true
-  })
-
-  total else panic("each run leaves a total")
+  var runs = Runs { vector: self }, total = initial
+  while runs.next() is some(run) { total = fold_run(run, total, combine) }
+  total
 }
 
 simd fn fold_run<T, A: Owned, E>(
@@ -63,29 +101,49 @@ pub fn Vector.map<T: Owned + Copy, U: Owned + Copy, E>(
   self,
   convert: fn(T) -> U fails E,
 ) -> Vector<U> fails E {
+  claim if succeeds { identical(result.items(), @items().map(convert)) }
+
   vector_of(@into_tree().map(convert))
 }
 
 // Returns a vector of the items that pass a test.
 pub fn Vector.filter<T: Owned + Copy, E>(self, keep: fn(T) -> Bool fails E) -> Vector<T> fails E {
-  var builder = Builder<T>.new()
-  @each(item => if keep(item) { builder.push(item) })
+  claim if succeeds { identical(result.items(), @items().filter(keep)) }
+
+  var runs = Runs { vector: self }, builder = Builder<T>.new()
+  while runs.next() is some(run) {
+    invariant identical(runs.vector, self)
+    invariant identical(builder.items(), @items()[..runs.done].filter(keep))
+
+    spec start = runs.done - run.size
+    for at, item in run {
+      invariant identical(builder.items(), @items()[..start + at].filter(keep))
+
+      if keep(item) { builder.push(item) }
+    }
+  }
+
   builder.finish()
 }
 
 // Returns the position of the first item that passes a test, and tests none after it.
 pub fn Vector.find_where<T: Owned + Copy, E>(self, matches: fn(T) -> Bool fails E) -> Int? fails E {
-  var skipped = 0
-  @each_run(run => {
-    found = find_in_run(run, matches)
-    skipped += found else run.size
-    found is none
-  })
+  claim if succeeds { result == @items().find_where(matches) }
 
-  if skipped < @size { skipped } else { none }
+  var runs = Runs { vector: self }
+  while runs.next() is some(run) {
+    invariant identical(runs.vector, self)
+    invariant every item in @items()[..runs.done] { not matches(item) }
+
+    if find_in_run(run, matches) is some(at) { return runs.done - run.size + at }
+  }
+
+  none
 }
 
 simd fn find_in_run<T, E>(run: [T], matches: fn(T) -> Bool fails E) -> Int? fails E {
+  claim if succeeds { result == run.find_where(matches) }
+
   for at, item in run {
     if matches(item) { return at }
   }
@@ -97,6 +155,11 @@ simd fn find_in_run<T, E>(run: [T], matches: fn(T) -> Bool fails E) -> Int? fail
 // binary search, so the items that pass have to come before the rest.
 pub fn Vector.partition_point<T: Owned + Copy, E>(self, is_before: fn(T) -> Bool fails E) -> Int
     fails E {
+  claim if succeeds { 0 <= result <= @items().size }
+  claim if succeeds and @items().is_partitioned(is_before) {
+    every at, item in @items() { is_before(item) == (at < result) }
+  }
+
   var low = 0, high = @size()
   while low < high {
     middle = low + (high - low) / 2
