@@ -33,6 +33,8 @@ internal fn mend_pair<T: Owned + Copy>(
 ) {
   proved require 0 <= slot < row.children.size - 1, are_fit_outside(row.children, slot, slot + 2)
   proved require is_leaf_width(leaf_width)
+  decreases (row.height, 0)
+  claim terminates
   claim row.height == old row.height and identical(row.items(), (old row).items())
   claim row.children.size >= old row.children.size - 1
     and are_fit_outside(row.children, slot, slot + 1)
@@ -66,6 +68,7 @@ fn merged<T: Owned + Copy>(
   leaf_width: Int,
 ) -> Node<T> {
   proved require left.height() == right.height(), is_leaf_width(leaf_width)
+  decreases (left.height(), 2)
   claim result.height() == left.height() and identical(result.items(), left.items() + right.items())
   claim result.width() >= min(max(left.width(), right.width()), min_width)
 
@@ -80,7 +83,7 @@ fn merged<T: Owned + Copy>(
   seam = row.width() - 1
   row.append(right.into_row())
 
-  // allow(may-not-terminate): it goes one level down the tree each time, and a tree has at most 12.
+  // allow(deep-input): it goes one level down the tree each time, and a tree has at most 12.
   mend_pair(edit row, seam, merging, leaf_width)
   if merging is :whole_seam and row.height == 1 { merge_leaves_around(edit row, seam, leaf_width) }
   branch_of(row)
@@ -90,6 +93,7 @@ fn merged<T: Owned + Copy>(
 // It leaves enough of them that their parent doesn't become thin.
 fn merge_leaves_around<T: Owned + Copy>(edit row: Row<T>, seam: Int, leaf_width: Int) {
   proved require are_mended(row.children), is_leaf_width(leaf_width)
+  decreases (row.height, 1)
   claim row.height == old row.height and identical(row.items(), (old row).items())
   claim are_mended(row.children) and row.children.size >= min(old row.children.size, min_width)
 
@@ -106,10 +110,13 @@ fn split_wide<T: Owned + Copy>(edit row: Row<T>, slot: Int, leaf_width: Int) {
   claim row.children.size >= old row.children.size and are_fit_outside(row.children, slot, slot + 1)
   claim row.children[slot].is_narrow()
   claim row.children[slot].width() >= min_width or identical(row, old row)
+  claim (row.children.size - old row.children.size) * min_width <= (old row.children)[slot].width()
 
   room = row.children[slot].room(leaf_width)
   while row.children[slot].width() > room {
     invariant row.children[slot].room(leaf_width) == room
+    invariant (row.children.size - old row.children.size) * min_width + row.children[slot].width()
+      <= (old row.children)[slot].width()
 
     spec before = row.children
     (left, right) = split_end(row.remove(slot), room)
@@ -124,7 +131,8 @@ fn split_end<T: Owned + Copy>(take node: Node<T>, room: Int) -> (Node<T>, Node<T
   proved require 2 * min_width <= room < node.width()
   claim result.0.height() == node.height() and result.1.height() == node.height()
   claim identical(result.0.items() + result.1.items(), node.items())
-  claim min_width <= result.0.width() < node.width() and min_width <= result.1.width() <= room
+  claim min_width <= result.0.width() <= node.width() - min_width
+    and min_width <= result.1.width() <= room
 
   kept = max(node.width() / 2, node.width() - room)
   if node.height() == 0 {
@@ -147,6 +155,7 @@ internal fn root_of<T: Owned + Copy>(take node: Node<T>, leaf_width: Int) -> Nod
   var root = node
   while root.width() > root.room(leaf_width) {
     invariant identical(root.items(), (old node).items())
+    decreases root.width()
 
     var row = Row<T>.new(root.height() + 1, 2)
     row.push(root)

@@ -52,6 +52,8 @@ internal fn Finger.seek(edit self, root: Node<T>, at: Int) -> Chunk<T> {
       identical(earlier, if depth < @path.size { @path[depth] } else { frame })
     }
 
+    decreases frame.node.height()
+
     match frame.node {
       :leaf(items) => return Chunk { items, start: frame.start }
       :branch(branch) => {

@@ -288,6 +288,8 @@ internal fn Node.last_leaf(self) -> [T] {
 
 // Moves the items to the end of a list, or copies those that another version shares.
 internal fn Node.move_items_to(take self, edit out: List<T>) {
+  decreases @height()
+  claim terminates
   claim identical(out, old out + @items())
 
   if self is :leaf(_) { return out.append(@into_items()) }
@@ -297,7 +299,7 @@ internal fn Node.move_items_to(take self, edit out: List<T>) {
   for slot, child in take children {
     invariant identical(out, old out + items_of(all[..slot]))
 
-    // allow(may-not-terminate): it goes one level down the tree each time.
+    // allow(deep-input): it goes one level down the tree each time, and a tree has at most 12.
     child.move_items_to(edit out)
   }
 }

@@ -146,13 +146,14 @@ internal fn Row.replace_in(
 ) {
   proved require 0 <= slot < @children.size, 0 <= start <= end <= @children[slot].items().size
   proved require is_leaf_width(leaf_width)
+  decreases (@height, 0)
+  claim terminates
   spec before = (old @children)[slot].items()
   claim @differs_at(old self, slot)
   claim identical(@children[slot].items(), before[..start] + items + before[end..])
 
   shift(edit @starts[slot + 1..], items.size - (end - start))
 
-  // allow(may-not-terminate): it goes one level down the tree each time, and a tree has at most 12.
   seam.replace_in(edit @children[slot], start, end, items, leaf_width)
 }
 

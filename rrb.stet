@@ -5,6 +5,8 @@
 
 pub module
 
+must terminate
+
 part vector/builder, vector/cursor, vector/laws, vector/order, vector/traversal
 
 import ./draft { Draft }

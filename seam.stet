@@ -35,6 +35,8 @@ internal fn replace_in<T: Owned + Copy>(
   leaf_width: Int,
 ) {
   proved require 0 <= start <= end <= node.items().size, is_leaf_width(leaf_width)
+  decreases (node.height(), 2)
+  claim terminates
   claim identical(node.items(), (old node).items()[..start] + items + (old node).items()[end..])
   claim node.height() == (old node).height()
 
@@ -54,6 +56,8 @@ internal fn replace_in<T: Owned + Copy>(
       if end <= branch.row.starts[first + 1] {
         return edit_row(edit branch, row => {
           spec before = row
+
+          // allow(deep-input): it goes one level down the tree each time, and a tree has at most 12.
           row.replace_in(first, from, from + end - start, items.take(), leaf_width)
           proof child_replaced(before, row, first)
           mend(edit row, first, leaf_width)
@@ -83,6 +87,7 @@ fn replace_across<T: Owned + Copy>(
   proved require 0 <= first < last < row.children.size, are_mended(row.children)
   proved require 0 <= from <= row.children[first].items().size
   proved require 0 <= to <= row.children[last].items().size, is_leaf_width(leaf_width)
+  decreases (row.height, 1)
   spec children = old row.children
   spec before = items_of(children[..first]) + children[first].items()[..from]
   spec after = children[last].items()[to..] + items_of(children[last + 1..])
@@ -111,6 +116,8 @@ internal fn split<T: Owned + Copy>(take root: Node<T>, at: Int) -> (Node<T>, Nod
 
 fn cut<T: Owned + Copy>(take node: Node<T>, at: Int, leaf_width: Int) -> (Node<T>, Node<T>) {
   proved require 0 <= at <= node.items().size, is_leaf_width(leaf_width)
+  decreases node.height()
+  claim terminates
   claim identical(result.0.items(), node.items()[..at]) and result.0.height() == node.height()
   claim identical(result.1.items(), node.items()[at..]) and result.1.height() == node.height()
 
@@ -124,7 +131,7 @@ fn cut<T: Owned + Copy>(take node: Node<T>, at: Int, leaf_width: Int) -> (Node<T
   (slot, within) = branch.locate_gap(at)
   var left = node.into_row(), right = left.split_off(slot)
 
-  // allow(may-not-terminate): it goes one level down the tree each time, and a tree has at most 12.
+  // allow(deep-input): it goes one level down the tree each time, and a tree has at most 12.
   (before, after) = cut(right.remove(0), within, leaf_width)
   left.push(before)
   right.insert(0, after)
