@@ -1,7 +1,7 @@
 // Rebalances the siblings that an edit has changed, or that a cut or a join has brought together.
 import ./node {
-  Node, are_fit_outside, are_mended, branch_of, is_leaf_width, is_root, leaf_of, min_width,
-  pair_merged,
+  Node, are_fit_outside, are_mended, branch_of, is_leaf_width, is_low, is_root, leaf_of, max_items,
+  min_width, pair_merged,
 }
 import ./row { Row }
 
@@ -68,6 +68,7 @@ fn merged<T: Owned + Copy>(
   leaf_width: Int,
 ) -> Node<T> {
   proved require left.height() == right.height(), is_leaf_width(leaf_width)
+  proved require left.items().size + right.items().size <= max_items
   decreases (left.height(), 2)
   claim result.height() == left.height() and identical(result.items(), left.items() + right.items())
   claim result.width() >= min(max(left.width(), right.width()), min_width)
@@ -91,7 +92,7 @@ fn merged<T: Owned + Copy>(
 
 // Merges the leaves at a seam with their other neighbors too, since a cut may have left them small.
 // It leaves enough of them that their parent doesn't become thin.
-fn merge_leaves_around<T: Owned + Copy>(edit row: Row<T>, seam: Int, leaf_width: Int) {
+fn merge_leaves_around<T: Owned + Copy>(edit row: Row<T>, seam: Size, leaf_width: Int) {
   proved require are_mended(row.children), is_leaf_width(leaf_width)
   decreases (row.height, 1)
   claim row.height == old row.height and identical(row.items(), (old row).items())
@@ -157,6 +158,7 @@ internal fn root_of<T: Owned + Copy>(take node: Node<T>, leaf_width: Int) -> Nod
     invariant identical(root.items(), (old node).items())
     decreases root.width()
 
+    proof is_low(root)
     var row = Row<T>.new(root.height() + 1, 2)
     row.push(root)
     split_wide(edit row, 0, leaf_width)

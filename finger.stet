@@ -5,12 +5,12 @@
 import ./node { Node, is_part, prefetch_leaves }
 
 // A leaf's items, and the position of the first of them.
-internal data Chunk<T: Owned + Copy> { items: Frozen<List<T>>, start: Int }
+internal data Chunk<T: Owned + Copy> { items: Frozen<List<T>>, start: Size }
 
 internal fn Chunk.end(self) -> Int { @start + @items.size }
 
 // A node, and the position of its first item.
-type Frame<T: Owned + Copy> { node: Node<T>, start: Int }
+type Frame<T: Owned + Copy> { node: Node<T>, start: Size }
 
 // The path leads from a tree's root down to the parent of the last leaf that was found. It's empty
 // before the first search.

@@ -11,6 +11,9 @@ part proofs/node
 
 import ./row { Row, child_replaced, starts_add_up }
 
+// The most items below a node.
+internal const max_items = 1 << 48
+
 // The most children of a branch.
 internal const max_width = 64
 
@@ -61,7 +64,7 @@ internal type Branch<T: Owned + Copy> {
   // only says where a search of the size table starts, so no answer depends on it.
   inverse_radix: u64,
 }
-  claim @row.children.size >= 1 and @size == @row.items().size
+  claim @row.children.size >= 1 and @size == @row.items().size <= max_items
   claim are_mended(@row.children)
 
 // The items below a node, in order. Every claim about contents comes down to this.
@@ -143,15 +146,17 @@ internal fn Node.into_items(take self) -> List<T> {
   proved require @height() == 0
   claim identical(result, @items()) and result.size == @width()
 
-  :leaf(items) = take self else panic("it's a leaf")
+  :leaf(items) = take self else never
   items.into_owned()
 }
 
 internal fn Node.into_row(take self) -> Row<T> {
   proved require @height() > 0
   claim self is :branch(branch) and identical(result, branch.row)
+  claim result.total() == @items().size
 
-  :branch(branch) = take self else panic("it's a branch")
+  :branch(branch) = take self else never
+  proof starts_add_up(branch.row, branch.row.children.size)
   branch.into_owned().row
 }
 
@@ -174,7 +179,7 @@ fn inverse_radix(starts: [Int]) -> u64 {
 
 // The number of items below this node.
 internal fn Node.size(self) -> Int {
-  claim result == @items().size
+  claim result == @items().size <= max_items
 
   match self {
     :leaf(items) => items.size
@@ -211,6 +216,7 @@ internal fn Branch.locate(self, at: Int) -> (Int, Int) {
 
   starts = @row.starts
   var slot = @likely_slot(at)
+  proof starts_add_up(@row, @row.children.size)
   while starts[slot + 1] <= at { slot += 1 }
 
   while starts[slot] > at { slot -= 1 }
@@ -222,6 +228,8 @@ internal fn Branch.locate(self, at: Int) -> (Int, Int) {
 // Divides a position by the radix. That's the right slot if the children before the last have one
 // size, and is usually next to it if they don't.
 internal fn Branch.likely_slot(self, at: Int) -> Int {
+  proved require 0 <= at < @size
+
   min(Int(u64(at + 1).mul_high(@inverse_radix)), @row.starts.size - 2)
 }
 
@@ -328,6 +336,7 @@ internal fn Node.map<T: Owned + Copy, U: Owned + Copy, E>(
   convert: fn(T) -> U fails E,
 ) -> Node<U> fails E {
   claim if succeeds { result.height() == @height() and result.width() == @width() }
+  claim if succeeds { result.items().size == @items().size }
   claim if succeeds { identical(result.items(), @items().map(convert)) }
 
   match self {
@@ -341,6 +350,7 @@ internal fn Node.map<T: Owned + Copy, U: Owned + Copy, E>(
         }
 
         invariant identical(row.items(), items_of(branch.row.children[..slot]).map(convert))
+        invariant row.total() == items_of(branch.row.children[..slot]).size
 
         proof items_around(branch.row.children, slot)
         prefetch_leaves(branch.row.children[slot + 1..])

@@ -1,7 +1,7 @@
 // Packs items into leaves, and nodes into branches, as densely as the rule on siblings allows.
 import ./node {
-  Node, are_mended, are_within, branch_of, full_leaf, is_root, items_of, leaf_of, leaf_width_for,
-  max_width, min_width,
+  Node, are_mended, are_within, branch_of, full_leaf, is_low, is_root, items_of, max_items, leaf_of,
+  leaf_width_for, max_width, min_width,
 }
 import ./row { Row }
 
@@ -11,7 +11,11 @@ spec fn are_level<T: Owned + Copy>(nodes: [Node<T>], height: Int) -> Bool {
 
 // How many of `count` entries go in the last node. It gets what's left when the others are full, or
 // borrows enough from the one before it not to be thin.
-fn last_width(count: Int, width: Int) -> Int { max((count - 1) % width + 1, min_width) }
+fn last_width(count: Size, width: Int) -> Int {
+  proved require width > 0
+
+  max((count - 1) % width + 1, min_width)
+}
 
 // It works from the end, where entries can be moved out of the list without copying them.
 fn groups<E: Owned + Copy>(take entries: List<E>, width: Int) -> List<List<E>> {
@@ -55,6 +59,7 @@ internal fn leaves_of<T: Owned + Copy>(take items: List<T>) -> List<Node<T>> {
 
 fn parents_of<T: Owned + Copy>(take nodes: List<Node<T>>) -> List<Node<T>> {
   proved require nodes.size >= 2, are_level(nodes, nodes[0].height()), are_mended(nodes)
+  proved require items_of(nodes).size <= max_items
   claim identical(items_of(result), items_of(nodes))
   claim are_level(result, nodes[0].height() + 1) and are_mended(result)
   claim result.size != 1 or result[0].width() == nodes.size
@@ -63,6 +68,7 @@ fn parents_of<T: Owned + Copy>(take nodes: List<Node<T>>) -> List<Node<T>> {
     if are_within(nodes, limit) { are_within(result, limit) }
   }
 
+  proof is_low(nodes[0])
   var parents = List<Node<T>>()
   runs = groups(nodes, max_width)
   spec all = runs
@@ -86,6 +92,7 @@ fn parents_of<T: Owned + Copy>(take nodes: List<Node<T>>) -> List<Node<T>> {
 
 fn row_of<T: Owned + Copy>(take children: List<Node<T>>) -> Row<T> {
   proved require children.size >= 1, are_level(children, children[0].height())
+  proved require children[0].height() <= 11, items_of(children).size <= max_items
   claim result.height == children[0].height() + 1 and identical(result.children, children)
 
   var row = Row<T>.new(children[0].height() + 1, children.size)
@@ -96,7 +103,7 @@ fn row_of<T: Owned + Copy>(take children: List<Node<T>>) -> Row<T> {
 
 // Puts leaves under one root, with no more levels than they need.
 internal fn tree_of<T: Owned + Copy>(take leaves: List<Node<T>>) -> Node<T> {
-  proved require are_level(leaves, 0), are_mended(leaves)
+  proved require are_level(leaves, 0), are_mended(leaves), items_of(leaves).size <= max_items
   claim identical(result.items(), items_of(leaves)) and is_root(result)
   claim every limit: Int {
     if limit >= 0 and are_within(leaves, limit) { result.is_within(limit) }

@@ -5,14 +5,12 @@
 
 pub module
 
-must terminate
-
 part vector/builder, vector/cursor, vector/laws, vector/order, vector/traversal
 
 import ./draft { Draft }
 import ./finger { Chunk, Finger }
 import ./node {
-  Node, are_leaves_at, is_part, prefetch_leaves, ends_with_last_items, full_leaf, is_root,
+  Node, are_leaves_at, is_part, prefetch_leaves, ends_with_last_items, full_leaf, is_low, is_root,
   items_around, items_of, leaf_of, leaf_width_for, max_leaf_width, min_leaf_width, min_width,
   size_grows_with_height,
 }
@@ -60,7 +58,7 @@ pub type Vector<T: Owned + Copy> {
 }
   claim is_root(@root) and 0 <= @start <= @end <= @root.items().size
   claim @size == @root.items().size - (@end - @start) + @patch.size
-  claim fits_in_patch(@patch.size, @size)
+  claim @size <= max_size and fits_in_patch(@patch.size, @size)
   claim @start == @end or is_shallow(@root.height(), @root.items().size - (@end - @start))
 
 // A tree of this height isn't too tall for this many items.
@@ -117,7 +115,7 @@ fn vector_of<T: Owned + Copy>(take root: Node<T>) -> Vector<T> {
 
 // Returns a vector of a tree's items and then some more.
 fn with_tail<T: Owned + Copy>(take root: Node<T>, take tail: List<T>) -> Vector<T> {
-  proved require is_root(root), tail.size <= max_tail
+  proved require is_root(root), tail.size <= max_tail, root.items().size + tail.size <= max_size
 
   end = root.size()
   Vector { root, start: end, end, size: end + tail.size, patch: Frozen.of(tail) }
@@ -131,10 +129,12 @@ fn with_patch<T: Owned + Copy>(
   take patch: List<T>,
 ) -> Vector<T> {
   proved require is_root(root), 0 <= start <= end <= root.items().size
-  proved require fits_in_patch(patch.size, root.items().size - (end - start) + patch.size)
+  spec size = (old root).items().size - (end - start) + (old patch).size
+  proved require size <= max_size, fits_in_patch(patch.size, size)
   claim identical(result.items(), root.items()[..start] + patch + root.items()[end..])
 
   // A patch can't hide so many items that the tree is too tall for the rest.
+  proof is_low(root)
   shown = root.size() - (end - start)
   if root.height() > 0 and shown < 2 * (1 << (4 * root.height())) {
     return vector_of(seam.replace_range(root, start, end, patch))
@@ -176,6 +176,8 @@ fn Vector.is_patched(self, at: Int) -> Bool { @start <= at < @patch_end() }
 
 // Where the tree has the item at a position that isn't in the patch.
 fn Vector.in_tree(self, at: Int) -> Int {
+  proved require 0 <= at <= @items().size
+
   if at < @start { at } else { at - @patch_end() + @end }
 }
 
@@ -360,6 +362,7 @@ pub fn Vector.list(take self) -> List<T> {
 
 fn Vector.replaced(take self, start: Int, end: Int, take items: List<T>) -> Vector<T> {
   proved require 0 <= start <= end <= @items().size
+  proved require @items().size - (end - start) + items.size <= max_size
   claim identical(result.items(), @items()[..start] + items + @items()[end..])
 
   if start == end and items.is_empty() { return self }

@@ -5,10 +5,10 @@
 // too wide or too thin. Its caller mends that.
 import ./balance { mend, mend_pair, root_of }
 import ./node {
-  Node, are_mended, branch_of, edit_row, is_leaf_width, is_root, items_around, items_of, leaf_of,
-  leaf_width_for,
+  Node, are_mended, branch_of, edit_row, is_leaf_width, is_low, is_root, max_items, items_around,
+  items_of, leaf_of, leaf_width_for,
 }
-import ./row { Row, child_replaced }
+import ./row { Row, child_replaced, starts_add_up, starts_rise }
 
 // Returns the root of a tree in which the items from `start` up to `end` are replaced.
 internal fn replace_range<T: Owned + Copy>(
@@ -18,6 +18,7 @@ internal fn replace_range<T: Owned + Copy>(
   take items: List<T>,
 ) -> Node<T> {
   proved require 0 <= start <= end <= root.items().size
+  proved require root.items().size - (end - start) + items.size <= max_items
   claim identical(result.items(), root.items()[..start] + items + root.items()[end..])
   claim is_root(result)
 
@@ -35,6 +36,7 @@ internal fn replace_in<T: Owned + Copy>(
   leaf_width: Int,
 ) {
   proved require 0 <= start <= end <= node.items().size, is_leaf_width(leaf_width)
+  proved require node.items().size - (end - start) + items.size <= max_items
   decreases (node.height(), 2)
   claim terminates
   claim identical(node.items(), (old node).items()[..start] + items + (old node).items()[end..])
@@ -44,34 +46,40 @@ internal fn replace_in<T: Owned + Copy>(
     :leaf(leaf) => if start == 0 and end == leaf.size {
       leaf = Frozen.of(items)
     } else {
-      leaf.edit_value(all => {
-        all.replace_range(start, end, items.take())
-
-        // A small removal leaves its room for the next insert.
-        if end - start > all.size / 4 { all.shrink_to_fit() }
-      })
+      leaf.edit_value(all => replace_items(edit all, start, end, items.take()))
     }
     :branch(branch) => {
       (first, from) = branch.locate_gap(start)
       if end <= branch.row.starts[first + 1] {
+        to = from + (end - start)
         return edit_row(edit branch, row => {
           spec before = row
 
           // allow(deep-input): it goes one level down the tree each time, and a tree has at most 12.
-          row.replace_in(first, from, from + end - start, items.take(), leaf_width)
+          row.replace_in(first, from, to, items.take(), leaf_width)
           proof child_replaced(before, row, first)
           mend(edit row, first, leaf_width)
         })
       }
 
       (last, last_removed) = branch.locate(end - 1)
+      to = last_removed + 1
       proof items_around(branch.row.children, first)
       proof items_around(branch.row.children, last)
       edit_row(edit branch, row => {
-        replace_across(edit row, first, from, last, last_removed + 1, items.take(), leaf_width)
+        replace_across(edit row, first, from, last, to, items.take(), leaf_width)
       })
     }
   }
+}
+
+fn replace_items<T: Owned + Copy>(edit all: List<T>, start: Int, end: Int, take items: List<T>) {
+  proved require 0 <= start <= end <= all.size
+
+  all.replace_range(start, end, items)
+
+  // A small removal leaves its room for the next insert.
+  if end - start > all.size / 4 { all.shrink_to_fit() }
 }
 
 // Replaces the items from a position in one child up to a position in a later one.
@@ -87,6 +95,8 @@ fn replace_across<T: Owned + Copy>(
   proved require 0 <= first < last < row.children.size, are_mended(row.children)
   proved require 0 <= from <= row.children[first].items().size
   proved require 0 <= to <= row.children[last].items().size, is_leaf_width(leaf_width)
+  proved require row.total() - (row.starts[last] + to - row.starts[first] - from) + items.size
+    <= max_items
   decreases (row.height, 1)
   spec children = old row.children
   spec before = items_of(children[..first]) + children[first].items()[..from]
@@ -181,7 +191,10 @@ fn part_of<T: Owned + Copy>(node: Node<T>, start: Int, end: Int, leaf_width: Int
       } else {
         row.push(part_of(children[first], from, children[first].size(), leaf_width))
         row.extend(branch.row, first + 1, last)
+        proof starts_add_up(row, row.children.size)
         mend(edit row, 0, leaf_width)
+        proof starts_add_up(row, row.children.size)
+        prove row.total() == branch.row.starts[last] - start
         row.push(part_of(children[last], 0, to + 1, leaf_width))
         mend_pair(edit row, row.width() - 2, :if_unfit, leaf_width)
       }
@@ -193,12 +206,14 @@ fn part_of<T: Owned + Copy>(node: Node<T>, start: Int, end: Int, leaf_width: Int
 
 // Returns the root of a tree of all of left's items and then all of right's.
 internal fn join<T: Owned + Copy>(take left: Node<T>, take right: Node<T>) -> Node<T> {
-  proved require is_root(left), is_root(right)
+  proved require is_root(left), is_root(right), left.items().size + right.items().size <= max_items
   claim identical(result.items(), left.items() + right.items()) and is_root(result)
 
   if left.width() == 0 { return right }
   if right.width() == 0 { return left }
 
+  proof is_low(left)
+  proof is_low(right)
   height = max(left.height(), right.height())
   leaf_width = leaf_width_for(left.size() + right.size())
   var row = Row<T>.new(height + 1, 2)
@@ -211,7 +226,7 @@ internal fn join<T: Owned + Copy>(take left: Node<T>, take right: Node<T>) -> No
 // Returns the root of a tree with more items at its end. They start a new leaf unless they fit in
 // the last one, so a tree that only grows this way has full leaves.
 internal fn append<T: Owned + Copy>(take root: Node<T>, take items: Frozen<List<T>>) -> Node<T> {
-  proved require is_root(root)
+  proved require is_root(root), root.items().size + items.size <= max_items
   claim identical(result.items(), root.items() + items.value) and is_root(result)
 
   size = root.size()

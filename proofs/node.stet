@@ -51,3 +51,10 @@ internal proof fn size_grows_with_height<T: Owned + Copy>(node: Node<T>) {
     items_at_least(branch.row.children, 1 << (4 * node.height()))
   }
 }
+
+// A tree has at most 12 levels, counting its leaves.
+internal proof fn is_low<T: Owned + Copy>(node: Node<T>) {
+  claim if node.width() >= 2 { node.height() <= 11 }
+
+  if node.width() >= 2 { size_grows_with_height(node) }
+}

@@ -13,7 +13,7 @@ pub type Builder<T: Owned + Copy> {
   claim every leaf in @full_leaves {
     leaf.height() == 0 and min_leaf_width <= leaf.width() <= @leaf_width
   }
-  claim @size_of_full == items_of(@full_leaves).size
+  claim @size_of_full == items_of(@full_leaves).size <= max_size - @leaf_width
   claim @pending.size <= @leaf_width and @leaf_width == full_leaf(@size_of_full)
 
 // The items that have been added so far.
@@ -57,6 +57,7 @@ fn Builder.start_leaf(edit self) {
   @size_of_full += @pending.size
   @full_leaves.push(leaf_of(@pending.take()))
   @leaf_width = leaf_width_for(@size_of_full)
+  if @size_of_full > max_size - @leaf_width { panic("a builder can't hold more than 2^48 items") }
   @pending.reserve_exact(@leaf_width)
 }
 

@@ -21,7 +21,7 @@ pub type Cursor<T: Owned + Copy> {
   claim @window.is_over(@base.items()[@start..@end])
   claim @window is :shared(_) or not @base.has_changes()
   claim @window is :shared(_) or fits_in_patch(@window.items().size, @items().size)
-  claim @finger.is_in(@base.root.items())
+  claim @finger.is_in(@base.root.items()) and @items().size <= max_size
 
 // A window shares its items with the vector until the first edit.
 type Window<T: Owned + Copy> = shared(Frozen<List<T>>) | edited(Draft<T>)
@@ -31,11 +31,6 @@ fn Window.items(self) -> [T] {
     :shared(items) => items.value
     :edited(draft) => draft.items
   }
-}
-
-fn Window.draft(self) -> edit Draft<T> {
-  :edited(draft) = edit self else panic("the draft has been started")
-  draft
 }
 
 // The window had these items before any edits.
@@ -260,17 +255,19 @@ fn Cursor.set_in_window(edit self, take item: T) {
   claim @gap() == (old self).gap() and @offset < @window.items().size
 
   if @window is :shared(_) { @start_draft() }
-  @window.draft().set(@offset, item)
+  :edited(draft) = edit @window else never
+  draft.set(@offset, item)
 }
 
 fn Cursor.insert_in_window(edit self, take item: T) {
-  proved require fits_in_patch(@window.items().size + 1, @items().size)
+  proved require @items().size < max_size, fits_in_patch(@window.items().size + 1, @items().size)
   spec items = (old self).items()
   claim identical(@items(), items[..@gap()] + [item] + items[@gap()..])
   claim @gap() == (old self).gap() and @offset < @window.items().size
 
   if @window is :shared(_) { @start_draft() }
-  @window.draft().insert(@offset, item)
+  :edited(draft) = edit @window else never
+  draft.insert(@offset, item)
 }
 
 fn Cursor.remove_in_window(edit self) -> T {
@@ -279,7 +276,8 @@ fn Cursor.remove_in_window(edit self) -> T {
   claim identical(result, (old self).items()[@gap()])
 
   if @window is :shared(_) { @start_draft() }
-  @window.draft().remove(@offset)
+  :edited(draft) = edit @window else never
+  draft.remove(@offset)
 }
 
 // A version from a draft has the draft's changes as its patch, so the base can't have one too.

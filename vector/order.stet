@@ -32,7 +32,7 @@ fn are_equal<T: Owned + Copy + Equal>(
   if count == left.size() == right.size() and left == right { return true }
 
   is_left_taller = left.height() >= right.height()
-  :branch(taller) = (if is_left_taller { left } else { right }) else panic("one is a branch")
+  :branch(taller) = (if is_left_taller { left } else { right }) else never
   var done = 0
   while done < count {
     // The prover finds this by itself, but it says why the answer is right.

@@ -22,7 +22,7 @@ fn Vector.chunk_at(self, edit finger: Finger<T>, at: Int) -> Chunk<T>? {
 // all the leaves of a branch, and allocates nothing.
 type Runs<T: Owned + Copy> {
   vector: read Vector<T>,
-  done: Int = 0,
+  done: Size = 0,
 
   // The leaves that come next in the tree, as far as they're known.
   leaves: [Node<T>] = [],
@@ -141,7 +141,7 @@ pub fn Vector.find_where<T: Owned + Copy, E>(self, matches: fn(T) -> Bool fails 
   none
 }
 
-simd fn find_in_run<T, E>(run: [T], matches: fn(T) -> Bool fails E) -> Int? fails E {
+simd fn find_in_run<T, E>(run: [T], matches: fn(T) -> Bool fails E) -> Size? fails E {
   claim if succeeds { result == run.find_where(matches) }
 
   for at, item in run {
@@ -162,6 +162,11 @@ pub fn Vector.partition_point<T: Owned + Copy, E>(self, is_before: fn(T) -> Bool
 
   var low = 0, high = @size()
   while low < high {
+    invariant 0 <= low <= high <= @items().size
+    invariant if @items().is_partitioned(is_before) {
+      every at, item in @items() { low <= at < high or is_before(item) == (at < low) }
+    }
+
     middle = low + (high - low) / 2
     if is_before(@item_at(middle)) { low = middle + 1 } else { high = middle }
   }

@@ -1,0 +1,75 @@
+// This file is only here for its proofs, and the package's users can't import it.
+
+// These cover every module of the package. In rrb.stet they would make `stet add`, and each user's
+// release, prove all the claims again.
+must only panic explicitly
+must terminate
+
+import ./rrb { Vector }
+
+// Splitting anywhere and joining the halves restores the items.
+pub fn split_and_join(vector: Vector<Int>, at: Int) -> Vector<Int> {
+  claim if 0 <= at <= vector.items().size { succeeds and result.items() == vector.items() }
+
+  (left, right) = vector.split(at)
+  left.concat(right)
+}
+
+// `each` visits every item once, from first to last.
+pub fn visited_by_each(vector: Vector<Int>) -> List<Int> {
+  claim result == vector.items()
+
+  var visited = List<Int>()
+  vector.each(item => visited.push(item))
+  visited
+}
+
+// A generic claim is proved for the types that it's used with, so this uses `sorted` with one whose
+// ties can be told apart, as 0.0 and -0.0 can.
+pub fn sort_floats(vector: Vector<F64>) -> Vector<F64> {
+  claim result.items().size == vector.items().size
+
+  vector.sorted()
+}
+
+// Sorting by any key that can't fail puts the keys in order, and keeps ties as they were.
+pub fn sort_by_any_key(vector: Vector<Int>, key: fn(Int) -> Int) -> Vector<Int> {
+  claim result.items().sorted((a, b) => key(a) < key(b))
+  claim keeps_ties(result.items(), vector.items(), (a, b) => key(a) < key(b))
+
+  vector.sorted_by(key)
+}
+
+// A claim about a closure is proved for the closures that are passed, so these could be any. Don't
+// call this function, or the proofs would cover only what that call passes.
+pub fn traverse_with_any(
+  vector: Vector<Int>,
+  convert: fn(Int) -> Int,
+  matches: fn(Int) -> Bool,
+  before: fn(Int, Int) -> Bool,
+) {
+  _ = vector.map(convert)
+  _ = vector.filter(matches)
+  _ = vector.find_where(matches)
+  _ = vector.partition_point(matches)
+  _ = vector.sorted_with(before)
+}
+
+// The `must` lines cover a function that takes a closure only if it's built, with a real one.
+pub fn traverse(vector: Vector<Int>, marked: [Int]) {
+  var total = 0
+  vector.each(item => total +%= item)
+  _ = vector.fold(total, (sum, item) => sum +% item)
+  _ = vector.map(item => Int(marked.has(item)))
+  _ = vector.filter(item => marked.has(item))
+  _ = vector.find_where(item => marked.has(item))
+  _ = vector.partition_point(item => marked.has(item))
+  _ = vector.sorted_by(item => Int(marked.has(item)))
+  _ = vector.sorted_with((a, b) => a < b)
+}
+
+// They also cover a trait's method only if it's called.
+pub fn use_traits(vector: Vector<Int>, other: Vector<Int>) -> Text {
+  var cursor = vector.iter()
+  "{vector} {vector == other} {cursor.next() is none}"
+}
