@@ -47,7 +47,10 @@ pub fn traverse_with_any(
   convert: fn(Int) -> Int,
   matches: fn(Int) -> Bool,
   before: fn(Int, Int) -> Bool,
+  combine: fn(Int, Int) -> Int,
+  initial: Int,
 ) {
+  _ = vector.fold(initial, (total, item) => combine(total, item))
   _ = vector.map(convert)
   _ = vector.filter(matches)
   _ = vector.find_where(matches)

@@ -76,24 +76,49 @@ pub fn Vector.each<T: Owned + Copy, E>(self, visit: fn(T) fails E) fails E {
 }
 
 // Combines the items from first to last. Each call of `combine` gets what the one before returned.
-pub fn Vector.fold<T: Owned + Copy, A: Owned, E>(
+pub simd fn Vector.fold<T: Owned + Copy, A: Owned, E>(
   self,
   take initial: A,
   combine: fn(take A, T) -> A fails E,
 ) -> A fails E {
+  // `totals` is what each call returned.
+  claim if succeeds {
+    any totals: List<A> {
+      totals.size == @items().size
+        and identical(result, total_after(totals.size, initial, totals))
+        and every at, item in @items() {
+          identical(totals[at], combine(total_after(at, initial, totals), item))
+        }
+    }
+  }
+
+  spec var totals: List<A> = []
   var runs = Runs { vector: self }, total = initial
-  while runs.next() is some(run) { total = fold_run(run, total, combine) }
+  while runs.next() is some(run) {
+    invariant identical(runs.vector, self) and totals.size == runs.done
+    invariant identical(total, total_after(totals.size, old initial, totals))
+    invariant every at, next in totals {
+      identical(next, combine(total_after(at, old initial, totals), @items()[at]))
+    }
+
+    for done, item in run {
+      invariant totals.size == runs.done - run.size + done
+      invariant identical(total, total_after(totals.size, old initial, totals))
+      invariant every at, next in totals {
+        identical(next, combine(total_after(at, old initial, totals), @items()[at]))
+      }
+
+      total = combine(total, item)
+      spec totals += [total]
+    }
+  }
+
   total
 }
 
-simd fn fold_run<T, A: Owned, E>(
-  run: [T],
-  take initial: A,
-  combine: fn(take A, T) -> A fails E,
-) -> A fails E {
-  var total = initial
-  for item in run { total = combine(total, item) }
-  total
+// The total after some calls, given what each of them returned.
+spec fn total_after<A: Owned>(calls: Int, initial: A, totals: [A]) -> A {
+  if 0 < calls <= totals.size { totals[calls - 1] } else { initial }
 }
 
 // Returns a vector of what `convert` makes of each item.
