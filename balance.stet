@@ -1,7 +1,7 @@
 // Rebalances the siblings that an edit has changed, or that a cut or a join has brought together.
 import ./node {
-  Node, are_fit_outside, are_mended, branch_of, is_leaf_width, is_low, is_root, leaf_of, max_items,
-  min_width, pair_merged,
+  Node, are_fit_outside, are_mended, are_within, are_within_but, branch_of, is_leaf_width, is_low,
+  is_root, leaf_of, max_items, min_width, pair_merged,
 }
 import ./row { Row }
 
@@ -15,6 +15,11 @@ internal fn mend<T: Owned + Copy>(edit row: Row<T>, slot: Int, leaf_width: Int) 
   proved require is_leaf_width(leaf_width)
   claim row.height == old row.height and identical(row.items(), (old row).items())
   claim row.children.size >= 1 and are_mended(row.children)
+  claim every limit: Int {
+    if limit >= leaf_width and are_within_but(old row.children, slot, limit) {
+      are_within(row.children, limit)
+    }
+  }
 
   child = row.children[slot]
   if child.width() > child.room(leaf_width) {
@@ -39,6 +44,17 @@ internal fn mend_pair<T: Owned + Copy>(
   claim row.children.size >= old row.children.size - 1
     and are_fit_outside(row.children, slot, slot + 1)
   claim row.children[slot].is_narrow()
+  claim every limit: Int {
+    if limit >= leaf_width and are_within(old row.children, limit) {
+      are_within(row.children, limit)
+    }
+  }
+
+  claim every limit: Int {
+    if limit >= leaf_width and are_within_but(old row.children, slot, limit) {
+      are_within_but(row.children, slot, limit)
+    }
+  }
 
   // A child is left thin only if it was made of two thin ones.
   claim if row.children[slot].width() < min_width {
@@ -72,6 +88,11 @@ fn merged<T: Owned + Copy>(
   decreases (left.height(), 2)
   claim result.height() == left.height() and identical(result.items(), left.items() + right.items())
   claim result.width() >= min(max(left.width(), right.width()), min_width)
+  claim every limit: Int {
+    if limit >= leaf_width and left.is_within_below(limit) and right.is_within_below(limit) {
+      result.is_within_below(limit)
+    }
+  }
 
   if left.height() == 0 {
     var items = left.into_items()
@@ -97,6 +118,11 @@ fn merge_leaves_around<T: Owned + Copy>(edit row: Row<T>, seam: Size, leaf_width
   decreases (row.height, 1)
   claim row.height == old row.height and identical(row.items(), (old row).items())
   claim are_mended(row.children) and row.children.size >= min(old row.children.size, min_width)
+  claim every limit: Int {
+    if limit >= leaf_width and are_within(old row.children, limit) {
+      are_within(row.children, limit)
+    }
+  }
 
   for slot in reverse max(seam - 1, 0)..seam + 2 {
     if row.width() > max(slot + 1, min_width) { mend_pair(edit row, slot, :whole_seam, leaf_width) }
@@ -111,11 +137,23 @@ fn split_wide<T: Owned + Copy>(edit row: Row<T>, slot: Int, leaf_width: Int) {
   claim row.children.size >= old row.children.size and are_fit_outside(row.children, slot, slot + 1)
   claim row.children[slot].is_narrow()
   claim row.children[slot].width() >= min_width or identical(row, old row)
+  claim every limit: Int {
+    if limit >= leaf_width and are_within_but(old row.children, slot, limit) {
+      are_within(row.children, limit)
+    }
+  }
+
   claim (row.children.size - old row.children.size) * min_width <= (old row.children)[slot].width()
 
   room = row.children[slot].room(leaf_width)
   while row.children[slot].width() > room {
     invariant row.children[slot].room(leaf_width) == room
+    invariant every limit: Int {
+      if limit >= leaf_width and are_within_but(old row.children, slot, limit) {
+        are_within_but(row.children, slot, limit)
+      }
+    }
+
     invariant (row.children.size - old row.children.size) * min_width + row.children[slot].width()
       <= (old row.children)[slot].width()
 
@@ -134,6 +172,11 @@ fn split_end<T: Owned + Copy>(take node: Node<T>, room: Int) -> (Node<T>, Node<T
   claim identical(result.0.items() + result.1.items(), node.items())
   claim min_width <= result.0.width() <= node.width() - min_width
     and min_width <= result.1.width() <= room
+  claim every limit: Int {
+    if node.is_within_below(limit) {
+      result.0.is_within_below(limit) and result.1.is_within_below(limit)
+    }
+  }
 
   kept = max(node.width() / 2, node.width() - room)
   if node.height() == 0 {
@@ -152,10 +195,17 @@ fn split_end<T: Owned + Copy>(take node: Node<T>, room: Int) -> (Node<T>, Node<T
 internal fn root_of<T: Owned + Copy>(take node: Node<T>, leaf_width: Int) -> Node<T> {
   proved require is_leaf_width(leaf_width)
   claim identical(result.items(), node.items()) and is_root(result)
+  claim every limit: Int {
+    if limit >= leaf_width and node.is_within_below(limit) { result.is_within(limit) }
+  }
 
   var root = node
   while root.width() > root.room(leaf_width) {
     invariant identical(root.items(), (old node).items())
+    invariant every limit: Int {
+      if limit >= leaf_width and (old node).is_within_below(limit) { root.is_within_below(limit) }
+    }
+
     decreases root.width()
 
     proof is_low(root)
@@ -167,6 +217,9 @@ internal fn root_of<T: Owned + Copy>(take node: Node<T>, leaf_width: Int) -> Nod
 
   while root.height() > 0 and root.width() == 1 {
     invariant identical(root.items(), (old node).items()) and root.is_narrow()
+    invariant every limit: Int {
+      if limit >= leaf_width and (old node).is_within_below(limit) { root.is_within(limit) }
+    }
 
     var row = root.into_row()
     root = row.remove(0)

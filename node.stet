@@ -102,6 +102,16 @@ internal spec fn are_within<T: Owned + Copy>(nodes: [Node<T>], limit: Int) -> Bo
   every node in nodes { node.is_within(limit) }
 }
 
+// Those leaves are within the limit, except that one node may itself be a leaf that's wider.
+internal spec fn are_within_but<T: Owned + Copy>(nodes: [Node<T>], slot: Int, limit: Int) -> Bool {
+  every i, node in nodes { node.is_within(limit) or (i == slot and node.height() == 0) }
+}
+
+// The same, of a node alone.
+internal spec fn Node.is_within_below(self, limit: Int) -> Bool {
+  @height() == 0 or @is_within(limit)
+}
+
 internal fn Node.is_narrow(self) -> Bool { @width() <= @room(max_leaf_width) }
 
 // The node is neither too thin nor too wide to have siblings.
@@ -264,7 +274,11 @@ internal fn Node.exchange(edit self, at: Int, edit item: T, leaf_width: Int) -> 
   proved require 0 <= at < @items().size
   spec before = (old self).items()
   claim identical(@items(), if result { before.with_item_at(at, old item) } else { before })
-  claim result or identical(item, old item)
+  claim result or (identical(item, old item) and not (old self).is_within(leaf_width))
+  claim every limit: Int {
+    if (old self).is_within(limit) { @is_within(limit) }
+  }
+
   claim @height() == (old self).height() and @width() == (old self).width()
 
   match edit self {
@@ -337,6 +351,12 @@ internal fn Node.map<T: Owned + Copy, U: Owned + Copy, E>(
 ) -> Node<U> fails E {
   claim if succeeds { result.height() == @height() and result.width() == @width() }
   claim if succeeds { result.items().size == @items().size }
+  claim if succeeds {
+    every limit: Int {
+      if @is_within(limit) { result.is_within(limit) }
+    }
+  }
+
   claim if succeeds { identical(result.items(), @items().map(convert)) }
 
   match self {
@@ -350,6 +370,10 @@ internal fn Node.map<T: Owned + Copy, U: Owned + Copy, E>(
         }
 
         invariant identical(row.items(), items_of(branch.row.children[..slot]).map(convert))
+        invariant every limit: Int {
+          if @is_within(limit) { are_within(row.children, limit) }
+        }
+
         invariant row.total() == items_of(branch.row.children[..slot]).size
 
         proof items_around(branch.row.children, slot)

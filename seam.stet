@@ -5,8 +5,8 @@
 // too wide or too thin. Its caller mends that.
 import ./balance { mend, mend_pair, root_of }
 import ./node {
-  Node, are_mended, branch_of, edit_row, is_leaf_width, is_low, is_root, max_items, items_around,
-  items_of, leaf_of, leaf_width_for,
+  Node, are_mended, are_within, branch_of, full_leaf, edit_row, is_leaf_width, is_low, is_root,
+  max_items, items_around, items_of, leaf_of, leaf_width_for,
 }
 import ./row { Row, child_replaced, starts_add_up, starts_rise }
 
@@ -21,6 +21,9 @@ internal fn replace_range<T: Owned + Copy>(
   proved require root.items().size - (end - start) + items.size <= max_items
   claim identical(result.items(), root.items()[..start] + items + root.items()[end..])
   claim is_root(result)
+  claim every limit: Int {
+    if limit >= full_leaf(result.items().size) and root.is_within(limit) { result.is_within(limit) }
+  }
 
   leaf_width = leaf_width_for(root.size() - (end - start) + items.size)
   var node = root
@@ -41,6 +44,9 @@ internal fn replace_in<T: Owned + Copy>(
   claim terminates
   claim identical(node.items(), (old node).items()[..start] + items + (old node).items()[end..])
   claim node.height() == (old node).height()
+  claim every limit: Int {
+    if limit >= leaf_width and (old node).is_within(limit) { node.is_within_below(limit) }
+  }
 
   match edit node {
     :leaf(leaf) => if start == 0 and end == leaf.size {
@@ -103,6 +109,9 @@ fn replace_across<T: Owned + Copy>(
   spec after = children[last].items()[to..] + items_of(children[last + 1..])
   claim identical(row.items(), before + items + after)
   claim row.height == old row.height and row.children.size >= 1 and are_mended(row.children)
+  claim every limit: Int {
+    if limit >= leaf_width and are_within(children, limit) { are_within(row.children, limit) }
+  }
 
   row.remove_range(first + 1, last)
   row.replace_in(first + 1, 0, to, [], leaf_width)
@@ -118,6 +127,11 @@ internal fn split<T: Owned + Copy>(take root: Node<T>, at: Int) -> (Node<T>, Nod
   proved require 0 <= at <= root.items().size
   claim identical(result.0.items(), root.items()[..at]) and is_root(result.0)
   claim identical(result.1.items(), root.items()[at..]) and is_root(result.1)
+  claim every limit: Int {
+    if limit >= full_leaf(root.items().size) and root.is_within(limit) {
+      result.0.is_within(limit) and result.1.is_within(limit)
+    }
+  }
 
   leaf_width = leaf_width_for(root.size())
   (left, right) = cut(root, at, leaf_width)
@@ -130,6 +144,11 @@ fn cut<T: Owned + Copy>(take node: Node<T>, at: Int, leaf_width: Int) -> (Node<T
   claim terminates
   claim identical(result.0.items(), node.items()[..at]) and result.0.height() == node.height()
   claim identical(result.1.items(), node.items()[at..]) and result.1.height() == node.height()
+  claim every limit: Int {
+    if limit >= leaf_width and node.is_within(limit) {
+      result.0.is_within(limit) and result.1.is_within(limit)
+    }
+  }
 
   :branch(branch) = node else {
     var items = node.into_items()
@@ -154,6 +173,9 @@ fn cut<T: Owned + Copy>(take node: Node<T>, at: Int, leaf_width: Int) -> (Node<T
 internal fn slice<T: Owned + Copy>(root: Node<T>, start: Int, end: Int) -> Node<T> {
   proved require 0 <= start < end <= root.items().size
   claim identical(result.items(), root.items()[start..end]) and is_root(result)
+  claim every limit: Int {
+    if limit >= full_leaf(root.items().size) and root.is_within(limit) { result.is_within(limit) }
+  }
 
   slice_in(root, start, end, leaf_width_for(root.size()))
 }
@@ -161,6 +183,9 @@ internal fn slice<T: Owned + Copy>(root: Node<T>, start: Int, end: Int) -> Node<
 fn slice_in<T: Owned + Copy>(node: Node<T>, start: Int, end: Int, leaf_width: Int) -> Node<T> {
   proved require 0 <= start < end <= node.items().size, is_leaf_width(leaf_width)
   claim identical(result.items(), node.items()[start..end]) and is_root(result)
+  claim every limit: Int {
+    if limit >= leaf_width and node.is_within(limit) { result.is_within(limit) }
+  }
 
   if node is :branch(branch) {
     (slot, from) = branch.locate(start)
@@ -175,6 +200,9 @@ fn slice_in<T: Owned + Copy>(node: Node<T>, start: Int, end: Int, leaf_width: In
 fn part_of<T: Owned + Copy>(node: Node<T>, start: Int, end: Int, leaf_width: Int) -> Node<T> {
   proved require 0 <= start < end <= node.items().size, is_leaf_width(leaf_width)
   claim identical(result.items(), node.items()[start..end]) and result.height() == node.height()
+  claim every limit: Int {
+    if limit >= leaf_width and node.is_within(limit) { result.is_within(limit) }
+  }
 
   if start == 0 and end == node.size() { return node }
 
@@ -208,6 +236,13 @@ fn part_of<T: Owned + Copy>(node: Node<T>, start: Int, end: Int, leaf_width: Int
 internal fn join<T: Owned + Copy>(take left: Node<T>, take right: Node<T>) -> Node<T> {
   proved require is_root(left), is_root(right), left.items().size + right.items().size <= max_items
   claim identical(result.items(), left.items() + right.items()) and is_root(result)
+  claim every limit: Int {
+    if limit >= full_leaf(result.items().size)
+        and left.is_within(limit)
+        and right.is_within(limit) {
+      result.is_within(limit)
+    }
+  }
 
   if left.width() == 0 { return right }
   if right.width() == 0 { return left }
@@ -228,6 +263,9 @@ internal fn join<T: Owned + Copy>(take left: Node<T>, take right: Node<T>) -> No
 internal fn append<T: Owned + Copy>(take root: Node<T>, take items: Frozen<List<T>>) -> Node<T> {
   proved require is_root(root), root.items().size + items.size <= max_items
   claim identical(result.items(), root.items() + items.value) and is_root(result)
+  claim every limit: Int {
+    if limit >= full_leaf(result.items().size) and root.is_within(limit) { result.is_within(limit) }
+  }
 
   size = root.size()
   leaf_width = leaf_width_for(size)
@@ -242,6 +280,9 @@ internal fn append<T: Owned + Copy>(take root: Node<T>, take items: Frozen<List<
 fn raised<T: Owned + Copy>(take node: Node<T>, height: Int) -> Node<T> {
   proved require node.height() <= height, node.is_narrow()
   claim identical(result.items(), node.items()) and result.height() == height
+  claim every limit: Int {
+    if node.is_within(limit) { result.is_within(limit) }
+  }
 
   var top = node
   while top.height() < height {
