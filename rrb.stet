@@ -88,20 +88,33 @@ pub spec fn Vector.items(self) -> [T] {
   @root.items()[..@start] + @patch.value + @root.items()[@end..]
 }
 
+// The vector could have come from ones of at most `longest` items: its leaves are no wider than
+// README.md's table gives for that many.
+pub spec fn Vector.fits(self, longest: Int) -> Bool {
+  @size <= longest and @root.items().size <= longest and @root.is_within(full_leaf(longest))
+}
+
+// The vector's leaves are no wider than its own size, or those of its sources, call for.
+pub spec fn Vector.fits_as(self, sources: [Vector<T>]) -> Bool {
+  every longest: Int {
+    if @size <= longest and every source in sources { source.fits(longest) } { @fits(longest) }
+  }
+}
+
 // A vector prints as a list of its items does.
 Vector<T: Shown> is Shown {
   fn text(self) -> Text { "{@list()}" }
 }
 
 pub fn Vector.new() -> Vector<T> {
-  claim result.items().size == 0
+  claim result.items().size == 0 and result.fits(0)
 
   vector_of(leaf_of<T>([]))
 }
 
 pub fn Vector.of(take items: List<T>) -> Vector<T> {
   claim identical(result.items(), items)
-  claim result.root.is_within(full_leaf(items.size)) and result.patch.size <= max_tail
+  claim result.fits(items.size) and result.patch.size <= max_tail
 
   if items.size <= max_tail { return with_tail(leaf_of<T>([]), items) }
   vector_of(pack.tree_of(pack.leaves_of(items)))
@@ -132,6 +145,11 @@ fn with_patch<T: Owned + Copy>(
   spec size = (old root).items().size - (end - start) + (old patch).size
   proved require size <= max_size, fits_in_patch(patch.size, size)
   claim identical(result.items(), root.items()[..start] + patch + root.items()[end..])
+  claim every longest: Int {
+    if max(size, root.items().size) <= longest and root.is_within(full_leaf(longest)) {
+      result.fits(longest)
+    }
+  }
 
   // A patch can't hide so many items that the tree is too tall for the rest.
   proof is_low(root)
@@ -202,6 +220,7 @@ pub fn Vector.last(self) -> read T? {
 pub fn Vector.set(take self, at: Int, take item: T) -> Vector<T> fails OutOfRange {
   claim succeeds == (0 <= at < @items().size)
   claim if succeeds { identical(result.items(), @items().with_item_at(at, item)) }
+  claim if succeeds { result.fits_as([self]) }
 
   @check_item(at)
   var vector = self, spare = item
@@ -221,6 +240,7 @@ pub fn Vector.set(take self, at: Int, take item: T) -> Vector<T> fails OutOfRang
 fn Vector.set_in_wide_leaf(take self, at: Int, take item: T) -> Vector<T> {
   proved require 0 <= at < @items().size
   claim identical(result.items(), @items().with_item_at(at, item))
+  claim result.fits_as([self])
 
   if @has_changes() { return @replaced(at, at + 1, [item]) }
   with_patch(@root, at, at + 1, [item])
@@ -230,6 +250,7 @@ fn Vector.set_in_wide_leaf(take self, at: Int, take item: T) -> Vector<T> {
 pub fn Vector.push(take self, take item: T) -> Vector<T> fails TooLong {
   claim succeeds == (@items().size < max_size)
   claim if succeeds { identical(result.items(), @items() + [item]) }
+  claim if succeeds { result.fits_as([self]) }
 
   check_size(@size() + 1)
   has_room = @patch_end() == @size and @patch.size < max_tail
@@ -244,6 +265,7 @@ fn Vector.with_room(take self) -> Vector<T> {
   claim identical(result.items(), @items())
     and result.patch.size == 0
     and result.start == result.size
+  claim result.fits_as([self])
 
   var room = List<T>()
   room.reserve_exact(max_tail)
@@ -254,6 +276,7 @@ fn Vector.with_room(take self) -> Vector<T> {
 pub fn Vector.pop(take self) -> (Vector<T>, T)? {
   claim (result is not none) == (@items().size > 0)
   claim if result is some((rest, last)) { identical(rest.items() + [last], @items()) }
+  claim if result is some((rest, _)) { rest.fits_as([self]) }
 
   has_tail = @patch_end() == @size and not @patch.is_empty()
   var vector = if has_tail { self } else { @with_last_items() }
@@ -266,6 +289,7 @@ pub fn Vector.pop(take self) -> (Vector<T>, T)? {
 fn Vector.with_last_items(take self) -> Vector<T> {
   claim identical(result.items(), @items()) and result.start + result.patch.size == result.size
   claim (result.patch.size == 0) == (@items().size == 0)
+  claim result.fits_as([self])
 
   root = @into_tree()
   proof ends_with_last_items(root)
@@ -281,6 +305,8 @@ pub fn Vector.insert(take self, at: Int, take item: T) -> Vector<T> fails OutOfR
     identical(result.items(), @items()[..at] + [item] + @items()[at..])
   }
 
+  claim if succeeds { result.fits_as([self]) }
+
   @check_gap(at)
   check_size(@size() + 1)
   @replaced(at, at, [item])
@@ -293,6 +319,8 @@ pub fn Vector.remove(take self, at: Int) -> Vector<T> fails OutOfRange {
     identical(result.items(), @items()[..at] + @items()[at + 1..])
   }
 
+  claim if succeeds { result.fits_as([self]) }
+
   @check_item(at)
   @replaced(at, at + 1, [])
 }
@@ -304,6 +332,8 @@ pub fn Vector.split(take self, at: Int) -> (Vector<T>, Vector<T>) fails OutOfRan
     identical(result.0.items(), @items()[..at]) and identical(result.1.items(), @items()[at..])
   }
 
+  claim if succeeds { result.0.fits_as([self]) and result.1.fits_as([self]) }
+
   @check_gap(at)
   (left, right) = seam.split(@into_tree(), at)
   (vector_of(left), vector_of(right))
@@ -313,6 +343,7 @@ pub fn Vector.split(take self, at: Int) -> (Vector<T>, Vector<T>) fails OutOfRan
 pub fn Vector.slice(self, start: Int, end: Int) -> Vector<T> fails OutOfRange | ReversedRange {
   claim succeeds == (0 <= start <= end <= @items().size)
   claim if succeeds { identical(result.items(), @items()[start..end]) }
+  claim if succeeds { result.fits_as([self]) }
 
   @check_range(start, end)
   if start == end { return Vector.new() }
@@ -332,6 +363,8 @@ pub fn Vector.splice(take self, start: Int, end: Int, take other: Vector<T>) -> 
     identical(result.items(), @items()[..start] + other.items() + @items()[end..])
   }
 
+  claim if succeeds { result.fits_as([self, other]) }
+
   @check_range(start, end)
   check_size(@size() - (end - start) + other.size())
   middle = other.into_tree()
@@ -345,6 +378,7 @@ pub fn Vector.splice(take self, start: Int, end: Int, take other: Vector<T>) -> 
 pub fn Vector.concat(take self, take other: Vector<T>) -> Vector<T> fails TooLong {
   claim succeeds == (@items().size + other.items().size <= max_size)
   claim if succeeds { identical(result.items(), @items() + other.items()) }
+  claim if succeeds { result.fits_as([self, other]) }
 
   check_size(@size() + other.size())
   vector_of(seam.join(@into_tree(), other.into_tree()))
@@ -364,6 +398,7 @@ fn Vector.replaced(take self, start: Int, end: Int, take items: List<T>) -> Vect
   proved require 0 <= start <= end <= @items().size
   proved require @items().size - (end - start) + items.size <= max_size
   claim identical(result.items(), @items()[..start] + items + @items()[end..])
+  claim result.fits_as([self])
 
   if start == end and items.is_empty() { return self }
 
@@ -388,6 +423,9 @@ fn Vector.has_changes(self) -> Bool { @start < @end or not @patch.is_empty() }
 // Returns a tree that has the patch's changes.
 fn Vector.into_tree(take self) -> Node<T> {
   claim identical(result.items(), @items()) and is_root(result)
+  claim every longest: Int {
+    if @fits(longest) { result.is_within(full_leaf(longest)) }
+  }
 
   if not @has_changes() { return @root }
   if @start == @root.size() { return seam.append(@root, @patch) }

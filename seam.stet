@@ -115,6 +115,12 @@ fn replace_across<T: Owned + Copy>(
 
   row.remove_range(first + 1, last)
   row.replace_in(first + 1, 0, to, [], leaf_width)
+
+  // Taking items out can't make a leaf too wide. The proof is slow to find without this.
+  prove every limit: Int {
+    if limit >= leaf_width and are_within(children, limit) { are_within(row.children, limit) }
+  }
+
   row.replace_in(first, from, row.children[first].size(), items, leaf_width)
   prove identical(row.children[..first], children[..first])
   proof items_around(row.children, first + 1)
@@ -158,12 +164,20 @@ fn cut<T: Owned + Copy>(take node: Node<T>, at: Int, leaf_width: Int) -> (Node<T
   }
 
   (slot, within) = branch.locate_gap(at)
+  spec children = branch.row.children
   var left = node.into_row(), right = left.split_off(slot)
 
   // allow(deep-input): it goes one level down the tree each time, and a tree has at most 12.
   (before, after) = cut(right.remove(0), within, leaf_width)
   left.push(before)
   right.insert(0, after)
+
+  // Without the steps from here on, the proof fails for some types of item.
+  proof items_around(children, slot)
+  prove identical(left.items(), items_of(children[..slot]) + children[slot].items()[..within])
+  prove identical(right.items(), children[slot].items()[within..] + items_of(children[slot + 1..]))
+  prove identical(left.items(), (old node).items()[..at])
+    and identical(right.items(), (old node).items()[at..])
   mend(edit left, slot, leaf_width)
   mend(edit right, 0, leaf_width)
   (branch_of(left), branch_of(right))
@@ -212,6 +226,11 @@ fn part_of<T: Owned + Copy>(node: Node<T>, start: Int, end: Int, leaf_width: Int
       (first, from) = branch.locate(start)
       (last, to) = branch.locate(end - 1)
       children = branch.row.children
+
+      // Without the steps from here on, the proof fails for some types of item.
+      proof items_around(children, first)
+      proof items_around(children, last)
+      spec before_last = items_of(children[..last])
       var row = Row<T>.new(branch.row.height, last - first + 1)
       if first == last {
         row.push(part_of(children[first], from, to + 1, leaf_width))
@@ -219,11 +238,17 @@ fn part_of<T: Owned + Copy>(node: Node<T>, start: Int, end: Int, leaf_width: Int
       } else {
         row.push(part_of(children[first], from, children[first].size(), leaf_width))
         row.extend(branch.row, first + 1, last)
+        prove identical(
+          before_last,
+          items_of(children[..first + 1]) + items_of(children[first + 1..last]),
+        )
+        prove identical(row.items(), before_last[start..])
         proof starts_add_up(row, row.children.size)
         mend(edit row, 0, leaf_width)
         proof starts_add_up(row, row.children.size)
         prove row.total() == branch.row.starts[last] - start
         row.push(part_of(children[last], 0, to + 1, leaf_width))
+        prove identical(row.items(), before_last[start..] + children[last].items()[..to + 1])
         mend_pair(edit row, row.width() - 2, :if_unfit, leaf_width)
       }
 

@@ -64,6 +64,7 @@ fn Builder.start_leaf(edit self) {
 // Returns the items so far. A builder that's used again carries on from where it was.
 pub fn Builder.finish(take self) -> Vector<T> {
   claim identical(result.items(), @items())
+  claim result.fits(@items().size)
 
   var last = @pending
   last.shrink_to_fit()

@@ -22,6 +22,11 @@ pub type Cursor<T: Owned + Copy> {
   claim @window is :shared(_) or not @base.has_changes()
   claim @window is :shared(_) or fits_in_patch(@window.items().size, @items().size)
   claim @finger.is_in(@base.root.items()) and @items().size <= max_size
+  claim every method {
+    every longest: Int {
+      if (old self).fits(longest) and @items().size <= longest { @fits(longest) }
+    }
+  }
 
 // A window shares its items with the vector until the first edit.
 type Window<T: Owned + Copy> = shared(Frozen<List<T>>) | edited(Draft<T>)
@@ -49,6 +54,11 @@ pub spec fn Cursor.items(self) -> [T] {
 // How many of those items are before the cursor.
 pub spec fn Cursor.gap(self) -> Int { @start + @offset }
 
+// As `Vector.fits` says of a vector.
+pub spec fn Cursor.fits(self, longest: Int) -> Bool {
+  @items().size <= longest and @base.fits(longest)
+}
+
 // The cursor has the same items as another, and is at this position in them.
 pub spec fn Cursor.has_moved(self, from: Cursor<T>, to: Int) -> Bool {
   identical(@items(), from.items()) and @gap() == to
@@ -69,6 +79,12 @@ pub fn Vector.cursor(take self, at: Int) -> Cursor<T> fails OutOfRange {
     identical(result.items(), @items()) and result.position() == at
   }
 
+  claim if succeeds {
+    every longest: Int {
+      if @fits(longest) { result.fits(longest) }
+    }
+  }
+
   @check_gap(at)
   cursor_at(self, at)
 }
@@ -76,6 +92,9 @@ pub fn Vector.cursor(take self, at: Int) -> Cursor<T> fails OutOfRange {
 // Returns a cursor at the start, as in `for item in vector.iter()`.
 pub fn Vector.iter(self) -> Cursor<T> {
   claim identical(result.items(), @items()) and result.gap() == 0
+  claim every longest: Int {
+    if @fits(longest) { result.fits(longest) }
+  }
 
   cursor_at(self, 0)
 }
@@ -110,6 +129,9 @@ pub fn Cursor.size(self) -> Int {
 // Returns the version that has the cursor's edits so far. Later edits don't change it.
 pub fn Cursor.vector(self) -> Vector<T> {
   claim identical(result.items(), @items())
+  claim every longest: Int {
+    if @fits(longest) { result.fits(longest) }
+  }
 
   :edited(draft) = @window else return @base
   with_patch(@base.root, @start + draft.same_before, @end - draft.same_after, copy draft.changed())
@@ -301,6 +323,7 @@ fn settle<T: Owned + Copy>(edit vector: Vector<T>, edit finger: Finger<T>) {
   proved require finger.is_in(vector.root.items())
   claim identical(vector.items(), (old vector).items()) and not vector.has_changes()
   claim finger.is_in(vector.root.items())
+  claim vector.fits_as([old vector])
 
   if not vector.has_changes() { return }
   finger.lift()

@@ -59,6 +59,7 @@ fn are_equal<T: Owned + Copy + Equal>(
 // Returns the items in ascending order. Equal items stay in the order that they had.
 pub fn Vector.sorted<T: Owned + Copy + Ordered>(take self) -> Vector<T> {
   claim is_permutation(result.items(), @items())
+  claim result.fits(@items().size)
 
   // A NaN has no place in the order of `<`.
   claim if every item in @items() { item == item } {
@@ -76,6 +77,7 @@ pub fn Vector.sorted_by<T: Owned + Copy, K: Ordered, E>(
 ) -> Vector<T> fails E {
   claim if succeeds { is_permutation(result.items(), @items()) }
   claim if succeeds { identical(result.items(), @list().sorted_by(key)) }
+  claim if succeeds { result.fits(@items().size) }
 
   Vector.of(@list().sorted_by(key))
 }
@@ -90,6 +92,8 @@ pub fn Vector.sorted_with<T: Owned + Copy, E>(
   claim if succeeds and is_strict_weak_order(@items(), before) {
     result.items().sorted(before) and keeps_ties(result.items(), @items(), before)
   }
+
+  claim if succeeds { result.fits(@items().size) }
 
   var items = @list()
   items.sort_with(before)

@@ -127,6 +127,11 @@ pub fn Vector.map<T: Owned + Copy, U: Owned + Copy, E>(
   convert: fn(T) -> U fails E,
 ) -> Vector<U> fails E {
   claim if succeeds { identical(result.items(), @items().map(convert)) }
+  claim if succeeds {
+    every longest: Int {
+      if @fits(longest) { result.fits(longest) }
+    }
+  }
 
   vector_of(@into_tree().map(convert))
 }
@@ -134,6 +139,7 @@ pub fn Vector.map<T: Owned + Copy, U: Owned + Copy, E>(
 // Returns a vector of the items that pass a test.
 pub fn Vector.filter<T: Owned + Copy, E>(self, keep: fn(T) -> Bool fails E) -> Vector<T> fails E {
   claim if succeeds { identical(result.items(), @items().filter(keep)) }
+  claim if succeeds { result.fits(result.items().size) }
 
   var runs = Runs { vector: self }, builder = Builder<T>.new()
   while runs.next() is some(run) {
