@@ -105,7 +105,39 @@ fn edit_wide_leaves() {
   }
 }
 
+fn line(number: Int) -> Text { "this line, which is on the heap, is number {number}" }
+
+// An optimized build moves more values than a test's does, so this edits owned items in place.
+// There are enough of them for leaves of two widths.
+fn edit_text_in_place() {
+  var rng = random.new(3), kept = List<(Vector<Text>, List<Int>)>()
+  var numbers = List.filled_by(270_000, n => n), vector = Vector.of(numbers.map(line))
+  for round in 0..2000 {
+    at = rng.below(numbers.size - 100)
+    end = at + rng.below(40)
+    vector = vector.splice(at, end, Vector.of([line(round)])).insert(at, line(-round))
+    numbers.replace_range(at, end, [-round, round])
+
+    cut = rng.below(numbers.size)
+    (left, right) = vector.set(cut, line(at)).split(cut)
+    vector = right.concat(left).remove(at)
+    numbers[cut] = at
+    numbers.rotate_left(cut)
+    numbers.remove(at)
+
+    var cursor = vector.cursor(at)
+    verify(cursor.remove_next() == line(numbers.remove(at)), "removed text")
+    (rest, last) = cursor.vector().pop() else panic("it has items")
+    vector = rest.push(last)
+    if round % 500 == 0 { kept.push((vector, numbers)) }
+  }
+
+  kept.push((vector, numbers))
+  for (version, expected) in take kept { verify(version.list() == expected.map(line), "text") }
+}
+
 fn main() {
+  edit_text_in_place()
   edit_wide_leaves()
   rotate_the_longest()
   walk_ten_million()
