@@ -977,11 +977,14 @@ test "a cursor's versions of a slice of a long vector hold only the items near i
   var cursor = slice_of_long(6000).cursor(0)
   var rng = random.new(10)
   expect cursor.base.root.height() == 0
+
+  // An insert splits the leaf, which would hide a fault in the other edits if they were mixed.
+  key = each(Key.all)
   for _ in 0..200 {
     at = 1 + rng.below(items.size - 1)
     cursor.seek(at)
     var caret = Caret { items, at }
-    press(try rng.choice(Key.all), edit cursor, edit caret, -at)
+    press(key, edit cursor, edit caret, -at)
     items = caret.items
     expect cursor.vector().patch.size <= 64 and cursor.vector().list() == items
   }
