@@ -10,6 +10,9 @@
   long vectors much faster to read and to edit in place, but a kept version of one costs a whole
   leaf: 64 KB for 50 million Ints, or about 100 KB for 5 million lines of text. Is that the right
   trade? `leaf_width_for` in node.stet sets it.
+- A slice shares the wide leaves of the vector that it came from, until edits split them. So many
+  inserts, removals or cuts of the same unedited slice each copy a wide leaf. Repacking every slice
+  would end that, but slicing would then take linear time, against rule 5. Is this the right trade?
 
 ## Rules that must always hold
 1. An edit never changes a version that I already have.
@@ -28,6 +31,8 @@
   and `fold`. `find_where` stops at the first match.
 - `fold` can't build a value that borrows, such as a Str.
 - A vector that holds a NaN isn't equal to itself, as a list isn't.
+- A NaN, or an item whose key is one, is sorted last, as in a list.
+- A builder doesn't refuse items. It panics past 2^48 of them, which no memory could hold.
 - A builder can carry on after `finish`, and a copy of a cursor moves and edits on its own.
 - A cursor that has no item before it refuses an edit there as `OutOfRange` at position -1.
 - A range with an end outside the vector is `OutOfRange`, even if it's also reversed.

@@ -60,12 +60,17 @@ if it would pass `max_size`, which is 2^48 items. A failure of your own function
 An edit works in place if nothing else needs the old version, as in `v = v.insert(at, item)`.
 Otherwise it copies a leaf, so `T` has to be `Owned + Copy`. Leaves widen as a vector grows:
 
-| Items in the vector | up to 260,000 | 1 million | 5 million | 34 million or more |
+| Items in the vector | under 262,144 | 1 million | 5 million | 2^25 (34 million) or more |
 |-|-|-|-|-|
 | Items in a full leaf | 32 | 128 | 1,024 | 8,192 |
 
-So hold items as `Frozen<T>` if they can't be copied, or if they're large and you keep many versions
-of a vector that has millions of them.
+In between, the width doubles each time that the size does. So hold items as `Frozen<T>` if they
+can't be copied, or if they're large and you keep many versions of a vector that has millions of them.
+
+A vector that was cut from a longer one shares that one's leaves, so they start out as wide as they
+were. An edit that copies such a leaf splits it to the table's width, so a history of edits pays for
+each wide leaf once. But each insert, removal or cut of the same unedited slice copies a wide leaf
+again. If you keep many of those, rebuild the slice first, with `Vector.of(slice.list())`.
 
 ## How it works
 A branch has up to 64 children, and each node below the root has at least 16 entries. A branch finds
@@ -88,7 +93,10 @@ bench/main.stet times each operation. With a million Ints, a push took 20 to 30 
 split 3 µs. With 50 million, whose leaves take 64 KB, those three took 5 to 13 µs.
 
 ## What's proved
-The code is generic, and the proofs are checked for vectors of Int. They cover the calls that return.
+The code is generic, and the proofs are checked for vectors of Int. proved.stet has the laws that
+take several calls.
+
+**The answers**
 - Making, reading, setting, pushing, popping, inserting, removing, splitting, slicing, splicing and
   joining give the same items as on a plain list. So splitting and then joining restores the items.
 - A builder gives the items that were added, and a cursor moves and edits as a caret in a plain list
@@ -96,20 +104,41 @@ The code is generic, and the proofs are checked for vectors of Int. They cover t
 - Those calls are refused exactly when a position is out of range or the result would be too long,
   and a cursor that refuses a call keeps its items and its position.
 - Two vectors are equal exactly when their items are.
-- A vector of n items has no branches, or at most log16(n / 2) levels of them.
-- `sorted_with` loses nothing. Given a valid order that can't fail, it sorts, and keeps ties as they
-  were.
+- `map`, `filter`, `fold` and `find_where` give a plain list's answers, for any function that has no
+  effects and can't fail. So does `partition_point`, if the items that pass come first. `each`, given
+  a function that records its calls, visits every item once and in order.
+- The three sorts lose nothing, put the items in order and keep ties as they were. That's for
+  `sorted` of Ints, or of floats with no NaN, for `sorted_by` with any Int key that can't fail, and
+  for `sorted_with` with any valid order that can't fail. It rests on std's claims for its sorts.
 
 Old versions can't change, because the language doesn't let a shared `Frozen` change.
 
-## What's only tested
-- `each`, `map`, `filter`, `fold`, the searches, `sorted`, `sorted_by` and printing, and which
-  failure a refusal gives.
-- Time and memory: that an edit copies only its path or its seam, that `==` skips shared nodes,
-  that a walk climbs the tree no higher than it must, and that a join merges small leaves.
-  test/large.stet cuts and joins a vector of over 2^47 items, edits one of 70 million, and walks one
-  of ten million.
-- That no call panics or runs forever. Indexes and sums that aren't proved are checked at run time.
+**The shape**
+- A vector of n items has no branches, or at most log16(n / 2) levels of them. The items are in that
+  tree, apart from a patch of at most 64 or n / 2,048 of them, and never over 16,384.
+- No leaf is wider than the table gives for the longest vector that it was made from.
+- Once a vector has no patch, a cursor's `next` and `previous` never climb out of a branch that has
+  the item that they're going to, unless they have edits to write back.
 
-The tests also run generated series of edits and cursor moves beside a plain list, and then check
-every earlier version.
+**How calls end**
+- Every loop and recursion in the package ends, if your functions do.
+- No index, sum or conversion in the package fails, and it meets the preconditions of what it calls.
+  A few things are still checked at run time, and panic: a builder that's given over 2^48 items, a
+  count that passes 2^63, and a stack with no room for a tree's 12 levels. Running out of memory, and
+  panics inside std or your own functions, aren't covered.
+
+## What's only tested
+- Time and memory. The proofs bound the tree's shape, but count no steps or bytes. The tests measure
+  that an edit copies only its path or its seam, at sizes up to 5 million and at 2^48, that versions
+  of a slice cost about what a new vector's do, that an edit of an unshared version copies no items,
+  and that an editing walk writes each leaf once.
+- That `==` skips shared nodes, that a join merges small leaves, and that a finished vector's leaves
+  are full. The last is proved only of the steps that pack them.
+- The order and the number of the calls that `map`, `filter`, `fold` and the searches make, and that
+  a failure of your function reaches you.
+- Printing, where a NaN is sorted, and which failure a refusal gives.
+
+The tests also run generated series of edits and cursor moves beside a plain list, and check the
+tree's shape. Some keep every version and then check them all, and others edit Text in place.
+test/large.stet runs the built code: it cuts and joins a vector of over 2^47 items, edits one of 70
+million, walks one of ten million, and edits 270,000 lines of text in place.
