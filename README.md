@@ -44,7 +44,8 @@ demo/main.stet has an editor's undo history, and a splice in three billion bases
 
 A **`Builder<T>`** has `push`, `extend`, `size` and `finish`, and takes linear time in all.
 
-A **`Cursor<T>`** comes from `cursor(at)` or `iter()`, and stands between two items, as a caret does.
+A **`Cursor<T>`** comes from `cursor(at)` or `iter()`, and stands between two items, as a caret
+does.
 - It moves with `next()`, `previous()` and `seek(at)`, and has `position()` and `size()`.
 - `peek_next`, `set_next`, `insert_next` and `remove_next` act on the item after it, and each has a
   `_previous` twin.
@@ -65,7 +66,8 @@ Otherwise it copies a leaf, so `T` has to be `Owned + Copy`. Leaves widen as a v
 | Items in a full leaf | 32 | 128 | 1,024 | 8,192 |
 
 In between, the width doubles each time that the size does. So hold items as `Frozen<T>` if they
-can't be copied, or if they're large and you keep many versions of a vector that has millions of them.
+can't be copied, or if they're large and you keep many versions of a vector that has millions of
+them.
 
 A vector that was cut from a longer one shares that one's leaves, so they start out as wide as they
 were. An edit that copies such a leaf splits it to the table's width, so a history of edits pays for
@@ -105,8 +107,8 @@ take several calls.
   and a cursor that refuses a call keeps its items and its position.
 - Two vectors are equal exactly when their items are.
 - `map`, `filter`, `fold` and `find_where` give a plain list's answers, for any function that has no
-  effects and can't fail. So does `partition_point`, if the items that pass come first. `each`, given
-  a function that records its calls, visits every item once and in order.
+  effects and can't fail. So does `partition_point`, if the items that pass come first. `each`,
+  given a function that records its calls, visits every item once and in order.
 - The three sorts lose nothing, put the items in order and keep ties as they were. That's for
   `sorted` of Ints, or of floats with no NaN, for `sorted_by` with any Int key that can't fail, and
   for `sorted_with` with any valid order that can't fail. It rests on std's claims for its sorts.
@@ -124,8 +126,8 @@ Old versions can't change, because the language doesn't let a shared `Frozen` ch
 - Every loop and recursion in the package ends, if your functions do.
 - No index, sum or conversion in the package fails, and it meets the preconditions of what it calls.
   A few things are still checked at run time, and panic: a builder that's given over 2^48 items, a
-  count that passes 2^63, and a stack with no room for a tree's 12 levels. Running out of memory, and
-  panics inside std or your own functions, aren't covered.
+  count that passes 2^63, and a stack with no room for a tree's 12 levels. Running out of memory,
+  and panics inside std or your own functions, aren't covered.
 
 ## What's only tested
 - Time and memory. The proofs bound the tree's shape, but count no steps or bytes. The tests measure

@@ -47,7 +47,6 @@ internal fn Finger.seek(edit self, root: Node<T>, at: Int) -> Chunk<T> {
   spec kept = @path
   var frame = @path.pop() else Frame { node: root, start: 0 }
   loop {
-    invariant kept.size <= @path.size + 1
     invariant every depth, earlier in kept {
       identical(earlier, if depth < @path.size { @path[depth] } else { frame })
     }

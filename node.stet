@@ -231,7 +231,6 @@ internal fn Branch.locate(self, at: Int) -> (Int, Int) {
 
   while starts[slot] > at { slot -= 1 }
 
-  proof starts_add_up(@row, slot)
   (slot, at - starts[slot])
 }
 
@@ -251,7 +250,6 @@ internal fn Branch.locate_gap(self, at: Int) -> (Int, Int) {
 
   last = @row.children.size - 1
   proof starts_add_up(@row, last)
-  proof items_around(@row.children, last)
   if at == @size { (last, @row.children[last].size()) } else { @locate(at) }
 }
 
@@ -337,7 +335,6 @@ internal fn Node.run_at(self, at: Int) -> ([T], [Node<T>]) {
     :branch(branch) => {
       (slot, within) = branch.locate(at)
       children = branch.row.children
-      proof items_around(children, slot)
       :leaf(items) = children[slot] else return children[slot].run_at(within)
       (items[within..], children[slot + 1..])
     }
@@ -376,7 +373,6 @@ internal fn Node.map<T: Owned + Copy, U: Owned + Copy, E>(
 
         invariant row.total() == items_of(branch.row.children[..slot]).size
 
-        proof items_around(branch.row.children, slot)
         prefetch_leaves(branch.row.children[slot + 1..])
         row.push(child.map(convert))
       }

@@ -1,7 +1,7 @@
 // Packs items into leaves, and nodes into branches, as densely as the rule on siblings allows.
 import ./node {
-  Node, are_mended, are_within, branch_of, full_leaf, is_low, is_root, items_of, max_items, leaf_of,
-  leaf_width_for, max_width, min_width,
+  Node, are_mended, are_within, branch_of, full_leaf, is_low, is_root, items_of, leaf_of,
+  leaf_width_for, max_items, max_width, min_width,
 }
 import ./row { Row }
 
@@ -75,10 +75,6 @@ fn parents_of<T: Owned + Copy>(take nodes: List<Node<T>>) -> List<Node<T>> {
   for done, run in take runs {
     invariant parents.size == done
       and identical(items_of(parents), items_of(all[..done].flat_map(group => group)))
-    invariant every limit: Int {
-      if are_within(old nodes, limit) { are_within(parents, limit) }
-    }
-
     invariant every i, parent in parents {
       parent.height() == (old nodes)[0].height() + 1 and parent.width() == all[i].size
     }

@@ -10,9 +10,8 @@ part vector/builder, vector/cursor, vector/laws, vector/order, vector/traversal
 import ./draft { Draft }
 import ./finger { Chunk, Finger }
 import ./node {
-  Node, are_leaves_at, is_part, prefetch_leaves, ends_with_last_items, full_leaf, is_low, is_root,
-  items_around, items_of, leaf_of, leaf_width_for, max_leaf_width, min_leaf_width, min_width,
-  size_grows_with_height,
+  Node, are_leaves_at, ends_with_last_items, full_leaf, is_low, is_part, is_root, items_around,
+  items_of, leaf_of, leaf_width_for, min_leaf_width, prefetch_leaves, size_grows_with_height,
 }
 import ./pack
 import ./seam

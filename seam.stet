@@ -5,10 +5,10 @@
 // too wide or too thin. Its caller mends that.
 import ./balance { mend, mend_pair, root_of }
 import ./node {
-  Node, are_mended, are_within, branch_of, full_leaf, edit_row, is_leaf_width, is_low, is_root,
-  max_items, items_around, items_of, leaf_of, leaf_width_for,
+  Node, are_mended, are_within, branch_of, edit_row, full_leaf, is_leaf_width, is_low, is_root,
+  items_around, items_of, leaf_of, leaf_width_for, max_items,
 }
-import ./row { Row, child_replaced, starts_add_up, starts_rise }
+import ./row { Row, child_replaced, starts_add_up }
 
 // Returns the root of a tree in which the items from `start` up to `end` are replaced.
 internal fn replace_range<T: Owned + Copy>(
@@ -243,7 +243,6 @@ fn part_of<T: Owned + Copy>(node: Node<T>, start: Int, end: Int, leaf_width: Int
           items_of(children[..first + 1]) + items_of(children[first + 1..last]),
         )
         prove identical(row.items(), before_last[start..])
-        proof starts_add_up(row, row.children.size)
         mend(edit row, 0, leaf_width)
         proof starts_add_up(row, row.children.size)
         prove row.total() == branch.row.starts[last] - start

@@ -143,7 +143,6 @@ pub fn Vector.filter<T: Owned + Copy, E>(self, keep: fn(T) -> Bool fails E) -> V
 
   var runs = Runs { vector: self }, builder = Builder<T>.new()
   while runs.next() is some(run) {
-    invariant identical(runs.vector, self)
     invariant identical(builder.items(), @items()[..runs.done].filter(keep))
 
     spec start = runs.done - run.size
@@ -163,7 +162,6 @@ pub fn Vector.find_where<T: Owned + Copy, E>(self, matches: fn(T) -> Bool fails 
 
   var runs = Runs { vector: self }
   while runs.next() is some(run) {
-    invariant identical(runs.vector, self)
     invariant every item in @items()[..runs.done] { not matches(item) }
 
     if find_in_run(run, matches) is some(at) { return runs.done - run.size + at }
