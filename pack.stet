@@ -1,9 +1,9 @@
 // Packs items into leaves, and nodes into branches, as densely as the rule on siblings allows.
 import ./node {
-  Node, are_mended, are_within, branch_of, full_leaf, is_low, is_root, items_of, leaf_of,
-  leaf_width_for, max_items, max_width, min_width,
+  Node, are_mended, are_within, branch_of, full_leaf, is_low, is_root, items_around, items_of,
+  leaf_of, leaf_width_for, max_items, max_width, min_width,
 }
-import ./row { Row }
+import ./row { Row, starts_add_up }
 
 spec fn are_level<T: Owned + Copy>(nodes: [Node<T>], height: Int) -> Bool {
   every node in nodes { node.height() == height }
@@ -92,7 +92,16 @@ fn row_of<T: Owned + Copy>(take children: List<Node<T>>) -> Row<T> {
   claim result.height == children[0].height() + 1 and identical(result.children, children)
 
   var row = Row<T>.new(children[0].height() + 1, children.size)
-  for child in take children { row.push(child) }
+  spec all = children
+  for done, child in take children {
+    // The proof takes over a minute without these steps.
+    invariant row.height == all[0].height() + 1 and identical(row.children, all[..done])
+
+    proof starts_add_up(row, done)
+    proof items_around(all, done)
+    prove row.total() + child.items().size <= max_items
+    row.push(child)
+  }
 
   row
 }
