@@ -680,6 +680,24 @@ test "vectors inside vectors are compared by their items too" {
   expect Vector.of([ragged(items)]) != Vector.of([Vector.of(items[1..])])
 }
 
+data Outline { number: Int, sections: Vector<Outline> }
+
+// Each level has 33 sections, which is enough for a branch, and the first holds the next level.
+fn nested(depth: Int, innermost: Int) -> Outline {
+  var outline = Outline { number: innermost, sections: Vector.new() }
+  for _ in 0..depth {
+    others = List.filled(32, Outline { number: 0, sections: Vector.new() })
+    outline = Outline { number: 0, sections: Vector.of([outline] + others) }
+  }
+
+  outline
+}
+
+test "comparing nested vectors doesn't take twice as long for each level" {
+  expect nested(50, 1) == nested(50, 1)
+  expect nested(50, 1) != nested(50, 2)
+}
+
 test "a vector prints as a list" {
   expect "{Vector.of([1, 2]).concat(Vector.of([3]))}" == "[1, 2, 3]"
 }
