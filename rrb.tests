@@ -698,6 +698,37 @@ test "comparing nested vectors doesn't take twice as long for each level" {
   expect nested(50, 1) != nested(50, 2)
 }
 
+// `==` can have no effects, so what it allocates is the only way to count an item's comparisons.
+type Costly { number: Int, bytes_to_compare: Size = 0 }
+
+Costly is Equal {
+  fn equals(self, other: Self) -> Bool {
+    "x".repeat(@bytes_to_compare).size == other.bytes_to_compare and @number == other.number
+  }
+}
+
+test "equality compares no item twice, whatever the two shapes are" (
+  steps: Steps,
+  watched: Place,
+  cut: Place,
+) {
+  var version = Version.of(numbers(0, each(33, 5000)))
+  for step in steps {
+    version = version.after(step, [Version.of(numbers(0, 70))], 0)
+  }
+
+  (at, cost) = (gap(watched, version.items.size), 100_000)
+  vector = version.vector
+    .map(number => Costly { number })
+    .insert(at, Costly { number: 0, bytes_to_compare: cost })
+  (left, right) = vector.split(gap(cut, vector.size()))
+  for same in [vector, left.concat(right), Vector.of(vector.list())] {
+    different = same.set(at, Costly { number: 1, bytes_to_compare: cost })
+    expect sim.bytes_allocated(() => expect vector == same) / cost <= 1
+    expect sim.bytes_allocated(() => expect vector != different) / cost == 1
+  }
+}
+
 test "a vector prints as a list" {
   expect "{Vector.of([1, 2]).concat(Vector.of([3]))}" == "[1, 2, 3]"
 }
