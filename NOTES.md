@@ -13,6 +13,11 @@
 - A slice shares the wide leaves of the vector that it came from, until edits split them. So many
   inserts, removals or cuts of the same unedited slice each copy a wide leaf. Repacking every slice
   would end that, but slicing would then take linear time, against rule 5. Is this the right trade?
+- Stet can't ask whether two nodes are shared without comparing them. `==` tries that only in trees
+  with four or more levels of branches, which a list needs from 2^31 items, and joins from a few
+  million. Such vectors, nested in one another, still double the time of `==` at each level. Without
+  the try, two versions of a 2^47-item vector could never be compared. Is this the right trade?
+  `min_skipped_height` in vector/order.stet sets it.
 
 ## Rules that must always hold
 1. An edit never changes a version that I already have.

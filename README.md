@@ -37,7 +37,7 @@ demo/main.stet has an editor's undo history, and a splice in three billion bases
 | `push(item)`, and `pop()`, which returns `(rest, last)` | log n, and constant for most calls |
 | `split(at)`, `concat(other)`, `slice(start, end)`, `splice(start, end, other)` | log n |
 | `Vector.of(list)`, `list()`, printing | n |
-| `==` | n, but it usually skips what the two vectors share |
+| `==` | n, but it skips shared leaves, unless the items hold floats or have an `equals` of their own |
 | `each(f)`, `map(f)`, `filter(f)`, `fold(initial, f)`, `find_where(f)`, `for item in v.iter()` | n |
 | `partition_point(f)`, a binary search | log n calls of `f` |
 | `sorted()`, `sorted_by(key)`, `sorted_with(before)`, all stable | n log n |
@@ -134,8 +134,10 @@ Old versions can't change, because the language doesn't let a shared `Frozen` ch
   that an edit copies only its path or its seam, at sizes up to 5 million and at 2^48, that versions
   of a slice cost about what a new vector's do, that an edit of an unshared version copies no items,
   and that an editing walk writes each leaf once.
-- That `==` skips shared nodes, that a join merges small leaves, and that a finished vector's leaves
-  are full. The last is proved only of the steps that pack them.
+- That `==` skips what two versions share, and compares no item twice in a tree with up to three
+  levels of branches.
+- That a join merges small leaves, and that a finished vector's leaves are full. The last is proved
+  only of the steps that pack them.
 - The order and the number of the calls that `map`, `filter`, `fold` and the searches make, and that
   a failure of your function reaches you.
 - Printing, where a NaN is sorted, and which failure a refusal gives.

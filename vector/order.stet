@@ -9,6 +9,11 @@ Vector<T: Equal> is Equal {
   }
 }
 
+// A branch of this height may have too many leaves to visit, so it's worth trying to skip it whole.
+// A try that fails has compared items that will be compared again, which in vectors of vectors
+// would double the time at each level. So lower branches aren't tried.
+const min_skipped_height = 4
+
 // Compares `count` items of two nodes, from a position in each.
 fn are_equal<T: Owned + Copy + Equal>(
   left: Node<T>,
@@ -27,9 +32,15 @@ fn are_equal<T: Owned + Copy + Equal>(
     return ours[left_at..left_at + count] == theirs[right_at..right_at + count]
   }
 
-  // Nodes that are equal in shape too are mostly shared ones, and `==` doesn't look inside those
-  // unless an item could be unequal to itself.
-  if count == left.size() == right.size() and left == right { return true }
+  // The nodes' own `==` can skip what they share, but it compares their shapes too. So its false is
+  // only an answer if the leaves line up.
+  if left is :branch(ours) and right is :branch(theirs) and count == ours.size == theirs.size {
+    if ours.row.height == theirs.row.height == 1 and ours.row.starts == theirs.row.starts {
+      return are_leaves_equal(ours.row.children, theirs.row.children)
+    }
+
+    if ours.row.height >= min_skipped_height and ours == theirs { return true }
+  }
 
   is_left_taller = left.height() >= right.height()
   :branch(taller) = (if is_left_taller { left } else { right }) else never
@@ -51,6 +62,25 @@ fn are_equal<T: Owned + Copy + Equal>(
 
     if not is_equal { return false }
     done += step
+  }
+
+  true
+}
+
+fn are_leaves_equal<T: Owned + Copy + Equal>(ours: [Node<T>], theirs: [Node<T>]) -> Bool {
+  proved require ours.size == theirs.size
+  proved require every slot, leaf in ours {
+    leaf.height() == theirs[slot].height() == 0 and leaf.items().size == theirs[slot].items().size
+  }
+
+  claim result == (items_of(ours) == items_of(theirs))
+
+  for slot, leaf in ours {
+    invariant items_of(ours[..slot]) == items_of(theirs[..slot])
+
+    proof items_around(ours, slot)
+    proof items_around(theirs, slot)
+    if leaf != theirs[slot] { return false }
   }
 
   true
