@@ -829,6 +829,19 @@ test "a walk that edits every item writes each leaf once" {
   expect bytes_to_walk(Vector.of(numbers(0, 40_000)), each(true, false), true) / 40_000 < 32
 }
 
+// The run of repeats starts in one leaf, so the cursor keeps looking back across that leaf's end.
+test "a walk that removes repeated items doesn't copy a leaf for each of them" {
+  var cursor = Vector.of(numbers(1, 31) + List.filled(10_000, 0)).iter()
+  bytes = sim.bytes_allocated(
+    () => while cursor.peek_next() is some(item) {
+      if cursor.peek_previous() == item { cursor.remove_next() } else { _ = cursor.next() }
+    }
+  )
+
+  expect cursor.vector().list() == numbers(1, 31) + [0]
+  expect bytes / 10_000 < 100
+}
+
 test "a cursor refuses to go or to edit out of range, and stays as it was" {
   vector = Vector.of([1, 2, 3])
   at = each(Int.min_value(), -1, 4, Int.max_value())
