@@ -950,6 +950,42 @@ test "a cursor agrees with a caret in a plain list, and leaves old versions alon
   }
 }
 
+// Presses a key in the cursor alone, so that a plain list's memory isn't counted with it.
+fn press_alone(key: Key, edit cursor: Cursor<Int>) {
+  match key {
+    :right => _ = cursor.next()
+    :left => _ = cursor.previous()
+    :peek => _ = (cursor.peek_next(), cursor.peek_previous())
+    :overwrite_next => cursor.set_next(-1)
+    :overwrite_previous => cursor.set_previous(-1)
+    :type_ahead => cursor.insert_next(-1)
+    :type_behind => cursor.insert_previous(-1)
+    :delete => _ = cursor.remove_next()
+    :backspace => _ = cursor.remove_previous()
+  }
+}
+
+type Keys = List<Key> where 1 <= it.size <= 12
+
+test "any keys, repeated near a leaf's end, copy a few leaves and then a few items each" (
+  keys: Keys,
+  offset: u8,
+) {
+  width = each(256, 8192)
+  var vector = with_leaves_of(width, numbers(0, width))
+  while vector.size() < 4096 * width { vector = vector.concat(vector) }
+  vector = vector.concat(vector.slice(0, 100 * width))
+  expect table_width(vector.size()) == width
+
+  var cursor = vector.cursor(100 * width + Int(offset) % 7 - 3)
+  presses = 3000
+  bytes = sim.bytes_allocated(
+    () => for done in 0..presses { press_alone(keys[done % keys.size], edit cursor) }
+  )
+
+  expect bytes / 8 < 8 * width + 16 * presses
+}
+
 test "pops and pushes keep the size tables of a ragged tree right" {
   items = numbers(0, 3000)
   var vector = ragged(items)
