@@ -51,8 +51,10 @@ does.
   `_previous` twin.
 - `vector()` returns a version with its edits so far, and usually copies only the latest of them.
   The vector that it came from never changes.
-- A full walk takes linear time, either way. Edits are gathered, and cost one logarithmic write for
-  each leaf that they touch or fill.
+- A full walk takes linear time, either way. Edits are gathered in a copy of their leaf, and cost one
+  logarithmic write for each leaf that a walk passes or fills. Stepping to and fro across a leaf's
+  end costs no more, but a `seek` out of the copy writes it at once. So for scattered edits, the
+  vector's own `set` is cheaper.
 
 Positions count from 0, and a range leaves out its end. Reading where there's no item returns none.
 An edit or a move fails with `OutOfRange` or `ReversedRange` for a bad position, or with `TooLong`

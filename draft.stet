@@ -56,6 +56,23 @@ internal fn Draft.remove(edit self, at: Int) -> T {
   @items.remove(at)
 }
 
+// These take in more of the original's items, at one end.
+internal fn Draft.widen_after(edit self, more: [T]) {
+  claim identical(@items, old @items + more)
+  claim @same_before == old @same_before and @same_after == old @same_after + more.size
+
+  @items.extend(more)
+  @same_after += more.size
+}
+
+internal fn Draft.widen_before(edit self, more: [T]) {
+  claim identical(@items, more + old @items)
+  claim @same_before == old @same_before + more.size and @same_after == old @same_after
+
+  @items.replace_range(0, 0, copy more)
+  @same_before += more.size
+}
+
 // Counts the items from `start` up to `end` as changed.
 fn Draft.mark(edit self, start: Int, end: Int) {
   proved require 0 <= start <= end <= @items.size

@@ -338,7 +338,7 @@ fn Cursor.reach_next(edit self) -> Bool {
 
   if @offset < @window.items().size { return true }
   if @position() == @size() { return false }
-  @move_window(@position(), @position())
+  if not @widen_after() { @move_window(@position(), @position()) }
   true
 }
 
@@ -349,8 +349,58 @@ fn Cursor.reach_previous(edit self) -> Bool {
 
   if @offset > 0 { return true }
   if @position() == 0 { return false }
-  @move_window(@position() - 1, @position())
+  if not @widen_before() { @move_window(@position() - 1, @position()) }
   true
+}
+
+// A cursor that steps out of a draft close to its edits may turn back, and would then copy a leaf
+// at each turn. So these widen such a draft, or return false if it's time to move the window.
+fn Cursor.widen_after(edit self) -> Bool {
+  proved require @end < @base.items().size
+  claim @has_moved(old self, (old self).gap())
+  claim if result {
+    old @window is :edited(_) and @offset < @window.items().size
+  } else {
+    identical(self, old self)
+  }
+
+  :edited(seen) = @window else return false
+  room = @room_to_widen(seen.same_before)
+  if room <= 0 { return false }
+
+  chunk = @finger.seek(@base.root, @end)
+  more = chunk.items[@end - chunk.start..].first_items(room)
+  :edited(draft) = edit @window else never
+  draft.widen_after(more)
+  @end += more.size
+  true
+}
+
+fn Cursor.widen_before(edit self) -> Bool {
+  proved require @start > 0
+  claim @has_moved(old self, (old self).gap())
+  claim if result { old @window is :edited(_) and @offset > 0 } else { identical(self, old self) }
+
+  :edited(seen) = @window else return false
+  room = @room_to_widen(seen.same_after)
+  if room <= 0 { return false }
+
+  chunk = @finger.seek(@base.root, @start - 1)
+  more = chunk.items[..@start - chunk.start].last_items(room)
+  :edited(draft) = edit @window else never
+  draft.widen_before(more)
+  (@start, @offset) = (@start - more.size, @offset + more.size)
+  true
+}
+
+// How many items a draft may gain at one end, if `unchanged` are as they were at the other. It
+// widens until the cursor has passed a quarter of a leaf, whose steps pay for writing it back.
+fn Cursor.room_to_widen(self, unchanged: Int) -> Int {
+  proved require 0 <= unchanged <= @end - @start
+  claim @window.items().size + result <= max_patch(@size())
+
+  passed = @end - @start - unchanged
+  min(leaf_width_for(@size()) / 4 - passed, max_patch(@size()) - @window.items().size)
 }
 
 // Writes back any edits, and leaves an empty window at a position.
