@@ -121,8 +121,9 @@ Old versions can't change, because the language doesn't let a shared `Frozen` ch
 - A vector of n items has no branches, or at most log16(n / 2) levels of them. The items are in that
   tree, apart from a patch of at most 64 or n / 2,048 of them, and never over 16,384.
 - No leaf is wider than the table gives for the longest vector that it was made from.
-- Once a vector has no patch, a cursor's `next` and `previous` never climb out of a branch that has
-  the item that they're going to, unless they have edits to write back.
+- Once a vector has no patch, a cursor's `next` and `previous` keep the whole path to each leaf that
+  they enter, and never climb out of a branch that has the item that they're going to, unless they
+  have edits to write back.
 
 **How calls end**
 - Every loop and recursion in the package ends, if your functions do.

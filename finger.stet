@@ -17,9 +17,17 @@ type Frame<T: Owned + Copy> { node: Node<T>, start: Size }
 internal type Finger<T: Owned + Copy> { path: List<Frame<T>> }
   claim every frame in @path { frame.node.height() > 0 }
 
-// The finger can be used in a tree that has these items.
-internal spec fn Finger.is_in(self, items: [T]) -> Bool {
-  every frame in @path { is_part(frame.node.items(), items, frame.start) }
+// The finger can be used in this tree, and its path skips no level.
+internal spec fn Finger.is_in(self, root: Node<T>) -> Bool {
+  every depth, frame in @path {
+    is_part(frame.node.items(), root.items(), frame.start)
+      and frame.node.height() == root.height() - depth
+  }
+}
+
+// The path goes all the way down to the parent of the leaf that has a position.
+internal spec fn Finger.is_above(self, root: Node<T>, at: Int) -> Bool {
+  @path.size == root.height() and (@path.size == 0 or @path[@path.size - 1].has(at))
 }
 
 // The finger has left none of an earlier one's nodes that have a position.
@@ -38,8 +46,8 @@ internal fn Finger.lift(edit self) { @path.clear() }
 
 // Returns the leaf that has a position.
 internal fn Finger.seek(edit self, root: Node<T>, at: Int) -> Chunk<T> {
-  proved require @is_in(root.items()), 0 <= at < root.items().size
-  claim @is_in(root.items()) and @stays_with(old self, at)
+  proved require @is_in(root), 0 <= at < root.items().size
+  claim @is_in(root) and @stays_with(old self, at) and @is_above(root, at)
   claim is_part(result.items.value, root.items(), result.start)
     and result.start <= at < result.start + result.items.size
 

@@ -21,7 +21,7 @@ pub type Cursor<T: Owned + Copy> {
   claim @window.is_over(@base.items()[@start..@end])
   claim @window is :shared(_) or not @base.has_changes()
   claim @window is :shared(_) or fits_in_patch(@window.items().size, @items().size)
-  claim @finger.is_in(@base.root.items()) and @items().size <= max_size
+  claim @finger.is_in(@base.root) and @items().size <= max_size
   claim every method {
     every longest: Int {
       if (old self).fits(longest) and @items().size <= longest { @fits(longest) }
@@ -65,10 +65,14 @@ pub spec fn Cursor.has_moved(self, from: Cursor<T>, to: Int) -> Bool {
 }
 
 // Unless there were edits to write back first, the cursor got to an item without leaving any branch
-// that has it. So a walk enters each branch once, which is why it takes linear time.
+// that has it, and kept its way down to a new leaf. So a walk enters each branch once, which is why
+// it takes linear time.
 spec fn Cursor.has_stayed_low(self, from: Cursor<T>, item_at: Int) -> Bool {
   if from.window is :shared(_) and not from.base.has_changes() {
-    @window is :shared(_) and not @base.has_changes() and @finger.stays_with(from.finger, item_at)
+    @window is :shared(_)
+      and not @base.has_changes()
+      and @finger.stays_with(from.finger, item_at)
+      and (@finger.is_above(@base.root, item_at) or (@start == from.start and @end == from.end))
   }
 }
 
@@ -320,9 +324,9 @@ fn Cursor.start_draft(edit self) {
 
 // Puts a vector's patch in its tree.
 fn settle<T: Owned + Copy>(edit vector: Vector<T>, edit finger: Finger<T>) {
-  proved require finger.is_in(vector.root.items())
+  proved require finger.is_in(vector.root)
   claim identical(vector.items(), (old vector).items()) and not vector.has_changes()
-  claim finger.is_in(vector.root.items())
+  claim finger.is_in(vector.root)
   claim vector.fits_as([old vector])
 
   if not vector.has_changes() { return }

@@ -3,8 +3,9 @@ part of rrb
 // Returns the leaf or the patch that has a position, or none if it's in a leaf that the patch cuts
 // into. The finger has to be in this vector's tree.
 fn Vector.chunk_at(self, edit finger: Finger<T>, at: Int) -> Chunk<T>? {
-  proved require finger.is_in(@root.items()), 0 <= at < @items().size
-  claim finger.is_in(@root.items()) and finger.stays_with(old finger, @in_tree(at))
+  proved require finger.is_in(@root), 0 <= at < @items().size
+  claim finger.is_in(@root) and finger.stays_with(old finger, @in_tree(at))
+  claim @is_patched(at) or finger.is_above(@root, @in_tree(at))
   claim result is not none or @has_changes()
   claim if result is some(chunk) {
     is_part(chunk.items.value, @items(), chunk.start)
