@@ -105,8 +105,9 @@ take several calls.
   joining give the same items as on a plain list. So splitting and then joining restores the items.
 - A builder gives the items that were added, and a cursor moves and edits as a caret in a plain list
   would.
-- Those calls are refused exactly when a position is out of range or the result would be too long,
-  and a cursor that refuses a call keeps its items and its position.
+- Those calls are refused exactly when a position is out of range, a range is reversed or the result
+  would be too long. The failure says which, and has the bad position or range. A cursor that refuses
+  a call keeps its items and its position.
 - Two vectors are equal exactly when their items are.
 - `map`, `filter`, `fold` and `find_where` give a plain list's answers, for any function that has no
   effects and can't fail. So does `partition_point`, if the items that pass come first. `each`,
@@ -143,7 +144,7 @@ Old versions can't change, because the language doesn't let a shared `Frozen` ch
   only of the steps that pack them.
 - The order and the number of the calls that `map`, `filter`, `fold` and the searches make, and that
   a failure of your function reaches you.
-- Printing, where a NaN is sorted, and which failure a refusal gives.
+- Printing, and where a NaN is sorted.
 
 The tests also run generated series of edits and cursor moves beside a plain list, and check the
 tree's shape. Some keep every version and then check them all, and others edit Text in place.

@@ -217,7 +217,9 @@ pub fn Vector.last(self) -> read T? {
 // This and the other edits take the vector so that they can reuse its memory if nothing else needs
 // it, as in `vector = vector.set(at, item)`. A vector that's used again is left as it was.
 pub fn Vector.set(take self, at: Int, take item: T) -> Vector<T> fails OutOfRange {
-  claim succeeds == (0 <= at < @items().size)
+  spec size = (old self).items().size
+  claim succeeds == (0 <= at < size)
+  claim succeeds or fails OutOfRange { position: at, size }
   claim if succeeds { identical(result.items(), @items().with_item_at(at, item)) }
   claim if succeeds { result.fits_as([self]) }
 
@@ -299,7 +301,14 @@ fn Vector.with_last_items(take self) -> Vector<T> {
 
 // Returns a version with an item added before a position, or at the end if that's the size.
 pub fn Vector.insert(take self, at: Int, take item: T) -> Vector<T> fails OutOfRange | TooLong {
-  claim succeeds == (0 <= at <= @items().size < max_size)
+  spec size = (old self).items().size
+  claim succeeds == (0 <= at <= size < max_size)
+  claim if 0 <= at <= size {
+    succeeds or fails TooLong {}
+  } else {
+    fails OutOfRange { position: at, size }
+  }
+
   claim if succeeds {
     identical(result.items(), @items()[..at] + [item] + @items()[at..])
   }
@@ -313,7 +322,9 @@ pub fn Vector.insert(take self, at: Int, take item: T) -> Vector<T> fails OutOfR
 
 // Returns a version without the item at a position.
 pub fn Vector.remove(take self, at: Int) -> Vector<T> fails OutOfRange {
-  claim succeeds == (0 <= at < @items().size)
+  spec size = (old self).items().size
+  claim succeeds == (0 <= at < size)
+  claim succeeds or fails OutOfRange { position: at, size }
   claim if succeeds {
     identical(result.items(), @items()[..at] + @items()[at + 1..])
   }
@@ -326,7 +337,9 @@ pub fn Vector.remove(take self, at: Int) -> Vector<T> fails OutOfRange {
 
 // Returns the items before a position, and the items from there on.
 pub fn Vector.split(take self, at: Int) -> (Vector<T>, Vector<T>) fails OutOfRange {
-  claim succeeds == (0 <= at <= @items().size)
+  spec size = (old self).items().size
+  claim succeeds == (0 <= at <= size)
+  claim succeeds or fails OutOfRange { position: at, size }
   claim if succeeds {
     identical(result.0.items(), @items()[..at]) and identical(result.1.items(), @items()[at..])
   }
@@ -340,7 +353,16 @@ pub fn Vector.split(take self, at: Int) -> (Vector<T>, Vector<T>) fails OutOfRan
 
 // Returns the items from `start` up to, but not including, `end`.
 pub fn Vector.slice(self, start: Int, end: Int) -> Vector<T> fails OutOfRange | ReversedRange {
-  claim succeeds == (0 <= start <= end <= @items().size)
+  spec size = (old self).items().size
+  claim succeeds == (0 <= start <= end <= size)
+  claim if not (0 <= start <= size) {
+    fails OutOfRange { position: start, size }
+  } else if not (0 <= end <= size) {
+    fails OutOfRange { position: end, size }
+  } else if start > end {
+    fails ReversedRange { start, end }
+  }
+
   claim if succeeds { identical(result.items(), @items()[start..end]) }
   claim if succeeds { result.fits_as([self]) }
 
@@ -356,8 +378,19 @@ pub fn Vector.slice(self, start: Int, end: Int) -> Vector<T> fails OutOfRange | 
 // Returns a version in which the items from `start` up to `end` are replaced by another vector's.
 pub fn Vector.splice(take self, start: Int, end: Int, take other: Vector<T>) -> Vector<T>
     fails OutOfRange | ReversedRange | TooLong {
-  spec new_size = (old self).items().size - (end - start) + (old other).items().size
-  claim succeeds == (0 <= start <= end <= @items().size and new_size <= max_size)
+  spec size = (old self).items().size
+  spec new_size = size - (end - start) + (old other).items().size
+  claim succeeds == (0 <= start <= end <= size and new_size <= max_size)
+  claim if not (0 <= start <= size) {
+    fails OutOfRange { position: start, size }
+  } else if not (0 <= end <= size) {
+    fails OutOfRange { position: end, size }
+  } else if start > end {
+    fails ReversedRange { start, end }
+  } else {
+    succeeds or fails TooLong {}
+  }
+
   claim if succeeds {
     identical(result.items(), @items()[..start] + other.items() + @items()[end..])
   }

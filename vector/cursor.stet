@@ -78,7 +78,9 @@ spec fn Cursor.has_stayed_low(self, from: Cursor<T>, item_at: Int) -> Bool {
 
 // Returns a cursor that has `at` items before it.
 pub fn Vector.cursor(take self, at: Int) -> Cursor<T> fails OutOfRange {
-  claim succeeds == (0 <= at <= @items().size)
+  spec size = (old self).items().size
+  claim succeeds == (0 <= at <= size)
+  claim succeeds or fails OutOfRange { position: at, size }
   claim if succeeds {
     identical(result.items(), @items()) and result.position() == at
   }
@@ -143,7 +145,9 @@ pub fn Cursor.vector(self) -> Vector<T> {
 
 // Moves the cursor so that it has `at` items before it.
 pub fn Cursor.seek(edit self, at: Int) fails OutOfRange {
-  claim succeeds == (0 <= at <= @items().size)
+  spec size = (old self).items().size
+  claim succeeds == (0 <= at <= size)
+  claim succeeds or fails OutOfRange { position: at, size }
   claim @has_moved(old self, if succeeds { at } else { (old self).gap() })
 
   if at < 0 or at > @size() { fail OutOfRange { position: at, size: @size() } }
@@ -205,7 +209,9 @@ pub fn Cursor.peek_previous(edit self) -> T? {
 pub fn Cursor.set_next(edit self, take item: T) fails OutOfRange {
   spec items = (old self).items()
   spec at = (old self).gap()
-  claim succeeds == (at < items.size) and @gap() == at
+  spec size = items.size
+  claim succeeds == (at < size) and @gap() == at
+  claim succeeds or fails OutOfRange { position: at, size }
   claim identical(@items(), if succeeds { items.with_item_at(at, item) } else { items })
 
   if not @reach_next() { fail OutOfRange { position: @position(), size: @size() } }
@@ -215,7 +221,9 @@ pub fn Cursor.set_next(edit self, take item: T) fails OutOfRange {
 pub fn Cursor.set_previous(edit self, take item: T) fails OutOfRange {
   spec items = (old self).items()
   spec at = (old self).gap()
+  spec size = items.size
   claim succeeds == (at > 0) and @gap() == at
+  claim succeeds or fails OutOfRange { position: -1, size }
   claim identical(@items(), if succeeds { items.with_item_at(at - 1, item) } else { items })
 
   if not @reach_previous() { fail OutOfRange { position: -1, size: @size() } }
@@ -253,7 +261,9 @@ pub fn Cursor.insert_previous(edit self, take item: T) fails TooLong {
 pub fn Cursor.remove_next(edit self) -> ignorable T fails OutOfRange {
   spec items = (old self).items()
   spec at = (old self).gap()
-  claim succeeds == (at < items.size) and @gap() == at
+  spec size = items.size
+  claim succeeds == (at < size) and @gap() == at
+  claim succeeds or fails OutOfRange { position: at, size }
   claim identical(@items(), if succeeds { items.without(at) } else { items })
   claim if succeeds { identical(result, items[at]) }
 
@@ -265,7 +275,9 @@ pub fn Cursor.remove_next(edit self) -> ignorable T fails OutOfRange {
 pub fn Cursor.remove_previous(edit self) -> ignorable T fails OutOfRange {
   spec items = (old self).items()
   spec at = (old self).gap()
+  spec size = items.size
   claim succeeds == (at > 0) and @gap() == max(at - 1, 0)
+  claim succeeds or fails OutOfRange { position: -1, size }
   claim identical(@items(), if succeeds { items.without(at - 1) } else { items })
   claim if succeeds { identical(result, items[at - 1]) }
 
