@@ -1,5 +1,6 @@
 // Runs the package on very long vectors. An operation that took linear time would never finish
 // here.
+import parallel
 import random
 import rrb { Builder, Vector, max_size }
 
@@ -136,7 +137,30 @@ fn edit_text_in_place() {
   for (version, expected) in take kept { verify(version.list() == expected.map(line), "text") }
 }
 
+// Returns whether some edits of a vector agree with the same edits of a list.
+fn edits_agree(start: Vector<Text>, seed: Int) -> Bool {
+  var vector = start, items = start.list()
+  for round in 0..2000 {
+    at = (seed + round) * period % items.size
+    (left, right) = vector.set(at, line(-seed)).insert(at, line(round)).split(at)
+    vector = right.concat(left)
+    items.replace_range(at, at + 1, [line(round), line(-seed)])
+    items.rotate_left(at)
+  }
+
+  vector.list() == items
+}
+
+// An edit works in place if it finds a node unshared, while other threads share and drop that node.
+fn edit_on_many_threads() {
+  items = List.filled_by(5000, line)
+  start = Vector.of(items)
+  verify(not parallel.filled_by(32, seed => edits_agree(start, seed)).has(false), "threads")
+  verify(start.list() == items, "the version that the threads shared")
+}
+
 fn main() {
+  edit_on_many_threads()
   edit_text_in_place()
   edit_wide_leaves()
   rotate_the_longest()
