@@ -10,9 +10,14 @@
   long vectors much faster to read and to edit in place, but a kept version of one costs a whole
   leaf: 64 KB for 50 million Ints, or about 100 KB for 5 million lines of text. Is that the right
   trade? `leaf_width_for` in node.stet sets it.
-- A slice shares the wide leaves of the vector that it came from, until edits split them. So many
-  inserts, removals or cuts of the same unedited slice each copy a wide leaf. Repacking every slice
-  would end that, but slicing would then take linear time, against rule 5. Is this the right trade?
+- A slice shares the wide leaves of the vector that it came from, until edits split them. So edits
+  that all start from one version of it each copy a wide leaf. 10,000 such versions of 20,000 Ints
+  from 40 million take 758 MB, or 52 MB if the slice is rebuilt first. Repacking every slice would
+  make slicing linear, against rule 5, while narrower leaves would end this and the question above.
+  Is this the right trade?
+- SPEC.md has builders assemble vectors in bulk, so each `finish` builds all the branches, and its
+  vectors share only their leaves. Finishing after each of 50,000 pushes and keeping them all takes
+  1.1 GB. A builder could keep its branches as it goes. Should it?
 - Stet can't ask whether two nodes are shared without comparing them. `==` tries that only in trees
   with four or more levels of branches, which a list needs from 2^31 items, and joins from a few
   million. Such vectors, nested in one another, still double the time of `==` at each level. Without

@@ -42,7 +42,8 @@ demo/main.stet has an editor's undo history, and a splice in three billion bases
 | `partition_point(f)`, a binary search | log n calls of `f` |
 | `sorted()`, `sorted_by(key)`, `sorted_with(before)`, all stable | n log n |
 
-A **`Builder<T>`** has `push`, `extend`, `size` and `finish`, and takes linear time in all.
+A **`Builder<T>`** has `push`, `extend`, `size` and `finish`, and builds a vector in linear time.
+Each `finish` builds all the branches again, so to keep a version at every step, push onto a vector.
 
 A **`Cursor<T>`** comes from `cursor(at)` or `iter()`, and stands between two items, as a caret
 does.
@@ -73,8 +74,9 @@ them.
 
 A vector that was cut from a longer one shares that one's leaves, so they start out as wide as they
 were. An edit that copies such a leaf splits it to the table's width, so a history of edits pays for
-each wide leaf once. But each insert, removal or cut of the same unedited slice copies a wide leaf
-again. If you keep many of those, rebuild the slice first, with `Vector.of(slice.list())`.
+each wide leaf once. But edits that all start from one version each copy a wide leaf again, apart
+from a `set` of a slice that's still unedited. If you keep many of those, rebuild the slice first,
+with `Vector.of(slice.list())`.
 
 ## How it works
 A branch has up to 64 children, and each node below the root has at least 16 entries. A branch finds
@@ -136,8 +138,9 @@ Old versions can't change, because the language doesn't let a shared `Frozen` ch
 ## What's only tested
 - Time and memory. The proofs bound the tree's shape, but count no steps or bytes. The tests measure
   that an edit copies only its path or its seam, at sizes up to 5 million and at 2^48, that versions
-  of a slice cost about what a new vector's do, that an edit of an unshared version copies no items,
-  and that an editing walk writes each leaf once.
+  of a slice cost about what a new vector's do, that a set, an insert, a removal or a split of an
+  unshared version copies no items, that an editing walk writes each leaf once, and that a cursor
+  which turns back copies only a few items for each step.
 - That `==` skips what two versions share, and compares no item twice in a tree with up to three
   levels of branches.
 - That a join merges small leaves, and that a finished vector's leaves are full. The last is proved
@@ -149,4 +152,5 @@ Old versions can't change, because the language doesn't let a shared `Frozen` ch
 The tests also run generated series of edits and cursor moves beside a plain list, and check the
 tree's shape. Some keep every version and then check them all, and others edit Text in place.
 test/large.stet runs the built code: it cuts and joins a vector of over 2^47 items, edits one of 70
-million, walks one of ten million, and edits 270,000 lines of text in place.
+million, walks one of ten million, edits 270,000 lines of text in place, and edits one version on
+several threads at once.

@@ -4,7 +4,7 @@ part of rrb
 // edits in both directions. Its edits go to a version of its own, which `vector` returns.
 //
 // It works in a window of about one leaf. Moves and edits inside that take constant time, and an
-// edited window is written back to the tree, in logarithmic time, when the cursor leaves it.
+// edited window is written back to the tree, in logarithmic time, once the cursor has moved on.
 pub type Cursor<T: Owned + Copy> {
   // The cursor's items are those of `base`, with `window` in place of the ones from `start` to
   // `end`.
