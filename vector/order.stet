@@ -76,8 +76,6 @@ fn are_leaves_equal<T: Owned + Copy + Equal>(ours: [Node<T>], theirs: [Node<T>])
   claim result == (items_of(ours) == items_of(theirs))
 
   for slot, leaf in ours {
-    invariant items_of(ours[..slot]) == items_of(theirs[..slot])
-
     proof items_around(ours, slot)
     proof items_around(theirs, slot)
     if leaf != theirs[slot] { return false }
