@@ -52,10 +52,10 @@ does.
   `_previous` twin.
 - `vector()` returns a version with its edits so far, and usually copies only the latest of them.
   The vector that it came from never changes.
-- A full walk takes linear time, either way. Edits are gathered in a copy of their leaf, and cost one
-  logarithmic write for each leaf that a walk passes or fills. Stepping to and fro across a leaf's
-  end costs no more, but a `seek` out of the copy writes it at once. So for scattered edits, the
-  vector's own `set` is cheaper.
+- A full walk takes linear time, either way. Edits are gathered in a copy of their leaf, and cost
+  one logarithmic write for each leaf that a walk passes or fills. Stepping to and fro across a
+  leaf's end costs no more, but a `seek` out of the copy writes it at once. So for scattered edits,
+  the vector's own `set` is cheaper.
 
 Positions count from 0, and a range leaves out its end. Reading where there's no item returns none.
 An edit or a move fails with `OutOfRange` or `ReversedRange` for a bad position, or with `TooLong`
@@ -108,8 +108,8 @@ take several calls.
 - A builder gives the items that were added, and a cursor moves and edits as a caret in a plain list
   would.
 - Those calls are refused exactly when a position is out of range, a range is reversed or the result
-  would be too long. The failure says which, and has the bad position or range. A cursor that refuses
-  a call keeps its items and its position.
+  would be too long. The failure says which, and has the bad position or range. A cursor that
+  refuses a call keeps its items and its position.
 - Two vectors are equal exactly when their items are.
 - `map`, `filter`, `fold` and `find_where` give a plain list's answers, for any function that has no
   effects and can't fail. So does `partition_point`, if the items that pass come first. `each`,
