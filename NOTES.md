@@ -1,28 +1,7 @@
 # Notes
 
 ## Open questions
-- SPEC.md says that the vector holds any element type. Editing a shared version copies a leaf, so
-  items have to be `Owned + Copy`. Anything else that's owned goes in as a `Frozen<T>`, and borrowed
-  text as a Text. Is that enough?
-- SPEC.md gives no largest size, but joining a vector to itself doubles it at almost no cost, so a
-  size could overflow. A vector holds up to 2^48 items, as a List does, and refuses to grow further.
-- Leaves widen with a vector's length, since generic code can't ask how large an item is. That makes
-  long vectors much faster to read and to edit in place, but a kept version of one costs a whole
-  leaf: 64 KB for 50 million Ints, or about 100 KB for 5 million lines of text. Is that the right
-  trade? `leaf_width_for` in node.stet sets it.
-- A slice shares the wide leaves of the vector that it came from, until edits split them. So edits
-  that all start from one version of it each copy a wide leaf. 10,000 such versions of 20,000 Ints
-  from 40 million take 758 MB, or 52 MB if the slice is rebuilt first. Repacking every slice would
-  make slicing linear, against rule 5, while narrower leaves would end this and the question above.
-  Is this the right trade?
-- SPEC.md has builders assemble vectors in bulk, so each `finish` builds all the branches, and its
-  vectors share only their leaves. Finishing after each of 50,000 pushes and keeping them all takes
-  1.1 GB. A builder could keep its branches as it goes. Should it?
-- Stet can't ask whether two nodes are shared without comparing them. `==` tries that only in trees
-  with four or more levels of branches, which a list needs from 2^31 items, and joins from a few
-  million. Such vectors, nested in one another, still double the time of `==` at each level. Without
-  the try, two versions of a 2^47-item vector could never be compared. Is this the right trade?
-  `min_skipped_height` in vector/order.stet sets it.
+None.
 
 ## Rules that must always hold
 1. An edit never changes a version that I already have.
@@ -35,6 +14,10 @@
    logarithmic time, and a new version shares all but a few nodes with the old one.
 6. Walking a cursor over the whole vector takes linear time, in either direction.
 7. Sorting loses nothing, and keeps items that tie in the order that they had.
+8. A change set gives what its edits would give on a plain list, and its inverse gives me back the
+   original.
+9. Applying the comparison of two vectors to the first gives the second, whatever the limit.
+10. A comparison depends only on the items and the limit, never on how the vectors were put together.
 
 ## Other rules
 - The user's function is called once for each item, from first to last, by `each`, `map`, `filter`
@@ -46,3 +29,9 @@
 - A builder can carry on after `finish`, and a copy of a cursor moves and edits on its own.
 - A cursor that has no item before it refuses an edit there as `OutOfRange` at position -1.
 - A range with an end outside the vector is `OutOfRange`, even if it's also reversed.
+- An insertion at either end of a range doesn't overlap it, and one that's strictly inside does, even
+  if it inserts nothing.
+- A caret that's carried past several insertions at its position lands before them all, or after
+  them all.
+- A comparison keeps the first vector's item wherever two match, so applying it can give 0.0 where
+  the second has -0.0. A NaN matches nothing, so it's always removed and inserted.

@@ -70,13 +70,17 @@ Otherwise it copies a leaf, so `T` has to be `Owned + Copy`. Leaves widen as a v
 
 In between, the width doubles each time that the size does. So hold items as `Frozen<T>` if they
 can't be copied, or if they're large and you keep many versions of a vector that has millions of
-them.
+them. An item can't borrow, so text goes in as a Text.
 
 A vector that was cut from a longer one shares that one's leaves, so they start out as wide as they
 were. An edit that copies such a leaf splits it to the table's width, so a history of edits pays for
 each wide leaf once. But edits that all start from one version each copy a wide leaf again, apart
 from a `set` of a slice that's still unedited. If you keep many of those, rebuild the slice first,
 with `Vector.of(slice.list())`.
+
+`==` may compare an item more than once in a tree with four or more levels of branches, which a list
+needs from 2^31 items, and joins from a few million. If such vectors are nested in one another, its
+time doubles at each level.
 
 ## How it works
 A branch has up to 64 children, and each node below the root has at least 16 entries. A branch finds
