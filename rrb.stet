@@ -5,7 +5,7 @@
 
 pub module
 
-part vector/builder, vector/cursor, vector/laws, vector/order, vector/traversal
+part vector/builder, vector/changes, vector/cursor, vector/laws, vector/order, vector/traversal
 
 import ./draft { Draft }
 import ./finger { Chunk, Finger }
@@ -315,7 +315,7 @@ pub fn Vector.insert(take self, at: Int, take item: T) -> Vector<T> fails OutOfR
 
   claim if succeeds { result.fits_as([self]) }
 
-  @check_gap(at)
+  check_gap(at, @size())
   check_size(@size() + 1)
   @replaced(at, at, [item])
 }
@@ -346,7 +346,7 @@ pub fn Vector.split(take self, at: Int) -> (Vector<T>, Vector<T>) fails OutOfRan
 
   claim if succeeds { result.0.fits_as([self]) and result.1.fits_as([self]) }
 
-  @check_gap(at)
+  check_gap(at, @size())
   (left, right) = seam.split(@into_tree(), at)
   (vector_of(left), vector_of(right))
 }
@@ -366,7 +366,7 @@ pub fn Vector.slice(self, start: Int, end: Int) -> Vector<T> fails OutOfRange | 
   claim if succeeds { identical(result.items(), @items()[start..end]) }
   claim if succeeds { result.fits_as([self]) }
 
-  @check_range(start, end)
+  check_range(start, end, @size())
   if start == end { return Vector.new() }
   if end <= @start or start >= @patch_end() {
     return vector_of(seam.slice(@root, @in_tree(start), @in_tree(start) + end - start))
@@ -397,7 +397,7 @@ pub fn Vector.splice(take self, start: Int, end: Int, take other: Vector<T>) -> 
 
   claim if succeeds { result.fits_as([self, other]) }
 
-  @check_range(start, end)
+  check_range(start, end, @size())
   check_size(@size() - (end - start) + other.size())
   middle = other.into_tree()
   if middle.height() == 0 { return @replaced(start, end, middle.into_items()) }
@@ -469,13 +469,13 @@ fn Vector.check_item(self, at: Int) {
 }
 
 // There's a gap before each item, and one after the last.
-fn Vector.check_gap(self, at: Int) {
-  if at < 0 or at > @size() { fail OutOfRange { position: at, size: @size() } }
+fn check_gap(at: Int, size: Int) {
+  if at < 0 or at > size { fail OutOfRange { position: at, size } }
 }
 
-fn Vector.check_range(self, start: Int, end: Int) {
-  @check_gap(start)
-  @check_gap(end)
+fn check_range(start: Int, end: Int, size: Int) {
+  check_gap(start, size)
+  check_gap(end, size)
   if start > end { fail ReversedRange { start, end } }
 }
 

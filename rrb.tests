@@ -1020,10 +1020,10 @@ fn slice_of_long(size: Int) -> Vector<Int> {
   vector.slice(100_000, 100_000 + size)
 }
 
-type Edit = set | insert | remove
+type EditKind = set | insert | remove
 
 // Returns the mean cost in bytes of some random edits, each of which keeps the version before it.
-fn bytes_per_version(start: Vector<Int>, kind: Edit, count: Int) -> Int {
+fn bytes_per_version(start: Vector<Int>, kind: EditKind, count: Int) -> Int {
   var rng = random.new(9), vector = start
   bytes = sim.bytes_allocated(
     () => for _ in 0..count {
@@ -1049,7 +1049,7 @@ test "a kept version costs about one leaf of the table's width, and its path" {
   var builder = Builder<Int>.new()
   builder.extend(List.filled(size, 0))
   vector = if each(false, true) { builder.finish() } else { Vector.of(builder.finish().list()) }
-  kind = each(Edit.all)
+  kind = each(EditKind.all)
   copies = if kind is :set { 1 } else { 4 }
   expect bytes_per_version(vector, kind, 100) < copies * (8 * table_width(size) + 3 * 1700)
 }
@@ -1057,7 +1057,7 @@ test "a kept version costs about one leaf of the table's width, and its path" {
 test "versions of a slice of a long vector cost little more than those of a new vector" {
   slice = slice_of_long(each(8000, 20_000))
   expect leaf_widths(slice.root).max() is some(width) and width > 4000
-  kind = each(Edit.all)
+  kind = each(EditKind.all)
   expect bytes_per_version(slice, kind, 2000)
     < bytes_per_version(Vector.of(slice.list()), kind, 2000) + 1000
 }

@@ -91,7 +91,7 @@ pub fn Vector.cursor(take self, at: Int) -> Cursor<T> fails OutOfRange {
     }
   }
 
-  @check_gap(at)
+  check_gap(at, @size())
   cursor_at(self, at)
 }
 

@@ -1,0 +1,105 @@
+// Tests change sets as a user sees them.
+import ./rrb {
+  ChangeSet, Edit, InvalidSize, OutOfRange, Overlap, ReversedRange, TooLong, Vector, max_size,
+}
+
+pub fn letters(text: Str) -> Vector<Char> { Vector.of(text.char_list()) }
+
+pub fn text_of(vector: Vector<Char>) -> Text {
+  var text = ""
+  vector.each(letter => text.push_char(letter))
+  text
+}
+
+fn changes_of(size: Int, edits: [(Int, Int, Str)]) -> ChangeSet<Char> {
+  ChangeSet.of(size, edits.map(((start, end, text)) => Edit {
+    start,
+    end,
+    replacement: letters(text),
+  }))
+}
+
+pub fn read_back(changes: ChangeSet<Char>) -> List<(Int, Int, Text)> {
+  changes.edits().map(change => (change.start, change.end, text_of(change.replacement)))
+}
+
+// Doubles a vector for as long as the result fits.
+pub fn repeated<T: Owned + Copy>(take start: Vector<T>) -> Vector<T> {
+  var vector = start
+  while vector.size() <= max_size / 2 { vector = vector.concat(vector) }
+  vector
+}
+
+fn scattered() -> ChangeSet<Char> { changes_of(8, [(6, 8, ""), (1, 3, "XYZ"), (5, 5, "Q")]) }
+
+fn touching() -> ChangeSet<Char> {
+  changes_of(8, [(4, 4, "S"), (2, 4, "R"), (2, 2, "Q"), (2, 2, "P"), (4, 5, "")])
+}
+
+test "edits read back by start, then by end, and then as given" {
+  expect read_back(scattered()) == [(1, 3, "XYZ"), (5, 5, "Q"), (6, 8, "")]
+  expect read_back(touching()) == [(2, 2, "Q"), (2, 2, "P"), (2, 4, "R"), (4, 4, "S"), (4, 5, "")]
+  expect read_back(changes_of(0, [(0, 0, ""), (0, 0, "")])) == [(0, 0, ""), (0, 0, "")]
+  expect scattered().original_size() == 8
+}
+
+test "a size that no vector can have is refused before any edit is" {
+  size = each(Int.min_value(), -1, max_size + 1, Int.max_value())
+  expect changes_of(size, [(5, 2, "")]) fails InvalidSize { size }
+}
+
+test "the list's first bad range is refused before an overlap is" {
+  expect changes_of(8, [(0, 3, ""), (2, 4, ""), (7, 9, "")]) fails OutOfRange {
+    position: 9,
+    size: 8,
+  }
+
+  expect changes_of(8, [(5, 2, "")]) fails ReversedRange { start: 5, end: 2 }
+  expect changes_of(8, [(5, 2, ""), (-1, 0, "")]) fails ReversedRange { start: 5, end: 2 }
+  expect changes_of(8, [(9, -1, "")]) fails OutOfRange { position: 9, size: 8 }
+}
+
+test "an overlap names the first neighbors that overlap, by the caller's indexes" {
+  expect changes_of(8, [(4, 4, "X"), (0, 1, ""), (3, 6, "")]) fails Overlap { first: 0, second: 2 }
+  expect changes_of(8, [(5, 6, ""), (0, 8, ""), (1, 1, "")]) fails Overlap { first: 1, second: 2 }
+  expect changes_of(max_size, [(0, 1, "XY"), (0, 1, "XY")]) fails Overlap { first: 0, second: 1 }
+}
+
+test "a result that's too long is refused, even if its size wouldn't fit in an Int" {
+  expect changes_of(max_size, [(0, 0, "X"), (5, 6, ""), (max_size, max_size, "Y")]) fails TooLong {}
+
+  longest = Edit { start: 0, end: 0, replacement: repeated(letters("a")) }
+  expect ChangeSet.of(0, [longest]) succeeds
+  expect ChangeSet.of(0, List.filled(1 << 16, longest)) fails TooLong {}
+}
+
+test "a refusal of a change set says what was wrong" {
+  expect "{InvalidSize { size: -1 }}" == "no vector can have the size -1"
+  expect "{Overlap { first: 0, second: 2 }}" == "edits 0 and 2 overlap"
+}
+
+// Every range of a vector of three items.
+const small_ranges: List<(Int, Int)> = [
+  (0, 0),
+  (0, 1),
+  (0, 2),
+  (0, 3),
+  (1, 1),
+  (1, 2),
+  (1, 3),
+  (2, 2),
+  (2, 3),
+  (3, 3),
+]
+
+fn overlap(a: (Int, Int), b: (Int, Int)) -> Bool { a.0 < b.1 and b.0 < a.1 }
+
+test "edits are refused exactly when some two of them overlap" {
+  (a, b, c) = (each(small_ranges), each(small_ranges), each(small_ranges))
+  edits = [(a.0, a.1, "X"), (b.0, b.1, ""), (c.0, c.1, "YZ")]
+  if overlap(a, b) or overlap(a, c) or overlap(b, c) {
+    expect changes_of(3, edits) fails Overlap { .. }
+  } else {
+    expect changes_of(3, edits).edits().size == 3
+  }
+}
