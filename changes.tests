@@ -1,6 +1,9 @@
 // Tests change sets as a user sees them.
+import sim
+import ./checks { numbers }
 import ./rrb {
-  ChangeSet, Edit, InvalidSize, OutOfRange, Overlap, ReversedRange, TooLong, Vector, max_size,
+  ChangeSet, Edit, InvalidSize, OutOfRange, Overlap, ReversedRange, TooLong, Vector, WrongSize,
+  max_size,
 }
 
 pub fn letters(text: Str) -> Vector<Char> { Vector.of(text.char_list()) }
@@ -76,6 +79,8 @@ test "a result that's too long is refused, even if its size wouldn't fit in an I
 test "a refusal of a change set says what was wrong" {
   expect "{InvalidSize { size: -1 }}" == "no vector can have the size -1"
   expect "{Overlap { first: 0, second: 2 }}" == "edits 0 and 2 overlap"
+  expect "{WrongSize { expected: 8, actual: 7 }}"
+    == "the change set is for a vector of size 8, not 7"
 }
 
 // Every range of a vector of three items.
@@ -102,4 +107,78 @@ test "edits are refused exactly when some two of them overlap" {
   } else {
     expect changes_of(3, edits).edits().size == 3
   }
+}
+
+test "a change set makes all of its edits, and its inverse undoes each of them" {
+  original = letters("abcdefgh")
+  expect text_of(scattered().apply(original)) == "aXYZdeQf"
+  expect read_back(scattered().invert(original)) == [(1, 4, "bc"), (6, 7, ""), (8, 8, "gh")]
+  expect text_of(touching().apply(original)) == "abQPRSfgh"
+  expect text_of(touching().invert(original).apply(letters("abQPRSfgh"))) == "abcdefgh"
+}
+
+test "a vector of another size is refused" {
+  other = letters(each("", "abcdefg", "abcdefghi"))
+  expect scattered().apply(other) fails WrongSize { expected: 8, actual: other.size() }
+  expect scattered().invert(other) fails WrongSize { expected: 8, actual: other.size() }
+}
+
+test "only the final size counts, so the longest vector can take insertions at both ends" {
+  original = repeated(letters("a"))
+  changes = changes_of(1 << 48, [(0, 0, "X"), (5, 7, ""), (1 << 48, 1 << 48, "Y")])
+  edited = changes.apply(original)
+  expect edited.size() == 1 << 48 and edited.first() == 'X' and edited.last() == 'Y'
+
+  restored = changes.invert(original).apply(edited)
+  expect restored.size() == 1 << 48 and restored.first() == 'a' and restored.last() == 'a'
+}
+
+// The plain list's edits go from its start: each keeps some items, removes some and inserts some.
+type Count = Int where 0 <= it <= 3
+data Stretch { kept: Count, removed: Count, inserted: Count }
+type Stretches = List<Stretch> where it.size <= 12
+
+data Model { original: List<Int> = [], edited: List<Int> = [], edits: List<Edit<Int>> = [] }
+
+fn model_of(stretches: [Stretch], last: Int, scale: Int) -> Model {
+  var model = Model {}
+  for stretch in stretches {
+    kept = numbers(model.original.size, stretch.kept * scale)
+    start = model.original.size + kept.size
+    inserted = numbers(model.edited.size + 1_000_000, stretch.inserted * scale)
+    model.original += kept + numbers(start, stretch.removed * scale)
+    model.edited += kept + inserted
+    model.edits.push(Edit { start, end: model.original.size, replacement: Vector.of(inserted) })
+  }
+
+  rest = numbers(model.original.size, last * scale)
+  Model { ..model, original: model.original + rest, edited: model.edited + rest }
+}
+
+test "any change set agrees with a plain list, and its inverse leads back" (
+  stretches: Stretches,
+  last: Count,
+) {
+  model = model_of(stretches, last, each(1, 23, 700))
+  original = Vector.of(model.original)
+
+  // This reverses the edits, apart from those that tie.
+  changes =
+    ChangeSet.of(original.size(), model.edits.sorted_by(change => (-change.start, -change.end)))
+  expect changes.edits() == model.edits and changes.result_size() == model.edited.size
+
+  (edited, inverse) = (changes.apply(original), changes.invert(original))
+  expect edited.list() == model.edited and original.list() == model.original
+  expect inverse.apply(edited).list() == model.original and inverse.invert(edited) == changes
+}
+
+test "applying and inverting copy only the nodes along each edit's seams" {
+  original = repeated(Vector.of(numbers(0, 64)))
+  step = max_size / 20
+  replacement = original.slice(7, step / 3)
+  edits =
+    List.filled_by(20, at => Edit { start: at * step, end: at * step + step / 2, replacement })
+  changes = ChangeSet.of(max_size, edits)
+  expect sim.bytes_allocated(() => _ = changes.apply(original)) < 20 * 200_000
+  expect sim.bytes_allocated(() => _ = changes.invert(original)) < 20 * 60_000
 }
