@@ -2,8 +2,8 @@
 import sim
 import ./checks { numbers }
 import ./rrb {
-  ChangeSet, Edit, InvalidSize, OutOfRange, Overlap, ReversedRange, TooLong, Vector, WrongSize,
-  max_size,
+  ChangeSet, Edit, InvalidSize, OutOfRange, Overlap, ReversedRange, Side, TooLong, Vector,
+  WrongSize, max_size,
 }
 
 pub fn letters(text: Str) -> Vector<Char> { Vector.of(text.char_list()) }
@@ -181,4 +181,31 @@ test "applying and inverting copy only the nodes along each edit's seams" {
   changes = ChangeSet.of(max_size, edits)
   expect sim.bytes_allocated(() => _ = changes.apply(original)) < 20 * 200_000
   expect sim.bytes_allocated(() => _ = changes.invert(original)) < 20 * 60_000
+}
+
+test "a caret is carried to either side of the new items" {
+  expect numbers(0, 9).map(at => scattered().carry(at, :before)) == [0, 1, 1, 4, 5, 6, 8, 8, 8]
+  expect numbers(0, 9).map(at => scattered().carry(at, :after)) == [0, 1, 4, 4, 5, 7, 8, 8, 8]
+  expect numbers(2, 4).map(at => touching().carry(at, :before)) == [2, 4, 5, 6]
+  expect numbers(2, 4).map(at => touching().carry(at, :after)) == [4, 5, 6, 6]
+}
+
+test "a position outside the original can't be carried" {
+  position = each(Int.min_value(), -1, 9, Int.max_value())
+  expect scattered().carry(position, each(Side.all)) fails OutOfRange { position, size: 8 }
+}
+
+test "a carried caret stays beside the items that were kept" (stretches: Stretches, last: Count) {
+  model = model_of(stretches, last, 1)
+  changes = ChangeSet.of(model.original.size, model.edits)
+  expect changes.carry(0, :before) == 0
+    and changes.carry(model.original.size, :after) == model.edited.size
+  for at, item in model.original {
+    for side in Side.all {
+      expect changes.carry(at, side) <= changes.carry(at + 1, side)
+    }
+
+    moved = model.edited.find(item) else continue
+    expect changes.carry(at, :after) == moved and changes.carry(at + 1, :before) == moved + 1
+  }
 }

@@ -123,6 +123,25 @@ pub fn ChangeSet.invert(self, original: Vector<T>) -> ChangeSet<T> fails WrongSi
   change_set_of(@result_size(), edits)
 }
 
+// Where a caret lands, if new items go exactly where it stands or replace a range around it.
+pub type Side = before | after
+
+// Returns where a caret in the original stands in the result.
+pub fn ChangeSet.carry(self, at: Int, side: Side) -> Int fails OutOfRange {
+  check_gap(at, @original_size)
+  passed = @edits.partition_point(change => change.is_passed(at, side))
+  if @edits.get(passed) is some(around) and around.start < at {
+    return around.start + @shifts[passed] + if side is :after { around.replacement.size } else { 0 }
+  }
+
+  at + @shifts[passed]
+}
+
+// The edit is wholly before a caret, and so shifts it.
+fn Edit.is_passed(self, at: Int, side: Side) -> Bool {
+  @end <= at and (@start < at or side is :after)
+}
+
 fn ChangeSet.check_original(self, original: Vector<T>) {
   if original.size != @original_size {
     fail WrongSize { expected: @original_size, actual: original.size }
