@@ -6,6 +6,9 @@ internal type Direction = forward | backward
 // A range of the left tree's items and one of the right's.
 internal data Ranges { left_at: Int, left_size: Int, right_at: Int, right_size: Int }
 
+internal fn Ranges.left_end(self) -> Int { @left_at + @left_size }
+internal fn Ranges.right_end(self) -> Int { @right_at + @right_size }
+internal fn Ranges.total(self) -> Int { @left_size + @right_size }
 internal fn Ranges.shorter(self) -> Int { min(@left_size, @right_size) }
 
 // What's left after passing some items of each range.

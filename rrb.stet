@@ -5,8 +5,10 @@
 
 pub module
 
-part vector/builder, vector/changes, vector/cursor, vector/laws, vector/order, vector/traversal
+part vector/builder, vector/changes, vector/comparison, vector/cursor
+part vector/laws, vector/order, vector/traversal
 
+import ./common { Ranges, Trees }
 import ./draft { Draft }
 import ./finger { Chunk, Finger }
 import ./node {
@@ -15,6 +17,7 @@ import ./node {
 }
 import ./pack
 import ./seam
+import ./search
 
 // The most items that a vector holds, which is also the most that a List does. Joins share their
 // parts, so doubling a vector reaches this long before memory runs out.

@@ -1,0 +1,143 @@
+// Tests comparisons as a user sees them.
+import random
+import sim
+import ./changes { letters, read_back, repeated }
+import ./checks { numbers }
+import ./rrb { Edit, NegativeLimit, Vector }
+
+test "a comparison gives the fewest changes, if they're within the limit" {
+  found = letters("abcdefgh").compare(letters("aXcdefh"), each(3, 1 << 62, Int.max_value()))
+  expect read_back(found.changes) == [(1, 2, "X"), (6, 7, "")] and not found.is_over_limit
+}
+
+test "over the limit, one edit covers what's between the common start and end" {
+  found = letters("abcdefgh").compare(letters("aXcdefh"), 2)
+  expect read_back(found.changes) == [(1, 7, "Xcdef")] and found.is_over_limit
+
+  longer = letters("aa").compare(letters("aaaa"), 1)
+  expect read_back(longer.changes) == [(2, 2, "aa")] and longer.is_over_limit
+}
+
+test "equal vectors give no edits" {
+  found = letters("abcdefgh").compare(letters("abc").concat(letters("defgh")), 0)
+  expect found.changes.edits().is_empty() and not found.is_over_limit
+}
+
+test "a negative limit is refused" {
+  limit = each(-1, Int.min_value())
+  expect letters("a").compare(letters("a"), limit) fails NegativeLimit { limit }
+  expect "{NegativeLimit { limit: -1 }}" == "the limit -1 is negative"
+}
+
+// The textbook's table, a row at a time.
+fn fewest_by_table(first: [Int], second: [Int]) -> Int {
+  var row = numbers(0, second.size + 1)
+  for ours in first {
+    var next: List<Int> = [row[0] + 1]
+    for at, theirs in second {
+      next.push(if ours == theirs { row[at] } else { 1 + min(next[at], row[at + 1]) })
+    }
+
+    row = next
+  }
+
+  row[second.size]
+}
+
+fn one_edit(first: [Int], second: [Int]) -> Edit<Int> {
+  var start = 0, end = first.size, new_end = second.size
+  while start < min(end, new_end) and first[start] == second[start] { start += 1 }
+  while start < min(end, new_end) and first[end - 1] == second[new_end - 1] {
+    (end, new_end) = (end - 1, new_end - 1)
+  }
+
+  Edit { start, end, replacement: Vector.of(second[start..new_end]) }
+}
+
+fn expect_compared(first: Vector<Int>, second: Vector<Int>) {
+  fewest = fewest_by_table(first.list(), second.list())
+  for limit in [0, max(fewest - 1, 0), fewest, fewest + 1, 1 << 62] {
+    found = first.compare(second, limit)
+    edits = found.changes.edits()
+    expect found.changes.apply(first) == second and found.is_over_limit == (fewest > limit)
+    expect found == Vector.of(first.list()).compare(Vector.of(second.list()), limit)
+    if found.is_over_limit {
+      expect edits == [one_edit(first.list(), second.list())]
+    } else {
+      costs = edits.map(change => change.end - change.start + change.replacement.size())
+      expect costs.sum() == fewest and not costs.has(0)
+      for at in 1..edits.size { expect edits[at - 1].end < edits[at].start }
+    }
+  }
+}
+
+// The bits of a number, after its leading one.
+fn bits_of(number: Int) -> Vector<Int> {
+  Vector.of(List.filled_by(number.bit_width() - 1, at => (number >> at) & 1))
+}
+
+test "every two lists of up to five bits are compared as the table says" {
+  for first in 1..64 {
+    for second in 1..64 { expect_compared(bits_of(first), bits_of(second)) }
+  }
+}
+
+// Cuts and joins leave uneven leaves, and the cursor leaves a patch.
+fn edited(start: Vector<Int>, kinds: Int, edit rng: random.Rng) -> Vector<Int> {
+  var vector = start
+  for _ in 0..rng.below(6) {
+    (left, right) = vector.split(rng.below(vector.size() + 1))
+    added = Vector.of(List.filled_by(rng.below(1 << rng.below(6)), _ => rng.below(kinds)))
+    vector = left.concat(right.splice(0, min(rng.below(1 << rng.below(6)), right.size()), added))
+  }
+
+  var cursor = vector.cursor(rng.below(vector.size() + 1))
+  cursor.insert_next(rng.below(kinds))
+  cursor.vector()
+}
+
+test "any two versions are compared as the table says, whatever their shapes" (seed: u32) {
+  kinds = each(2, 4, 1000)
+  var rng = random.new(seed)
+  start = Vector.of(List.filled_by(rng.below(250), _ => rng.below(kinds)))
+  expect_compared(edited(start, kinds, edit rng), edited(start, kinds, edit rng))
+}
+
+test "items match as equality says, even in a leaf that's shared" {
+  floats = Vector.of(List.filled_by(100, at => if at == 70 { 0.0 / 0.0 } else { F64(at) }))
+  found = floats.compare(floats.set(0, -0.0), 2)
+  expect found.changes.edits().map(change => (change.start, change.end)) == [(70, 71)]
+  expect not found.is_over_limit and floats.compare(floats, 1).is_over_limit
+
+  lines = Vector.of([letters("ab").concat(letters("c"))])
+  expect lines.compare(Vector.of([letters("abc")]), 0).changes.edits().is_empty()
+}
+
+test "a comparison skips what two versions share, and copies neither" {
+  first = repeated(Vector.of(numbers(0, 1009)))
+  (near, middle, far) = (123_456, 1 << 46, first.size() - 5000)
+  second = first.remove(far).set(middle, -1).insert(near, -2)
+  expect first.compare(second, 1 << 62).changes.edits() == [
+    Edit { start: near, end: near, replacement: Vector.of([-2]) },
+    Edit { start: middle, end: middle + 1, replacement: Vector.of([-1]) },
+    Edit { start: far, end: far + 1, replacement: Vector<Int>.new() },
+  ]
+
+  for limit in [3, 1 << 62] {
+    expect sim.bytes_allocated(() => _ = first.compare(second, limit)) < 200_000
+  }
+}
+
+test "one long removal or insertion needs no search" {
+  long = repeated(Vector.of(numbers(0, 1009)))
+  short = long.splice(10, long.size() - 10, Vector.new())
+  for found in [long.compare(short, 1 << 62), short.compare(long, 1 << 62)] {
+    expect found.changes.edits().size == 1 and not found.is_over_limit
+  }
+}
+
+test "a long paste beside a small edit doesn't take the square of its size" {
+  first = Vector.of(numbers(0, 50_000))
+  second = first.splice(49_000, 49_000, Vector.of(numbers(50_000, 50_000))).set(5, -1)
+  expect first.compare(second, 1 << 62).changes.edits().map(change => change.start) == [5, 49_000]
+}
