@@ -2,7 +2,7 @@
 // here.
 import parallel
 import random
-import rrb { Builder, Vector, max_size }
+import rrb { Builder, ChangeSet, Edit, Vector, max_size }
 
 data Mismatch { what: Text }
 
@@ -159,7 +159,53 @@ fn edit_on_many_threads() {
   verify(start.list() == items, "the version that the threads shared")
 }
 
+fn any_bases(count: Int, edit rng: random.Rng) -> Vector<u8> {
+  Vector.of(List.filled_by(count, _ => u8(rng.below(4))))
+}
+
+// Each edit inserts, removes or replaces one base, somewhere in its own share of the genome.
+fn any_variants(size: Int, count: Int, edit rng: random.Rng) -> ChangeSet<u8> {
+  var edits = List<Edit<u8>>()
+  for share in 0..count {
+    start = share * (size / count) + rng.below(size / count)
+    (removed, inserted) = [(0, 1), (1, 0), (1, 1)][rng.below(3)]
+    edits.push(Edit { start, end: start + removed, replacement: any_bases(inserted, edit rng) })
+  }
+
+  rng.shuffle(edit edits)
+  ChangeSet.of(size, edits)
+}
+
+fn compare_genomes() {
+  var rng = random.new(4)
+  genome = any_bases(50_000_000, edit rng)
+  sample = any_variants(genome.size(), 300, edit rng).apply(genome)
+
+  start = Clock.monotonic()
+  found = genome.compare(sample, 600)
+  verify(Clock.monotonic() - start < 1s, "the comparison's time")
+  verify(not found.is_over_limit and found.changes.apply(genome) == sample, "comparison")
+  verify(found == genome.compare(Vector.of(sample.list()), 600), "a copy that shares nothing")
+}
+
+fn apply_many_variants() {
+  var rng = random.new(5)
+  genome = any_bases(2_000_000, edit rng)
+  variants = any_variants(genome.size(), 200_000, edit rng)
+  sample = variants.apply(genome)
+  verify(variants.invert(genome).apply(sample) == genome, "inverse")
+
+  var kept = 0
+  for at in 0..genome.size() {
+    kept += Int(sample.get(variants.carry(at, :after)) == genome.get(at))
+  }
+
+  verify(kept >= genome.size() - variants.edits().sum(change => change.end - change.start), "carry")
+}
+
 fn main() {
+  apply_many_variants()
+  compare_genomes()
   edit_on_many_threads()
   edit_text_in_place()
   edit_wide_leaves()
