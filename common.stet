@@ -1,10 +1,15 @@
 // Counts the items that ranges of two trees have in common, at their start or at their end.
-import ./node { Node }
+import ./area { Area, Lists, common_is_kept, common_is_unique, ends_cost_two }
+import ./node { Node, items_around, max_items }
 
 internal type Direction = forward | backward
 
 // A range of the left tree's items and one of the right's.
-internal data Ranges { left_at: Int, left_size: Int, right_at: Int, right_size: Int }
+internal data Ranges { left_at: Size, left_size: Size, right_at: Size, right_size: Size }
+
+internal spec fn Ranges.area(self) -> Area {
+  Area { left_at: @left_at, left_size: @left_size, right_at: @right_at, right_size: @right_size }
+}
 
 internal fn Ranges.left_end(self) -> Int { @left_at + @left_size }
 internal fn Ranges.right_end(self) -> Int { @right_at + @right_size }
@@ -13,6 +18,9 @@ internal fn Ranges.shorter(self) -> Int { min(@left_size, @right_size) }
 
 // What's left after passing some items of each range.
 internal fn Ranges.past(self, direction: Direction, left: Int, right: Int) -> Ranges {
+  proved require 0 <= left <= @left_size, 0 <= right <= @right_size
+  proved require @left_end() <= max_items, @right_end() <= max_items
+
   Ranges {
     left_at: if direction is :forward { @left_at + left } else { @left_at },
     left_size: @left_size - left,
@@ -23,8 +31,19 @@ internal fn Ranges.past(self, direction: Direction, left: Int, right: Int) -> Ra
 
 internal data Trees<T: Owned + Copy + Equal> { left: Node<T>, right: Node<T> }
 
+internal spec fn Trees.lists(self) -> Lists<T> {
+  Lists { left: @left.items(), right: @right.items() }
+}
+
+internal spec fn Trees.has(self, ranges: Ranges) -> Bool {
+  ranges.area().is_in(@lists().whole()) and @left.size() <= max_items and @right.size() <= max_items
+}
+
 // Returns how many items match, going from one end of the ranges.
 internal fn Trees.common(self, ranges: Ranges, direction: Direction) -> Int {
+  proved require @has(ranges)
+  claim @lists().is_common(ranges.area(), direction, result)
+
   count = ranges.shorter()
   if count == 0 { return 0 }
 
@@ -39,15 +58,43 @@ internal fn Trees.common(self, ranges: Ranges, direction: Direction) -> Int {
 
 // Sets aside the longest common start, and then the longest common end.
 internal fn Trees.trimmed(self, ranges: Ranges) -> Ranges {
+  proved require @has(ranges)
+  spec lists = @lists()
+  spec area = ranges.area()
+  claim result.area() == lists.trimmed(area) and result.area().is_in(area)
+  claim lists.start_alike(area, result.area()) and lists.end_alike(area, result.area())
+  claim lists.trimmed(result.area()) == result.area()
+  claim lists.fewest(result.area()) == lists.fewest(area)
+  claim result.area().shorter() == 0 or lists.fewest(area) >= 2
+
   at_start = @common(ranges, :forward)
   rest = ranges.past(:forward, at_start, at_start)
   at_end = @common(rest, :backward)
+  proof common_is_unique(lists, area, :forward, at_start, 0)
+  proof common_is_unique(lists, rest.area(), :backward, at_end, 0)
+  proof common_is_kept(lists, area, :forward, at_start, at_start)
+  proof common_is_kept(lists, rest.area(), :backward, at_end, at_end)
+  proof ends_cost_two(lists, rest.area().past(:backward, at_end, at_end))
   rest.past(:backward, at_end, at_end)
 }
 
 // Where the next `step` items start, once a walk has passed `done` of `count`.
 fn offset(direction: Direction, done: Int, step: Int, count: Int) -> Int {
+  proved require done >= 0, step >= 0, done + step <= count
+
   if direction is :forward { done } else { count - done - step }
+}
+
+// The lists match from `start` up to `end`, counting from a position in each.
+spec fn agree<T: Owned + Copy + Equal>(
+  left: [T],
+  left_at: Int,
+  right: [T],
+  right_at: Int,
+  start: Int,
+  end: Int,
+) -> Bool {
+  left[left_at + start..left_at + end] == right[right_at + start..right_at + end]
 }
 
 // Compares `count` items of two nodes, which start at a position in each.
@@ -59,6 +106,21 @@ fn common_in_nodes<T: Owned + Copy + Equal>(
   count: Int,
   direction: Direction,
 ) -> Int {
+  proved require count >= 0, 0 <= left_at <= left.items().size - count
+  proved require 0 <= right_at <= right.items().size - count
+  decreases left.height() + right.height()
+  spec lefts = left.items()
+  spec rights = right.items()
+  claim 0 <= result <= count
+  claim if direction is :forward {
+    agree(lefts, left_at, rights, right_at, 0, result)
+      and (result == count or lefts[left_at + result] != rights[right_at + result])
+  } else {
+    agree(lefts, left_at, rights, right_at, count - result, count)
+      and (result == count
+        or lefts[left_at + count - 1 - result] != rights[right_at + count - 1 - result])
+  }
+
   // The nodes' own `==` skips what they share. Unlike a vector's `==`, this can try it at any
   // height, since items that are vectors don't come back here to multiply the cost of a try that
   // fails.
@@ -76,8 +138,16 @@ fn common_in_nodes<T: Owned + Copy + Equal>(
   taller_at = if is_left_taller { left_at } else { right_at }
   var done = 0
   while done < count {
+    invariant 0 <= done <= count
+    invariant if direction is :forward {
+      agree(lefts, left_at, rights, right_at, 0, done)
+    } else {
+      agree(lefts, left_at, rights, right_at, count - done, count)
+    }
+
     (slot, within) = taller.locate(taller_at + offset(direction, done, 1, count))
     child = taller.row.children[slot]
+    proof items_around(taller.row.children, slot)
     step = min(if direction is :forward { child.size() - within } else { within + 1 }, count - done)
     start = offset(direction, done, step, count)
     child_at = taller_at + start - taller.row.starts[slot]
@@ -95,7 +165,22 @@ fn common_in_nodes<T: Owned + Copy + Equal>(
 }
 
 fn common_in_runs<T: Owned + Copy + Equal>(ours: [T], theirs: [T], direction: Direction) -> Int {
+  proved require ours.size == theirs.size
+  claim 0 <= result <= ours.size
+  claim if direction is :forward {
+    ours[..result] == theirs[..result] and (result == ours.size or ours[result] != theirs[result])
+  } else {
+    ours[ours.size - result..] == theirs[ours.size - result..]
+      and (result == ours.size or ours[ours.size - 1 - result] != theirs[ours.size - 1 - result])
+  }
+
   for done in 0..ours.size {
+    invariant if direction is :forward {
+      ours[..done] == theirs[..done]
+    } else {
+      ours[ours.size - done..] == theirs[ours.size - done..]
+    }
+
     at = offset(direction, done, 1, ours.size)
     if ours[at] != theirs[at] { return done }
   }

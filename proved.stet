@@ -5,7 +5,7 @@
 must only panic explicitly
 must terminate
 
-import ./rrb { Vector }
+import ./rrb { ChangeSet, Vector }
 
 // Splitting anywhere and joining the halves restores the items.
 pub fn split_and_join(vector: Vector<Int>, at: Int) -> Vector<Int> {
@@ -75,4 +75,41 @@ pub fn traverse(vector: Vector<Int>, marked: [Int]) {
 pub fn use_traits(vector: Vector<Int>, other: Vector<Int>) -> Text {
   var cursor = vector.iter()
   "{vector} {vector == other} {cursor.next() is none}"
+}
+
+// Applying a comparison to the first vector gives the second, whatever the limit.
+pub fn compare_and_apply(first: Vector<Int>, second: Vector<Int>, limit: Int) -> Vector<Int> {
+  claim if limit >= 0 { succeeds and result.items() == second.items() }
+
+  first.compare(second, limit).changes.apply(first)
+}
+
+// A change set's inverse gives back the original.
+pub proof fn the_inverse_restores(changes: ChangeSet<Int>, original: Vector<Int>) {
+  require original.items().size == changes.original_size()
+  claim identical(changes.invert(original).apply(changes.apply(original)).items(), original.items())
+}
+
+// Vectors with the same items give the same comparison, however they were put together.
+pub proof fn a_comparison_ignores_shapes(
+  first: Vector<Int>,
+  second: Vector<Int>,
+  same_first: Vector<Int>,
+  same_second: Vector<Int>,
+  limit: Int,
+) {
+  require identical(first.items(), same_first.items()),
+    identical(second.items(), same_second.items())
+  require 0 <= limit <= Int.max_value()
+
+  spec ours = first.compare(second, limit)
+  spec theirs = same_first.compare(same_second, limit)
+  claim ours.is_over_limit == theirs.is_over_limit
+    and ours.changes.edits().size == theirs.changes.edits().size
+    and every at, change in ours.changes.edits() {
+      twin = theirs.changes.edits()[at]
+      change.start == twin.start
+        and change.end == twin.end
+        and identical(change.replacement.items(), twin.replacement.items())
+    }
 }

@@ -6,8 +6,9 @@
 pub module
 
 part vector/builder, vector/changes, vector/comparison, vector/cursor
-part vector/laws, vector/order, vector/traversal
+part vector/laws, vector/order, vector/traversal, proofs/changes, proofs/comparison
 
+import ./area { Area, Lists, common_is_kept, parts_add_up }
 import ./common { Ranges, Trees }
 import ./draft { Draft }
 import ./finger { Chunk, Finger }
@@ -17,7 +18,7 @@ import ./node {
 }
 import ./pack
 import ./seam
-import ./search
+import ./search { are_apart, are_differences, areas_of, chosen, differences_widen, total_of }
 
 // The most items that a vector holds, which is also the most that a List does. Joins share their
 // parts, so doubling a vector reaches this long before memory runs out.

@@ -12,24 +12,97 @@ NegativeLimit is Shown {
 // and end.
 pub data Comparison<T: Owned + Copy> { changes: ChangeSet<T>, is_over_limit: Bool }
 
+// How many items the edits remove, plus how many they insert.
+pub spec fn cost_of<T: Owned + Copy>(edits: [Edit<T>]) -> Int {
+  edits.sum(change => change.end - change.start + change.replacement.size)
+}
+
+// The least that a change set between two lists can cost, as `no_changes_are_fewer` shows.
+pub spec fn fewest_changes<T: Owned + Copy + Equal>(first: [T], second: [T]) -> Int {
+  lists = Lists { left: first, right: second }
+  lists.fewest(lists.whole())
+}
+
+// No edit is empty, and no two touch.
+pub spec fn are_separate<T: Owned + Copy>(edits: [Edit<T>]) -> Bool {
+  every at, change in edits {
+    (change.start < change.end or change.replacement.size > 0)
+      and (at == 0 or edits[at - 1].end < change.start)
+  }
+}
+
+// This is false if there's a NaN, and then no list equals this one.
+pub spec fn equal_themselves<T: Owned + Copy + Equal>(items: [T]) -> Bool {
+  every item in items { item == item }
+}
+
+// Each edit replaces its part's left range by its right one.
+spec fn are_edits_for<T: Owned + Copy + Equal>(
+  lists: Lists<T>,
+  parts: [Area],
+  edits: [Edit<T>],
+) -> Bool {
+  edits.size == parts.size and every at, change in edits {
+    part = parts[at]
+    part.is_in(lists.whole())
+      and change.start == part.left_at
+      and change.end == part.left_end()
+      and identical(change.replacement.items(), lists.right[part.right_at..part.right_end()])
+  }
+}
+
 // Finds what to change in this vector to get another. The limit is the most items, removed plus
 // inserted, that are worth searching for.
 pub fn Vector.compare<T: Owned + Copy + Equal>(self, other: Vector<T>, limit: Int) -> Comparison<T>
     fails NegativeLimit {
+  spec lists = Lists { left: @items(), right: other.items() }
+  spec fewest = fewest_changes(@items(), other.items())
+  claim succeeds == (limit >= 0)
+  claim succeeds or fails NegativeLimit { limit }
+  claim if succeeds { result.is_over_limit == (fewest > limit) }
+  claim if succeeds {
+    result.changes.original_size == @size and are_separate(result.changes.edits)
+  }
+
+  claim if succeeds and equal_themselves(other.items()) {
+    with_edits(@items(), result.changes.edits) == other.items()
+  }
+
+  claim if succeeds and fewest <= limit {
+    cost_of(result.changes.edits) == fewest
+      and are_edits_for(lists, chosen(lists, lists.whole(), fewest), result.changes.edits)
+  }
+
+  claim if succeeds and fewest > limit {
+    are_edits_for(lists, [lists.trimmed(lists.whole())], result.changes.edits)
+  }
+
   if limit < 0 { fail NegativeLimit { limit } }
 
   trees = Trees { left: @into_tree(), right: other.into_tree() }
   rest = trees.trimmed(Ranges { left_at: 0, left_size: @size, right_at: 0, right_size: other.size })
   found = search.differences(trees, rest, limit)
+  proof differences_widen(lists, lists.whole(), rest.area(), areas_of(found else [rest]))
   Comparison { is_over_limit: found is none, changes: changes_for(trees, found else [rest]) }
 }
 
 fn changes_for<T: Owned + Copy + Equal>(trees: Trees<T>, differences: [Ranges]) -> ChangeSet<T> {
+  spec lists = trees.lists()
+  spec parts = areas_of(differences)
+  proved require are_differences(lists, lists.whole(), parts)
+  claim result.original_size == lists.left.size and are_edits_for(lists, parts, result.edits)
+  claim are_separate(result.edits) and cost_of(result.edits) == total_of(parts)
+  claim if equal_themselves(lists.right) { with_edits(lists.left, result.edits) == lists.right }
+
   var edits = List<Edit<T>>()
-  for ranges in differences {
+  for at, ranges in differences {
+    invariant are_edits_for(lists, parts[..at], edits)
+
+    prove parts[at] == ranges.area()
     replacement = vector_of(piece_of(trees.right, ranges.right_at, ranges.right_end()))
     edits.push(Edit { start: ranges.left_at, end: ranges.left_end(), replacement })
   }
 
+  proof edits_lead_to_right(lists, parts, edits)
   change_set_of(trees.left.size(), edits)
 }

@@ -1,0 +1,98 @@
+part of rrb
+
+proof fn edits_are_in_order<T: Owned + Copy + Equal>(
+  lists: Lists<T>,
+  parts: [Area],
+  edits: [Edit<T>],
+  count: Int,
+) {
+  require are_differences(lists, lists.whole(), parts),
+    are_edits_for(lists, parts, edits),
+    0 <= count <= edits.size
+  decreases count
+  claim every at in 0..count {
+    every earlier in 0..at { edits[earlier].end < edits[at].start }
+  }
+
+  if count > 0 { edits_are_in_order(lists, parts, edits, count - 1) }
+  if count > 1 { prove are_apart(lists, parts[count - 2], parts[count - 1]) }
+}
+
+proof fn edits_lead_to_part<T: Owned + Copy + Equal>(
+  lists: Lists<T>,
+  parts: [Area],
+  edits: [Edit<T>],
+  count: Int,
+) {
+  require are_differences(lists, lists.whole(), parts),
+    are_edits_for(lists, parts, edits),
+    0 <= count <= edits.size
+  require are_in_order(edits, lists.left.size)
+  decreases count
+
+  spec end = if count > 0 { parts[count - 1].right_end() } else { 0 }
+  claim end_of(edits, count) + growth_of(edits[..count]) == end
+  claim cost_of(edits[..count]) == total_of(parts[..count])
+  claim if equal_themselves(lists.right) {
+    edited_part(lists.left, edits, count) == lists.right[..end]
+  }
+
+  if count > 0 {
+    spec part = parts[count - 1]
+    spec done = if count > 1 { parts[count - 2].right_end() } else { 0 }
+    edits_lead_to_part(lists, parts, edits, count - 1)
+    grows_by_one(edits, count - 1)
+    prove lists.left[end_of(edits, count - 1)..part.left_at] == lists.right[done..part.right_at]
+  }
+}
+
+proof fn edits_lead_to_right<T: Owned + Copy + Equal>(
+  lists: Lists<T>,
+  parts: [Area],
+  edits: [Edit<T>],
+) {
+  require are_differences(lists, lists.whole(), parts), are_edits_for(lists, parts, edits)
+  claim are_in_order(edits, lists.left.size)
+    and lists.left.size + growth_of(edits) == lists.right.size
+  claim are_separate(edits) and cost_of(edits) == total_of(parts)
+  claim if equal_themselves(lists.right) { with_edits(lists.left, edits) == lists.right }
+
+  edits_are_in_order(lists, parts, edits, edits.size)
+  edits_lead_to_part(lists, parts, edits, edits.size)
+}
+
+// Edits that lead to the start of the right list cost at least the fewest for that part.
+proof fn edits_cost_the_fewest<T: Owned + Copy + Equal>(
+  lists: Lists<T>,
+  edits: [Edit<T>],
+  count: Int,
+  area: Area,
+) {
+  require are_in_order(edits, lists.left.size), 0 <= count <= edits.size
+  require area.left_at == area.right_at == 0,
+    area.is_in(lists.whole()),
+    end_of(edits, count) <= area.left_size
+
+  spec done = edited_part(lists.left, edits, count)
+
+  require done + lists.left[end_of(edits, count)..area.left_size] == lists.right[..area.right_size]
+  decreases count
+
+  claim cost_of(edits[..count]) >= lists.fewest(area)
+
+  spec same = area.past(:forward, end_of(edits, count), done.size)
+  prove lists.are_same(same)
+  common_is_kept(lists, same, :forward, same.left_size, same.left_size)
+  parts_add_up(lists, area, end_of(edits, count), done.size)
+  if count > 0 {
+    spec last = edits[count - 1]
+    spec earlier = area.corner(:forward, last.start, done.size - last.replacement.size)
+    edits_cost_the_fewest(lists, edits, count - 1, earlier)
+    parts_add_up(
+      lists,
+      area.corner(:forward, last.end, done.size),
+      earlier.left_size,
+      earlier.right_size,
+    )
+  }
+}
