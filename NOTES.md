@@ -1,7 +1,11 @@
 # Notes
 
 ## Open questions
-None.
+- The ticket has comparing skip what versions share, as equality does, which is where a node lines
+  up with itself. A run of equal items also matches when it's shifted, and is then read one by one.
+  That's within the ticket's bound on time, but comparing 2^48 copies of one letter with a version
+  that lacks one of them won't finish. Is that enough? Stet gives no node's identity to remember
+  matches by.
 
 ## Rules that must always hold
 1. An edit never changes a version that I already have.

@@ -82,6 +82,70 @@ with `Vector.of(slice.list())`.
 needs from 2^31 items, and joins from a few million. If such vectors are nested in one another, its
 time doubles at each level.
 
+## Change sets
+A **`ChangeSet<T>`** is an immutable list of edits, all in the original's positions. An `Edit`
+replaces the range from its `start` to its `end` by a vector.
+
+```stet
+import local/rrb { ChangeSet, Edit, Vector }
+
+fn letters(text: Str) -> Vector<Char> { Vector.of(text.char_list()) }
+
+fn main() {
+  // A genome tool applies its variants, given in any order, and moves an annotation.
+  reference = letters("acgtacgt")
+  variants = ChangeSet.of(reference.size(), [
+    Edit { start: 6, end: 8, replacement: letters("") },
+    Edit { start: 1, end: 3, replacement: letters("TTT") },
+  ])
+
+  sample = variants.apply(reference)
+  Console.print("{sample} {variants.carry(4, :before)}")  // [a, T, T, T, t, a, c] 5
+  Console.print("{variants.invert(reference).apply(sample) == reference}")  // true
+
+  // An editor asks what has changed since the last save.
+  found = letters("abcdefgh").compare(letters("aXcdefh"), 1000)
+  if found.is_over_limit { Console.print("too many changes to list one by one") }
+  for change in found.changes.edits() {
+    Console.print("{change.start}..{change.end} {change.replacement}")  // 1..2 [X], then 6..7 []
+  }
+}
+```
+
+| For k edits and n items | Time |
+|-|-|
+| `ChangeSet.of(original_size, edits)` | k log k |
+| `edits()`, `original_size()`, `result_size()` | constant |
+| `apply(original)`, `invert(original)` | k log n, and they share the original's nodes |
+| `carry(at, side)` | log k |
+| `first.compare(second, limit)` | at worst n (d + 1), where d is the limit or the fewest, if that's less |
+
+**Making one** orders the edits by start, then by end, and then as given, and merges or drops none.
+It fails with the first of these that applies:
+1. `InvalidSize`, if no vector can have that size.
+2. `OutOfRange` or `ReversedRange`, for the list's first bad range.
+3. `Overlap`, if each of two edits starts before the other ends. It has your indexes of the first
+   such neighbors in the set's order, lower first.
+4. `TooLong`, if the final size is over `max_size`.
+
+**Applying and inverting** fail only with `WrongSize`, for a vector of another size. The inverse's
+edits undo the ones at the same indexes.
+
+**Carrying** takes a caret from 0 to the original's size, or fails with `OutOfRange`. The edits
+before it shift it, including a range that ends there, but not one that starts there. If there are
+insertions exactly there, or it's strictly inside a range, it lands `:before` or `:after` their new
+items, as you choose.
+
+**Comparing** finds the fewest items to remove plus insert. No edit is empty, and no two touch. If
+the fewest is over the limit, `is_over_limit` is true, and one edit covers what's left without the
+longest common start and then the longest common end. A limit below 0 fails with `NegativeLimit`.
+- It copies neither vector, and its search takes memory in proportion to d.
+- It skips what the two share, for the same types of item as `==` does. So two versions usually take
+  about d² log n, and a single insertion or removal, however long, needs no search.
+- Only a node that's lined up with itself can be skipped. A stretch that repeats, such as a run of
+  one letter, also matches when it's shifted, and is then read item by item. That won't finish in a
+  vector of 2^48 equal items.
+
 ## How it works
 A branch has up to 64 children, and each node below the root has at least 16 entries. A branch finds
 a position by dividing it by a radix, and corrects that from a table of sizes (node.stet, row.stet).
@@ -102,6 +166,10 @@ bench/main.stet times each operation. With a million Ints, a push took 20 to 30 
 2 ns and a random `get` 100 ns. Keeping the old version, a `set` took 1.2 µs, an insert 1.5 µs and a
 split 3 µs. With 50 million, whose leaves take 64 KB, those three took 5 to 13 µs.
 
+With 50 million bases, applying 300 scattered edits took 2 ms, and a million took 1.1 s. Finding the
+300 again took 35 ms, or 0.4 s in a copy that shared nothing, and finding 5,000 took 3 s. Two
+unrelated vectors of 20,000 bases took 6 s, so give a limit where that can happen.
+
 ## What's proved
 The code is generic, and the proofs are checked for vectors of Int. proved.stet has the laws that
 take several calls.
@@ -121,6 +189,18 @@ take several calls.
 - The three sorts lose nothing, put the items in order and keep ties as they were. That's for
   `sorted` of Ints, or of floats with no NaN, for `sorted_by` with any Int key that can't fail, and
   for `sorted_with` with any valid order that can't fail. It rests on std's claims for its sorts.
+
+**Change sets**
+- A change set has the edits that it was given, in the order above. Making one is refused exactly
+  when one of the four failures applies, and with the first kind that does.
+- `apply` gives what the edits give on a plain list, and the inverse undoes each edit and gives back
+  the original. Both refuse a vector of another size, and nothing else.
+- `carry` puts a caret where the rule above says, inside the result, and refuses only a position
+  that's out of range.
+- Applying a comparison to the first vector gives the second, for any limit from 0 up. No edit is
+  empty, and no two touch. It's over the limit exactly when the fewest is, and then has the one edit
+  above. Otherwise no change set between the two removes and inserts fewer items.
+- A comparison depends only on the items and the limit.
 
 Old versions can't change, because the language doesn't let a shared `Frozen` change.
 
@@ -147,6 +227,10 @@ Old versions can't change, because the language doesn't let a shared `Frozen` ch
   which turns back copies only a few items for each step.
 - That `==` skips what two versions share, and compares no item twice in a tree with up to three
   levels of branches.
+- Which bad range or overlapping pair a refused change set names.
+- What change sets and comparisons cost. The tests apply, invert and compare at over 2^47 items, and
+  measure what's copied. test/large.stet applies 200,000 edits, and finds 300 in 50 million bases
+  within a second.
 - That a join merges small leaves, and that a finished vector's leaves are full. The last is proved
   only of the steps that pack them.
 - The order and the number of the calls that `map`, `filter`, `fold` and the searches make, and that
