@@ -137,9 +137,12 @@ fn order_of<T: Owned + Copy>(edits: [Edit<T>]) -> List<Int> {
     every i in 0..j { comes_before(edits, result[i], result[j]) }
   }
 
-  indexes = List.filled_by(edits.size, index => index)
-  prove indexes == range_list(0, edits.size)
-  indexes.sorted_by(index => (edits[index].start, edits[index].end))
+  keys = List.filled_by(edits.size, index => (edits[index].start, edits[index].end, Int(index)))
+  spec given = keys
+  sorted = keys.sorted()
+  prove given.map(key => key.2) == range_list(0, edits.size)
+  proof permutation_map(sorted, given, key => key.2)
+  sorted.map(key => key.2)
 }
 
 // Only the final size counts, so all the removals come first. The sum then stops as soon as it's
