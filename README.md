@@ -100,14 +100,15 @@ fn main() {
   ])
 
   sample = variants.apply(reference)
-  Console.print("{sample} {variants.carry(4, :before)}")  // [a, T, T, T, t, a, c] 5
+  Console.print("{sample}")  // ['a', 'T', 'T', 'T', 't', 'a', 'c']
+  Console.print("{variants.carry(4, :before)}")  // 5
   Console.print("{variants.invert(reference).apply(sample) == reference}")  // true
 
   // An editor asks what has changed since the last save.
   found = letters("abcdefgh").compare(letters("aXcdefh"), 1000)
   if found.is_over_limit { Console.print("too many changes to list one by one") }
   for change in found.changes.edits() {
-    Console.print("{change.start}..{change.end} {change.replacement}")  // 1..2 [X], then 6..7 []
+    Console.print("{change.start}..{change.end} {change.replacement}")  // 1..2 ['X'], then 6..7 []
   }
 }
 ```
