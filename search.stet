@@ -6,9 +6,7 @@
 
 part proofs/search
 
-import ./area {
-  Area, Lists, area_between, corner_step, keeps_one_more, parts_add_up, same_items_match,
-}
+import ./area { Area, Lists, area_between, corner_step, keeps_one_more, parts_add_up }
 import ./common { Direction, Ranges, Trees }
 import ./node { max_items }
 

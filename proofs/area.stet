@@ -12,19 +12,6 @@ proof fn kept_from_start<T: Owned + Copy + Equal>(lists: Lists<T>, area: Area) {
   if area.left_size > 1 { kept_from_start(lists, area.past(:backward, 1, 0)) }
   if area.right_size > 1 { kept_from_start(lists, area.past(:backward, 0, 1)) }
   if area.shorter() > 1 { kept_from_start(lists, area.past(:backward, 1, 1)) }
-  kept_from_end(lists, area)
-  kept_from_end(lists, area.past(:forward, 1, 0))
-  kept_from_end(lists, area.past(:forward, 0, 1))
-  kept_from_end(lists, area.past(:forward, 1, 1))
-}
-
-proof fn kept_from_end<T: Owned + Copy + Equal>(lists: Lists<T>, area: Area) {
-  claim if area.shorter() > 0 {
-    lists.most_kept(area) == max(
-      lists.most_kept(area.past(:backward, 1, 1)) + Int(lists.match_past(area, :backward, 0, 0)),
-      max(lists.most_kept(area.past(:backward, 1, 0)), lists.most_kept(area.past(:backward, 0, 1))),
-    )
-  }
 }
 
 internal spec fn Lists.kept_in(self, area: Area, direction: Direction, x: Int, y: Int) -> Int {
@@ -45,11 +32,7 @@ internal proof fn corner_step<T: Owned + Copy + Equal>(
     max(lists.kept_in(area, direction, x - 1, y), lists.kept_in(area, direction, x, y - 1)),
   )
 
-  if direction is :forward {
-    kept_from_end(lists, area.corner(:forward, x, y))
-  } else {
-    kept_from_start(lists, area.corner(:backward, x, y))
-  }
+  if direction is :backward { kept_from_start(lists, area.corner(:backward, x, y)) }
 }
 
 // One more item of each range lets at most one more be kept.
@@ -84,29 +67,11 @@ internal proof fn parts_add_up<T: Owned + Copy + Equal>(
   claim lists.kept_in(area, :forward, x, y) + lists.most_kept(area.past(:forward, x, y))
     <= lists.most_kept(area)
 
-  kept_from_end(lists, area)
-  kept_from_end(lists, area.past(:forward, x, y))
   if x < area.left_size { parts_add_up(lists, area.past(:backward, 1, 0), x, y) }
   if y < area.right_size { parts_add_up(lists, area.past(:backward, 0, 1), x, y) }
   if x < area.left_size and y < area.right_size {
     parts_add_up(lists, area.past(:backward, 1, 1), x, y)
   }
-}
-
-internal proof fn same_items_match<T: Owned + Copy + Equal>(
-  lists: Lists<T>,
-  area: Area,
-  direction: Direction,
-  count: Int,
-  at: Int,
-) {
-  require lists.are_same(area.corner(direction, count, count)), 0 <= at < count
-  claim lists.match_past(area, direction, at, at)
-
-  spec same = area.corner(direction, count, count)
-  spec index = if direction is :forward { at } else { count - 1 - at }
-  prove lists.left[same.left_at..same.left_end()][index]
-    == lists.right[same.right_at..same.right_end()][index]
 }
 
 internal proof fn common_is_unique<T: Owned + Copy + Equal>(
@@ -120,10 +85,7 @@ internal proof fn common_is_unique<T: Owned + Copy + Equal>(
   decreases count - done
   claim lists.common(area, direction, done) == count
 
-  if done < count {
-    same_items_match(lists, area, direction, count, done)
-    common_is_unique(lists, area, direction, count, done + 1)
-  }
+  if done < count { common_is_unique(lists, area, direction, count, done + 1) }
 }
 
 // It never costs anything to keep the items that match at an end.
@@ -141,7 +103,6 @@ internal proof fn common_is_kept<T: Owned + Copy + Equal>(
   if done > 0 {
     spec opposite: Direction = if direction is :forward { :backward } else { :forward }
     common_is_kept(lists, area, direction, count, done - 1)
-    same_items_match(lists, area, direction, count, done - 1)
     corner_step(lists, area, opposite, area.left_size - done + 1, area.right_size - done + 1)
     keeps_one_more(lists, area, opposite, area.left_size - done + 1, area.right_size - done + 1)
   }
@@ -155,7 +116,6 @@ internal proof fn ends_cost_two<T: Owned + Copy + Equal>(lists: Lists<T>, area: 
     lists.fewest(area) >= 2
   }
 
-  kept_from_end(lists, area)
   if area.past(:backward, 1, 0).shorter() > 0 { kept_from_start(lists, area.past(:backward, 1, 0)) }
   if area.past(:backward, 0, 1).shorter() > 0 { kept_from_start(lists, area.past(:backward, 0, 1)) }
 }

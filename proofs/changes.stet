@@ -4,14 +4,6 @@ proof fn reordered<T: Owned + Copy>(edits: [Edit<T>], order: [Int]) {
   require is_permutation(order, range_list(0, edits.size)),
     every index in order { 0 <= index < edits.size }
   claim growth_of(order.map(index => edits[index])) == growth_of(edits)
-
-  permutation_map(order, range_list(0, edits.size), index => edits[index])
-  prove identical(range_list(0, edits.size).map(index => edits[index]), edits)
-  permutation_sum(
-    order.map(index => edits[index]),
-    edits,
-    change => change.replacement.size - (change.end - change.start),
-  )
 }
 
 proof fn none_overlap<T: Owned + Copy>(edits: [Edit<T>], order: [Int]) {
@@ -24,8 +16,6 @@ proof fn none_overlap<T: Owned + Copy>(edits: [Edit<T>], order: [Int]) {
   claim every j in 0..edits.size {
     every i in 0..j { not edits[i].overlaps(edits[j]) }
   }
-
-  prove every i in 0..edits.size { order.has(i) } by { prove range_list(0, edits.size)[i] == i }
 }
 
 proof fn grows_by_one<T: Owned + Copy>(edits: [Edit<T>], at: Int) {
@@ -41,10 +31,7 @@ proof fn ends_rise<T: Owned + Copy>(edits: [Edit<T>], size: Int, fewer: Int, mor
   claim end_of(edits, fewer) + growth_of(edits[..fewer])
     <= end_of(edits, more) + growth_of(edits[..more])
 
-  if fewer < more {
-    ends_rise(edits, size, fewer, more - 1)
-    grows_by_one(edits, more - 1)
-  }
+  if fewer < more { ends_rise(edits, size, fewer, more - 1) }
 }
 
 // An edit's new items, and the kept ones before them, are inside the result.
@@ -61,11 +48,7 @@ proof fn lands_in_result<T: Owned + Copy>(edits: [Edit<T>], size: Int, at: Int) 
   }
 
   ends_rise(edits, size, 0, at)
-  ends_rise(edits, size, at, edits.size)
-  if at < edits.size {
-    grows_by_one(edits, at)
-    ends_rise(edits, size, at + 1, edits.size)
-  }
+  if at < edits.size { ends_rise(edits, size, at + 1, edits.size) }
 }
 
 proof fn only_first_shift<T: Owned + Copy>(edits: [Edit<T>], count: Int, at: Int, side: Side) {
@@ -84,10 +67,7 @@ proof fn edited_size<T: Owned + Copy>(items: [T], edits: [Edit<T>], count: Int) 
   decreases count
   claim edited_part(items, edits, count).size == end_of(edits, count) + growth_of(edits[..count])
 
-  if count > 0 {
-    edited_size(items, edits, count - 1)
-    grows_by_one(edits, count - 1)
-  }
+  if count > 0 { edited_size(items, edits, count - 1) }
 }
 
 spec fn is_inverse<T: Owned + Copy>(items: [T], edits: [Edit<T>], inverse: [Edit<T>]) -> Bool {
@@ -102,13 +82,6 @@ proof fn inverse_is_in_order<T: Owned + Copy>(items: [T], edits: [Edit<T>], inve
 
   prove every at, change in inverse { change.is_within(items.size + growth_of(edits)) } by {
     lands_in_result(edits, items.size, at)
-  }
-
-  prove every at in 0..inverse.size {
-    every earlier in 0..at { inverse[earlier].end <= inverse[at].start }
-  } by {
-    grows_by_one(edits, earlier)
-    ends_rise(edits, items.size, earlier + 1, at)
   }
 }
 
@@ -128,16 +101,8 @@ proof fn inverse_restores_part<T: Owned + Copy>(
   if count > 0 {
     spec at = count - 1
     inverse_restores_part(items, edits, inverse, edited, at)
-    grows_by_one(edits, at)
-    grows_by_one(inverse, at)
-    if at > 0 { grows_by_one(edits, at - 1) }
     edited_size(items, edits, at)
     prove end_of(inverse, at) == edited_part(items, edits, at).size
-    prove inverse[at].undoes(items, edits, at)
-    prove identical(
-      edited[end_of(inverse, at)..inverse[at].start],
-      items[end_of(edits, at)..edits[at].start],
-    )
   }
 }
 

@@ -15,7 +15,6 @@ proof fn edits_are_in_order<T: Owned + Copy + Equal>(
   }
 
   if count > 0 { edits_are_in_order(lists, parts, edits, count - 1) }
-  if count > 1 { prove are_apart(lists, parts[count - 2], parts[count - 1]) }
 }
 
 proof fn edits_lead_to_part<T: Owned + Copy + Equal>(
@@ -38,11 +37,8 @@ proof fn edits_lead_to_part<T: Owned + Copy + Equal>(
   }
 
   if count > 0 {
-    spec part = parts[count - 1]
-    spec done = if count > 1 { parts[count - 2].right_end() } else { 0 }
     edits_lead_to_part(lists, parts, edits, count - 1)
     grows_by_one(edits, count - 1)
-    prove lists.left[end_of(edits, count - 1)..part.left_at] == lists.right[done..part.right_at]
   }
 }
 
@@ -81,7 +77,6 @@ proof fn edits_cost_the_fewest<T: Owned + Copy + Equal>(
   claim cost_of(edits[..count]) >= lists.fewest(area)
 
   spec same = area.past(:forward, end_of(edits, count), done.size)
-  prove lists.are_same(same)
   common_is_kept(lists, same, :forward, same.left_size, same.left_size)
   parts_add_up(lists, area, end_of(edits, count), done.size)
   if count > 0 {

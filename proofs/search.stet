@@ -94,7 +94,6 @@ proof fn matches_are_kept<T: Owned + Copy + Equal>(
 
   if done > 0 {
     matches_are_kept(lists, area, direction, x, y, count, done - 1)
-    same_items_match(lists, area.past(direction, x, y), direction, count, done - 1)
     corner_step(lists, area, direction, x + done, y + done)
   }
 }
@@ -124,7 +123,6 @@ proof fn furthest_step<T: Owned + Copy + Equal>(
   if known > 0 { corner_step(lists, area, direction, x + known, y + known) }
   matches_are_kept(lists, area, direction, x + known, y + known, count, count)
   can_keep(lists, area, direction, x, y, kept)
-  prove furthest(lists, area, direction, x, y) >= kept
 
   corner_step(lists, area, direction, x + kept + 1, y + kept + 1)
   if x + kept > 0 { corner_step(lists, area, direction, x + kept, y + kept + 1) }
@@ -222,7 +220,6 @@ proof fn searches_meet<T: Owned + Copy + Equal>(lists: Lists<T>, area: Area, x: 
 
   spec rest = area.past(:forward, x, y)
   if x + y - 2 * ahead == half_cost(area, kept) {
-    parts_add_up(lists, area, x, y)
     can_keep(lists, area, :forward, x - ahead, y - ahead, ahead)
     can_keep(
       lists,
@@ -232,7 +229,6 @@ proof fn searches_meet<T: Owned + Copy + Equal>(lists: Lists<T>, area: Area, x: 
       rest.right_size - kept + ahead,
       kept - ahead,
     )
-    prove meet(lists, area, kept, x - ahead)
   } else if x > 0 and lists.kept_in(area, :forward, x - 1, y) == ahead {
     if rest.right_size > 0 {
       corner_step(lists, area, :backward, rest.left_size + 1, rest.right_size)
@@ -246,8 +242,6 @@ proof fn searches_meet<T: Owned + Copy + Equal>(lists: Lists<T>, area: Area, x: 
 
     searches_meet(lists, area, x, y - 1)
   } else {
-    corner_step(lists, area, :forward, x, y)
-    if x > 1 { corner_step(lists, area, :forward, x - 1, y) }
     corner_step(lists, area, :backward, rest.left_size + 1, rest.right_size + 1)
     searches_meet(lists, area, x - 1, y - 1)
   }
@@ -275,19 +269,6 @@ spec fn joined_areas(before: [Area], after: [Area]) -> [Area] {
   before[..before.size - 1] + [merged] + after[1..]
 }
 
-proof fn same_items_join<T: Owned + Copy + Equal>(
-  lists: Lists<T>,
-  x0: Int,
-  y0: Int,
-  x1: Int,
-  y1: Int,
-  x2: Int,
-  y2: Int,
-) {
-  require lists.are_same(area_between(x0, y0, x1, y1)), lists.are_same(area_between(x1, y1, x2, y2))
-  claim lists.are_same(area_between(x0, y0, x2, y2))
-}
-
 internal proof fn differences_widen<T: Owned + Copy + Equal>(
   lists: Lists<T>,
   outer: Area,
@@ -298,56 +279,10 @@ internal proof fn differences_widen<T: Owned + Copy + Equal>(
     lists.start_alike(outer, inner),
     lists.end_alike(outer, inner)
   claim are_differences(lists, outer, parts)
-
-  if parts.size > 0 {
-    spec last = parts[parts.size - 1]
-    same_items_join(
-      lists,
-      outer.left_at,
-      outer.right_at,
-      inner.left_at,
-      inner.right_at,
-      parts[0].left_at,
-      parts[0].right_at,
-    )
-    same_items_join(
-      lists,
-      last.left_end(),
-      last.right_end(),
-      inner.left_end(),
-      inner.right_end(),
-      outer.left_end(),
-      outer.right_end(),
-    )
-  } else {
-    same_items_join(
-      lists,
-      outer.left_at,
-      outer.right_at,
-      inner.left_at,
-      inner.right_at,
-      inner.left_end(),
-      inner.right_end(),
-    )
-    same_items_join(
-      lists,
-      outer.left_at,
-      outer.right_at,
-      inner.left_end(),
-      inner.right_end(),
-      outer.left_end(),
-      outer.right_end(),
-    )
-  }
 }
 
 proof fn costs_join(before: [Area], after: [Area]) {
   claim total_of(joined_areas(before, after)) == total_of(before) + total_of(after)
-
-  if before.size > 0 and after.size > 0 {
-    prove total_of(before) == total_of(before[..before.size - 1]) + before[before.size - 1].total()
-    prove total_of(after) == after[0].total() + total_of(after[1..])
-  }
 }
 
 proof fn differences_join<T: Owned + Copy + Equal>(
@@ -365,24 +300,4 @@ proof fn differences_join<T: Owned + Copy + Equal>(
   require are_differences(lists, first, before), are_differences(lists, second, after)
 
   claim are_differences(lists, area, joined_areas(before, after))
-
-  if before.size == 0 {
-    differences_widen(lists, area, second, after)
-  } else if after.size == 0 {
-    differences_widen(lists, area, first, before)
-  } else {
-    spec last = before[before.size - 1]
-    spec all = joined_areas(before, after)
-    same_items_join(
-      lists,
-      last.left_end(),
-      last.right_end(),
-      second.left_at,
-      second.right_at,
-      after[0].left_at,
-      after[0].right_at,
-    )
-    prove every part in all { part.is_in(area) and part.total() > 0 }
-    prove every at in 1..all.size { are_apart(lists, all[at - 1], all[at]) }
-  }
 }
