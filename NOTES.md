@@ -21,7 +21,8 @@
 8. A change set gives what its edits would give on a plain list, and its inverse gives me back the
    original.
 9. Applying the comparison of two vectors to the first gives the second, whatever the limit.
-10. A comparison depends only on the items and the limit, never on how the vectors were put together.
+10. A comparison depends only on the items and the limit, never on how the vectors were put
+    together.
 
 ## Other rules
 - The user's function is called once for each item, from first to last, by `each`, `map`, `filter`
@@ -33,8 +34,8 @@
 - A builder can carry on after `finish`, and a copy of a cursor moves and edits on its own.
 - A cursor that has no item before it refuses an edit there as `OutOfRange` at position -1.
 - A range with an end outside the vector is `OutOfRange`, even if it's also reversed.
-- An insertion at either end of a range doesn't overlap it, and one that's strictly inside does, even
-  if it inserts nothing.
+- An insertion at either end of a range doesn't overlap it, and one that's strictly inside does,
+  even if it inserts nothing.
 - A caret that's carried past several insertions at its position lands before them all, or after
   them all.
 - A comparison keeps the first vector's item wherever two match, so applying it can give 0.0 where

@@ -167,8 +167,8 @@ bench/main.stet times each operation. With a million Ints, a push took 20 to 30 
 2 ns and a random `get` 100 ns. Keeping the old version, a `set` took 1.2 µs, an insert 1.5 µs and a
 split 3 µs. With 50 million, whose leaves take 64 KB, those three took 5 to 13 µs.
 
-With 50 million bases, applying 300 scattered edits took 2 ms, and a million took 1.1 s. Finding the
-300 again took 35 ms, or 0.4 s in a copy that shared nothing, and finding 5,000 took 3 s. Two
+With 50 million bases, applying 300 scattered edits took 2 ms, and a million took 1.1 s. Finding
+the 300 again took 35 ms, or 0.4 s in a copy that shared nothing, and finding 5,000 took 3 s. Two
 unrelated vectors of 20,000 bases took 6 s, so give a limit where that can happen.
 
 ## What's proved
