@@ -1,11 +1,7 @@
 # Notes
 
 ## Open questions
-- The ticket has comparing skip what versions share, as equality does, which is where a node lines
-  up with itself. A run of equal items also matches when it's shifted, and is then read one by one.
-  That's within the ticket's bound on time, but comparing 2^48 copies of one letter with a version
-  that lacks one of them won't finish. Is that enough? Stet gives no node's identity to remember
-  matches by.
+None.
 
 ## Rules that must always hold
 1. An edit never changes a version that I already have.
@@ -23,6 +19,8 @@
 9. Applying the comparison of two vectors to the first gives the second, whatever the limit.
 10. A comparison depends only on the items and the limit, never on how the vectors were put
     together.
+11. Cutting and pasting leave the items and the position that a caret in a plain list would have.
+12. Pasting what I've just cut gives me back the items that I had.
 
 ## Other rules
 - The user's function is called once for each item, from first to last, by `each`, `map`, `filter`
