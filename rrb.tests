@@ -858,6 +858,11 @@ test "a cursor refuses to go or to edit out of range, and stays as it was" {
   expect cursor.position() == 0 and cursor.vector() == vector
 }
 
+// Leaves the cursor on one side of the new items.
+fn Cursor.paste(edit self, side: Side, take other: Vector<T>) {
+  if side is :before { @paste_next(other) } else { @paste_previous(other) }
+}
+
 test "a cursor can't lengthen the longest vector" {
   var cursor = longest().cursor(1 << 47)
   expect cursor.insert_next(-1) fails TooLong {}
@@ -865,6 +870,23 @@ test "a cursor can't lengthen the longest vector" {
   expect cursor.remove_previous() == 63
   cursor.insert_previous(-1)
   expect cursor.vector().slice((1 << 47) - 2, (1 << 47) + 1).list() == [62, -1, 0]
+}
+
+test "a paste may fill the longest vector, and one that's too long changes nothing" {
+  side = each(Side.all)
+  at = 1 << 47
+  var cursor = longest().cursor(at)
+  cursor.paste(side, Vector.new())
+  expect cursor.paste(side, longest()) fails TooLong {}
+
+  for _ in 0..2 { cursor.remove_next() }
+  before = cursor.vector()
+  expect cursor.paste(side, Vector.of([-1, -2, -3])) fails TooLong {}
+  expect cursor.position() == at and cursor.vector() == before
+
+  cursor.paste(side, Vector.of([-1, -2]))
+  expect cursor.size() == max_size
+  expect cursor.vector().slice(at - 1, at + 3).list() == [63, -1, -2, 2]
 }
 
 type Key =
@@ -878,8 +900,11 @@ type Key =
   | delete
   | backspace
 
-// Goes to a place, or holds a key down for some repeats, so that edits cross the edges of leaves.
-type Stroke = jump(Place) | hold(Key, u8)
+// The longest paste has two levels of branches.
+type PasteSize = Int where 0 <= it <= 2100
+
+// A key is held down for some repeats, so that edits cross the edges of leaves.
+type Stroke = jump(Place) | hold(Key, u8) | paste(Side, PasteSize)
 
 type Caret { items: List<Int>, at: Int }
 
@@ -922,12 +947,10 @@ fn press(key: Key, edit cursor: Cursor<Int>, edit caret: Caret, fresh: Int) {
   }
 }
 
-test "a cursor agrees with a caret in a plain list, and leaves old versions alone" (
-  strokes: List<Stroke>,
-) {
-  items = numbers(0, each(0, 70, 2200))
+fn expect_strokes_agree(items: [Int], strokes: [Stroke]) {
   var history: List<Version<Int>> = [Version { vector: ragged(items), items }]
   var caret = Caret { items, at: items.size / 2 }, cursor = history[0].vector.cursor(caret.at)
+  var leaf_width = table_width(items.size)
   for done, stroke in strokes {
     match stroke {
       :jump(place) => {
@@ -937,17 +960,30 @@ test "a cursor agrees with a caret in a plain list, and leaves old versions alon
       :hold(key, repeats) => for fresh in numbers((done + 1) * 10_000, repeats) {
         press(key, edit cursor, edit caret, fresh)
       }
+      :paste(side, count) => {
+        pasted = numbers((done + 1) * 10_000, count)
+        cursor.paste(side, pushed(pasted))
+        caret.items.replace_range(caret.at, caret.at, pasted)
+        if side is :after { caret.at += count }
+      }
     }
 
     expect cursor.position() == caret.at and cursor.size() == caret.items.size
-    expect cursor.window.items().size <= 64
+    leaf_width = max(leaf_width, table_width(caret.items.size))
+    expect cursor.window.items().size <= 2 * leaf_width
     history.push(Version { vector: cursor.vector(), items: caret.items })
   }
 
   for version in history {
     expect version.vector.list() == version.items
-    expect_balanced(version.vector.root)
+    expect_balanced(version.vector.root, leaf_width)
   }
+}
+
+test "a cursor agrees with a caret in a plain list, and leaves old versions alone" (
+  strokes: List<Stroke>,
+) {
+  expect_strokes_agree(numbers(0, each(0, 70, 2200)), strokes)
 }
 
 // Presses a key in the cursor alone, so that a plain list's memory isn't counted with it.
@@ -1011,6 +1047,14 @@ test "an edit of the longest vector copies only the nodes along its path or its 
 
   (left, right) = vector.split(at)
   expect sim.bytes_allocated(() => _ = right.concat(left)) < 100_000
+}
+
+// That's a split and two joins.
+test "a paste copies only the nodes along its seams, however long it is" {
+  var cursor = longest().slice(5, 1 << 47).cursor(123_456_789_012_345)
+  pasted = longest().slice(7, 7 + each(1, 5000, 1 << 47))
+  side = each(Side.all)
+  expect sim.bytes_allocated(() => cursor.paste(side, pasted)) < 260_000
 }
 
 // Returns some of the items of a vector of 2^26, whose leaves are as wide as leaves get.

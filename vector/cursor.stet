@@ -22,7 +22,9 @@ pub type Cursor<T: Owned + Copy> {
   claim @window is :shared(_) or not @base.has_changes()
   claim @window is :shared(_) or fits_in_patch(@window.items().size, @items().size)
   claim @finger.is_in(@base.root) and @items().size <= max_size
-  claim every method {
+
+  // A paste brings in another vector's leaves, so it claims this of both its sources.
+  claim every method except [paste_next, paste_previous] {
     every longest: Int {
       if (old self).fits(longest) and @items().size <= longest { @fits(longest) }
     }
@@ -57,6 +59,15 @@ pub spec fn Cursor.gap(self) -> Int { @start + @offset }
 // As `Vector.fits` says of a vector.
 pub spec fn Cursor.fits(self, longest: Int) -> Bool {
   @items().size <= longest and @base.fits(longest)
+}
+
+// As `Vector.fits_as` says, of a cursor that was made from an earlier one and a vector.
+pub spec fn Cursor.fits_as(self, earlier: Cursor<T>, pasted: Vector<T>) -> Bool {
+  every longest: Int {
+    if @items().size <= longest and earlier.fits(longest) and pasted.fits(longest) {
+      @fits(longest)
+    }
+  }
 }
 
 // The cursor has the same items as another, and is at this position in them.
@@ -284,6 +295,39 @@ pub fn Cursor.remove_previous(edit self) -> ignorable T fails OutOfRange {
   if not @reach_previous() { fail OutOfRange { position: -1, size: @size() } }
   @offset -= 1
   @remove_in_window()
+}
+
+// Inserts a vector's items just after the cursor, in their order.
+pub fn Cursor.paste_next(edit self, take other: Vector<T>) fails TooLong {
+  spec items = (old self).items()
+  spec at = (old self).gap()
+  spec pasted = (old other).items()
+  claim succeeds == (items.size + pasted.size <= max_size) and @gap() == at
+  claim identical(@items(), if succeeds { items[..at] + pasted + items[at..] } else { items })
+  claim @fits_as(old self, other)
+
+  if other.is_empty() { return }
+  check_size(@size() + other.size())
+
+  position = @position()
+  @close_window(position)
+  @finger.lift()
+  @base = replace(edit @base, Vector.new()).splice(position, position, other) catch _ { never }
+}
+
+// Inserts a vector's items just before the cursor, as typing them does.
+pub fn Cursor.paste_previous(edit self, take other: Vector<T>) fails TooLong {
+  spec items = (old self).items()
+  spec at = (old self).gap()
+  spec pasted = (old other).items()
+  claim succeeds == (items.size + pasted.size <= max_size)
+  claim @gap() == if succeeds { at + pasted.size } else { at }
+  claim identical(@items(), if succeeds { items[..at] + pasted + items[at..] } else { items })
+  claim @fits_as(old self, other)
+
+  end = @position() + other.size()
+  @paste_next(other)
+  @seek(end) catch _ { never }
 }
 
 // These edit the window, after making a draft of it if it's shared.
