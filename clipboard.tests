@@ -1,6 +1,6 @@
 // Tests cutting and pasting at a cursor, as a user sees them.
 import ./changes { letters, text_of }
-import ./rrb { Cursor }
+import ./rrb { Cursor, OutOfRange }
 
 // In these texts, a bar shows where the cursor stands.
 fn cursor_in(text: Str) -> Cursor<Char> {
@@ -40,4 +40,56 @@ test "a cursor can paste its own vector, with what was just typed" {
   cursor.insert_previous('X')
   cursor.paste_previous(cursor.vector())
   expect shown(cursor) == "aXaXb|b"
+}
+
+test "a cut gives the same with its mark on either side" {
+  (text, mark) = each(("ab|cdefgh", 5), ("abcde|fgh", 2))
+  var cursor = cursor_in(text)
+  expect text_of(cursor.cut_to(mark)) == "cde" and shown(cursor) == "ab|fgh"
+}
+
+test "what was just typed can be cut and moved, and an earlier version stays as it was" {
+  var cursor = cursor_in("abc|defgh")
+  for letter in "XY".chars { cursor.insert_previous(letter) }
+  taken = cursor.vector()
+
+  clipboard = cursor.cut_to(2)
+  expect text_of(clipboard) == "cXY" and shown(cursor) == "ab|defgh"
+
+  cursor.seek(7)
+  cursor.paste_previous(clipboard)
+  cursor.insert_previous('Z')
+  expect shown(cursor) == "abdefghcXYZ|" and text_of(taken) == "abcXYdefgh"
+}
+
+test "cutting to where the cursor stands changes nothing, and nor does pasting that" {
+  var cursor = cursor_in("abc|defgh")
+  clipboard = cursor.cut_to(3)
+  expect clipboard.is_empty() and shown(cursor) == "abc|defgh"
+  cursor.paste_previous(clipboard)
+  expect shown(cursor) == "abc|defgh"
+  cursor.paste_next(clipboard)
+  expect shown(cursor) == "abc|defgh"
+}
+
+test "a mark has to be within the items as they now stand" {
+  var cursor = cursor_in("abc|defgh")
+  mark = each(Int.min_value(), -1, 9, Int.max_value())
+  expect cursor.cut_to(mark) fails OutOfRange { position: mark, size: 8 }
+  expect shown(cursor) == "abc|defgh"
+
+  cursor.insert_previous('X')
+  expect cursor.cut_to(10) fails OutOfRange { position: 10, size: 9 }
+  expect text_of(cursor.cut_to(9)) == "defgh" and shown(cursor) == "abcX|"
+}
+
+test "a cursor that has cut everything can paste and edit" {
+  var cursor = cursor_in("|abc")
+  clipboard = cursor.cut_to(3)
+  expect text_of(clipboard) == "abc" and cursor.size() == 0 and cursor.position() == 0
+
+  cursor.paste_previous(clipboard)
+  cursor.paste_next(clipboard)
+  expect shown(cursor) == "abc|abc"
+  expect cursor.remove_previous() == 'c' and shown(cursor) == "ab|abc"
 }

@@ -904,7 +904,7 @@ type Key =
 type PasteSize = Int where 0 <= it <= 2100
 
 // A key is held down for some repeats, so that edits cross the edges of leaves.
-type Stroke = jump(Place) | hold(Key, u8) | paste(Side, PasteSize)
+type Stroke = jump(Place) | hold(Key, u8) | paste(Side, PasteSize) | cut_to(Place) | cut_nearby(i8)
 
 type Caret { items: List<Int>, at: Int }
 
@@ -947,6 +947,15 @@ fn press(key: Key, edit cursor: Cursor<Int>, edit caret: Caret, fresh: Int) {
   }
 }
 
+// Cuts in both the cursor and the plain list, and returns what each gave.
+fn cut_both(mark: Int, edit cursor: Cursor<Int>, edit caret: Caret) -> Version<Int> {
+  (start, end) = if mark < caret.at { (mark, caret.at) } else { (caret.at, mark) }
+  removed = Version { vector: cursor.cut_to(mark), items: caret.items[start..end] }
+  caret.items.remove_range(start, end)
+  caret.at = start
+  removed
+}
+
 fn expect_strokes_agree(items: [Int], strokes: [Stroke]) {
   var history: List<Version<Int>> = [Version { vector: ragged(items), items }]
   var caret = Caret { items, at: items.size / 2 }, cursor = history[0].vector.cursor(caret.at)
@@ -966,6 +975,14 @@ fn expect_strokes_agree(items: [Int], strokes: [Stroke]) {
         caret.items.replace_range(caret.at, caret.at, pasted)
         if side is :after { caret.at += count }
       }
+      :cut_to(place) => {
+        mark = gap(place, caret.items.size)
+        history.push(cut_both(mark, edit cursor, edit caret))
+      }
+      :cut_nearby(distance) => {
+        mark = (caret.at + distance).clamp(0, caret.items.size)
+        history.push(cut_both(mark, edit cursor, edit caret))
+      }
     }
 
     expect cursor.position() == caret.at and cursor.size() == caret.items.size
@@ -984,6 +1001,26 @@ test "a cursor agrees with a caret in a plain list, and leaves old versions alon
   strokes: List<Stroke>,
 ) {
   expect_strokes_agree(numbers(0, each(0, 70, 2200)), strokes)
+}
+
+// Short strokes leave edits waiting in the window, and small pastes waiting in their own patches.
+test "a long series of short strokes agrees with a caret in a plain list" {
+  var rng = random.new(each(1, 2, 3)), strokes = List<Stroke>()
+  for _ in 0..1000 {
+    count = rng.below(1 << rng.below(7))
+    choices: List<Stroke> = [
+      :jump(rng.below(1001)),
+      :paste(try rng.choice(Side.all), count),
+      :paste(try rng.choice(Side.all), 2 * count),
+      :cut_nearby(i8(count)),
+      :cut_nearby(i8(-count)),
+    ]
+
+    strokes.push(try rng.choice(choices))
+    strokes.push(:hold(try rng.choice(Key.all), u8(rng.below(4))))
+  }
+
+  expect_strokes_agree(numbers(0, each(0, 2200)), strokes)
 }
 
 // Presses a key in the cursor alone, so that a plain list's memory isn't counted with it.
@@ -1055,6 +1092,18 @@ test "a paste copies only the nodes along its seams, however long it is" {
   pasted = longest().slice(7, 7 + each(1, 5000, 1 << 47))
   side = each(Side.all)
   expect sim.bytes_allocated(() => cursor.paste(side, pasted)) < 260_000
+}
+
+test "a cut copies only the nodes along its seams, and pasting it back restores the items" {
+  vector = longest().slice(5, max_size - 100)
+  at = 123_456_789_012_345
+  mark = each(0, at - 1, at + 5000, vector.size())
+  var cursor = vector.cursor(at), clipboard = Vector<Int>.new()
+  expect sim.bytes_allocated(() => clipboard = cursor.cut_to(mark)) < 120_000
+  expect clipboard.size() == (mark - at).abs()
+
+  cursor.paste(each(Side.all), clipboard)
+  expect cursor.vector() == vector
 }
 
 // Returns some of the items of a vector of 2^26, whose leaves are as wide as leaves get.
@@ -1140,6 +1189,29 @@ test "a long patch goes into the tree when the vector becomes short" {
   expect cursor.vector().splice(0, 1 << 40, Vector.new()).patch.size <= 64
 }
 
+test "a cursor edits as usual after a cut has made a long vector short" {
+  var cursor = longest().slice(0, 1 << 40).cursor(1 << 40)
+  for item in numbers(0, 16_000) { cursor.insert_previous(item) }
+  if each(false, true) { cursor = cursor.vector().cursor(cursor.position()) }
+
+  cursor.seek(1 << 40)
+  expect cursor.cut_to(0).size() == 1 << 40
+  cursor.insert_previous(-1)
+  expect cursor.next() == 0 and cursor.vector().patch.size <= 64
+  expect_holds(cursor.vector(), numbers(-1, 16_001), 8192)
+}
+
+test "a cursor in a short vector edits as usual after pasting wide leaves" {
+  pasted = slice_of_long(each(6000, 20_000))
+  var cursor = Vector.of([-1, -2]).cursor(1)
+  cursor.paste_next(pasted)
+  cursor.seek(5000)
+
+  var caret = Caret { items: [-1] + pasted.list() + [-2], at: 5000 }
+  press(each(Key.all), edit cursor, edit caret, -3)
+  expect cursor.vector().patch.size <= 64 and cursor.vector().list() == caret.items
+}
+
 test "typing never leaves more than two leaves' worth of items outside the tree" {
   size = each(0, 1_000_000, 1 << 40)
   var cursor = longest().slice(0, size).cursor(size / 2)
@@ -1170,6 +1242,14 @@ test "an insert copies no branch of a version that nothing else needs" {
   when_shared = sim.bytes_allocated(() => _ = kept.insert(20_000, -1))
   when_alone = sim.bytes_allocated(() => vector = replace(edit vector, kept).insert(20_000, -2))
   expect when_shared > 1500 and when_alone < 500
+}
+
+test "a cut and a paste copy no items of a version that nothing else needs" {
+  item_size = 50_000
+  var cursor = Vector.of(List.filled(200, "x".repeat(item_size))).cursor(70)
+  _ = cursor.next()
+  (mark, side) = (each(0, 68, 190), each(Side.all))
+  expect sim.bytes_allocated(() => cursor.paste(side, cursor.cut_to(mark))) < item_size
 }
 
 test "a version from a cursor shares the whole tree, and copies only what was typed" {

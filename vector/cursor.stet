@@ -330,6 +330,40 @@ pub fn Cursor.paste_previous(edit self, take other: Vector<T>) fails TooLong {
   @seek(end) catch _ { never }
 }
 
+// Removes the items between the cursor and a mark on either side of it, and returns them in their
+// order. The cursor is left where they were.
+pub fn Cursor.cut_to(edit self, mark: Int) -> ignorable Vector<T> fails OutOfRange {
+  spec items = (old self).items()
+  spec at = (old self).gap()
+  spec size = items.size
+  claim succeeds == (0 <= mark <= size)
+  claim succeeds or fails OutOfRange { position: mark, size }
+  claim if succeeds {
+    identical(result.items(), items[min(at, mark)..max(at, mark)])
+      and identical(@items(), items[..min(at, mark)] + items[max(at, mark)..])
+      and @gap() == min(at, mark)
+  } else {
+    @has_moved(old self, at)
+  }
+
+  claim if succeeds {
+    every longest: Int {
+      if (old self).fits(longest) { result.fits(longest) }
+    }
+  }
+
+  check_gap(mark, @size())
+  if mark == @position() { return Vector.new() }
+
+  (start, end) = (min(@position(), mark), max(@position(), mark))
+  @close_window(start)
+  @finger.lift()
+  (rest, after) = replace(edit @base, Vector.new()).split(end) catch _ { never }
+  (before, removed) = rest.split(start) catch _ { never }
+  @base = before.concat(after) catch _ { never }
+  removed
+}
+
 // These edit the window, after making a draft of it if it's shared.
 fn Cursor.set_in_window(edit self, take item: T) {
   proved require @offset < @window.items().size
