@@ -137,6 +137,58 @@ fn edit_text_in_place() {
   for (version, expected) in take kept { verify(version.list() == expected.map(line), "text") }
 }
 
+// Moves stretches of any length in a vector of nearly the largest size. Each is a whole number of
+// periods and goes a whole number of them away, so the items should end up as they were.
+fn cut_and_paste_in_the_longest() {
+  var vector = counting(period), rng = random.new(6)
+  while vector.size() <= max_size / 2 { vector = vector.concat(vector) }
+
+  periods = vector.size() / period
+  var cursor = vector.iter()
+  for _ in 0..2000 {
+    (phase, count) = (rng.below(period), rng.below(periods >> rng.below(34)))
+    cursor.seek(rng.below(periods - count) * period + phase)
+    clipboard = cursor.cut_to(cursor.position() + count * period)
+    verify(clipboard.size() == count * period and cursor.peek_next() == phase, "cut")
+
+    cursor.seek(rng.below(periods - count) * period + phase)
+    cursor.paste_previous(clipboard)
+    verify(cursor.size() == vector.size() and cursor.next() == phase, "paste")
+
+    at = rng.below(vector.size())
+    verify(cursor.vector().get(at) == at % period, "moved items")
+  }
+}
+
+fn cut_and_paste_text_in_place() {
+  var rng = random.new(7), kept = List<(Vector<Text>, List<Int>)>()
+  var numbers = List.filled_by(270_000, n => n), cursor = Vector.of(numbers.map(line)).cursor(0)
+  for round in 0..2000 {
+    at = cursor.position()
+    cursor.insert_next(line(-round))
+    numbers.insert(at, -round)
+
+    reach = 1 << rng.below(18)
+    mark = (at - reach + rng.below(2 * reach + 1)).clamp(0, numbers.size)
+    clipboard = cursor.cut_to(mark)
+    moved = copy numbers[min(at, mark)..max(at, mark)]
+    numbers.remove_range(min(at, mark), max(at, mark))
+    if round % 500 == 0 {
+      kept.extend([(clipboard, moved), (cursor.vector(), numbers)])
+    }
+
+    to = rng.below(numbers.size + 1)
+    cursor.seek(to)
+    cursor.paste_next(clipboard)
+    numbers.replace_range(to, to, moved)
+  }
+
+  kept.push((cursor.vector(), numbers))
+  for (version, expected) in take kept {
+    verify(version.list() == expected.map(line), "moved text")
+  }
+}
+
 // Returns whether some edits of a vector agree with the same edits of a list.
 fn edits_agree(start: Vector<Text>, seed: Int) -> Bool {
   var vector = start, items = start.list()
@@ -206,6 +258,8 @@ fn apply_many_variants() {
 fn main() {
   apply_many_variants()
   compare_genomes()
+  cut_and_paste_in_the_longest()
+  cut_and_paste_text_in_place()
   edit_on_many_threads()
   edit_text_in_place()
   edit_wide_leaves()
