@@ -5,7 +5,7 @@
 must only panic explicitly
 must terminate
 
-import ./rrb { ChangeSet, Vector }
+import ./rrb { ChangeSet, Cursor, Side, Vector }
 
 // Splitting anywhere and joining the halves restores the items.
 pub fn split_and_join(vector: Vector<Int>, at: Int) -> Vector<Int> {
@@ -13,6 +13,15 @@ pub fn split_and_join(vector: Vector<Int>, at: Int) -> Vector<Int> {
 
   (left, right) = vector.split(at)
   left.concat(right)
+}
+
+// Pasting what was just cut is never refused, and restores the items, in either form.
+pub fn cut_and_paste(edit cursor: Cursor<Int>, mark: Int, side: Side) {
+  claim if 0 <= mark <= (old cursor).items().size { succeeds }
+  claim cursor.items() == (old cursor).items()
+
+  clipboard = cursor.cut_to(mark)
+  if side is :before { cursor.paste_next(clipboard) } else { cursor.paste_previous(clipboard) }
 }
 
 // `each` visits every item once, from first to last.
