@@ -174,7 +174,7 @@ fn cut_and_paste_text_in_place() {
     moved = copy numbers[min(at, mark)..max(at, mark)]
     numbers.remove_range(min(at, mark), max(at, mark))
     if round % 500 == 0 {
-      kept.extend([(clipboard, moved), (cursor.vector(), numbers)])
+      kept.extend([(clipboard, moved), (cursor.vector(), copy numbers)])
     }
 
     to = rng.below(numbers.size + 1)
