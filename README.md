@@ -50,6 +50,8 @@ does.
 - It moves with `next()`, `previous()` and `seek(at)`, and has `position()` and `size()`.
 - `peek_next`, `set_next`, `insert_next` and `remove_next` act on the item after it, and each has a
   `_previous` twin.
+- `cut_to(mark)`, `paste_next(vector)` and `paste_previous(vector)` edit many items at once. See
+  "Cutting and pasting" below.
 - `vector()` returns a version with its edits so far, and usually copies only the latest of them.
   The vector that it came from never changes.
 - A full walk takes linear time, either way. Edits are gathered in a copy of their leaf, and cost
@@ -81,6 +83,38 @@ with `Vector.of(slice.list())`.
 `==` may compare an item more than once in a tree with four or more levels of branches, which a list
 needs from 2^31 items, and joins from a few million. If such vectors are nested in one another, its
 time doubles at each level.
+
+A `splice` that removes a long range also pays for each level of the branches that it drops, and
+that part nearly doubles with each level. At 2^48 items it allocates about 500 KB, where two splits
+and a join take about 100 KB.
+
+## Cutting and pasting
+```stet
+import local/rrb { Vector }
+
+fn main() {
+  var cursor = Vector<Int>.of([1, 2, 3, 4, 5]).cursor(3)
+  clipboard = cursor.cut_to(1)  // The mark may be on either side.
+  Console.print("{clipboard} {cursor.vector()} {cursor.position()}")  // [2, 3] [1, 4, 5] 1
+
+  cursor.seek(3)
+  cursor.paste_previous(clipboard)  // The cursor ends after the new items, as in typing.
+  Console.print("{cursor.vector()} {cursor.position()}")  // [1, 4, 5, 2, 3] 5
+
+  cursor.paste_next(clipboard)  // It ends before them.
+  Console.print("{cursor.vector()} {cursor.position()}")  // [1, 4, 5, 2, 3, 2, 3] 5
+}
+```
+
+**A cut** removes the items between the cursor and a mark, returns them in their order, and leaves
+the cursor where they were. The mark is a position in the cursor's items as they now stand, from 0
+to its size. Any other fails with `OutOfRange`.
+
+**A paste** puts a vector's items in at the cursor, in their order, or fails with `TooLong`.
+
+Both take logarithmic time, however many items they move, and share nodes with the clipboard. Each
+writes to the tree at once, so for an item or two, inserting or removing is cheaper. Cutting to
+where the cursor stands, or pasting an empty vector, changes nothing.
 
 ## Change sets
 A **`ChangeSet<T>`** is an immutable list of edits, all in the original's positions. An `Edit`
@@ -167,6 +201,9 @@ bench/main.stet times each operation. With a million Ints, a push took 20 to 30 
 2 ns and a random `get` 100 ns. Keeping the old version, a `set` took 1.2 µs, an insert 1.5 µs and a
 split 3 µs. With 50 million, whose leaves take 64 KB, those three took 5 to 13 µs.
 
+Cutting a random stretch and pasting it elsewhere, keeping the old version, took 13 µs with a
+million Ints, 49 µs with 50 million and 63 µs with 2^48.
+
 With 50 million bases, applying 300 scattered edits took 2 ms, and a million took 1.1 s. Finding
 the 300 again took 35 ms, or 0.4 s in a copy that shared nothing, and finding 5,000 took 3 s. Two
 unrelated vectors of 20,000 bases took 6 s, so give a limit where that can happen.
@@ -178,8 +215,8 @@ take several calls.
 **The answers**
 - Making, reading, setting, pushing, popping, inserting, removing, splitting, slicing, splicing and
   joining give the same items as on a plain list. So splitting and then joining restores the items.
-- A builder gives the items that were added, and a cursor moves and edits as a caret in a plain list
-  would.
+- A builder gives the items that were added, and a cursor moves, edits, cuts and pastes as a caret
+  in a plain list would. Pasting what was just cut, in either form, restores the items.
 - Those calls are refused exactly when a position is out of range, a range is reversed or the result
   would be too long. The failure says which, and has the bad position or range. A cursor that
   refuses a call keeps its items and its position.
@@ -226,6 +263,8 @@ Old versions can't change, because the language doesn't let a shared `Frozen` ch
   of a slice cost about what a new vector's do, that a set, an insert, a removal or a split of an
   unshared version copies no items, that an editing walk writes each leaf once, and that a cursor
   which turns back copies only a few items for each step.
+- What cutting and pasting cost. The tests measure that they copy only their seams at up to 2^48
+  items, and no items of an unshared version.
 - That `==` skips what two versions share, and compares no item twice in a tree with up to three
   levels of branches.
 - Which bad range or overlapping pair a refused change set names.
@@ -242,4 +281,4 @@ The tests also run generated series of edits and cursor moves beside a plain lis
 tree's shape. Some keep every version and then check them all, and others edit Text in place.
 test/large.stet runs the built code: it cuts and joins a vector of over 2^47 items, edits one of 70
 million, walks one of ten million, edits 270,000 lines of text in place, and edits one version on
-several threads at once.
+several threads at once. It also cuts and pastes at a cursor, in that longest vector and in text.
