@@ -209,8 +209,8 @@ the 300 again took 35 ms, or 0.4 s in a copy that shared nothing, and finding 5,
 unrelated vectors of 20,000 bases took 6 s, so give a limit where that can happen.
 
 ## What's proved
-The code is generic, and the proofs are checked for vectors of Int. proved.stet has the laws that
-take several calls.
+The proofs are for vectors of Int. Other types of item run the same code, but aren't proved unless a
+rule says so. proved.stet has the laws that take several calls.
 
 **The answers**
 - Making, reading, setting, pushing, popping, inserting, removing, splitting, slicing, splicing and
@@ -226,29 +226,35 @@ take several calls.
   given a function that records its calls, visits every item once and in order.
 - The three sorts lose nothing, put the items in order and keep ties as they were. That's for
   `sorted` of Ints, or of floats with no NaN, for `sorted_by` with any Int key that can't fail, and
-  for `sorted_with` with any valid order that can't fail. It rests on std's claims for its sorts.
+  for `sorted_with` with any strict order that can't fail, such as `<`. With `<=`, ties can change
+  places. The proof rests on std's claims for its sorts.
 
 **Change sets**
 - A change set has the edits that it was given, in the order above. Making one is refused exactly
-  when one of the four failures applies, and with the first kind that does.
+  when one of the four checks above fails, and by the first that does.
 - `apply` gives what the edits give on a plain list, and the inverse undoes each edit and gives back
   the original. Both refuse a vector of another size, and nothing else.
 - `carry` puts a caret where the rule above says, inside the result, and refuses only a position
   that's out of range.
 - Applying a comparison to the first vector gives the second, for any limit from 0 up. No edit is
-  empty, and no two touch. It's over the limit exactly when the fewest is, and then has the one edit
-  above. Otherwise no change set between the two removes and inserts fewer items.
+  empty, and no two touch.
+- A comparison is over the limit exactly when every change set between the two removes and inserts
+  more items than that, and it then has the one edit above. Otherwise it removes and inserts the
+  fewest possible.
 - A comparison depends only on the items and the limit.
 
 Old versions can't change, because the language doesn't let a shared `Frozen` change.
 
 **The shape**
-- A vector of n items has no branches, or at most log16(n / 2) levels of them. The items are in that
-  tree, apart from a patch of at most 64 or n / 2,048 of them, and never over 16,384.
-- No leaf is wider than the table gives for the longest vector that it was made from.
-- Once a vector has no patch, a cursor's `next` and `previous` keep the whole path to each leaf that
-  they enter, and never climb out of a branch that has the item that they're going to, unless they
-  have edits to write back.
+- A vector of n items has no branches, or at most log16(n / 2) levels of them.
+- Its items are all in that tree, apart from a patch of recent edits. The patch holds at most 64
+  items or n / 2,048, whichever is more, and never over 16,384.
+- No leaf has over 8,192 items. Nor is it wider than the table of leaves gives for its vector, or
+  for a longer one that it was made from. That second limit is neither proved nor tested for the
+  replacements that `invert` and `compare` make, or for a vector that they're put into.
+- A cursor that only reads keeps its place in the tree: `next` and `previous` never leave a branch
+  that has the item that they're going to. That's proved for a vector with no patch. It's only
+  tested for one that has a patch, as a vector does after a push or a cursor's edit.
 
 **How calls end**
 - Every loop and recursion in the package ends, if your functions do.
@@ -267,7 +273,8 @@ Old versions can't change, because the language doesn't let a shared `Frozen` ch
   items, and no items of an unshared version.
 - That `==` skips what two versions share, and compares no item twice in a tree with up to three
   levels of branches.
-- Which bad range or overlapping pair a refused change set names.
+- Which bad range or overlapping pair a refused change set names, and whether it calls that range
+  `OutOfRange` or `ReversedRange`.
 - What change sets and comparisons cost. The tests apply, invert and compare at over 2^47 items, and
   measure what's copied. test/large.stet applies 200,000 edits, and finds 300 in 50 million bases
   within a second.
