@@ -3,7 +3,7 @@ import random
 import sim
 import ./changes { letters, read_back, repeated }
 import ./checks { numbers }
-import ./rrb { Edit, NegativeLimit, Vector }
+import ./rrb { Edit, NegativeLimit, Side, Vector }
 
 test "a comparison gives the fewest changes, if they're within the limit" {
   found = letters("abcdefgh").compare(letters("aXcdefh"), each(3, 1 << 62, Int.max_value()))
@@ -27,6 +27,33 @@ test "a negative limit is refused" {
   limit = each(-1, Int.min_value())
   expect letters("a").compare(letters("a"), limit) fails NegativeLimit { limit }
   expect "{NegativeLimit { limit: -1 }}" == "the limit -1 is negative"
+}
+
+const draft = "One. It rained that evening. I ran home!"
+const revision = "One. I ran home?"
+
+test "a deleted sentence is one edit, and a caret after it stays with its word" {
+  changes = letters(draft).compare(letters(revision), 1 << 62).changes
+  start = changes.edits()[0].start
+  expect 3 <= start <= 6 and read_back(changes) == [(start, start + 24, ""), (39, 40, "?")]
+  expect changes.carry(31, each(Side.all)) == 7
+}
+
+test "a pasted sentence is one edit, and counts toward the limit as all of its items" {
+  found = letters(revision).compare(letters(draft), 1 << 62)
+  at = found.changes.edits()[0].start
+  expect 3 <= at <= 6 and not found.is_over_limit
+  expect read_back(found.changes) == [(at, at, draft[at..at + 24]), (15, 16, "!")]
+  expect letters(revision).compare(letters(draft), 26) == found
+
+  over = letters(revision).compare(letters(draft), 25)
+  expect read_back(over.changes) == [(6, 16, "t rained that evening. I ran home!")]
+  expect over.is_over_limit
+}
+
+test "two edits stay apart if one would change more items" {
+  found = letters("abcde").compare(letters("aXcYe"), 1 << 62)
+  expect read_back(found.changes) == [(1, 2, "X"), (3, 4, "Y")]
 }
 
 // The textbook's table, a row at a time.

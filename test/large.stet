@@ -240,6 +240,21 @@ fn compare_genomes() {
   verify(found == genome.compare(Vector.of(sample.list()), 600), "a copy that shares nothing")
 }
 
+// The letters that follow a removal also turn up inside it, one here and one there.
+fn compare_after_a_long_removal() {
+  var rng = random.new(8)
+  text = Vector.of(List.filled_by(2_000_000, _ => Char(u8('a' + rng.below(26)))))
+  edited = text.set(1_500_000, '7').splice(100_000, 101_000, Vector.new())
+
+  found = text.compare(edited, 1 << 62)
+  sizes = found.changes.edits().map(it => (it.end - it.start, it.replacement.size()))
+  verify(sizes == [(1000, 0), (1, 1)] and found.changes.apply(text) == edited, "a long removal")
+  verify(
+    found == Vector.of(text.list()).compare(Vector.of(edited.list()), 1 << 62),
+    "a long removal, in copies that share nothing",
+  )
+}
+
 fn apply_many_variants() {
   var rng = random.new(5)
   genome = any_bases(2_000_000, edit rng)
@@ -257,6 +272,7 @@ fn apply_many_variants() {
 
 fn main() {
   apply_many_variants()
+  compare_after_a_long_removal()
   compare_genomes()
   cut_and_paste_in_the_longest()
   cut_and_paste_text_in_place()
