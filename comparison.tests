@@ -3,7 +3,7 @@ import random
 import sim
 import ./changes { letters, read_back, repeated }
 import ./checks { numbers }
-import ./rrb { Edit, NegativeLimit, Side, Vector }
+import ./rrb { ChangeSet, Edit, NegativeLimit, Side, Vector }
 
 test "a comparison gives the fewest changes, if they're within the limit" {
   found = letters("abcdefgh").compare(letters("aXcdefh"), each(3, 1 << 62, Int.max_value()))
@@ -81,6 +81,14 @@ fn one_edit(first: [Int], second: [Int]) -> Edit<Int> {
   Edit { start, end, replacement: Vector.of(second[start..new_end]) }
 }
 
+fn items_changed(change: Edit<Int>) -> Int { change.end - change.start + change.replacement.size() }
+
+// No edit between two lists changes fewer items than the one that keeps their common ends.
+fn expect_one_edit_changes_more(first: Vector<Int>, pair: [Edit<Int>]) {
+  result = ChangeSet.of(first.size(), pair).apply(first)
+  expect items_changed(one_edit(first.list(), result.list())) > pair.sum(items_changed)
+}
+
 fn expect_compared(first: Vector<Int>, second: Vector<Int>) {
   fewest = fewest_by_table(first.list(), second.list())
   for limit in [0, max(fewest - 1, 0), fewest, fewest + 1, 1 << 62] {
@@ -91,9 +99,12 @@ fn expect_compared(first: Vector<Int>, second: Vector<Int>) {
     if found.is_over_limit {
       expect edits == [one_edit(first.list(), second.list())]
     } else {
-      costs = edits.map(change => change.end - change.start + change.replacement.size())
+      costs = edits.map(items_changed)
       expect costs.sum() == fewest and not costs.has(0)
-      for at in 1..edits.size { expect edits[at - 1].end < edits[at].start }
+      for at in 1..edits.size {
+        expect edits[at - 1].end < edits[at].start
+        expect_one_edit_changes_more(first, edits[at - 1..=at])
+      }
     }
   }
 }
@@ -128,6 +139,16 @@ test "any two versions are compared as the table says, whatever their shapes" (s
   var rng = random.new(seed)
   start = Vector.of(List.filled_by(rng.below(250), _ => rng.below(kinds)))
   expect_compared(edited(start, kinds, edit rng), edited(start, kinds, edit rng))
+}
+
+test "a stretch that's removed or pasted is one edit, with a change far from it" (seed: u32) {
+  kinds = each(2, 4, 26)
+  var rng = random.new(seed)
+  long = Vector.of(List.filled_by(1000, _ => rng.below(kinds)))
+  start = 450 + rng.below(50)
+  short = long.set(each(0, 999), -1).splice(start, start + 1 + rng.below(50), Vector.new())
+  expect long.compare(short, 1 << 62).changes.edits().size == 2
+  expect short.compare(long, 1 << 62).changes.edits().size == 2
 }
 
 test "items match as equality says, even in a leaf that's shared" {

@@ -31,6 +31,21 @@ pub spec fn are_separate<T: Owned + Copy>(edits: [Edit<T>]) -> Bool {
   }
 }
 
+// This edit gives the same list as some others do, and removes and inserts no more items.
+pub spec fn Edit.can_replace<T: Owned + Copy + Equal>(self, items: [T], edits: [Edit<T>]) -> Bool {
+  @is_within(items.size)
+    and are_in_order(edits, items.size)
+    and with_edits(items, [self]) == with_edits(items, edits)
+    and cost_of([self]) <= cost_of(edits)
+}
+
+// No edit, wherever it stands, can replace two neighbors.
+pub spec fn has_no_scraps<T: Owned + Copy + Equal>(items: [T], edits: [Edit<T>]) -> Bool {
+  every at in 1..edits.size {
+    every single: Edit<T> { not single.can_replace(items, [edits[at - 1], edits[at]]) }
+  }
+}
+
 // This is false if there's a NaN, and then no list equals this one.
 pub spec fn equal_themselves<T: Owned + Copy + Equal>(items: [T]) -> Bool {
   every item in items { item == item }
@@ -64,6 +79,7 @@ pub fn Vector.compare<T: Owned + Copy + Equal>(self, other: Vector<T>, limit: In
     result.changes.original_size == @size and are_separate(result.changes.edits)
   }
 
+  claim if succeeds { has_no_scraps(@items(), result.changes.edits) }
   claim if succeeds and equal_themselves(other.items()) {
     with_edits(@items(), result.changes.edits) == other.items()
   }
