@@ -174,6 +174,10 @@ items, as you choose.
 **Comparing** finds the fewest items to remove plus insert. No edit is empty, and no two touch. If
 the fewest is over the limit, `is_over_limit` is true, and one edit covers what's left without the
 longest common start and then the longest common end. A limit below 0 fails with `NegativeLimit`.
+- No two neighboring edits are left apart if one edit could replace both, with the same result, and
+  with no more items removed plus inserted. So a deleted sentence usually comes back whole.
+- The edits may still differ from the ones that you made, since two vectors can't always tell what
+  was done. An edit may stand elsewhere, and one in text that repeats may come back as several.
 - It copies neither vector, and its search takes memory in proportion to d.
 - It skips what the two share, for the same types of item as `==` does. So two versions usually take
   about d² log n, and a single insertion or removal, however long, needs no search.
@@ -238,6 +242,8 @@ rule says so. proved.stet has the laws that take several calls.
   that's out of range.
 - Applying a comparison to the first vector gives the second, for any limit from 0 up. No edit is
   empty, and no two touch.
+- One edit that gives the same result as two neighbors in a comparison always removes and inserts
+  more items than they do, wherever it stands.
 - A comparison is over the limit exactly when every change set between the two removes and inserts
   more items than that, and it then has the one edit above. Otherwise it removes and inserts the
   fewest possible.

@@ -92,6 +92,8 @@ internal spec fn Lists.are_same(self, area: Area) -> Bool {
 // How many items match, going from one end, given that the first `done` do.
 internal spec fn Lists.common(self, area: Area, direction: Direction, done: Int) -> Int {
   decreases max(area.shorter() - done, 0)
+  claim result >= done
+  claim result >= area.shorter() or not @match_past(area, direction, result, result)
 
   if done >= area.shorter() or not @match_past(area, direction, done, done) { return done }
   @common(area, direction, done + 1)

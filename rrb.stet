@@ -17,6 +17,7 @@ import ./node {
   items_of, leaf_of, leaf_width_for, min_leaf_width, prefetch_leaves, size_grows_with_height,
 }
 import ./pack
+import ./scraps { can_merge, gathered_areas, none_can_merge, span_of }
 import ./seam
 import ./search { are_apart, are_differences, areas_of, chosen, differences_widen, total_of }
 

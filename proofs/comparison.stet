@@ -57,6 +57,52 @@ proof fn edits_lead_to_right<T: Owned + Copy + Equal>(
   edits_lead_to_part(lists, parts, edits, edits.size)
 }
 
+// A single edit has to cover the first item that two neighbors change, and the last.
+proof fn one_edit_costs_more<T: Owned + Copy + Equal>(
+  lists: Lists<T>,
+  parts: [Area],
+  pair: [Edit<T>],
+  single: Edit<T>,
+) {
+  require pair.size == 2, are_edits_for(lists, parts, pair), are_apart(lists, parts[0], parts[1])
+  require not can_merge(lists, parts[0], parts[1])
+  claim not single.can_replace(lists.left, pair)
+
+  if single.can_replace(lists.left, pair) {
+    spec span = span_of(parts[0], parts[1])
+    spec at_start = lists.common(span, :forward, 0)
+    spec at_end = lists.common(span, :backward, 0)
+    spec (before, after) = (lists.left[..span.left_at], lists.left[span.left_end()..])
+    spec edited = before + lists.right[span.right_at..span.right_end()] + after
+    prove with_edits(lists.left, pair) == edited by { unfold edited_part(lists.left, pair, 2) 3 }
+    prove edited
+      == lists.left[..single.start] + single.replacement.items() + lists.left[single.end..]
+    prove edited[span.left_at + at_start] != lists.left[span.left_at + at_start]
+    prove single.start <= span.left_at + at_start
+    prove edited[span.left_at + span.right_size - 1 - at_end]
+      != lists.left[span.left_end() - 1 - at_end]
+    prove single.end >= span.left_end() - at_end
+  }
+}
+
+proof fn edits_are_whole<T: Owned + Copy + Equal>(
+  lists: Lists<T>,
+  parts: [Area],
+  edits: [Edit<T>],
+) {
+  require are_differences(lists, lists.whole(), parts), are_edits_for(lists, parts, edits)
+  require none_can_merge(lists, parts)
+  claim has_no_scraps(lists.left, edits)
+
+  prove every at in 1..edits.size {
+    every single: Edit<T> {
+      not single.can_replace(lists.left, [edits[at - 1], edits[at]])
+    }
+  } by {
+    one_edit_costs_more(lists, [parts[at - 1], parts[at]], [edits[at - 1], edits[at]], single)
+  }
+}
+
 // Edits that lead to the start of the right list cost at least the fewest for that part.
 proof fn edits_cost_the_fewest<T: Owned + Copy + Equal>(
   lists: Lists<T>,

@@ -8,8 +8,8 @@ NegativeLimit is Shown {
 }
 
 // The changes lead from one vector to another. They remove and insert the fewest items that they
-// can, unless that's over the limit. Then they're one edit, of all that's between the common start
-// and end.
+// can, and no two neighbors could be one without changing more. If the fewest is over the limit,
+// they're one edit, of all that's between the common start and end.
 pub data Comparison<T: Owned + Copy> { changes: ChangeSet<T>, is_over_limit: Bool }
 
 // How many items the edits remove, plus how many they insert.
@@ -85,8 +85,8 @@ pub fn Vector.compare<T: Owned + Copy + Equal>(self, other: Vector<T>, limit: In
   }
 
   claim if succeeds and fewest <= limit {
-    cost_of(result.changes.edits) == fewest
-      and are_edits_for(lists, chosen(lists, lists.whole(), fewest), result.changes.edits)
+    parts = gathered_areas(lists, chosen(lists, lists.whole(), fewest))
+    cost_of(result.changes.edits) == fewest and are_edits_for(lists, parts, result.changes.edits)
   }
 
   claim if succeeds and fewest > limit {
@@ -99,15 +99,17 @@ pub fn Vector.compare<T: Owned + Copy + Equal>(self, other: Vector<T>, limit: In
   rest = trees.trimmed(Ranges { left_at: 0, left_size: @size, right_at: 0, right_size: other.size })
   found = search.differences(trees, rest, limit)
   proof differences_widen(lists, lists.whole(), rest.area(), areas_of(found else [rest]))
-  Comparison { is_over_limit: found is none, changes: changes_for(trees, found else [rest]) }
+  differences = scraps.gathered(trees, found else [rest])
+  Comparison { is_over_limit: found is none, changes: changes_for(trees, differences) }
 }
 
 fn changes_for<T: Owned + Copy + Equal>(trees: Trees<T>, differences: [Ranges]) -> ChangeSet<T> {
   spec lists = trees.lists()
   spec parts = areas_of(differences)
-  proved require are_differences(lists, lists.whole(), parts)
+  proved require are_differences(lists, lists.whole(), parts), none_can_merge(lists, parts)
   claim result.original_size == lists.left.size and are_edits_for(lists, parts, result.edits)
   claim are_separate(result.edits) and cost_of(result.edits) == total_of(parts)
+  claim has_no_scraps(lists.left, result.edits)
   claim if equal_themselves(lists.right) { with_edits(lists.left, result.edits) == lists.right }
 
   var edits = List<Edit<T>>()
@@ -120,5 +122,6 @@ fn changes_for<T: Owned + Copy + Equal>(trees: Trees<T>, differences: [Ranges]) 
   }
 
   proof edits_lead_to_right(lists, parts, edits)
+  proof edits_are_whole(lists, parts, edits)
   change_set_of(trees.left.size(), edits)
 }
