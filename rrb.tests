@@ -550,6 +550,36 @@ test "a list is packed into full leaves, under as few branches as they need" {
   expect widths.size == size.ceil_div(table_width(size)) and widths.size > 64.pow(root.height() - 1)
 }
 
+// Returns the lists that have a vector's items. Moving them out keeps their room.
+fn into_lists(take vector: Vector<Int>) -> List<List<Int>> {
+  var lists: List<List<Int>> = [vector.patch.into_owned()], nodes: List<Node<Int>> = [vector.root]
+  while nodes.pop() is some(node) {
+    if node.height() == 0 {
+      lists.push(node.into_items())
+    } else {
+      nodes.append(node.into_row().into_children())
+    }
+  }
+
+  lists
+}
+
+// A list's room shows only in whether it has to allocate for more. The shortest have room for four.
+fn has_spare_room(edit list: List<Int>) -> Bool {
+  sim.bytes_allocated(() => list.reserve_exact(5)) == 0
+}
+
+test "no part of a vector has spare room, however much its list had" (room: u16) {
+  size = each(edge_sizes + [2, 10])
+  var items = numbers(0, size + room)
+  items.truncate(size)
+  expect room < 5 or has_spare_room(edit items)
+
+  var lists = into_lists(Vector.of(items))
+  expect lists.sum(list => list.size) == size
+  for edit list in lists { expect not has_spare_room(edit list) }
+}
+
 // Joins pieces of uneven sizes, so that the tree has size tables and leaves that aren't full.
 fn ragged(items: [Int]) -> Vector<Int> {
   var vector = Vector<Int>.new()
