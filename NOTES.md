@@ -22,6 +22,7 @@ None.
 11. Cutting and pasting leave the items and the position that a caret in a plain list would have.
 12. Pasting what I've just cut gives me back the items that I had.
 13. A comparison never leaves two neighboring edits that could be one without changing more items.
+14. A vector that I make from a list doesn't keep that list's spare room.
 
 ## Other rules
 - The user's function is called once for each item, from first to last, by `each`, `map`, `filter`

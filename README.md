@@ -42,6 +42,8 @@ demo/main.stet has an editor's undo history, and a splice in three billion bases
 | `partition_point(f)`, a binary search | log n calls of `f` |
 | `sorted()`, `sorted_by(key)`, `sorted_with(before)`, all stable | n log n |
 
+`Vector.of` keeps none of its list's spare room.
+
 A **`Builder<T>`** has `push`, `extend`, `size` and `finish`, and builds a vector in linear time.
 Each `finish` builds all the branches again, so to keep a version at every step, push onto a vector.
 
@@ -275,6 +277,7 @@ Old versions can't change, because the language doesn't let a shared `Frozen` ch
   of a slice cost about what a new vector's do, that a set, an insert, a removal or a split of an
   unshared version copies no items, that an editing walk writes each leaf once, and that a cursor
   which turns back copies only a few items for each step.
+- That a vector keeps none of its list's spare room. test/memory.stet measures it in built code.
 - What cutting and pasting cost. The tests measure that they copy only their seams at up to 2^48
   items, and no items of an unshared version.
 - That `==` skips what two versions share, and compares no item twice in a tree with up to three

@@ -116,12 +116,14 @@ pub fn Vector.new() -> Vector<T> {
   vector_of(leaf_of<T>([]))
 }
 
+// Returns a vector of a list's items, which keeps none of the list's spare room.
 pub fn Vector.of(take items: List<T>) -> Vector<T> {
   claim identical(result.items(), items)
   claim result.fits(items.size) and result.patch.size <= max_tail
 
-  if items.size <= max_tail { return with_tail(leaf_of<T>([]), items) }
-  vector_of(pack.tree_of(pack.leaves_of(items)))
+  if items.size > max_tail { return vector_of(pack.tree_of(pack.leaves_of(items))) }
+  items.shrink_to_fit()
+  with_tail(leaf_of<T>([]), items)
 }
 
 fn vector_of<T: Owned + Copy>(take root: Node<T>) -> Vector<T> {
