@@ -1136,6 +1136,35 @@ test "a cut copies only the nodes along its seams, and pasting it back restores 
   expect cursor.vector() == vector
 }
 
+fn doubled(items: [Int], times: Int) -> Vector<Int> {
+  var vector = Vector.of(items)
+  for _ in 0..times { vector = vector.concat(vector) }
+  vector
+}
+
+// Expects a splice to give what two splits and the joins do, and to allocate at most twice as much.
+fn expect_cheap_splice(vector: Vector<Int>, start: Int, end: Int, other: Vector<Int>) {
+  var spliced = Vector<Int>.new(), joined = Vector<Int>.new()
+  to_splice = sim.bytes_allocated(() => spliced = vector.splice(start, end, other))
+  to_join = sim.bytes_allocated(() => {
+    (rest, after) = vector.split(end)
+    joined = rest.split(start).0.concat(other).concat(after)
+  })
+
+  expect to_splice <= 2 * to_join
+  expect spliced.compare(joined, 0).changes.edits().is_empty()
+}
+
+test "splicing out nearly all of a long vector, or half, costs about two splits and a join" {
+  vector = doubled(numbers(0, 1000), 38)
+  size = vector.size()
+  ends = numbers(0, 1000) + numbers(0, 500) + numbers(500, 500) + numbers(0, 1000)
+  expect_holds(vector.splice(1500, size - 1500, Vector.new()), ends, table_width(size))
+
+  kept = each(1500, size / 4)
+  expect_cheap_splice(vector, kept, size - kept, Vector.new())
+}
+
 // Returns some of the items of a vector of 2^26, whose leaves are as wide as leaves get.
 fn slice_of_long(size: Int) -> Vector<Int> {
   var vector = with_leaves_of(8192, numbers(0, 8192))
