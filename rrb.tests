@@ -1172,6 +1172,28 @@ fn slice_of_long(size: Int) -> Vector<Int> {
   vector.slice(100_000, 100_000 + size)
 }
 
+test "any splice costs about two splits and the joins, at any size" (seed: u32) {
+  var rng = random.new(seed)
+  vector = doubled(numbers(0, 1000), each(0, 6, 16, 27, 37))
+  length = rng.below((vector.size() >> each(0, rng.below(40))) + 1)
+  last_start = vector.size() - length
+  start = [0, last_start, rng.below(last_start + 1), rng.below(last_start + 1)][rng.below(4)]
+  others: List<Vector<Int>> = [
+    Vector.new(),
+    Vector.of(numbers(0, rng.below(1 << rng.below(13)))),
+    vector.slice(0, rng.below(vector.size())),
+  ]
+
+  for other in others { expect_cheap_splice(vector, start, start + length, other) }
+}
+
+test "a long splice doesn't copy a replacement that's one wide leaf" {
+  wide = slice_of_long(each(200, 6000))
+  expect wide.root.height() == 0
+  vector = doubled(numbers(0, 1000), each(0, 6, 16, 37))
+  expect_cheap_splice(vector, vector.size() / 3, vector.size() - 100, wide)
+}
+
 type EditKind = set | insert | remove
 
 // Returns the mean cost in bytes of some random edits, each of which keeps the version before it.
@@ -1309,6 +1331,19 @@ test "a cut and a paste copy no items of a version that nothing else needs" {
   _ = cursor.next()
   (mark, side) = (each(0, 68, 190), each(Side.all))
   expect sim.bytes_allocated(() => cursor.paste(side, cursor.cut_to(mark))) < item_size
+}
+
+test "a splice copies no items of a version that nothing else needs" {
+  item = "x".repeat(50_000)
+  var vector = Vector.of(List.filled(200, item))
+  var other = Vector.of(List.filled(each(0, 3, 70), item))
+  (start, end) = (each(0, 32, 40), each(41, 160, 190, 200))
+  bytes = sim.bytes_allocated(() => {
+    replacement = replace(edit other, Vector.new())
+    vector = replace(edit vector, Vector.new()).splice(start, end, replacement)
+  })
+
+  expect bytes < item.size
 }
 
 test "a version from a cursor shares the whole tree, and copies only what was typed" {
