@@ -23,6 +23,7 @@ None.
 12. Pasting what I've just cut gives me back the items that I had.
 13. A comparison never leaves two neighboring edits that could be one without changing more items.
 14. A vector that I make from a list doesn't keep that list's spare room.
+15. However long the range, splicing takes logarithmic time.
 
 ## Other rules
 - The user's function is called once for each item, from first to last, by `each`, `map`, `filter`

@@ -86,10 +86,6 @@ with `Vector.of(slice.list())`.
 needs from 2^31 items, and joins from a few million. If such vectors are nested in one another, its
 time doubles at each level.
 
-A `splice` that removes a long range also pays for each level of the branches that it drops, and
-that part nearly doubles with each level. At 2^48 items it allocates about 500 KB, where two splits
-and a join take about 100 KB.
-
 ## Cutting and pasting
 ```stet
 import local/rrb { Vector }
@@ -278,6 +274,8 @@ Old versions can't change, because the language doesn't let a shared `Frozen` ch
   unshared version copies no items, that an editing walk writes each leaf once, and that a cursor
   which turns back copies only a few items for each step.
 - That a vector keeps none of its list's spare room. test/memory.stet measures it in built code.
+- What splicing costs. The tests measure that, at up to 2^48 items, it allocates at most twice what
+  two splits and the joins do, and copies no items of an unshared version.
 - What cutting and pasting cost. The tests measure that they copy only their seams at up to 2^48
   items, and no items of an unshared version.
 - That `==` skips what two versions share, and compares no item twice in a tree with up to three

@@ -407,7 +407,12 @@ pub fn Vector.splice(take self, start: Int, end: Int, take other: Vector<T>) -> 
   check_range(start, end, @size())
   check_size(@size() - (end - start) + other.size())
   middle = other.into_tree()
-  if middle.height() == 0 { return @replaced(start, end, middle.into_items()) }
+
+  // A leaf's items are copied in, unless it's a wide one and the splice is long. Joins share it.
+  is_short = max(end - start, middle.size()) <= leaf_width_for(@size())
+  if middle.height() == 0 and (is_short or middle.size() <= min_leaf_width) {
+    return @replaced(start, end, middle.into_items())
+  }
 
   (left, right) = @replaced(start, end, []).split(start)
   left.concat(vector_of(middle)).concat(right)

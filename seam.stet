@@ -113,18 +113,35 @@ fn replace_across<T: Owned + Copy>(
     if limit >= leaf_width and are_within(children, limit) { are_within(row.children, limit) }
   }
 
-  row.remove_range(first + 1, last)
-  row.replace_in(first + 1, 0, to, [], leaf_width)
+  // A child that the range covers is dropped whole. So the range forks only once on its way down,
+  // and each side of it then follows one path, as a cut does.
+  if to == row.children[last].size() {
+    row.remove_range(first + 1, last + 1)
+    row.replace_in(first, from, row.children[first].size(), items, leaf_width)
+    prove identical(row.children[..first], children[..first])
+    prove identical(row.children[first + 1..], children[last + 1..])
+    proof items_around(row.children, first)
+  } else if from == 0 {
+    row.remove_range(first, last)
+    row.replace_in(first, 0, to, items, leaf_width)
+    prove identical(row.children[..first], children[..first])
+    prove identical(row.children[first + 1..], children[last + 1..])
+    proof items_around(row.children, first)
+  } else {
+    row.remove_range(first + 1, last)
+    row.replace_in(first + 1, 0, to, [], leaf_width)
 
-  // Taking items out can't make a leaf too wide. The proof is slow to find without this.
-  prove every limit: Int {
-    if limit >= leaf_width and are_within(children, limit) { are_within(row.children, limit) }
+    // Taking items out can't make a leaf too wide. The proof is slow to find without this.
+    prove every limit: Int {
+      if limit >= leaf_width and are_within(children, limit) { are_within(row.children, limit) }
+    }
+
+    row.replace_in(first, from, row.children[first].size(), items, leaf_width)
+    prove identical(row.children[..first], children[..first])
+    proof items_around(row.children, first + 1)
+    mend_pair(edit row, first, :whole_seam, leaf_width)
   }
 
-  row.replace_in(first, from, row.children[first].size(), items, leaf_width)
-  prove identical(row.children[..first], children[..first])
-  proof items_around(row.children, first + 1)
-  mend_pair(edit row, first, :whole_seam, leaf_width)
   mend(edit row, first, leaf_width)
 }
 
