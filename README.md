@@ -37,7 +37,7 @@ demo/main.stet has an editor's undo history, and a splice in three billion bases
 | `push(item)`, and `pop()`, which returns `(rest, last)` | log n, and constant for most calls |
 | `split(at)`, `concat(other)`, `slice(start, end)`, `splice(start, end, other)` | log n |
 | `Vector.of(list)`, `list()`, printing | n |
-| `==` | n, but it skips shared leaves, unless the items hold floats or have an `equals` of their own |
+| `==` | n, but it skips shared leaves, except as "Where nothing is skipped" says below |
 | `each(f)`, `map(f)`, `filter(f)`, `fold(initial, f)`, `find_where(f)`, `for item in v.iter()` | n |
 | `partition_point(f)`, a binary search | log n calls of `f` |
 | `sorted()`, `sorted_by(key)`, `sorted_with(before)`, all stable | n log n |
@@ -177,11 +177,38 @@ longest common start and then the longest common end. A limit below 0 fails with
 - The edits may still differ from the ones that you made, since two vectors can't always tell what
   was done. An edit may stand elsewhere, and one in text that repeats may come back as several.
 - It copies neither vector, and its search takes memory in proportion to d.
-- It skips what the two share, for the same types of item as `==` does. So two versions usually take
-  about d² log n, and a single insertion or removal, however long, needs no search.
+- It skips what the two share, except as the next section says. So two versions usually take about
+  d² log n, and a single insertion or removal, however long, needs no search.
 - Only a node that's lined up with itself can be skipped. A stretch that repeats, such as a run of
   one letter, also matches when it's shifted, and is then read item by item. That won't finish in a
   vector of 2^48 equal items.
+
+## Where nothing is skipped
+Stet gives a package no way to ask whether two nodes are the same one. So `==` and `compare` skip
+what versions share only where the language's own `==` does. Elsewhere they give the same answers,
+but read every item that they'd have skipped. One small edit then takes linear time to find, and a
+vector that was doubled to trillions of items is too long to compare.
+
+**In every build, nothing is skipped if the item's type has any of these in it:**
+- a Set, a Map or a Deque
+- a float
+- any other type with an `equals` of its own, such as a Vector
+
+That's so at any depth, even in a `Frozen`, or in an optional that's always none. Take a million
+rows that each have a Set of two tags, and a version with the last row set. `==` takes about 20 ms,
+and `compare` 20 to 50 ms. With the tags in a List, each takes under 1 ms.
+
+So in place of a Set, hold a sorted List, and in place of a Map, a sorted List of pairs. Hold a
+Deque's or a Vector's items in a List, and a float as its `bits()`, which tells 0.0 from -0.0. Or
+keep such parts outside the vector, and give each item an id for them.
+
+**In a JavaScript or a Go build (`--lib js`, `--lib go`), nothing is skipped for any type of item.**
+Take two versions of 3.1 billion bases, with the last one set. Each call takes 30 to 45 s as
+JavaScript, and about 2 s as Go. As WebAssembly, `==` takes 0.1 s and `compare` a few ms at most.
+
+So build with `--lib wasm`, which JavaScript calls in the same way, or for Go with `--lib c`.
+
+In either case, if you know which range was edited, you can compare just the slices that have it.
 
 ## How it works
 A branch has up to 64 children, and each node below the root has at least 16 entries. A branch finds
@@ -280,6 +307,8 @@ Old versions can't change, because the language doesn't let a shared `Frozen` ch
   items, and no items of an unshared version.
 - That `==` skips what two versions share, and compares no item twice in a tree with up to three
   levels of branches.
+- That `==` and `compare` give the right answers for rows that hold a Set or a Map, and in a
+  JavaScript build. What "Where nothing is skipped" says of their time was measured by hand.
 - Which bad range or overlapping pair a refused change set names, and whether it calls that range
   `OutOfRange` or `ReversedRange`.
 - What change sets and comparisons cost. The tests apply, invert and compare at over 2^47 items, and

@@ -176,6 +176,35 @@ test "a comparison skips what two versions share, and copies neither" {
   }
 }
 
+data Row<Tags> { id: Int, tags: Tags }
+
+fn rows_with<Tags: Owned + Copy + Equal>(tags: Tags, count: Int) -> Vector<Row<Tags>> {
+  Vector.of(List.filled_by(count, id => Row { id, tags }))
+}
+
+fn expect_last_row_found<Tags: Owned + Copy + Equal>(rows: Vector<Row<Tags>>) {
+  last = rows.last() else panic("there are rows")
+  (row, end) = (Row { id: -1, tags: last.tags }, rows.size())
+  edited = rows.set(end - 1, row)
+  expect rows != edited
+  expect rows.compare(edited, 10).changes.edits()
+    == [Edit { start: end - 1, end, replacement: Vector.of([row]) }]
+}
+
+const tag_names: List<Text> = ["new", "paid"]
+
+test "a row that was set is found among a million that hold a Set, or a Map" {
+  set_time_limit(120s)
+  expect_last_row_found(rows_with(Set.of(tag_names), 1_000_000))
+  expect_last_row_found(rows_with(Map.of(tag_names, tag => (tag, 1)), 1_000_000))
+}
+
+// README.md advises these in place of a Set or a Map. There are too many rows to read them all.
+test "rows that hold a List of tags, or of pairs, are skipped" {
+  expect_last_row_found(repeated(rows_with(tag_names, 1000)))
+  expect_last_row_found(repeated(rows_with(tag_names.map(tag => (tag, 1)), 1000)))
+}
+
 test "one long removal or insertion needs no search" {
   long = repeated(Vector.of(numbers(0, 1009)))
   short = long.splice(10, long.size() - 10, Vector.new())
