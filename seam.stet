@@ -71,7 +71,6 @@ internal fn replace_in<T: Owned + Copy>(
       (last, last_removed) = branch.locate(end - 1)
       to = last_removed + 1
       proof items_around(branch.row.children, first)
-      proof items_around(branch.row.children, last)
       edit_row(edit branch, row => {
         replace_across(edit row, first, from, last, to, items.take(), leaf_width)
       })
@@ -119,12 +118,10 @@ fn replace_across<T: Owned + Copy>(
     row.remove_range(first + 1, last + 1)
     row.replace_in(first, from, row.children[first].size(), items, leaf_width)
     prove identical(row.children[..first], children[..first])
-    prove identical(row.children[first + 1..], children[last + 1..])
     proof items_around(row.children, first)
   } else if from == 0 {
     row.remove_range(first, last)
     row.replace_in(first, 0, to, items, leaf_width)
-    prove identical(row.children[..first], children[..first])
     prove identical(row.children[first + 1..], children[last + 1..])
     proof items_around(row.children, first)
   } else {

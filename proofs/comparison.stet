@@ -70,18 +70,15 @@ proof fn one_edit_costs_more<T: Owned + Copy + Equal>(
 
   if single.can_replace(lists.left, pair) {
     spec span = span_of(parts[0], parts[1])
-    spec at_start = lists.common(span, :forward, 0)
-    spec at_end = lists.common(span, :backward, 0)
     spec (before, after) = (lists.left[..span.left_at], lists.left[span.left_end()..])
     spec edited = before + lists.right[span.right_at..span.right_end()] + after
-    prove with_edits(lists.left, pair) == edited by { unfold edited_part(lists.left, pair, 2) 3 }
+    prove with_edits(lists.left, pair) == edited
     prove edited
       == lists.left[..single.start] + single.replacement.items() + lists.left[single.end..]
-    prove edited[span.left_at + at_start] != lists.left[span.left_at + at_start]
-    prove single.start <= span.left_at + at_start
-    prove edited[span.left_at + span.right_size - 1 - at_end]
-      != lists.left[span.left_end() - 1 - at_end]
-    prove single.end >= span.left_end() - at_end
+
+    // So it keeps no more than what matches at the span's two ends, which is too little.
+    prove single.start <= span.left_at + lists.common(span, :forward, 0)
+      and single.end >= span.left_end() - lists.common(span, :backward, 0)
   }
 }
 
