@@ -281,8 +281,8 @@ Old versions can't change, because the language doesn't let a shared `Frozen` ch
 - Its items are all in that tree, apart from a patch of recent edits. The patch holds at most 64
   items or n / 2,048, whichever is more, and never over 16,384.
 - No leaf has over 8,192 items. Nor is it wider than the table of leaves gives for its vector, or
-  for a longer one that it was made from. That second limit is neither proved nor tested for the
-  replacements that `invert` and `compare` make, or for a vector that they're put into.
+  for a longer one that it was made from. That second limit is only tested for the replacements
+  that `invert` and `compare` make, and for a vector that they're put into.
 - A cursor that only reads keeps its place in the tree: `next` and `previous` never leave a branch
   that has the item that they're going to. That's proved for a vector with no patch. It's only
   tested for one that has a patch, as a vector does after a push or a cursor's edit.

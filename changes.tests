@@ -46,6 +46,17 @@ test "edits read back by start, then by end, and then as given" {
   expect scattered().original_size() == 8
 }
 
+test "change sets are equal if they have the same edits, for the same size" {
+  whole = changes_of(4, [(1, 3, "XY")])
+  joined = letters("X").concat(letters("Y"))
+  expect whole == ChangeSet.of(4, [Edit { start: 1, end: 3, replacement: joined }])
+  expect whole != changes_of(5, [(1, 3, "XY")])
+
+  halves = changes_of(4, [(1, 2, "X"), (2, 3, "Y")])
+  expect whole != halves
+  for changes in [whole, halves] { expect text_of(changes.apply(letters("abcd"))) == "aXYd" }
+}
+
 test "a size that no vector can have is refused before any edit is" {
   size = each(Int.min_value(), -1, max_size + 1, Int.max_value())
   expect changes_of(size, [(5, 2, "")]) fails InvalidSize { size }
@@ -188,6 +199,12 @@ test "a caret is carried to either side of the new items" {
   expect numbers(0, 9).map(at => scattered().carry(at, :after)) == [0, 1, 4, 4, 5, 7, 8, 8, 8]
   expect numbers(2, 4).map(at => touching().carry(at, :before)) == [2, 4, 5, 6]
   expect numbers(2, 4).map(at => touching().carry(at, :after)) == [4, 5, 6, 6]
+}
+
+test "an inverse carries a caret back" {
+  inverse = scattered().invert(letters("abcdefgh"))
+  expect numbers(0, 9).map(at => inverse.carry(at, :before)) == [0, 1, 1, 1, 3, 4, 5, 5, 6]
+  expect numbers(0, 9).map(at => inverse.carry(at, :after)) == [0, 1, 3, 3, 3, 4, 5, 5, 8]
 }
 
 test "a position outside the original can't be carried" {

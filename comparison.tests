@@ -161,6 +161,14 @@ test "items match as equality says, even in a leaf that's shared" {
   expect lines.compare(Vector.of([letters("abc")]), 0).changes.edits().is_empty()
 }
 
+test "where two items match, the first vector's is kept" {
+  first = Vector.of([0.0, 1.0])
+  found = first.compare(Vector.of([-0.0, 2.0]), 2)
+  expect found.changes.edits().map(change => (change.start, change.end)) == [(1, 2)]
+  expect not found.is_over_limit
+  expect found.changes.apply(first).list().map(item => item.bits()) == [(0.0).bits(), (2.0).bits()]
+}
+
 test "a comparison skips what two versions share, and copies neither" {
   first = repeated(Vector.of(numbers(0, 1009)))
   (near, middle, far) = (123_456, 1 << 46, first.size() - 5000)

@@ -651,6 +651,16 @@ test "a search finds the first match, and looks no further" {
   }
 }
 
+test "a binary search of an empty vector gives 0, and tests nothing" {
+  var tested = 0
+  found = Vector<Int>.new().partition_point(_ => {
+    tested += 1
+    true
+  })
+
+  expect found == 0 and tested == 0
+}
+
 test "a binary search of the longest vector takes 49 tests" {
   var tested = 0
   _ = longest().partition_point(_ => {
@@ -761,6 +771,8 @@ test "equality compares no item twice, whatever the two shapes are" (
 
 test "a vector prints as a list" {
   expect "{Vector.of([1, 2]).concat(Vector.of([3]))}" == "[1, 2, 3]"
+  expect "{Vector<Int>.new()}" == "[]"
+  expect "{Vector.of([Vector.of([1, 2]), Vector<Int>.new()])}" == "[[1, 2], []]"
 }
 
 test "sorting orders the items, and keeps ties as they were" {
@@ -1236,6 +1248,24 @@ test "versions of a slice of a long vector cost little more than those of a new 
     < bytes_per_version(Vector.of(slice.list()), kind, 2000) + 1000
 }
 
+test "an inverse or a comparison puts a long stretch back in leaves of the usual width" {
+  items = numbers(0, 20_000)
+  original = Vector.of(items)
+  removal = ChangeSet.of(20_000, [Edit { start: 1000, end: 9000, replacement: Vector<Int>.new() }])
+  shorter = removal.apply(original)
+  ways_back = [
+    removal.invert(original),
+    shorter.compare(original, 8000).changes,
+    shorter.compare(original, 0).changes,
+  ]
+
+  for changes in ways_back {
+    expect changes.edits().map(change => (change.start, change.end)) == [(1000, 1000)]
+    expect_holds(changes.edits()[0].replacement, items[1000..9000], leaf_width: 32)
+    expect_holds(changes.apply(shorter), items, leaf_width: 32)
+  }
+}
+
 test "a set in a slice's wide leaf copies none of it, however often the slice is used again" {
   slice = slice_of_long(20_000)
   items = slice.list()
@@ -1364,6 +1394,19 @@ test "a copy of a cursor edits on its own" {
   var other = copy cursor
   other.set_previous(4)
   expect cursor.vector().list() == [1, 3, 2] and other.vector().list() == [1, 4, 2]
+}
+
+test "copies of a cursor walk and cut on their own, and see an edit that it hasn't written back" {
+  var cursor = Vector.of([1, 2, 3, 4]).cursor(1)
+  cursor.insert_next(9)
+
+  var walked = List<Int>()
+  for item in copy cursor { walked.push(item) }
+  expect walked == [9, 2, 3, 4]
+
+  var other = copy cursor
+  expect other.cut_to(4).list() == [9, 2, 3] and other.vector().list() == [1, 4]
+  expect cursor.vector().list() == [1, 9, 2, 3, 4] and cursor.position() == 1
 }
 
 unique type Ticket { number: Int }
