@@ -1,17 +1,9 @@
 // Tests change sets as a user sees them.
 import sim
-import ./checks { numbers }
+import ./checks { doubled, letters, longest, numbers, read_back, text_of }
 import ./rrb {
   ChangeSet, Edit, InvalidSize, OutOfRange, Overlap, ReversedRange, Side, TooLong, Vector,
   WrongSize, max_size,
-}
-
-pub fn letters(text: Str) -> Vector<Char> { Vector.of(text.char_list()) }
-
-pub fn text_of(vector: Vector<Char>) -> Text {
-  var text = ""
-  vector.each(letter => text.push_char(letter))
-  text
 }
 
 fn changes_of(size: Int, edits: [(Int, Int, Str)]) -> ChangeSet<Char> {
@@ -20,17 +12,6 @@ fn changes_of(size: Int, edits: [(Int, Int, Str)]) -> ChangeSet<Char> {
     end,
     replacement: letters(text),
   }))
-}
-
-pub fn read_back(changes: ChangeSet<Char>) -> List<(Int, Int, Text)> {
-  changes.edits().map(change => (change.start, change.end, text_of(change.replacement)))
-}
-
-// Doubles a vector for as long as the result fits.
-pub fn repeated<T: Owned + Copy>(take start: Vector<T>) -> Vector<T> {
-  var vector = start
-  while vector.size() <= max_size / 2 { vector = vector.concat(vector) }
-  vector
 }
 
 fn scattered() -> ChangeSet<Char> { changes_of(8, [(6, 8, ""), (1, 3, "XYZ"), (5, 5, "Q")]) }
@@ -82,9 +63,9 @@ test "an overlap names the first neighbors that overlap, by the caller's indexes
 test "a result that's too long is refused, even if its size wouldn't fit in an Int" {
   expect changes_of(max_size, [(0, 0, "X"), (5, 6, ""), (max_size, max_size, "Y")]) fails TooLong {}
 
-  longest = Edit { start: 0, end: 0, replacement: repeated(letters("a")) }
-  expect ChangeSet.of(0, [longest]) succeeds
-  expect ChangeSet.of(0, List.filled(1 << 16, longest)) fails TooLong {}
+  huge = Edit { start: 0, end: 0, replacement: doubled(letters("a")) }
+  expect ChangeSet.of(0, [huge]) succeeds
+  expect ChangeSet.of(0, List.filled(1 << 16, huge)) fails TooLong {}
 }
 
 test "a refusal of a change set says what was wrong" {
@@ -135,7 +116,7 @@ test "a vector of another size is refused" {
 }
 
 test "only the final size counts, so the longest vector can take insertions at both ends" {
-  original = repeated(letters("a"))
+  original = doubled(letters("a"))
   changes = changes_of(1 << 48, [(0, 0, "X"), (5, 7, ""), (1 << 48, 1 << 48, "Y")])
   edited = changes.apply(original)
   expect edited.size() == 1 << 48 and edited.first() == 'X' and edited.last() == 'Y'
@@ -184,7 +165,7 @@ test "any change set agrees with a plain list, and its inverse leads back" (
 }
 
 test "applying and inverting copy only the nodes along each edit's seams" {
-  original = repeated(Vector.of(numbers(0, 64)))
+  original = longest()
   step = max_size / 20
   replacement = original.slice(7, step / 3)
   edits =

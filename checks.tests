@@ -1,10 +1,39 @@
 // Helpers that tests share. They look at a tree from outside, and spell out its limits themselves.
-import ./node { Node }
+import ./node { Node, leaf_of }
+import ./pack
+import ./rrb { ChangeSet, Vector, max_size }
 
 // Sizes on both sides of each point where a leaf or a level fills up.
 pub const edge_sizes: List<Int> = [0, 1, 15, 16, 31, 32, 33, 47, 48, 64, 65, 2047, 2048, 2049, 2081]
 
 pub fn numbers(start: Int, count: Int) -> List<Int> { List.filled_by(count, i => start + i) }
+
+pub fn letters(text: Str) -> Vector<Char> { Vector.of(text.char_list()) }
+
+pub fn text_of(vector: Vector<Char>) -> Text {
+  var text = ""
+  vector.each(letter => text.push_char(letter))
+  text
+}
+
+pub fn read_back(changes: ChangeSet<Char>) -> List<(Int, Int, Text)> {
+  changes.edits().map(change => (change.start, change.end, text_of(change.replacement)))
+}
+
+// Doubles a vector for as long as the result has at most `limit` items.
+pub fn doubled<T: Owned + Copy>(take start: Vector<T>, limit: Int = max_size) -> Vector<T> {
+  var vector = start
+  while vector.size() <= limit / 2 { vector = vector.concat(vector) }
+  vector
+}
+
+// Returns a vector of `max_size` items, which repeat the numbers below 64.
+pub fn longest() -> Vector<Int> { doubled(Vector.of(numbers(0, 64))) }
+
+// Returns a tree whose leaves have one width, apart from the last.
+pub fn tree_with_leaves_of(width: Int, items: [Int]) -> Node<Int> {
+  pack.tree_of(items.chunks(width).map(run => leaf_of(copy run)))
+}
 
 // README.md's table of widths.
 pub fn table_width(size: Int) -> Int {

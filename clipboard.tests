@@ -1,5 +1,5 @@
 // Tests cutting and pasting at a cursor, as a user sees them.
-import ./changes { letters, text_of }
+import ./checks { letters, text_of }
 import ./rrb { Cursor, OutOfRange }
 
 // In these texts, a bar shows where the cursor stands.

@@ -1,8 +1,7 @@
 // Tests comparisons as a user sees them.
 import random
 import sim
-import ./changes { letters, read_back, repeated }
-import ./checks { numbers }
+import ./checks { doubled, letters, numbers, read_back }
 import ./rrb { ChangeSet, Edit, NegativeLimit, Side, Vector }
 
 test "a comparison gives the fewest changes, if they're within the limit" {
@@ -170,7 +169,7 @@ test "where two items match, the first vector's is kept" {
 }
 
 test "a comparison skips what two versions share, and copies neither" {
-  first = repeated(Vector.of(numbers(0, 1009)))
+  first = doubled(Vector.of(numbers(0, 1009)))
   (near, middle, far) = (123_456, 1 << 46, first.size() - 5000)
   second = first.remove(far).set(middle, -1).insert(near, -2)
   expect first.compare(second, 1 << 62).changes.edits() == [
@@ -209,12 +208,12 @@ test "a row that was set is found among a million that hold a Set, or a Map" {
 
 // README.md advises these in place of a Set or a Map. There are too many rows to read them all.
 test "rows that hold a List of tags, or of pairs, are skipped" {
-  expect_last_row_found(repeated(rows_with(tag_names, 1000)))
-  expect_last_row_found(repeated(rows_with(tag_names.map(tag => (tag, 1)), 1000)))
+  expect_last_row_found(doubled(rows_with(tag_names, 1000)))
+  expect_last_row_found(doubled(rows_with(tag_names.map(tag => (tag, 1)), 1000)))
 }
 
 test "one long removal or insertion needs no search" {
-  long = repeated(Vector.of(numbers(0, 1009)))
+  long = doubled(Vector.of(numbers(0, 1009)))
   short = long.splice(10, long.size() - 10, Vector.new())
   for found in [long.compare(short, 1 << 62), short.compare(long, 1 << 62)] {
     expect found.changes.edits().size == 1 and not found.is_over_limit

@@ -1,14 +1,12 @@
-import ./checks { numbers }
+import ./checks { numbers, tree_with_leaves_of }
 import ./node { leaf_of }
-import ./pack
 import ./seam
 
-fn tree_of(start: Int, count: Int) -> Node<Int> {
-  pack.tree_of(pack.leaves_of(numbers(start, count)))
-}
-
 test "a finger finds the leaf that has a position, from anywhere" (positions: List<u16>) {
-  root = seam.join(tree_of(0, 3000), tree_of(3000, 3000))
+  root = seam.join(
+    tree_with_leaves_of(32, numbers(0, 3000)),
+    tree_with_leaves_of(32, numbers(3000, 3000)),
+  )
   var finger = Finger<Int>.new()
   for position in positions {
     at = Int(position) % 6000
@@ -19,7 +17,7 @@ test "a finger finds the leaf that has a position, from anywhere" (positions: Li
 
 test "a finger climbs no higher than it has to" {
   var finger = Finger<Int>.new()
-  _ = finger.seek(tree_of(0, 8192), 3000)
+  _ = finger.seek(tree_with_leaves_of(32, numbers(0, 8192)), 3000)
 
   // With the root gone, the leaves from 2048 to 4095 can only be reached through their parent.
   finger.path[0].node = leaf_of([])

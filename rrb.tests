@@ -1,6 +1,9 @@
 import random
 import sim
-import ./checks { edge_sizes, expect_balanced, table_width, leaf_widths, numbers }
+import ./checks {
+  doubled, edge_sizes, expect_balanced, leaf_widths, longest, numbers, table_width,
+  tree_with_leaves_of,
+}
 
 fn expect_holds<T: Item>(vector: Vector<T>, items: [T], leaf_width: Int = 32) {
   expect vector.size() == items.size and vector.is_empty() == items.is_empty()
@@ -50,13 +53,6 @@ test "many small joins at either end keep the tree balanced" {
   }
 
   expect_holds(vector, items)
-}
-
-// Doubles a vector until it has max_size items. They repeat the numbers below 64.
-fn longest() -> Vector<Int> {
-  var vector = Vector.of(numbers(0, 64))
-  for _ in 0..42 { vector = vector.concat(vector) }
-  vector
 }
 
 test "the longest vector can be indexed, but can't be joined to more" {
@@ -371,7 +367,7 @@ test "any series of edits agrees with a plain list, and leaves old versions alon
 
 // Returns a vector whose leaves have one width, as a slice of a much longer vector's would.
 fn with_leaves_of(width: Int, items: [Int]) -> Vector<Int> {
-  vector_of(pack.tree_of(items.chunks(width).map(run => leaf_of(copy run))))
+  vector_of(tree_with_leaves_of(width, items))
 }
 
 test "a series of edits agrees with a plain list when the leaves are wide" (steps: Steps) {
@@ -1087,8 +1083,7 @@ test "any keys, repeated near a leaf's end, copy a few leaves and then a few ite
   offset: u8,
 ) {
   width = each(256, 8192)
-  var vector = with_leaves_of(width, numbers(0, width))
-  while vector.size() < 4096 * width { vector = vector.concat(vector) }
+  var vector = doubled(with_leaves_of(width, numbers(0, width)), 4096 * width)
   vector = vector.concat(vector.slice(0, 100 * width))
   expect table_width(vector.size()) == width
 
@@ -1148,12 +1143,6 @@ test "a cut copies only the nodes along its seams, and pasting it back restores 
   expect cursor.vector() == vector
 }
 
-fn doubled(items: [Int], times: Int) -> Vector<Int> {
-  var vector = Vector.of(items)
-  for _ in 0..times { vector = vector.concat(vector) }
-  vector
-}
-
 // Expects a splice to give what two splits and the joins do, and to allocate at most twice as much.
 fn expect_cheap_splice(vector: Vector<Int>, start: Int, end: Int, other: Vector<Int>) {
   var spliced = Vector<Int>.new(), joined = Vector<Int>.new()
@@ -1168,7 +1157,7 @@ fn expect_cheap_splice(vector: Vector<Int>, start: Int, end: Int, other: Vector<
 }
 
 test "splicing out nearly all of a long vector, or half, costs about two splits and a join" {
-  vector = doubled(numbers(0, 1000), 38)
+  vector = doubled(Vector.of(numbers(0, 1000)), 1000 << 38)
   size = vector.size()
   ends = numbers(0, 1000) + numbers(0, 500) + numbers(500, 500) + numbers(0, 1000)
   expect_holds(vector.splice(1500, size - 1500, Vector.new()), ends, table_width(size))
@@ -1179,14 +1168,12 @@ test "splicing out nearly all of a long vector, or half, costs about two splits 
 
 // Returns some of the items of a vector of 2^26, whose leaves are as wide as leaves get.
 fn slice_of_long(size: Int) -> Vector<Int> {
-  var vector = with_leaves_of(8192, numbers(0, 8192))
-  for _ in 0..13 { vector = vector.concat(vector) }
-  vector.slice(100_000, 100_000 + size)
+  doubled(with_leaves_of(8192, numbers(0, 8192)), 1 << 26).slice(100_000, 100_000 + size)
 }
 
 test "any splice costs about two splits and the joins, at any size" (seed: u32) {
   var rng = random.new(seed)
-  vector = doubled(numbers(0, 1000), each(0, 6, 16, 27, 37))
+  vector = doubled(Vector.of(numbers(0, 1000)), 1000 << each(0, 6, 16, 27, 37))
   length = rng.below((vector.size() >> each(0, rng.below(40))) + 1)
   last_start = vector.size() - length
   start = [0, last_start, rng.below(last_start + 1), rng.below(last_start + 1)][rng.below(4)]
@@ -1202,7 +1189,7 @@ test "any splice costs about two splits and the joins, at any size" (seed: u32) 
 test "a long splice doesn't copy a replacement that's one wide leaf" {
   wide = slice_of_long(each(200, 6000))
   expect wide.root.height() == 0
-  vector = doubled(numbers(0, 1000), each(0, 6, 16, 37))
+  vector = doubled(Vector.of(numbers(0, 1000)), 1000 << each(0, 6, 16, 37))
   expect_cheap_splice(vector, vector.size() / 3, vector.size() - 100, wide)
 }
 
