@@ -1,4 +1,5 @@
 // Helpers that tests share. They look at a tree from outside, and spell out its limits themselves.
+// The few that need a vector's private fields are at the top of rrb.tests.
 import ./node { Node, leaf_of }
 import ./pack
 import ./rrb { ChangeSet, Vector, max_size }
@@ -63,4 +64,11 @@ pub fn expect_balanced<T: Owned + Copy>(root: Node<T>, leaf_width: Int = 32) {
 pub fn leaf_widths<T: Owned + Copy>(node: Node<T>) -> List<Int> {
   :branch(branch) = node else return [node.width()]
   branch.row.children.flat_map(child => leaf_widths(child))
+}
+
+pub data Stop { item: Int }
+
+// Stands for a user's function that can fail.
+pub fn is_small(item: Int) -> Bool {
+  if item >= 40 { fail Stop { item } } else { true }
 }

@@ -1,11 +1,14 @@
 import random
 import sim
 import ./checks {
-  doubled, edge_sizes, expect_balanced, leaf_widths, longest, numbers, table_width,
+  Stop, doubled, edge_sizes, expect_balanced, is_small, leaf_widths, longest, numbers, table_width,
   tree_with_leaves_of,
 }
 
-fn expect_holds<T: Item>(vector: Vector<T>, items: [T], leaf_width: Int = 32) {
+pub fn tree_in<T: Owned + Copy>(vector: Vector<T>) -> read Node<T> { vector.root }
+
+// Expects a vector to have these items, however it's read, and to be in good shape.
+pub fn expect_holds<T: Owned + Copy + Equal>(vector: Vector<T>, items: [T], leaf_width: Int = 32) {
   expect vector.size() == items.size and vector.is_empty() == items.is_empty()
   expect vector.list() == items
   for at, item in items { expect vector.get(at) == item }
@@ -13,6 +16,29 @@ fn expect_holds<T: Item>(vector: Vector<T>, items: [T], leaf_width: Int = 32) {
   expect vector.first() == items.first() and vector.last() == items.last()
   expect vector.patch.size <= 2 * leaf_width
   expect_balanced(vector.root, leaf_width)
+}
+
+// The last five items are in the patch, as after pushes.
+pub fn pushed(items: [Int]) -> Vector<Int> {
+  cut = max(items.size - 5, 0)
+  with_tail(Vector.of(items[..cut]).into_tree(), items[cut..])
+}
+
+// Joins pieces of uneven sizes, so that the tree has size tables and leaves that aren't full.
+pub fn ragged(items: [Int]) -> Vector<Int> fails TooLong {
+  var vector = Vector<Int>.new()
+  for piece in items.chunks(53) { vector = vector.concat(pushed(piece)) }
+  vector
+}
+
+// Returns a vector whose leaves have one width, as a slice of a much longer vector's would.
+pub fn with_leaves_of(width: Int, items: [Int]) -> Vector<Int> {
+  vector_of(tree_with_leaves_of(width, items))
+}
+
+// Returns some of the items of a vector of 2^26, whose leaves are as wide as leaves get.
+pub fn slice_of_long(size: Int) -> Vector<Int> fails OutOfRange | ReversedRange | TooLong {
+  doubled(with_leaves_of(8192, numbers(0, 8192)), 1 << 26).slice(100_000, 100_000 + size)
 }
 
 test "a vector holds the items that it was made of" {
@@ -62,12 +88,6 @@ test "the longest vector can be indexed, but can't be joined to more" {
   expect vector.get(at) == at % 64
   expect vector.concat(Vector.new()).size() == max_size
   expect vector.concat(Vector.of([1])) fails TooLong {}
-}
-
-// The last five items are in the patch, as after pushes.
-fn pushed(items: [Int]) -> Vector<Int> {
-  cut = max(items.size - 5, 0)
-  with_tail(Vector.of(items[..cut]).into_tree(), items[cut..])
 }
 
 test "splitting anywhere and joining the halves restores the items" {
@@ -365,11 +385,6 @@ test "any series of edits agrees with a plain list, and leaves old versions alon
   for version in history { expect_holds(version.vector, version.items, leaf_width) }
 }
 
-// Returns a vector whose leaves have one width, as a slice of a much longer vector's would.
-fn with_leaves_of(width: Int, items: [Int]) -> Vector<Int> {
-  vector_of(tree_with_leaves_of(width, items))
-}
-
 test "a series of edits agrees with a plain list when the leaves are wide" (steps: Steps) {
   items = numbers(0, 16_384)
   leaf_width = each(256, 8192)
@@ -576,13 +591,6 @@ test "no part of a vector has spare room, however much its list had" (room: u16)
   for edit list in lists { expect not has_spare_room(edit list) }
 }
 
-// Joins pieces of uneven sizes, so that the tree has size tables and leaves that aren't full.
-fn ragged(items: [Int]) -> Vector<Int> {
-  var vector = Vector<Int>.new()
-  for piece in items.chunks(53) { vector = vector.concat(pushed(piece)) }
-  vector
-}
-
 test "mapping, filtering and folding go through the items in order" {
   items = numbers(0, each(edge_sizes + [3000]))
   vector = ragged(items)
@@ -665,12 +673,6 @@ test "a binary search of the longest vector takes 49 tests" {
   })
 
   expect tested == 49
-}
-
-data Stop { item: Int }
-
-fn is_small(item: Int) -> Bool {
-  if item >= 40 { fail Stop { item } } else { true }
 }
 
 test "a failure of the user's function ends the traversal, and reaches the caller" {
@@ -1164,11 +1166,6 @@ test "splicing out nearly all of a long vector, or half, costs about two splits 
 
   kept = each(1500, size / 4)
   expect_cheap_splice(vector, kept, size - kept, Vector.new())
-}
-
-// Returns some of the items of a vector of 2^26, whose leaves are as wide as leaves get.
-fn slice_of_long(size: Int) -> Vector<Int> {
-  doubled(with_leaves_of(8192, numbers(0, 8192)), 1 << 26).slice(100_000, 100_000 + size)
 }
 
 test "any splice costs about two splits and the joins, at any size" (seed: u32) {
