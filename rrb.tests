@@ -4,6 +4,7 @@ import ./checks {
   Stop, doubled, edge_sizes, expect_balanced, is_small, leaf_widths, longest, numbers, table_width,
   tree_with_leaves_of,
 }
+import ./model { Place, Steps, Version, gap }
 
 pub fn tree_in<T: Owned + Copy>(vector: Vector<T>) -> read Node<T> { vector.root }
 
@@ -223,288 +224,6 @@ test "nothing can be pushed onto the longest vector" {
   expect longest().push(0) fails TooLong {}
   (rest, last) = try longest().pop()
   expect last == 63 and rest.push(-1).last() == -1
-}
-
-// A place along a vector, from 0 for its start to 1000 for its end.
-type Place = Int where 0 <= it <= 1000
-
-// The other vector of a join is one of the versions so far, or a new one that nothing shares.
-type Other = kept(u8) | fresh(u16)
-
-type Step =
-  | switch_to(Other)
-  | push(u8)
-  | pop(u8)
-  | set(Place)
-  | insert(Place)
-  | remove(Place)
-  | remove_range(Place, Place)
-  | keep_left(Place)
-  | keep_right(Place)
-  | rotate(Place)
-  | append(Other)
-  | prepend(Other)
-  | splice(Place, Place, Other)
-  | retype(Place, u8, u8)
-  | overwrite(Place, u8)
-  | rebuild
-
-// Items that can be told apart. A Text owns memory, so it shows a wrong move where an Int wouldn't.
-trait Item: Owned + Copy + Equal { numbered(n: Int) -> Self }
-
-Int is Item {
-  fn numbered(n: Int) -> Int { n }
-}
-
-Text is Item {
-  fn numbered(n: Int) -> Text { "this item, which is on the heap, is number {n}" }
-}
-
-fn items_from<T: Item>(start: Int, count: Int) -> List<T> {
-  List.filled_by(count, i => T.numbered(start + i))
-}
-
-type Version<T: Item> { vector: Vector<T>, items: List<T> }
-
-fn Version.of(items: [T]) -> Version<T> { Version { vector: Vector.of(items), items } }
-
-fn version_for<T: Item>(other: Other, history: [Version<T>], fresh: Int) -> Version<T> {
-  match other {
-    :kept(pick) => history[pick % history.size]
-    :fresh(size) => Version.of(items_from<T>(fresh, size % 5000))
-  }
-}
-
-fn gap(place: Place, size: Int) -> Int { place * size / 1000 }
-
-// Takes a step in both the vector and the plain list, in place unless the caller keeps this
-// version. New items count up from `fresh`.
-fn Version.after(take self, step: Step, history: [Version<T>], fresh: Int) -> Version<T> {
-  var vector = take @vector, items = take @items
-  match step {
-    :switch_to(other) => return version_for(other, history, fresh)
-    :push(count) => for item in items_from<T>(fresh, count) {
-      vector = vector.push(item)
-      items.push(item)
-    }
-    :pop(count) => for _ in 0..min(count, items.size) {
-      (rest, last) = vector.pop() else panic("the list has an item")
-      expect items.pop() == last
-      vector = rest
-    }
-    :set(place) => if not items.is_empty() {
-      at = gap(place, items.size - 1)
-      vector = vector.set(at, T.numbered(fresh))
-      items[at] = T.numbered(fresh)
-    }
-    :insert(place) => {
-      at = gap(place, items.size)
-      vector = vector.insert(at, T.numbered(fresh))
-      items.insert(at, T.numbered(fresh))
-    }
-    :remove(place) => if not items.is_empty() {
-      at = gap(place, items.size - 1)
-      vector = vector.remove(at)
-      items.remove(at)
-    }
-    :remove_range(a, b) => {
-      (start, end) = (gap(min(a, b), items.size), gap(max(a, b), items.size))
-      vector = vector.splice(start, end, Vector.new())
-      items.remove_range(start, end)
-    }
-    :keep_left(place) => {
-      at = gap(place, items.size)
-      vector = vector.split(at).0
-      items.truncate(at)
-    }
-    :keep_right(place) => {
-      at = gap(place, items.size)
-      vector = vector.slice(at, items.size)
-      items.remove_range(0, at)
-    }
-    :rotate(place) => {
-      at = gap(place, items.size)
-      (left, right) = vector.split(at)
-      vector = right.concat(left)
-      items.rotate_left(at)
-    }
-    :append(which) => {
-      other = version_for(which, history, fresh)
-      vector = vector.concat(other.vector)
-      items = items + other.items
-    }
-    :prepend(which) => {
-      other = version_for(which, history, fresh)
-      vector = other.vector.concat(vector)
-      items = other.items + items
-    }
-    :splice(a, b, which) => {
-      other = version_for(which, history, fresh)
-      (start, end) = (gap(min(a, b), items.size), gap(max(a, b), items.size))
-      vector = vector.splice(start, end, other.vector)
-      items.replace_range(start, end, other.items)
-    }
-    :retype(place, removed, typed) => {
-      start = gap(place, items.size)
-      end = min(start + removed % 40, items.size)
-      var cursor = vector.cursor(start)
-      for _ in start..end { cursor.remove_next() }
-      for item in items_from<T>(fresh, typed % 40) { cursor.insert_previous(item) }
-      vector = cursor.vector()
-      items.replace_range(start, end, items_from<T>(fresh, typed % 40))
-    }
-    :overwrite(place, count) => {
-      start = gap(place, items.size)
-      var cursor = vector.cursor(start)
-      for at in start..min(start + count, items.size) {
-        expect cursor.next() == items[at]
-        cursor.set_previous(T.numbered(fresh + at - start))
-        items[at] = T.numbered(fresh + at - start)
-      }
-
-      vector = cursor.vector()
-    }
-    :rebuild => vector = Vector.of(vector.list())
-  }
-
-  Version { vector, items }
-}
-
-// Joins can double the size at each step, so the number of steps bounds the plain list's.
-type Steps = List<Step> where it.size <= 12
-
-test "any series of edits agrees with a plain list, and leaves old versions alone" (steps: Steps) {
-  var history: List<Version<Int>> = [
-    Version { vector: pushed(numbers(0, 2100)), items: numbers(0, 2100) },
-  ]
-  for done, step in steps {
-    history.push(history[done].after(step, history, (done + 1) * 10_000))
-  }
-
-  leaf_width = table_width(try history.map(version => version.items.size).max())
-  for version in history { expect_holds(version.vector, version.items, leaf_width) }
-}
-
-test "a series of edits agrees with a plain list when the leaves are wide" (steps: Steps) {
-  items = numbers(0, 16_384)
-  leaf_width = each(256, 8192)
-  var history: List<Version<Int>> = [Version { vector: with_leaves_of(leaf_width, items), items }]
-  for done, step in steps[..min(steps.size, 6)] {
-    history.push(history[done].after(step, history, (done + 1) * 10_000))
-  }
-
-  for version in history {
-    expect version.vector.list() == version.items
-    expect_balanced(version.vector.root, leaf_width)
-  }
-}
-
-// Generated lists of steps are short, and a tree only gets ragged after many cuts and joins.
-test "a long series of cuts and joins agrees with a plain list" {
-  var rng = random.new(each(1, 2, 3))
-  var history: List<Version<Int>> = [
-    Version { vector: Vector.of(numbers(0, 3000)), items: numbers(0, 3000) },
-  ]
-  for done in 0..400 {
-    (a, b, pick) = (rng.below(1001), rng.below(1001), u8(rng.below(256)))
-    choices: List<Step> = if history[done].items.size > 40_000 {
-      [:keep_left(a), :keep_right(a)]
-    } else {
-      [
-        :push(pick),
-        :pop(pick),
-        :set(a),
-        :insert(a),
-        :remove(a),
-        :rotate(a),
-        :prepend(:kept(pick)),
-        :splice(a, b, :kept(pick)),
-        :retype(a, pick, u8.wrap(b)),
-      ]
-    }
-
-    history.push(history[done].after(try rng.choice(choices), history, (done + 1) * 10_000))
-    expect_balanced(history[done + 1].vector.root)
-  }
-
-  for version in history { expect version.vector.list() == version.items }
-}
-
-// A step, and whether the version that it starts from is kept. Few are, so that a step finds some
-// nodes shared and others not.
-data Turn { step: Step, keeps_start: Bool }
-
-fn expect_turns_agree<T: Item>(start: [T], turns: [Turn]) {
-  var version = Version.of(start), history: List<Version<T>> = [Version.of(items_from<T>(-70, 70))]
-  for done, turn in turns {
-    if turn.keeps_start { history.push(version) }
-    version = version.after(turn.step, history, (done + 1) * 10_000)
-    if version.items.size > 10_000 { version = version.after(:keep_left(300), history, 0) }
-    expect_balanced(version.vector.root)
-  }
-
-  expect_holds(version.vector, version.items)
-  for kept in history { expect kept.vector.list() == kept.items }
-
-  // With the other versions gone, listing moves every item out of the tree.
-  history.clear()
-  expect version.vector.list() == version.items
-}
-
-test "any series of edits in place agrees with a plain list of text" (steps: Steps, kept: u8) {
-  turns = List.filled_by(steps.size, at => Turn { step: steps[at], keeps_start: at == kept % 16 })
-  expect_turns_agree(items_from<Text>(0, each(40, 2100)), turns)
-}
-
-fn any_step(edit rng: random.Rng) -> Step {
-  (a, b, count) = (rng.below(1001), rng.below(1001), u8(rng.below(256)))
-  other: Other = if rng.below(4) == 0 {
-    :kept(count)
-  } else {
-    :fresh(u16(rng.below(1 << rng.below(13))))
-  }
-
-  choices: List<Step> = [
-    :push(count),
-    :pop(count),
-    :set(a),
-    :insert(a),
-    :remove(a),
-    :remove_range(a, min(a + rng.below(200), 1000)),
-    :rotate(a),
-    :append(other),
-    :prepend(other),
-    :splice(a, min(a + rng.below(200), 1000), other),
-    :retype(a, count, u8.wrap(b)),
-    :overwrite(a, count),
-  ]
-
-  choices[rng.below(choices.size)]
-}
-
-test "a long series of edits in place agrees with a plain list of text" {
-  var rng = random.new(each(1, 2, 3))
-  turns =
-    List.filled_by(400, _ => Turn { step: any_step(edit rng), keeps_start: rng.below(30) == 0 })
-  expect_turns_agree(items_from<Text>(0, 3000), turns)
-}
-
-// The two tests above would say little if their steps all worked on copies.
-test "a step copies no items of a version that isn't kept" {
-  steps: List<Step> = [
-    :set(300),
-    :insert(300),
-    :remove(300),
-    :rotate(300),
-    :keep_left(300),
-    :rebuild,
-  ]
-  step = each(steps)
-  item_size = 50_000
-  var version = Version.of(List.filled(200, "x".repeat(item_size)))
-  spare = Version.of(List<Text>())
-  expect sim.bytes_allocated(() => version = replace(edit version, spare).after(step, [], 0))
-    < item_size
 }
 
 test "a builder gives the items that were added, in order" (runs: List<(Bool, u8)>) {
