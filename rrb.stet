@@ -5,8 +5,8 @@
 
 pub module
 
-part vector/builder, vector/changes, vector/comparison, vector/cursor
-part vector/laws, vector/order, vector/traversal, proofs/changes, proofs/comparison
+part vector/builder, vector/changes, vector/comparison, vector/cursor, vector/equality
+part vector/laws, vector/sorting, vector/traversal, proofs/changes, proofs/comparison
 
 import ./area { Area, Lists, common_is_kept, parts_add_up }
 import ./common { Ranges, Trees }

@@ -1,10 +1,10 @@
 import random
 import sim
 import ./checks {
-  Stop, doubled, edge_sizes, expect_balanced, is_small, leaf_widths, longest, numbers, table_width,
+  doubled, edge_sizes, expect_balanced, leaf_widths, longest, numbers, table_width,
   tree_with_leaves_of,
 }
-import ./model { Place, Steps, Version, gap }
+import ./model { Place, Version, gap }
 
 pub fn tree_in<T: Owned + Copy>(vector: Vector<T>) -> read Node<T> { vector.root }
 
@@ -284,131 +284,10 @@ test "no part of a vector has spare room, however much its list had" (room: u16)
   for edit list in lists { expect not has_spare_room(edit list) }
 }
 
-test "equality goes by the items, and not by the tree's shape" {
-  items = numbers(0, each(edge_sizes))
-  vector = ragged(items)
-  expect vector == Vector.of(items) and Vector.of(items) == vector and vector == pushed(items)
-  expect vector != Vector.of(items + [0]) and Vector.of(items + [0]) != vector
-  for at in 0..items.size { expect vector != Vector.of(items).set(at, -1) }
-}
-
-test "equality skips what two versions share" {
-  vector = longest().slice(0, 1 << 47)
-  at = each(0, 123_456_789_012_345, (1 << 47) - 1)
-  item = at % 64
-  expect vector == vector.remove(at).insert(at, item) and vector != vector.set(at, -1)
-
-  var cursor = vector.cursor(at)
-  cursor.insert_previous(item)
-  cursor.remove_next()
-  expect cursor.vector() == vector and cursor.vector().set(at, -1) != vector
-}
-
-test "a vector that holds a NaN isn't equal to itself, as a list isn't" {
-  items = List.filled_by(each(3, 2000), at => if at == 1 { 0.0 / 0.0 } else { F64(at) })
-  vector = Vector.of(items)
-  expect vector != vector.push(1.0).slice(0, items.size)
-    and vector != vector.set(items.size - 1, F64(items.size - 1))
-}
-
-test "vectors inside vectors are compared by their items too" {
-  items = numbers(0, 200)
-  expect Vector.of([ragged(items)]) == Vector.of([Vector.of(items)])
-  expect Vector.of([ragged(items)]) != Vector.of([Vector.of(items[1..])])
-}
-
-data Outline { number: Int, sections: Vector<Outline> }
-
-// Each level has 33 sections, which is enough for a branch, and the first holds the next level.
-fn nested(depth: Int, innermost: Int) -> Outline {
-  var outline = Outline { number: innermost, sections: Vector.new() }
-  for _ in 0..depth {
-    others = List.filled(32, Outline { number: 0, sections: Vector.new() })
-    outline = Outline { number: 0, sections: Vector.of([outline] + others) }
-  }
-
-  outline
-}
-
-test "comparing nested vectors doesn't take twice as long for each level" {
-  expect nested(50, 1) == nested(50, 1)
-  expect nested(50, 1) != nested(50, 2)
-}
-
-// `==` can have no effects, so what it allocates is the only way to count an item's comparisons.
-type Costly { number: Int, bytes_to_compare: Size = 0 }
-
-Costly is Equal {
-  fn equals(self, other: Self) -> Bool {
-    "x".repeat(@bytes_to_compare).size == other.bytes_to_compare and @number == other.number
-  }
-}
-
-test "equality compares no item twice, whatever the two shapes are" (
-  steps: Steps,
-  watched: Place,
-  cut: Place,
-) {
-  var version = Version.of(numbers(0, each(33, 5000)))
-  for step in steps {
-    version = version.after(step, [Version.of(numbers(0, 70))], 0)
-  }
-
-  (at, cost) = (gap(watched, version.items.size), 100_000)
-  vector = version.vector
-    .map(number => Costly { number })
-    .insert(at, Costly { number: 0, bytes_to_compare: cost })
-  (left, right) = vector.split(gap(cut, vector.size()))
-  for same in [vector, left.concat(right), Vector.of(vector.list())] {
-    different = same.set(at, Costly { number: 1, bytes_to_compare: cost })
-    expect sim.bytes_allocated(() => expect vector == same) / cost <= 1
-    expect sim.bytes_allocated(() => expect vector != different) / cost == 1
-  }
-}
-
 test "a vector prints as a list" {
   expect "{Vector.of([1, 2]).concat(Vector.of([3]))}" == "[1, 2, 3]"
   expect "{Vector<Int>.new()}" == "[]"
   expect "{Vector.of([Vector.of([1, 2]), Vector<Int>.new()])}" == "[[1, 2], []]"
-}
-
-test "sorting orders the items, and keeps ties as they were" {
-  var rng = random.new(7)
-  items = List.filled_by(each(0, 1, 33, 2500), at => (rng.below(10), -at))
-  vector = Vector.of(items[..items.size / 3]).concat(Vector.of(items[items.size / 3..]))
-  by_key = numbers(0, 10).map(key => items.filter(item => item.0 == key))
-  expect vector.sorted_by(item => item.0).list() == by_key.flatten()
-  expect vector.sorted_with((a, b) => a.0 > b.0).list() == by_key.reversed().flatten()
-  expect vector.sorted().list() == by_key.flat_map(ties => ties.reversed())
-  expect vector.list() == items
-}
-
-// Under `<`, the only items that tie and can still be told apart are the two zeros.
-test "sorting by the items' own order keeps ties as they were" {
-  var rng = random.new(8)
-  items = List.filled_by(each(2, 33, 2500), at => if at < 2 {
-    [0.0, -0.0][at]
-  } else {
-    [1.0, 0.0, -0.0, -1.0][rng.below(4)]
-  })
-
-  expected = [-1.0, 0.0, 1.0].flat_map(value => items.filter(item => item == value))
-  expect Vector.of(items).sorted().list().map(item => item.bits())
-    == expected.map(item => item.bits())
-}
-
-test "a NaN is sorted last, as it is in a list" {
-  nan = 0.0 / 0.0
-  vector = Vector.of([2.0, nan, 1.0])
-  for sorted in [vector.sorted(), vector.sorted_by(item => item)] {
-    expect sorted.slice(0, 2).list() == [1.0, 2.0] and (try sorted.last()).is_nan()
-  }
-}
-
-test "a sort passes on a failure of the user's function" {
-  vector = Vector.of([3, 40, 1])
-  expect vector.sorted_by(is_small) fails Stop { item: 40 }
-  expect vector.sorted_with((a, b) => is_small(a) and is_small(b)) fails Stop { item: 40 }
 }
 
 test "a cursor walks all the items forward and then back" {
