@@ -2,7 +2,7 @@
 // The few that need a vector's private fields are at the top of rrb.tests.
 import ./node { Node, leaf_of }
 import ./pack
-import ./rrb { ChangeSet, Vector, max_size }
+import ./rrb { ChangeSet, Cursor, Side, Vector, max_size }
 
 // Sizes on both sides of each point where a leaf or a level fills up.
 pub const edge_sizes: List<Int> = [0, 1, 15, 16, 31, 32, 33, 47, 48, 64, 65, 2047, 2048, 2049, 2081]
@@ -34,6 +34,15 @@ pub fn longest() -> Vector<Int> { doubled(Vector.of(numbers(0, 64))) }
 // Returns a tree whose leaves have one width, apart from the last.
 pub fn tree_with_leaves_of(width: Int, items: [Int]) -> Node<Int> {
   pack.tree_of(items.chunks(width).map(run => leaf_of(copy run)))
+}
+
+pub fn take_step(edit cursor: Cursor<Int>, is_forward: Bool) -> Int? {
+  if is_forward { cursor.next() } else { cursor.previous() }
+}
+
+// Leaves the cursor on one side of the new items.
+pub fn paste<T: Owned + Copy>(edit cursor: Cursor<T>, side: Side, take other: Vector<T>) {
+  if side is :before { cursor.paste_next(other) } else { cursor.paste_previous(other) }
 }
 
 // README.md's table of widths.

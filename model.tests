@@ -1,5 +1,5 @@
-// The plain lists that tests run beside a vector, and the steps that they take in both.
-import ./rrb { Vector }
+// The plain lists that tests run beside a vector or a cursor, and the steps that they take in both.
+import ./rrb { Cursor, Vector }
 
 // A place along a vector, from 0 for its start to 1000 for its end.
 pub type Place = Int where 0 <= it <= 1000
@@ -148,3 +148,55 @@ pub fn Version.after(take self, step: Step, history: [Version<T>], fresh: Int) -
 
 // Joins can double the size at each step, so the number of steps bounds the plain list's.
 pub type Steps = List<Step> where it.size <= 12
+
+pub type Key =
+  | right
+  | left
+  | peek
+  | overwrite_next
+  | overwrite_previous
+  | type_ahead
+  | type_behind
+  | delete
+  | backspace
+
+pub data Caret { items: List<Int>, at: Int }
+
+// Presses a key in both the cursor and the plain list.
+pub fn press(key: Key, edit cursor: Cursor<Int>, edit caret: Caret, fresh: Int) {
+  at = caret.at
+  match key {
+    :right => {
+      expect cursor.next() == caret.items.get(at)
+      if at < caret.items.size { caret.at += 1 }
+    }
+    :left => {
+      expect cursor.previous() == caret.items.get(at - 1)
+      if at > 0 { caret.at -= 1 }
+    }
+    :peek => expect cursor.peek_next() == caret.items.get(at)
+      and cursor.peek_previous() == caret.items.get(at - 1)
+    :overwrite_next => if at < caret.items.size {
+      cursor.set_next(fresh)
+      caret.items[at] = fresh
+    }
+    :overwrite_previous => if at > 0 {
+      cursor.set_previous(fresh)
+      caret.items[at - 1] = fresh
+    }
+    :type_ahead => {
+      cursor.insert_next(fresh)
+      caret.items.insert(at, fresh)
+    }
+    :type_behind => {
+      cursor.insert_previous(fresh)
+      caret.items.insert(at, fresh)
+      caret.at += 1
+    }
+    :delete => if at < caret.items.size { expect cursor.remove_next() == caret.items.remove(at) }
+    :backspace => if at > 0 {
+      expect cursor.remove_previous() == caret.items.remove(at - 1)
+      caret.at -= 1
+    }
+  }
+}
