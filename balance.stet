@@ -1,17 +1,17 @@
 // Rebalances the siblings that an edit has changed, or that a cut or a join has brought together.
 import ./node {
-  Node, are_fit_outside, are_mended, are_within, are_within_but, branch_of, is_leaf_width, is_low,
-  is_root, leaf_of, max_items, min_width, pair_merged,
+  Node, are_well_sized_outside, are_mended, are_within, are_within_but, branch_of, is_leaf_width,
+  is_low, is_root, leaf_of, max_items, min_width, pair_merged,
 }
 import ./row { Row }
 
 // Which neighbors are merged. A join also merges the leaves around its seam where two fit in one,
 // or cutting and joining would leave ever smaller leaves.
-internal type Merging = if_unfit | whole_seam
+internal type Merging = if_needed | whole_seam
 
 // Splits the child in a slot if it's too wide, or merges it with a neighbor if it's too thin.
 internal fn mend<T: Owned + Copy>(edit row: Row<T>, slot: Int, leaf_width: Int) {
-  proved require 0 <= slot < row.children.size, are_fit_outside(row.children, slot, slot + 1)
+  proved require 0 <= slot < row.children.size, are_well_sized_outside(row.children, slot, slot + 1)
   proved require is_leaf_width(leaf_width)
   claim row.height == old row.height and identical(row.items(), (old row).items())
   claim row.children.size >= 1 and are_mended(row.children)
@@ -25,7 +25,7 @@ internal fn mend<T: Owned + Copy>(edit row: Row<T>, slot: Int, leaf_width: Int) 
   if child.width() > child.room(leaf_width) {
     split_wide(edit row, slot, leaf_width)
   } else if child.width() < min_width and row.width() > 1 {
-    mend_pair(edit row, max(slot - 1, 0), :if_unfit, leaf_width)
+    mend_pair(edit row, max(slot - 1, 0), :if_needed, leaf_width)
   }
 }
 
@@ -36,13 +36,14 @@ internal fn mend_pair<T: Owned + Copy>(
   merging: Merging,
   leaf_width: Int,
 ) {
-  proved require 0 <= slot < row.children.size - 1, are_fit_outside(row.children, slot, slot + 2)
+  proved require 0 <= slot < row.children.size - 1,
+    are_well_sized_outside(row.children, slot, slot + 2)
   proved require is_leaf_width(leaf_width)
   decreases (row.height, 0)
   claim terminates
   claim row.height == old row.height and identical(row.items(), (old row).items())
   claim row.children.size >= old row.children.size - 1
-    and are_fit_outside(row.children, slot, slot + 1)
+    and are_well_sized_outside(row.children, slot, slot + 1)
   claim row.children[slot].is_narrow()
   claim every limit: Int {
     if limit >= leaf_width and are_within(old row.children, limit) {
@@ -67,7 +68,7 @@ internal fn mend_pair<T: Owned + Copy>(
   second = row.children[slot + 1]
   is_on_seam =
     merging is :whole_seam and (row.height > 1 or first.width() + second.width() <= leaf_width)
-  if first.is_fit() and second.is_fit() and not is_on_seam { return }
+  if first.is_well_sized() and second.is_well_sized() and not is_on_seam { return }
 
   right = row.remove(slot + 1)
   left = row.remove(slot)
@@ -131,10 +132,11 @@ fn merge_leaves_around<T: Owned + Copy>(edit row: Row<T>, seam: Size, leaf_width
 
 // Splits siblings off a child until it isn't too wide.
 fn split_wide<T: Owned + Copy>(edit row: Row<T>, slot: Int, leaf_width: Int) {
-  proved require 0 <= slot < row.children.size, are_fit_outside(row.children, slot, slot + 1)
+  proved require 0 <= slot < row.children.size, are_well_sized_outside(row.children, slot, slot + 1)
   proved require is_leaf_width(leaf_width)
   claim row.height == old row.height and identical(row.items(), (old row).items())
-  claim row.children.size >= old row.children.size and are_fit_outside(row.children, slot, slot + 1)
+  claim row.children.size >= old row.children.size
+    and are_well_sized_outside(row.children, slot, slot + 1)
   claim row.children[slot].is_narrow()
   claim row.children[slot].width() >= min_width or identical(row, old row)
   claim every limit: Int {

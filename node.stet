@@ -115,18 +115,22 @@ internal spec fn Node.is_within_below(self, limit: Int) -> Bool {
 internal fn Node.is_narrow(self) -> Bool { @width() <= @room(max_leaf_width) }
 
 // The node is neither too thin nor too wide to have siblings.
-internal fn Node.is_fit(self) -> Bool { @width() >= min_width and @is_narrow() }
+internal fn Node.is_well_sized(self) -> Bool { @width() >= min_width and @is_narrow() }
 
-// Each node is fit, except that an only child may be thin.
+// Each node is well sized, except that an only child may be thin.
 internal spec fn are_mended<T: Owned + Copy>(nodes: [Node<T>]) -> Bool {
   every node in nodes {
     node.is_narrow() and (nodes.size == 1 or node.width() >= min_width)
   }
 }
 
-// Each node is fit, except perhaps those from `start` up to `end`.
-internal spec fn are_fit_outside<T: Owned + Copy>(nodes: [Node<T>], start: Int, end: Int) -> Bool {
-  every slot, node in nodes { start <= slot < end or node.is_fit() }
+// Each node is well sized, except perhaps those from `start` up to `end`.
+internal spec fn are_well_sized_outside<T: Owned + Copy>(
+  nodes: [Node<T>],
+  start: Int,
+  end: Int,
+) -> Bool {
+  every slot, node in nodes { start <= slot < end or node.is_well_sized() }
 }
 
 // A root can be thin, but it doesn't waste a level on an only child.

@@ -62,7 +62,7 @@ pub type Vector<T: Owned + Copy> {
 }
   claim is_root(@root) and 0 <= @start <= @end <= @root.items().size
   claim @size == @root.items().size - (@end - @start) + @patch.size
-  claim @size <= max_size and fits_in_patch(@patch.size, @size)
+  claim @size <= max_size and is_patch_size(@patch.size, @size)
   claim @start == @end or is_shallow(@root.height(), @root.items().size - (@end - @start))
 
 // A tree of this height isn't too tall for this many items.
@@ -72,14 +72,14 @@ spec fn is_shallow(height: Int, size: Int) -> Bool {
 
 // A patch of `count` items is no longer than two of the widest leaves, and is a small part of any
 // but a short vector.
-spec fn fits_in_patch(count: Int, size: Int) -> Bool {
+spec fn is_patch_size(count: Int, size: Int) -> Bool {
   count <= 16_384 and (count <= 64 or count * 2048 <= size)
 }
 
 // The most items that a cursor drafts, and so the most that it puts in a patch.
 fn max_patch(size: Int) -> Int {
   proved require size >= 0
-  claim result >= 64 and fits_in_patch(result, size)
+  claim result >= 64 and is_patch_size(result, size)
 
   2 * leaf_width_for(size)
 }
@@ -149,7 +149,7 @@ fn with_patch<T: Owned + Copy>(
 ) -> Vector<T> {
   proved require is_root(root), 0 <= start <= end <= root.items().size
   spec size = (old root).items().size - (end - start) + (old patch).size
-  proved require size <= max_size, fits_in_patch(patch.size, size)
+  proved require size <= max_size, is_patch_size(patch.size, size)
   claim identical(result.items(), root.items()[..start] + patch + root.items()[end..])
   claim every longest: Int {
     if max(size, root.items().size) <= longest and root.is_within(full_leaf(longest)) {

@@ -262,7 +262,7 @@ fn part_of<T: Owned + Copy>(node: Node<T>, start: Int, end: Int, leaf_width: Int
         prove row.total() == branch.row.starts[last] - start
         row.push(part_of(children[last], 0, to + 1, leaf_width))
         prove identical(row.items(), before_last[start..] + children[last].items()[..to + 1])
-        mend_pair(edit row, row.width() - 2, :if_unfit, leaf_width)
+        mend_pair(edit row, row.width() - 2, :if_needed, leaf_width)
       }
 
       branch_of(row)

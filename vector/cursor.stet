@@ -20,7 +20,7 @@ pub type Cursor<T: Owned + Copy> {
   claim 0 <= @start <= @end <= @base.items().size and 0 <= @offset <= @window.items().size
   claim @window.is_over(@base.items()[@start..@end])
   claim @window is :shared(_) or not @base.has_changes()
-  claim @window is :shared(_) or fits_in_patch(@window.items().size, @items().size)
+  claim @window is :shared(_) or is_patch_size(@window.items().size, @items().size)
   claim @finger.is_in(@base.root) and @items().size <= max_size
 
   // A paste brings in another vector's leaves, so it claims this of both its sources.
@@ -376,7 +376,7 @@ fn Cursor.set_in_window(edit self, take item: T) {
 }
 
 fn Cursor.insert_in_window(edit self, take item: T) {
-  proved require @items().size < max_size, fits_in_patch(@window.items().size + 1, @items().size)
+  proved require @items().size < max_size, is_patch_size(@window.items().size + 1, @items().size)
   spec items = (old self).items()
   claim identical(@items(), items[..@gap()] + [item] + items[@gap()..])
   claim @gap() == (old self).gap() and @offset < @window.items().size
