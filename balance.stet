@@ -1,7 +1,7 @@
 // Rebalances the siblings that an edit has changed, or that a cut or a join has brought together.
 import ./node {
-  Node, are_well_sized_outside, are_mended, are_within, are_within_but, branch_of, is_leaf_width,
-  is_low, is_root, leaf_of, max_items, min_width, pair_merged,
+  Node, are_well_sized_outside, are_mended, all_leaves_fit, all_leaves_fit_but, branch_of,
+  is_leaf_width, is_low, is_root, leaf_of, max_items, min_width, pair_merged,
 }
 import ./row { Row }
 
@@ -16,8 +16,8 @@ internal fn mend<T: Owned + Copy>(edit row: Row<T>, slot: Int, leaf_width: Int) 
   claim row.height == old row.height and identical(row.items(), (old row).items())
   claim row.children.size >= 1 and are_mended(row.children)
   claim every limit: Int {
-    if limit >= leaf_width and are_within_but(old row.children, slot, limit) {
-      are_within(row.children, limit)
+    if limit >= leaf_width and all_leaves_fit_but(old row.children, slot, limit) {
+      all_leaves_fit(row.children, limit)
     }
   }
 
@@ -46,14 +46,14 @@ internal fn mend_pair<T: Owned + Copy>(
     and are_well_sized_outside(row.children, slot, slot + 1)
   claim row.children[slot].is_narrow()
   claim every limit: Int {
-    if limit >= leaf_width and are_within(old row.children, limit) {
-      are_within(row.children, limit)
+    if limit >= leaf_width and all_leaves_fit(old row.children, limit) {
+      all_leaves_fit(row.children, limit)
     }
   }
 
   claim every limit: Int {
-    if limit >= leaf_width and are_within_but(old row.children, slot, limit) {
-      are_within_but(row.children, slot, limit)
+    if limit >= leaf_width and all_leaves_fit_but(old row.children, slot, limit) {
+      all_leaves_fit_but(row.children, slot, limit)
     }
   }
 
@@ -90,8 +90,8 @@ fn merged<T: Owned + Copy>(
   claim result.height() == left.height() and identical(result.items(), left.items() + right.items())
   claim result.width() >= min(max(left.width(), right.width()), min_width)
   claim every limit: Int {
-    if limit >= leaf_width and left.is_within_below(limit) and right.is_within_below(limit) {
-      result.is_within_below(limit)
+    if limit >= leaf_width and left.leaves_fit_below(limit) and right.leaves_fit_below(limit) {
+      result.leaves_fit_below(limit)
     }
   }
 
@@ -120,8 +120,8 @@ fn merge_leaves_around<T: Owned + Copy>(edit row: Row<T>, seam: Size, leaf_width
   claim row.height == old row.height and identical(row.items(), (old row).items())
   claim are_mended(row.children) and row.children.size >= min(old row.children.size, min_width)
   claim every limit: Int {
-    if limit >= leaf_width and are_within(old row.children, limit) {
-      are_within(row.children, limit)
+    if limit >= leaf_width and all_leaves_fit(old row.children, limit) {
+      all_leaves_fit(row.children, limit)
     }
   }
 
@@ -140,8 +140,8 @@ fn split_wide<T: Owned + Copy>(edit row: Row<T>, slot: Int, leaf_width: Int) {
   claim row.children[slot].is_narrow()
   claim row.children[slot].width() >= min_width or identical(row, old row)
   claim every limit: Int {
-    if limit >= leaf_width and are_within_but(old row.children, slot, limit) {
-      are_within(row.children, limit)
+    if limit >= leaf_width and all_leaves_fit_but(old row.children, slot, limit) {
+      all_leaves_fit(row.children, limit)
     }
   }
 
@@ -151,8 +151,8 @@ fn split_wide<T: Owned + Copy>(edit row: Row<T>, slot: Int, leaf_width: Int) {
   while row.children[slot].width() > room {
     invariant row.children[slot].room(leaf_width) == room
     invariant every limit: Int {
-      if limit >= leaf_width and are_within_but(old row.children, slot, limit) {
-        are_within_but(row.children, slot, limit)
+      if limit >= leaf_width and all_leaves_fit_but(old row.children, slot, limit) {
+        all_leaves_fit_but(row.children, slot, limit)
       }
     }
 
@@ -175,8 +175,8 @@ fn split_end<T: Owned + Copy>(take node: Node<T>, room: Int) -> (Node<T>, Node<T
   claim min_width <= result.0.width() <= node.width() - min_width
     and min_width <= result.1.width() <= room
   claim every limit: Int {
-    if node.is_within_below(limit) {
-      result.0.is_within_below(limit) and result.1.is_within_below(limit)
+    if node.leaves_fit_below(limit) {
+      result.0.leaves_fit_below(limit) and result.1.leaves_fit_below(limit)
     }
   }
 
@@ -198,14 +198,14 @@ internal fn root_of<T: Owned + Copy>(take node: Node<T>, leaf_width: Int) -> Nod
   proved require is_leaf_width(leaf_width)
   claim identical(result.items(), node.items()) and is_root(result)
   claim every limit: Int {
-    if limit >= leaf_width and node.is_within_below(limit) { result.is_within(limit) }
+    if limit >= leaf_width and node.leaves_fit_below(limit) { result.leaves_fit(limit) }
   }
 
   var root = node
   while root.width() > root.room(leaf_width) {
     invariant identical(root.items(), (old node).items())
     invariant every limit: Int {
-      if limit >= leaf_width and (old node).is_within_below(limit) { root.is_within_below(limit) }
+      if limit >= leaf_width and (old node).leaves_fit_below(limit) { root.leaves_fit_below(limit) }
     }
 
     decreases root.width()
@@ -220,7 +220,7 @@ internal fn root_of<T: Owned + Copy>(take node: Node<T>, leaf_width: Int) -> Nod
   while root.height() > 0 and root.width() == 1 {
     invariant identical(root.items(), (old node).items()) and root.is_narrow()
     invariant every limit: Int {
-      if limit >= leaf_width and (old node).is_within_below(limit) { root.is_within(limit) }
+      if limit >= leaf_width and (old node).leaves_fit_below(limit) { root.leaves_fit(limit) }
     }
 
     var row = root.into_row()

@@ -91,25 +91,29 @@ internal spec fn are_leaves_at<T: Owned + Copy>(nodes: [Node<T>], whole: [T], st
 }
 
 // No leaf has more than `limit` items.
-internal spec fn Node.is_within(self, limit: Int) -> Bool {
+internal spec fn Node.leaves_fit(self, limit: Int) -> Bool {
   match self {
     :leaf(items) => items.size <= limit
-    :branch(branch) => every child in branch.row.children { child.is_within(limit) }
+    :branch(branch) => every child in branch.row.children { child.leaves_fit(limit) }
   }
 }
 
-internal spec fn are_within<T: Owned + Copy>(nodes: [Node<T>], limit: Int) -> Bool {
-  every node in nodes { node.is_within(limit) }
+internal spec fn all_leaves_fit<T: Owned + Copy>(nodes: [Node<T>], limit: Int) -> Bool {
+  every node in nodes { node.leaves_fit(limit) }
 }
 
 // Those leaves are within the limit, except that one node may itself be a leaf that's wider.
-internal spec fn are_within_but<T: Owned + Copy>(nodes: [Node<T>], slot: Int, limit: Int) -> Bool {
-  every i, node in nodes { node.is_within(limit) or (i == slot and node.height() == 0) }
+internal spec fn all_leaves_fit_but<T: Owned + Copy>(
+  nodes: [Node<T>],
+  slot: Int,
+  limit: Int,
+) -> Bool {
+  every i, node in nodes { node.leaves_fit(limit) or (i == slot and node.height() == 0) }
 }
 
 // The same, of a node alone.
-internal spec fn Node.is_within_below(self, limit: Int) -> Bool {
-  @height() == 0 or @is_within(limit)
+internal spec fn Node.leaves_fit_below(self, limit: Int) -> Bool {
+  @height() == 0 or @leaves_fit(limit)
 }
 
 internal fn Node.is_narrow(self) -> Bool { @width() <= @room(max_leaf_width) }
@@ -276,9 +280,9 @@ internal fn Node.exchange(edit self, at: Int, edit item: T, leaf_width: Int) -> 
   proved require 0 <= at < @items().size
   spec before = (old self).items()
   claim identical(@items(), if result { before.with_item_at(at, old item) } else { before })
-  claim result or (identical(item, old item) and not (old self).is_within(leaf_width))
+  claim result or (identical(item, old item) and not (old self).leaves_fit(leaf_width))
   claim every limit: Int {
-    if (old self).is_within(limit) { @is_within(limit) }
+    if (old self).leaves_fit(limit) { @leaves_fit(limit) }
   }
 
   claim @height() == (old self).height() and @width() == (old self).width()
@@ -354,7 +358,7 @@ internal fn Node.map<T: Owned + Copy, U: Owned + Copy, E>(
   claim if succeeds { result.items().size == @items().size }
   claim if succeeds {
     every limit: Int {
-      if @is_within(limit) { result.is_within(limit) }
+      if @leaves_fit(limit) { result.leaves_fit(limit) }
     }
   }
 
@@ -372,7 +376,7 @@ internal fn Node.map<T: Owned + Copy, U: Owned + Copy, E>(
 
         invariant identical(row.items(), items_of(branch.row.children[..slot]).map(convert))
         invariant every limit: Int {
-          if @is_within(limit) { are_within(row.children, limit) }
+          if @leaves_fit(limit) { all_leaves_fit(row.children, limit) }
         }
 
         invariant row.total() == items_of(branch.row.children[..slot]).size

@@ -1,6 +1,6 @@
 // Packs items into leaves, and nodes into branches, as densely as the rule on siblings allows.
 import ./node {
-  Node, are_mended, are_within, branch_of, full_leaf, is_low, is_root, items_around, items_of,
+  Node, are_mended, all_leaves_fit, branch_of, full_leaf, is_low, is_root, items_around, items_of,
   leaf_of, leaf_width_for, max_items, max_width, min_width,
 }
 import ./row { Row, starts_add_up }
@@ -46,7 +46,7 @@ fn groups<E: Owned + Copy>(take entries: List<E>, width: Int) -> List<List<E>> {
 internal fn leaves_of<T: Owned + Copy>(take items: List<T>) -> List<Node<T>> {
   claim identical(items_of(result), items)
   claim are_level(result, 0) and are_mended(result)
-  claim are_within(result, full_leaf(items.size))
+  claim all_leaves_fit(result, full_leaf(items.size))
   claim result.size == items.size.ceil_div(full_leaf(items.size))
 
   var leaves = List<Node<T>>()
@@ -65,7 +65,7 @@ fn parents_of<T: Owned + Copy>(take nodes: List<Node<T>>) -> List<Node<T>> {
   claim result.size != 1 or result[0].width() == nodes.size
   claim result.size == nodes.size.ceil_div(max_width)
   claim every limit: Int {
-    if are_within(nodes, limit) { are_within(result, limit) }
+    if all_leaves_fit(nodes, limit) { all_leaves_fit(result, limit) }
   }
 
   proof is_low(nodes[0])
@@ -111,7 +111,7 @@ internal fn tree_of<T: Owned + Copy>(take leaves: List<Node<T>>) -> Node<T> {
   proved require are_level(leaves, 0), are_mended(leaves), items_of(leaves).size <= max_items
   claim identical(result.items(), items_of(leaves)) and is_root(result)
   claim every limit: Int {
-    if limit >= 0 and are_within(leaves, limit) { result.is_within(limit) }
+    if limit >= 0 and all_leaves_fit(leaves, limit) { result.leaves_fit(limit) }
   }
 
   var level = leaves

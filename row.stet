@@ -148,9 +148,9 @@ internal fn Row.exchange(edit self, slot: Int, at: Int, edit item: T, leaf_width
     @children[slot].items(),
     if result { before.with_item_at(at, old item) } else { before },
   )
-  claim result or (identical(item, old item) and not (old @children)[slot].is_within(leaf_width))
+  claim result or (identical(item, old item) and not (old @children)[slot].leaves_fit(leaf_width))
   claim every limit: Int {
-    if (old @children)[slot].is_within(limit) { @children[slot].is_within(limit) }
+    if (old @children)[slot].leaves_fit(limit) { @children[slot].leaves_fit(limit) }
   }
 
   @children[slot].exchange(at, edit item, leaf_width)
@@ -173,8 +173,8 @@ internal fn Row.replace_in(
   claim @differs_at(old self, slot) and @total() == (old self).total() - (end - start) + items.size
   claim identical(@children[slot].items(), before[..start] + items + before[end..])
   claim every limit: Int {
-    if limit >= leaf_width and (old @children)[slot].is_within(limit) {
-      @children[slot].is_within_below(limit)
+    if limit >= leaf_width and (old @children)[slot].leaves_fit(limit) {
+      @children[slot].leaves_fit_below(limit)
     }
   }
 

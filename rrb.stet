@@ -95,7 +95,7 @@ pub spec fn Vector.items(self) -> [T] {
 // The vector could have come from ones of at most `longest` items: its leaves are no wider than
 // README.md's table gives for that many.
 pub spec fn Vector.fits(self, longest: Int) -> Bool {
-  @size <= longest and @root.items().size <= longest and @root.is_within(full_leaf(longest))
+  @size <= longest and @root.items().size <= longest and @root.leaves_fit(full_leaf(longest))
 }
 
 // The vector's leaves are no wider than its own size, or those of its sources, call for.
@@ -152,7 +152,7 @@ fn with_patch<T: Owned + Copy>(
   proved require size <= max_size, is_patch_size(patch.size, size)
   claim identical(result.items(), root.items()[..start] + patch + root.items()[end..])
   claim every longest: Int {
-    if max(size, root.items().size) <= longest and root.is_within(full_leaf(longest)) {
+    if max(size, root.items().size) <= longest and root.leaves_fit(full_leaf(longest)) {
       result.fits(longest)
     }
   }
@@ -468,7 +468,7 @@ fn Vector.has_changes(self) -> Bool { @start < @end or not @patch.is_empty() }
 fn Vector.into_tree(take self) -> Node<T> {
   claim identical(result.items(), @items()) and is_root(result)
   claim every longest: Int {
-    if @fits(longest) { result.is_within(full_leaf(longest)) }
+    if @fits(longest) { result.leaves_fit(full_leaf(longest)) }
   }
 
   if not @has_changes() { return @root }

@@ -5,7 +5,7 @@
 // too wide or too thin. Its caller mends that.
 import ./balance { mend, mend_pair, root_of }
 import ./node {
-  Node, are_mended, are_within, branch_of, edit_row, full_leaf, is_leaf_width, is_low, is_root,
+  Node, are_mended, all_leaves_fit, branch_of, edit_row, full_leaf, is_leaf_width, is_low, is_root,
   items_around, items_of, leaf_of, leaf_width_for, max_items,
 }
 import ./row { Row, child_replaced, starts_add_up }
@@ -22,7 +22,9 @@ internal fn replace_range<T: Owned + Copy>(
   claim identical(result.items(), root.items()[..start] + items + root.items()[end..])
   claim is_root(result)
   claim every limit: Int {
-    if limit >= full_leaf(result.items().size) and root.is_within(limit) { result.is_within(limit) }
+    if limit >= full_leaf(result.items().size) and root.leaves_fit(limit) {
+      result.leaves_fit(limit)
+    }
   }
 
   leaf_width = leaf_width_for(root.size() - (end - start) + items.size)
@@ -45,7 +47,7 @@ internal fn replace_in<T: Owned + Copy>(
   claim identical(node.items(), (old node).items()[..start] + items + (old node).items()[end..])
   claim node.height() == (old node).height()
   claim every limit: Int {
-    if limit >= leaf_width and (old node).is_within(limit) { node.is_within_below(limit) }
+    if limit >= leaf_width and (old node).leaves_fit(limit) { node.leaves_fit_below(limit) }
   }
 
   match edit node {
@@ -109,7 +111,9 @@ fn replace_across<T: Owned + Copy>(
   claim identical(row.items(), before + items + after)
   claim row.height == old row.height and row.children.size >= 1 and are_mended(row.children)
   claim every limit: Int {
-    if limit >= leaf_width and are_within(children, limit) { are_within(row.children, limit) }
+    if limit >= leaf_width and all_leaves_fit(children, limit) {
+      all_leaves_fit(row.children, limit)
+    }
   }
 
   // A child that the range covers is dropped whole. So the range forks only once on its way down,
@@ -130,7 +134,9 @@ fn replace_across<T: Owned + Copy>(
 
     // Taking items out can't make a leaf too wide. The proof is slow to find without this.
     prove every limit: Int {
-      if limit >= leaf_width and are_within(children, limit) { are_within(row.children, limit) }
+      if limit >= leaf_width and all_leaves_fit(children, limit) {
+        all_leaves_fit(row.children, limit)
+      }
     }
 
     row.replace_in(first, from, row.children[first].size(), items, leaf_width)
@@ -148,8 +154,8 @@ internal fn split<T: Owned + Copy>(take root: Node<T>, at: Int) -> (Node<T>, Nod
   claim identical(result.0.items(), root.items()[..at]) and is_root(result.0)
   claim identical(result.1.items(), root.items()[at..]) and is_root(result.1)
   claim every limit: Int {
-    if limit >= full_leaf(root.items().size) and root.is_within(limit) {
-      result.0.is_within(limit) and result.1.is_within(limit)
+    if limit >= full_leaf(root.items().size) and root.leaves_fit(limit) {
+      result.0.leaves_fit(limit) and result.1.leaves_fit(limit)
     }
   }
 
@@ -165,8 +171,8 @@ fn cut<T: Owned + Copy>(take node: Node<T>, at: Int, leaf_width: Int) -> (Node<T
   claim identical(result.0.items(), node.items()[..at]) and result.0.height() == node.height()
   claim identical(result.1.items(), node.items()[at..]) and result.1.height() == node.height()
   claim every limit: Int {
-    if limit >= leaf_width and node.is_within(limit) {
-      result.0.is_within(limit) and result.1.is_within(limit)
+    if limit >= leaf_width and node.leaves_fit(limit) {
+      result.0.leaves_fit(limit) and result.1.leaves_fit(limit)
     }
   }
 
@@ -202,7 +208,7 @@ internal fn slice<T: Owned + Copy>(root: Node<T>, start: Int, end: Int) -> Node<
   proved require 0 <= start < end <= root.items().size
   claim identical(result.items(), root.items()[start..end]) and is_root(result)
   claim every limit: Int {
-    if limit >= full_leaf(root.items().size) and root.is_within(limit) { result.is_within(limit) }
+    if limit >= full_leaf(root.items().size) and root.leaves_fit(limit) { result.leaves_fit(limit) }
   }
 
   slice_in(root, start, end, leaf_width_for(root.size()))
@@ -212,7 +218,7 @@ fn slice_in<T: Owned + Copy>(node: Node<T>, start: Int, end: Int, leaf_width: In
   proved require 0 <= start < end <= node.items().size, is_leaf_width(leaf_width)
   claim identical(result.items(), node.items()[start..end]) and is_root(result)
   claim every limit: Int {
-    if limit >= leaf_width and node.is_within(limit) { result.is_within(limit) }
+    if limit >= leaf_width and node.leaves_fit(limit) { result.leaves_fit(limit) }
   }
 
   if node is :branch(branch) {
@@ -229,7 +235,7 @@ fn part_of<T: Owned + Copy>(node: Node<T>, start: Int, end: Int, leaf_width: Int
   proved require 0 <= start < end <= node.items().size, is_leaf_width(leaf_width)
   claim identical(result.items(), node.items()[start..end]) and result.height() == node.height()
   claim every limit: Int {
-    if limit >= leaf_width and node.is_within(limit) { result.is_within(limit) }
+    if limit >= leaf_width and node.leaves_fit(limit) { result.leaves_fit(limit) }
   }
 
   if start == 0 and end == node.size() { return node }
@@ -276,9 +282,9 @@ internal fn join<T: Owned + Copy>(take left: Node<T>, take right: Node<T>) -> No
   claim identical(result.items(), left.items() + right.items()) and is_root(result)
   claim every limit: Int {
     if limit >= full_leaf(result.items().size)
-        and left.is_within(limit)
-        and right.is_within(limit) {
-      result.is_within(limit)
+        and left.leaves_fit(limit)
+        and right.leaves_fit(limit) {
+      result.leaves_fit(limit)
     }
   }
 
@@ -302,7 +308,9 @@ internal fn append<T: Owned + Copy>(take root: Node<T>, take items: Frozen<List<
   proved require is_root(root), root.items().size + items.size <= max_items
   claim identical(result.items(), root.items() + items.value) and is_root(result)
   claim every limit: Int {
-    if limit >= full_leaf(result.items().size) and root.is_within(limit) { result.is_within(limit) }
+    if limit >= full_leaf(result.items().size) and root.leaves_fit(limit) {
+      result.leaves_fit(limit)
+    }
   }
 
   size = root.size()
@@ -319,7 +327,7 @@ fn raised<T: Owned + Copy>(take node: Node<T>, height: Int) -> Node<T> {
   proved require node.height() <= height, node.is_narrow()
   claim identical(result.items(), node.items()) and result.height() == height
   claim every limit: Int {
-    if node.is_within(limit) { result.is_within(limit) }
+    if node.leaves_fit(limit) { result.leaves_fit(limit) }
   }
 
   var top = node

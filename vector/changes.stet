@@ -234,7 +234,7 @@ pub fn ChangeSet.apply(self, original: Vector<T>) -> Vector<T> fails WrongSize {
     invariant root.items().size == done + growth_of(@edits[..at])
     invariant identical(root.items(), edited_part(original.items(), @edits, at))
     invariant every longest: Int {
-      if @fits(original, longest) { root.is_within(full_leaf(longest)) }
+      if @fits(original, longest) { root.leaves_fit(full_leaf(longest)) }
     }
 
     proof lands_in_result(@edits, @original_size, at)
@@ -345,7 +345,7 @@ fn piece_of<T: Owned + Copy>(root: Node<T>, start: Int, end: Int) -> Node<T> {
   proved require 0 <= start <= end <= root.items().size
   claim identical(result.items(), root.items()[start..end]) and is_root(result)
   claim every limit: Int {
-    if limit >= full_leaf(root.items().size) and root.is_within(limit) { result.is_within(limit) }
+    if limit >= full_leaf(root.items().size) and root.leaves_fit(limit) { result.leaves_fit(limit) }
   }
 
   if start == end { leaf_of<T>([]) } else { seam.slice(root, start, end) }
