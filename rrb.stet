@@ -6,7 +6,7 @@
 pub module
 
 part vector/builder, vector/changes, vector/comparison, vector/cursor, vector/equality
-part vector/laws, vector/sorting, vector/traversal, proofs/changes, proofs/comparison
+part vector/laws, vector/sorting, vector/traversal, vector/widths, proofs/changes, proofs/comparison
 
 import ./area { Area, Lists, common_is_kept, parts_add_up }
 import ./common { Ranges, Trees }
@@ -90,19 +90,6 @@ const max_tail = 32
 // The plain list that a vector stands for. Each operation claims what it does in terms of this.
 pub spec fn Vector.items(self) -> [T] {
   @root.items()[..@start] + @patch.value + @root.items()[@end..]
-}
-
-// The vector could have come from ones of at most `longest` items: its leaves are no wider than
-// README.md's table gives for that many.
-pub spec fn Vector.fits(self, longest: Int) -> Bool {
-  @size <= longest and @root.items().size <= longest and @root.leaves_fit(full_leaf(longest))
-}
-
-// The vector's leaves are no wider than its own size, or those of its sources, call for.
-pub spec fn Vector.fits_as(self, sources: [Vector<T>]) -> Bool {
-  every longest: Int {
-    if @size <= longest and every source in sources { source.fits(longest) } { @fits(longest) }
-  }
 }
 
 // A vector prints as a list of its items does.

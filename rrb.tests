@@ -1,10 +1,12 @@
-import random
+// Tests making, reading and editing a vector, after the helpers that need its private fields.
+//
+// Each file in vector/ has its tests beside it, apart from those that see the package as a user
+// does, which are changes.tests, comparison.tests and clipboard.tests. series.tests runs generated
+// edits beside a plain list, and costs.tests measures what edits allocate.
 import sim
 import ./checks {
-  doubled, edge_sizes, expect_balanced, leaf_widths, longest, numbers, table_width,
-  tree_with_leaves_of,
+  doubled, edge_sizes, expect_balanced, longest, numbers, table_width, tree_with_leaves_of,
 }
-import ./model { Caret, Key, press }
 
 pub fn tree_in<T: Owned + Copy>(vector: Vector<T>) -> read Node<T> { vector.root }
 
@@ -48,6 +50,36 @@ test "a vector holds the items that it was made of" {
 }
 
 test "a new vector is empty" { expect_holds(Vector<Int>.new(), []) }
+
+// Returns the lists that have a vector's items. Moving them out keeps their room.
+fn into_lists(take vector: Vector<Int>) -> List<List<Int>> {
+  var lists: List<List<Int>> = [vector.patch.into_owned()], nodes: List<Node<Int>> = [vector.root]
+  while nodes.pop() is some(node) {
+    if node.height() == 0 {
+      lists.push(node.into_items())
+    } else {
+      nodes.append(node.into_row().into_children())
+    }
+  }
+
+  lists
+}
+
+// A list's room shows only in whether it has to allocate for more. The shortest have room for four.
+fn has_spare_room(edit list: List<Int>) -> Bool {
+  sim.bytes_allocated(() => list.reserve_exact(5)) == 0
+}
+
+test "no part of a vector has spare room, however much its list had" (room: u16) {
+  size = each(edge_sizes + [2, 10])
+  var items = numbers(0, size + room)
+  items.truncate(size)
+  expect room < 5 or has_spare_room(edit items)
+
+  var lists = into_lists(Vector.of(items))
+  expect lists.sum(list => list.size) == size
+  for edit list in lists { expect not has_spare_room(edit list) }
+}
 
 test "there's no item at a position that's out of range" {
   size = each(0, 5, 100)
@@ -100,25 +132,6 @@ test "splitting anywhere and joining the halves restores the items" {
     expect left.list() == items[..at] and right.list() == items[at..] and whole.list() == items
     for part in [left, right, whole] { expect_balanced(part.root) }
   }
-}
-
-// Each cut leaves 15 items over, which are too few for a leaf of their own.
-test "cuts and joins don't widen a leaf a little at a time" {
-  is_sliced = each(false, true)
-  var vector = Vector.of(numbers(0, 64))
-  for _ in 0..50 {
-    size = vector.size()
-    longer = vector.concat(Vector.of(numbers(size, 64)))
-    vector = if is_sliced { longer.slice(0, size + 15) } else { longer.split(size + 15).0 }
-  }
-
-  expect_holds(vector, numbers(0, 64 + 50 * 15))
-}
-
-test "what's typed at the end goes into leaves of the usual width" {
-  var cursor = Vector.of(numbers(0, 64)).cursor(64)
-  for item in numbers(64, 60) { cursor.insert_previous(item) }
-  expect_holds(cursor.vector().push(124), numbers(0, 125))
 }
 
 test "an item can be inserted or removed anywhere" {
@@ -211,85 +224,6 @@ test "every version that pushes and pops pass through is kept" {
   for n, version in versions { expect version.list() == numbers(0, n) }
 }
 
-test "pushes fill every leaf" {
-  var vector = Vector<Int>.new()
-  for n in 0..70_000 { vector = vector.push(n) }
-  expect vector.list() == numbers(0, 70_000)
-  expect_balanced(vector.root)
-
-  expect leaf_widths(vector.root).all(width => width == 32)
-}
-
-test "nothing can be pushed onto the longest vector" {
-  expect longest().push(0) fails TooLong {}
-  (rest, last) = try longest().pop()
-  expect last == 63 and rest.push(-1).last() == -1
-}
-
-// A builder picks a leaf's width as it starts the leaf, and a push as it adds to it.
-test "a builder and pushes fill leaves that widen with the vector" {
-  items = List.filled(600_000, u8(0))
-  var builder = Builder<u8>.new(), vector = Vector<u8>.new()
-  is_built = each(true, false)
-  if is_built {
-    builder.extend(items)
-    vector = builder.finish()
-  } else {
-    for item in items { vector = vector.push(item) }
-  }
-
-  widths = leaf_widths(vector.root)
-  var before = 0
-  for width in widths[..widths.size - 1] {
-    expect width == table_width(if is_built { before } else { before + width })
-    before += width
-  }
-}
-
-test "a list is packed into full leaves, under as few branches as they need" {
-  size = each(33, 2048, 2049, 262_143, 262_144, 1_000_000, 5_000_000)
-  root = Vector.of(List.filled(size, u8(0))).root
-  widths = leaf_widths(root)
-  expect widths[..widths.size - 2].all(width => width == table_width(size))
-  expect widths.size == size.ceil_div(table_width(size)) and widths.size > 64.pow(root.height() - 1)
-}
-
-// Returns the lists that have a vector's items. Moving them out keeps their room.
-fn into_lists(take vector: Vector<Int>) -> List<List<Int>> {
-  var lists: List<List<Int>> = [vector.patch.into_owned()], nodes: List<Node<Int>> = [vector.root]
-  while nodes.pop() is some(node) {
-    if node.height() == 0 {
-      lists.push(node.into_items())
-    } else {
-      nodes.append(node.into_row().into_children())
-    }
-  }
-
-  lists
-}
-
-// A list's room shows only in whether it has to allocate for more. The shortest have room for four.
-fn has_spare_room(edit list: List<Int>) -> Bool {
-  sim.bytes_allocated(() => list.reserve_exact(5)) == 0
-}
-
-test "no part of a vector has spare room, however much its list had" (room: u16) {
-  size = each(edge_sizes + [2, 10])
-  var items = numbers(0, size + room)
-  items.truncate(size)
-  expect room < 5 or has_spare_room(edit items)
-
-  var lists = into_lists(Vector.of(items))
-  expect lists.sum(list => list.size) == size
-  for edit list in lists { expect not has_spare_room(edit list) }
-}
-
-test "a vector prints as a list" {
-  expect "{Vector.of([1, 2]).concat(Vector.of([3]))}" == "[1, 2, 3]"
-  expect "{Vector<Int>.new()}" == "[]"
-  expect "{Vector.of([Vector.of([1, 2]), Vector<Int>.new()])}" == "[[1, 2], []]"
-}
-
 test "pops and pushes keep the size tables of a ragged tree right" {
   items = numbers(0, 3000)
   var vector = ragged(items)
@@ -304,63 +238,16 @@ test "pops and pushes keep the size tables of a ragged tree right" {
   }
 }
 
-test "an inverse or a comparison puts a long stretch back in leaves of the usual width" {
-  items = numbers(0, 20_000)
-  original = Vector.of(items)
-  removal = ChangeSet.of(20_000, [Edit { start: 1000, end: 9000, replacement: Vector<Int>.new() }])
-  shorter = removal.apply(original)
-  ways_back = [
-    removal.invert(original),
-    shorter.compare(original, 8000).changes,
-    shorter.compare(original, 0).changes,
-  ]
-
-  for changes in ways_back {
-    expect changes.edits().map(change => (change.start, change.end)) == [(1000, 1000)]
-    expect_holds(changes.edits()[0].replacement, items[1000..9000], leaf_width: 32)
-    expect_holds(changes.apply(shorter), items, leaf_width: 32)
-  }
+test "nothing can be pushed onto the longest vector" {
+  expect longest().push(0) fails TooLong {}
+  (rest, last) = try longest().pop()
+  expect last == 63 and rest.push(-1).last() == -1
 }
 
-test "a cursor's versions of a slice of a long vector hold only the items near its edits" {
-  var items = slice_of_long(6000).list()
-  var cursor = slice_of_long(6000).cursor(0)
-  var rng = random.new(10)
-  expect cursor.base.root.height() == 0
-
-  // An insert splits the leaf, which would hide a fault in the other edits if they were mixed.
-  key = each(Key.all)
-  for _ in 0..200 {
-    at = 1 + rng.below(items.size - 1)
-    cursor.seek(at)
-    var caret = Caret { items, at }
-    press(key, edit cursor, edit caret, -at)
-    items = caret.items
-    expect cursor.vector().patch.size <= 64 and cursor.vector().list() == items
-  }
-}
-
-test "a cursor edits as usual after a cut has made a long vector short" {
-  var cursor = longest().slice(0, 1 << 40).cursor(1 << 40)
-  for item in numbers(0, 16_000) { cursor.insert_previous(item) }
-  if each(false, true) { cursor = cursor.vector().cursor(cursor.position()) }
-
-  cursor.seek(1 << 40)
-  expect cursor.cut_to(0).size() == 1 << 40
-  cursor.insert_previous(-1)
-  expect cursor.next() == 0 and cursor.vector().patch.size <= 64
-  expect_holds(cursor.vector(), numbers(-1, 16_001), 8192)
-}
-
-test "a cursor in a short vector edits as usual after pasting wide leaves" {
-  pasted = slice_of_long(each(6000, 20_000))
-  var cursor = Vector.of([-1, -2]).cursor(1)
-  cursor.paste_next(pasted)
-  cursor.seek(5000)
-
-  var caret = Caret { items: [-1] + pasted.list() + [-2], at: 5000 }
-  press(each(Key.all), edit cursor, edit caret, -3)
-  expect cursor.vector().patch.size <= 64 and cursor.vector().list() == caret.items
+test "a vector prints as a list" {
+  expect "{Vector.of([1, 2]).concat(Vector.of([3]))}" == "[1, 2, 3]"
+  expect "{Vector<Int>.new()}" == "[]"
+  expect "{Vector.of([Vector.of([1, 2]), Vector<Int>.new()])}" == "[[1, 2], []]"
 }
 
 unique type Ticket { number: Int }

@@ -199,13 +199,6 @@ pub fn ChangeSet.result_size(self) -> Int {
   @original_size + @shifts[@edits.size]
 }
 
-// The original, the replacements and the result are all within what `Vector.fits` allows.
-pub spec fn ChangeSet.fits(self, original: Vector<T>, longest: Int) -> Bool {
-  @original_size + growth_of(@edits) <= longest
-    and original.fits(longest)
-    and every change in @edits { change.replacement.fits(longest) }
-}
-
 // Returns a version with all of the edits made.
 pub fn ChangeSet.apply(self, original: Vector<T>) -> Vector<T> fails WrongSize {
   spec expected = (old self).original_size

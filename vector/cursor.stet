@@ -56,20 +56,6 @@ pub spec fn Cursor.items(self) -> [T] {
 // How many of those items are before the cursor.
 pub spec fn Cursor.gap(self) -> Int { @start + @offset }
 
-// As `Vector.fits` says of a vector.
-pub spec fn Cursor.fits(self, longest: Int) -> Bool {
-  @items().size <= longest and @base.fits(longest)
-}
-
-// As `Vector.fits_as` says, of a cursor that was made from an earlier one and a vector.
-pub spec fn Cursor.fits_as(self, earlier: Cursor<T>, pasted: Vector<T>) -> Bool {
-  every longest: Int {
-    if @items().size <= longest and earlier.fits(longest) and pasted.fits(longest) {
-      @fits(longest)
-    }
-  }
-}
-
 // The cursor has the same items as another, and is at this position in them.
 pub spec fn Cursor.has_moved(self, from: Cursor<T>, to: Int) -> Bool {
   identical(@items(), from.items()) and @gap() == to
