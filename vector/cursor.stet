@@ -24,11 +24,7 @@ pub type Cursor<T: Owned + Copy> {
   claim @finger.is_in(@base.root) and @items().size <= max_size
 
   // A paste brings in another vector's leaves, so it claims this of both its sources.
-  claim every method except [paste_next, paste_previous] {
-    every longest: Int {
-      if (old self).fits(longest) and @items().size <= longest { @fits(longest) }
-    }
-  }
+  claim every method except [paste_next, paste_previous] { @fits_as(old self, Vector.new()) }
 
 // A window shares its items with the vector until the first edit.
 type Window<T: Owned + Copy> = shared(Frozen<List<T>>) | edited(Draft<T>)
@@ -82,11 +78,7 @@ pub fn Vector.cursor(take self, at: Int) -> Cursor<T> fails OutOfRange {
     identical(result.items(), @items()) and result.position() == at
   }
 
-  claim if succeeds {
-    every longest: Int {
-      if @fits(longest) { result.fits(longest) }
-    }
-  }
+  claim if succeeds { result.fits_as_source(self) }
 
   check_gap(at, @size())
   cursor_at(self, at)
@@ -95,9 +87,7 @@ pub fn Vector.cursor(take self, at: Int) -> Cursor<T> fails OutOfRange {
 // Returns a cursor at the start, as in `for item in vector.iter()`.
 pub fn Vector.iter(self) -> Cursor<T> {
   claim identical(result.items(), @items()) and result.gap() == 0
-  claim every longest: Int {
-    if @fits(longest) { result.fits(longest) }
-  }
+  claim result.fits_as_source(self)
 
   cursor_at(self, 0)
 }
@@ -132,9 +122,7 @@ pub fn Cursor.size(self) -> Int {
 // Returns the version that has the cursor's edits so far. Later edits don't change it.
 pub fn Cursor.vector(self) -> Vector<T> {
   claim identical(result.items(), @items())
-  claim every longest: Int {
-    if @fits(longest) { result.fits(longest) }
-  }
+  claim result.fits_as_source(self)
 
   :edited(draft) = @window else return @base
   with_patch(@base.root, @start + draft.same_before, @end - draft.same_after, copy draft.changed())
@@ -332,11 +320,7 @@ pub fn Cursor.cut_to(edit self, mark: Int) -> ignorable Vector<T> fails OutOfRan
     @has_moved(old self, at)
   }
 
-  claim if succeeds {
-    every longest: Int {
-      if (old self).fits(longest) { result.fits(longest) }
-    }
-  }
+  claim if succeeds { result.fits_as_source(old self) }
 
   check_gap(mark, @size())
   if mark == @position() { return Vector.new() }

@@ -128,11 +128,7 @@ pub fn Vector.map<T: Owned + Copy, U: Owned + Copy, E>(
   convert: fn(T) -> U fails E,
 ) -> Vector<U> fails E {
   claim if succeeds { identical(result.items(), @items().map(convert)) }
-  claim if succeeds {
-    every longest: Int {
-      if @fits(longest) { result.fits(longest) }
-    }
-  }
+  claim if succeeds { result.fits_as_source(self) }
 
   vector_of(@into_tree().map(convert))
 }

@@ -9,7 +9,8 @@
 // - `fits(longest)` says that a value could have come from vectors of at most `longest` items.
 // - A call that makes new leaves, such as `Vector.of` or a sort, claims that it `fits` its own
 //   size.
-// - A call that keeps some leaves claims that it `fits_as` the values that they came from.
+// - A call that keeps some leaves claims that it `fits_as` the values that they came from. If it
+//   turns one type into another, as `map` and `cursor` do, that's written `fits_as_source`.
 // - The functions on nodes say the same by `Node.leaves_fit`, which takes a width and not a size.
 
 part of rrb
@@ -46,4 +47,24 @@ pub spec fn ChangeSet.fits(self, original: Vector<T>, longest: Int) -> Bool {
   @original_size + growth_of(@edits) <= longest
     and original.fits(longest)
     and every change in @edits { change.replacement.fits(longest) }
+}
+
+// A vector or a cursor, with any type of item.
+trait HasLeaves {
+  spec could_come_from(self, longest: Int) -> Bool
+}
+
+pub Vector<T> is HasLeaves {
+  spec fn could_come_from(self, longest: Int) -> Bool { @fits(longest) }
+}
+
+pub Cursor<T> is HasLeaves {
+  spec fn could_come_from(self, longest: Int) -> Bool { @fits(longest) }
+}
+
+// As `fits_as` says, of a value that has another type than its one source, and no more items.
+spec fn HasLeaves.fits_as_source<S: HasLeaves>(self, source: S) -> Bool {
+  every longest: Int {
+    if source.could_come_from(longest) { @could_come_from(longest) }
+  }
 }
