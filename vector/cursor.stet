@@ -135,7 +135,7 @@ pub fn Cursor.seek(edit self, at: Int) fails OutOfRange {
   claim succeeds or fails OutOfRange { position: at, size }
   claim @has_moved(old self, if succeeds { at } else { (old self).gap() })
 
-  if at < 0 or at > @size() { fail OutOfRange { position: at, size: @size() } }
+  check_gap(at, @size())
   if @start <= at <= @start + @window.items().size {
     @offset = at - @start
   } else if at < @size() {
@@ -285,8 +285,7 @@ pub fn Cursor.paste_next(edit self, take other: Vector<T>) fails TooLong {
 
   position = @position()
   @close_window(position)
-  @finger.lift()
-  @base = replace(edit @base, Vector.new()).splice(position, position, other) catch _ { never }
+  @base = take_out(edit @base, edit @finger).splice(position, position, other) catch _ { never }
 }
 
 // Inserts a vector's items just before the cursor, as typing them does.
@@ -327,8 +326,7 @@ pub fn Cursor.cut_to(edit self, mark: Int) -> ignorable Vector<T> fails OutOfRan
 
   (start, end) = (min(@position(), mark), max(@position(), mark))
   @close_window(start)
-  @finger.lift()
-  (rest, after) = replace(edit @base, Vector.new()).split(end) catch _ { never }
+  (rest, after) = take_out(edit @base, edit @finger).split(end) catch _ { never }
   (before, removed) = rest.split(start) catch _ { never }
   @base = before.concat(after) catch _ { never }
   removed
@@ -382,6 +380,16 @@ fn Cursor.start_draft(edit self) {
   (@start, @end, @offset) = (@start + from, @start + to, @offset - from)
 }
 
+// Takes a cursor's base out to be edited, and leaves an empty vector until the result goes back.
+//
+// A node is edited in place only if nothing else holds it, and both the field and the finger do. A
+// plain `@base = @base.splice(…)` gives the same items, but copies every leaf and branch it
+// touches.
+fn take_out<T: Owned + Copy>(edit base: Vector<T>, edit finger: Finger<T>) -> Vector<T> {
+  finger.lift()
+  replace(edit base, Vector.new())
+}
+
 // Puts a vector's patch in its tree.
 fn settle<T: Owned + Copy>(edit vector: Vector<T>, edit finger: Finger<T>) {
   proved require finger.is_in(vector.root)
@@ -390,8 +398,7 @@ fn settle<T: Owned + Copy>(edit vector: Vector<T>, edit finger: Finger<T>) {
   claim vector.fits_as([old vector])
 
   if not vector.has_changes() { return }
-  finger.lift()
-  vector = vector_of(replace(edit vector, Vector.new()).into_tree())
+  vector = vector_of(take_out(edit vector, edit finger).into_tree())
 }
 
 // These bring the item on one side of the cursor into the window, or return false if there's none.
@@ -473,8 +480,7 @@ fn Cursor.close_window(edit self, at: Int) {
   claim @has_moved(old self, at) and @window is :shared(_) and @window.items().size == 0
 
   if replace(edit @window, :shared(Frozen.of(List<T>()))) is :edited(draft) {
-    @finger.lift()
-    @base = replace(edit @base, Vector.new()).replaced(@start, @end, draft.into_items())
+    @base = take_out(edit @base, edit @finger).replaced(@start, @end, draft.into_items())
   }
 
   (@start, @end, @offset) = (at, at, 0)
@@ -495,4 +501,23 @@ fn Cursor.move_window(edit self, item_at: Int, position: Int) {
 
   (@start, @end, @offset) = (chunk.start, chunk.end(), position - chunk.start)
   @window = :shared(chunk.items)
+}
+
+// Returns the leaf or the patch that has a position, or none if it's in a leaf that the patch cuts
+// into. The finger has to be in this vector's tree.
+fn Vector.chunk_at(self, edit finger: Finger<T>, at: Int) -> Chunk<T>? {
+  proved require finger.is_in(@root), 0 <= at < @items().size
+  claim finger.is_in(@root) and finger.stays_with(old finger, @in_tree(at))
+  claim @is_patched(at) or finger.is_above(@root, @in_tree(at))
+  claim result is not none or @has_changes()
+  claim if result is some(chunk) {
+    is_part(chunk.items.value, @items(), chunk.start)
+      and chunk.start <= at < chunk.start + chunk.items.size
+  }
+
+  if @is_patched(at) { return Chunk { items: @patch, start: @start } }
+
+  leaf = finger.seek(@root, @in_tree(at))
+  if @has_changes() and leaf.start < @end and @start < leaf.end() { return none }
+  Chunk { start: leaf.start + at - @in_tree(at), items: leaf.items }
 }

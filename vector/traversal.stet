@@ -1,24 +1,5 @@
 part of rrb
 
-// Returns the leaf or the patch that has a position, or none if it's in a leaf that the patch cuts
-// into. The finger has to be in this vector's tree.
-fn Vector.chunk_at(self, edit finger: Finger<T>, at: Int) -> Chunk<T>? {
-  proved require finger.is_in(@root), 0 <= at < @items().size
-  claim finger.is_in(@root) and finger.stays_with(old finger, @in_tree(at))
-  claim @is_patched(at) or finger.is_above(@root, @in_tree(at))
-  claim result is not none or @has_changes()
-  claim if result is some(chunk) {
-    is_part(chunk.items.value, @items(), chunk.start)
-      and chunk.start <= at < chunk.start + chunk.items.size
-  }
-
-  if @is_patched(at) { return Chunk { items: @patch, start: @start } }
-
-  leaf = finger.seek(@root, @in_tree(at))
-  if @has_changes() and leaf.start < @end and @start < leaf.end() { return none }
-  Chunk { start: leaf.start + at - @in_tree(at), items: leaf.items }
-}
-
 // Hands out a vector's items in order, a leaf's at a time. It goes down from the root only once for
 // all the leaves of a branch, and allocates nothing.
 type Runs<T: Owned + Copy> {
