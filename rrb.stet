@@ -8,8 +8,11 @@ pub module
 part vector/builder, vector/changes, vector/comparison, vector/cursor, vector/equality
 part vector/laws, vector/sorting, vector/traversal, vector/widths, proofs/changes, proofs/comparison
 
-import ./area { Area, Lists, common_is_kept, parts_add_up }
-import ./common { Ranges, Trees }
+import ./compare {
+  Area, Lists, Ranges, Trees, are_apart, are_differences, areas_of, can_merge, chosen,
+  common_is_kept, differences_widen, gathered_areas, none_can_merge, parts_add_up, span_of,
+  total_of,
+}
 import ./draft { Draft }
 import ./finger { Chunk, Finger }
 import ./node {
@@ -17,9 +20,7 @@ import ./node {
   items_of, leaf_of, leaf_width_for, min_leaf_width, prefetch_leaves, size_grows_with_height,
 }
 import ./pack
-import ./scraps { can_merge, gathered_areas, none_can_merge, span_of }
 import ./seam
-import ./search { are_apart, are_differences, areas_of, chosen, differences_widen, total_of }
 
 // The most items that a vector holds, which is also the most that a List does. Joins share their
 // parts, so doubling a vector reaches this long before memory runs out.

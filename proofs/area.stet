@@ -1,4 +1,4 @@
-part of area
+part of compare
 
 // The longest common subsequence can be worked out from the start too.
 proof fn kept_from_start<T: Owned + Copy + Equal>(lists: Lists<T>, area: Area) {

@@ -1,4 +1,4 @@
-part of scraps
+part of compare
 
 // What gathering gives. It's defined on plain lists, which is the proof that a tree's shape has no
 // say.

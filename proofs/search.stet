@@ -1,4 +1,4 @@
-part of search
+part of compare
 
 // The most items that a search from one end can keep, with this many removals and insertions.
 spec fn furthest<T: Owned + Copy + Equal>(

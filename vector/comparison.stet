@@ -97,9 +97,9 @@ pub fn Vector.compare<T: Owned + Copy + Equal>(self, other: Vector<T>, limit: In
 
   trees = Trees { left: @into_tree(), right: other.into_tree() }
   rest = trees.trimmed(Ranges { left_at: 0, left_size: @size, right_at: 0, right_size: other.size })
-  found = search.differences(trees, rest, limit)
+  found = compare.differences(trees, rest, limit)
   proof differences_widen(lists, lists.whole(), rest.area(), areas_of(found else [rest]))
-  differences = scraps.gathered(trees, found else [rest])
+  differences = compare.gathered(trees, found else [rest])
   Comparison { is_over_limit: found is none, changes: changes_for(trees, differences) }
 }
 

@@ -4,11 +4,7 @@
 // splits the cost in half, and then solves each half. It learns of the items only by
 // `Trees.common`, so its answer can't depend on a tree's shape.
 
-part proofs/search
-
-import ./area { Area, Lists, area_between, corner_step, keeps_one_more, parts_add_up }
-import ./common { Direction, Ranges, Trees }
-import ./node { max_items }
+part of compare
 
 internal spec fn areas_of(parts: [Ranges]) -> [Area] { parts.map(part => part.area()) }
 

@@ -4,11 +4,7 @@
 // and so breaks that up. If as many items match at the two outer ends of some neighbors as there
 // are between them, those can be kept instead. That makes one difference of two, at the same cost.
 
-part proofs/scraps
-
-import ./area { Area, Lists, area_between, common_is_unique }
-import ./common { Ranges, Trees }
-import ./search { are_apart, are_differences, areas_of, total_of }
+part of compare
 
 // Two parts and the items between them.
 internal spec fn span_of(first: Area, next: Area) -> Area {

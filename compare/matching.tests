@@ -1,4 +1,4 @@
-import ./checks { numbers, tree_with_leaves_of }
+import ../checks { numbers, tree_with_leaves_of }
 
 test "a count stops at the first difference, from either end and wherever the leaves end" {
   items = numbers(0, 2400)

@@ -1,7 +1,6 @@
 // Says what comparing two plain lists means. Only claims use this.
-part proofs/area
 
-import ./common { Direction }
+part of compare
 
 internal spec data Lists<T: Owned + Copy + Equal> { left: [T], right: [T] }
 
