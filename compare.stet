@@ -1,9 +1,13 @@
 // Finds where two trees differ. vector/comparison.stet makes a change set of the answer.
 //
+// A difference is one stretch that differs: a range of the left tree's items, and the range of the
+// right's that replaces it. The code holds one as `Ranges`, and a claim as an `Area`. Those two
+// types also stand for any other pair of ranges, such as the one that's being searched.
+//
 // A comparison goes through the files in compare/ in this order:
 // - matching.stet counts the items that match at an end, and is the only one that reads the trees.
-// - search.stet finds the fewest items to remove and insert.
-// - scraps.stet merges the neighbors that could be one.
+// - search.stet finds the differences that remove and insert the fewest items.
+// - scraps.stet merges the scraps, which are neighboring differences that could be one.
 //
 // area.stet says what all that means for plain lists, and only claims use it.
 

@@ -10,7 +10,7 @@ part vector/laws, vector/sorting, vector/traversal, vector/widths, proofs/change
 
 import ./compare {
   Area, Lists, Ranges, Trees, are_apart, are_differences, areas_of, can_merge, chosen,
-  common_is_kept, differences_widen, gathered_areas, none_can_merge, parts_add_up, span_of,
+  common_is_kept, differences_widen, gathered_areas, none_can_merge, pieces_add_up, span_of,
   total_of,
 }
 import ./draft { Draft }

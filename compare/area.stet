@@ -106,7 +106,7 @@ internal spec fn Lists.trimmed(self, area: Area) -> Area {
   rest.past(:backward, at_end, at_end)
 }
 
-internal spec fn area_between(left_at: Int, right_at: Int, left_end: Int, right_end: Int) -> Area {
+spec fn area_between(left_at: Int, right_at: Int, left_end: Int, right_end: Int) -> Area {
   Area { left_at, left_size: left_end - left_at, right_at, right_size: right_end - right_at }
 }
 

@@ -6,7 +6,7 @@
 
 part of compare
 
-// Two parts and the items between them.
+// Two differences and the items between them.
 internal spec fn span_of(first: Area, next: Area) -> Area {
   area_between(first.left_at, first.right_at, next.left_end(), next.right_end())
 }
@@ -21,28 +21,34 @@ internal spec fn can_merge<T: Owned + Copy + Equal>(
     >= next.left_at - first.left_end()
 }
 
-internal spec fn none_can_merge<T: Owned + Copy + Equal>(lists: Lists<T>, parts: [Area]) -> Bool {
-  every at in 1..parts.size { not can_merge(lists, parts[at - 1], parts[at]) }
+internal spec fn none_can_merge<T: Owned + Copy + Equal>(
+  lists: Lists<T>,
+  differences: [Area],
+) -> Bool {
+  every at in 1..differences.size { not can_merge(lists, differences[at - 1], differences[at]) }
 }
 
 // Returns the same differences, with neighbors merged until no more can be.
-internal fn gathered<T: Owned + Copy + Equal>(trees: Trees<T>, parts: [Ranges]) -> List<Ranges> {
+internal fn gathered<T: Owned + Copy + Equal>(
+  trees: Trees<T>,
+  differences: [Ranges],
+) -> List<Ranges> {
   spec lists = trees.lists()
-  spec given = areas_of(parts)
+  spec given = areas_of(differences)
   proved require are_differences(lists, lists.whole(), given)
   claim are_differences(lists, lists.whole(), areas_of(result))
   claim none_can_merge(lists, areas_of(result)) and total_of(areas_of(result)) == total_of(given)
   claim areas_of(result) == gathered_areas(lists, given)
 
   var done = List<Ranges>()
-  for at, part in parts {
+  for at, difference in differences {
     invariant are_differences(lists, lists.whole(), areas_of(done) + given[at..])
     invariant none_can_merge(lists, areas_of(done))
     invariant total_of(areas_of(done)) == total_of(given[..at])
     invariant areas_of(done) == gathered_areas(lists, given[..at])
 
-    // What two parts merge into may in turn merge with the one before them.
-    var next = part
+    // What two differences merge into may in turn merge with the one before them.
+    var next = difference
     while done.last() is some(last) and merged(trees, last, next) is some(both) {
       invariant are_differences(
         lists,
@@ -65,7 +71,8 @@ internal fn gathered<T: Owned + Copy + Equal>(trees: Trees<T>, parts: [Ranges]) 
   done
 }
 
-// Returns one part that does the work of two neighbors and has as many items, if there is one.
+// Returns one difference that does the work of two neighbors and has as many items, if there is
+// one.
 fn merged<T: Owned + Copy + Equal>(trees: Trees<T>, first: Ranges, next: Ranges) -> Ranges? {
   spec lists = trees.lists()
   proved require trees.has(first), trees.has(next), are_apart(lists, first.area(), next.area())

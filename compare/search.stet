@@ -6,11 +6,15 @@
 
 part of compare
 
-internal spec fn areas_of(parts: [Ranges]) -> [Area] { parts.map(part => part.area()) }
+internal spec fn areas_of(differences: [Ranges]) -> [Area] {
+  differences.map(difference => difference.area())
+}
 
-internal spec fn total_of(parts: [Area]) -> Int { parts.sum(part => part.total()) }
+internal spec fn total_of(differences: [Area]) -> Int {
+  differences.sum(difference => difference.total())
+}
 
-// There are items between two parts, and they match.
+// There are items between two differences, and they match.
 internal spec fn are_apart<T: Owned + Copy + Equal>(
   lists: Lists<T>,
   first: Area,
@@ -22,17 +26,18 @@ internal spec fn are_apart<T: Owned + Copy + Equal>(
     )
 }
 
-// The parts are in order, none is empty, no two touch, and all of the area's other items match.
+// The differences are in order, none is empty, no two touch, and all of the area's other items
+// match.
 internal spec fn are_differences<T: Owned + Copy + Equal>(
   lists: Lists<T>,
   area: Area,
-  parts: [Area],
+  differences: [Area],
 ) -> Bool {
-  if parts.size == 0 { return lists.are_same(area) }
-  lists.start_alike(area, parts[0])
-    and lists.end_alike(area, parts[parts.size - 1])
-    and every part in parts { part.is_in(area) and part.total() > 0 }
-    and every at in 1..parts.size { are_apart(lists, parts[at - 1], parts[at]) }
+  if differences.size == 0 { return lists.are_same(area) }
+  lists.start_alike(area, differences[0])
+    and lists.end_alike(area, differences[differences.size - 1])
+    and every difference in differences { difference.is_in(area) and difference.total() > 0 }
+    and every at in 1..differences.size { are_apart(lists, differences[at - 1], differences[at]) }
 }
 
 // Which of the cheapest answers the search gives. It's defined on plain lists, which is the proof
@@ -49,25 +54,28 @@ internal spec fn chosen<T: Owned + Copy + Equal>(lists: Lists<T>, area: Area, co
   joined_areas(chosen(lists, first, cost - cost / 2), chosen(lists, second, cost / 2))
 }
 
-internal spec fn is_answer<T: Owned + Copy + Equal>(
+spec fn is_answer<T: Owned + Copy + Equal>(
   lists: Lists<T>,
   area: Area,
-  parts: [Area],
+  differences: [Area],
 ) -> Bool {
-  are_differences(lists, area, parts)
-    and total_of(parts) == lists.fewest(area)
-    and parts == chosen(lists, area, lists.fewest(area))
+  are_differences(lists, area, differences)
+    and total_of(differences) == lists.fewest(area)
+    and differences == chosen(lists, area, lists.fewest(area))
 }
 
-// Returns the ranges that differ, in order, or none if they'd have more than `limit` items in all.
-internal fn differences<T: Owned + Copy + Equal>(
+// Returns the differences between two ranges, in order, or none if they'd have more than `limit`
+// items in all.
+internal fn find_differences<T: Owned + Copy + Equal>(
   trees: Trees<T>,
   ranges: Ranges,
   limit: Int,
 ) -> List<Ranges>? {
   proved require trees.has(ranges), limit >= 0
   claim (result is none) == (trees.lists().fewest(ranges.area()) > limit)
-  claim if result is some(parts) { is_answer(trees.lists(), ranges.area(), areas_of(parts)) }
+  claim if result is some(differences) {
+    is_answer(trees.lists(), ranges.area(), areas_of(differences))
+  }
 
   // A search that can afford little more than the difference in size has few choices. So this
   // starts with a low limit, or a long paste would take the square of its size.
@@ -92,7 +100,9 @@ fn differences_within<T: Owned + Copy + Equal>(
   decreases limit
   claim terminates
   claim (result is none) == (trees.lists().fewest(ranges.area()) > limit)
-  claim if result is some(parts) { is_answer(trees.lists(), ranges.area(), areas_of(parts)) }
+  claim if result is some(differences) {
+    is_answer(trees.lists(), ranges.area(), areas_of(differences))
+  }
 
   rest = trees.trimmed(ranges)
   if rest.total() == 0 { return [] }
@@ -127,8 +137,8 @@ fn differences_within<T: Owned + Copy + Equal>(
 
 // Joins two lists of differences, and merges the two at the seam if they touch.
 fn joined(before: [Ranges], after: [Ranges]) -> List<Ranges> {
-  proved require every part in areas_of(before) + areas_of(after) {
-    max(part.left_size, part.right_size) <= max_items
+  proved require every difference in areas_of(before) + areas_of(after) {
+    max(difference.left_size, difference.right_size) <= max_items
   }
 
   claim areas_of(result) == joined_areas(areas_of(before), areas_of(after))

@@ -18,7 +18,7 @@ internal spec fn Lists.kept_in(self, area: Area, direction: Direction, x: Int, y
   @most_kept(area.corner(direction, x, y))
 }
 
-internal proof fn corner_step<T: Owned + Copy + Equal>(
+proof fn corner_step<T: Owned + Copy + Equal>(
   lists: Lists<T>,
   area: Area,
   direction: Direction,
@@ -36,7 +36,7 @@ internal proof fn corner_step<T: Owned + Copy + Equal>(
 }
 
 // One more item of each range lets at most one more be kept.
-internal proof fn keeps_one_more<T: Owned + Copy + Equal>(
+proof fn keeps_one_more<T: Owned + Copy + Equal>(
   lists: Lists<T>,
   area: Area,
   direction: Direction,
@@ -55,8 +55,8 @@ internal proof fn keeps_one_more<T: Owned + Copy + Equal>(
   }
 }
 
-// What two parts keep, the whole can keep.
-internal proof fn parts_add_up<T: Owned + Copy + Equal>(
+// What two pieces of an area keep, the whole can keep.
+internal proof fn pieces_add_up<T: Owned + Copy + Equal>(
   lists: Lists<T>,
   area: Area,
   x: Int,
@@ -67,14 +67,14 @@ internal proof fn parts_add_up<T: Owned + Copy + Equal>(
   claim lists.kept_in(area, :forward, x, y) + lists.most_kept(area.past(:forward, x, y))
     <= lists.most_kept(area)
 
-  if x < area.left_size { parts_add_up(lists, area.past(:backward, 1, 0), x, y) }
-  if y < area.right_size { parts_add_up(lists, area.past(:backward, 0, 1), x, y) }
+  if x < area.left_size { pieces_add_up(lists, area.past(:backward, 1, 0), x, y) }
+  if y < area.right_size { pieces_add_up(lists, area.past(:backward, 0, 1), x, y) }
   if x < area.left_size and y < area.right_size {
-    parts_add_up(lists, area.past(:backward, 1, 1), x, y)
+    pieces_add_up(lists, area.past(:backward, 1, 1), x, y)
   }
 }
 
-internal proof fn common_is_unique<T: Owned + Copy + Equal>(
+proof fn common_is_unique<T: Owned + Copy + Equal>(
   lists: Lists<T>,
   area: Area,
   direction: Direction,
@@ -109,7 +109,7 @@ internal proof fn common_is_kept<T: Owned + Copy + Equal>(
 }
 
 // Ranges that differ at both ends need two changes, so both halves of a search are cheaper.
-internal proof fn ends_cost_two<T: Owned + Copy + Equal>(lists: Lists<T>, area: Area) {
+proof fn ends_cost_two<T: Owned + Copy + Equal>(lists: Lists<T>, area: Area) {
   claim if area.shorter() > 0
       and not lists.match_past(area, :forward, 0, 0)
       and not lists.match_past(area, :backward, 0, 0) {

@@ -2,74 +2,77 @@ part of rrb
 
 proof fn edits_are_in_order<T: Owned + Copy + Equal>(
   lists: Lists<T>,
-  parts: [Area],
+  differences: [Area],
   edits: [Edit<T>],
   count: Int,
 ) {
-  require are_differences(lists, lists.whole(), parts),
-    are_edits_for(lists, parts, edits),
+  require are_differences(lists, lists.whole(), differences),
+    are_edits_for(lists, differences, edits),
     0 <= count <= edits.size
   decreases count
   claim every at in 0..count {
     every earlier in 0..at { edits[earlier].end < edits[at].start }
   }
 
-  if count > 0 { edits_are_in_order(lists, parts, edits, count - 1) }
+  if count > 0 { edits_are_in_order(lists, differences, edits, count - 1) }
 }
 
-proof fn edits_lead_to_part<T: Owned + Copy + Equal>(
+proof fn edits_lead_to_prefix<T: Owned + Copy + Equal>(
   lists: Lists<T>,
-  parts: [Area],
+  differences: [Area],
   edits: [Edit<T>],
   count: Int,
 ) {
-  require are_differences(lists, lists.whole(), parts),
-    are_edits_for(lists, parts, edits),
+  require are_differences(lists, lists.whole(), differences),
+    are_edits_for(lists, differences, edits),
     0 <= count <= edits.size
   require are_in_order(edits, lists.left.size)
   decreases count
 
-  spec end = if count > 0 { parts[count - 1].right_end() } else { 0 }
+  spec end = if count > 0 { differences[count - 1].right_end() } else { 0 }
   claim end_of(edits, count) + growth_of(edits[..count]) == end
-  claim cost_of(edits[..count]) == total_of(parts[..count])
+  claim cost_of(edits[..count]) == total_of(differences[..count])
   claim if equal_themselves(lists.right) {
     edited_part(lists.left, edits, count) == lists.right[..end]
   }
 
   if count > 0 {
-    edits_lead_to_part(lists, parts, edits, count - 1)
+    edits_lead_to_prefix(lists, differences, edits, count - 1)
     grows_by_one(edits, count - 1)
   }
 }
 
 proof fn edits_lead_to_right<T: Owned + Copy + Equal>(
   lists: Lists<T>,
-  parts: [Area],
+  differences: [Area],
   edits: [Edit<T>],
 ) {
-  require are_differences(lists, lists.whole(), parts), are_edits_for(lists, parts, edits)
+  require are_differences(lists, lists.whole(), differences),
+    are_edits_for(lists, differences, edits)
   claim are_in_order(edits, lists.left.size)
     and lists.left.size + growth_of(edits) == lists.right.size
-  claim are_separate(edits) and cost_of(edits) == total_of(parts)
+  claim are_separate(edits) and cost_of(edits) == total_of(differences)
   claim if equal_themselves(lists.right) { with_edits(lists.left, edits) == lists.right }
 
-  edits_are_in_order(lists, parts, edits, edits.size)
-  edits_lead_to_part(lists, parts, edits, edits.size)
+  edits_are_in_order(lists, differences, edits, edits.size)
+  edits_lead_to_prefix(lists, differences, edits, edits.size)
 }
 
 // A single edit has to cover the first item that two neighbors change, and the last.
 proof fn one_edit_costs_more<T: Owned + Copy + Equal>(
   lists: Lists<T>,
-  parts: [Area],
+  differences: [Area],
   pair: [Edit<T>],
   single: Edit<T>,
 ) {
-  require pair.size == 2, are_edits_for(lists, parts, pair), are_apart(lists, parts[0], parts[1])
-  require not can_merge(lists, parts[0], parts[1])
+  require pair.size == 2,
+    are_edits_for(lists, differences, pair),
+    are_apart(lists, differences[0], differences[1])
+  require not can_merge(lists, differences[0], differences[1])
   claim not single.can_replace(lists.left, pair)
 
   if single.can_replace(lists.left, pair) {
-    spec span = span_of(parts[0], parts[1])
+    spec span = span_of(differences[0], differences[1])
     spec (before, after) = (lists.left[..span.left_at], lists.left[span.left_end()..])
     spec edited = before + lists.right[span.right_at..span.right_end()] + after
     prove with_edits(lists.left, pair) == edited
@@ -82,13 +85,14 @@ proof fn one_edit_costs_more<T: Owned + Copy + Equal>(
   }
 }
 
-proof fn edits_are_whole<T: Owned + Copy + Equal>(
+proof fn edits_have_no_scraps<T: Owned + Copy + Equal>(
   lists: Lists<T>,
-  parts: [Area],
+  differences: [Area],
   edits: [Edit<T>],
 ) {
-  require are_differences(lists, lists.whole(), parts), are_edits_for(lists, parts, edits)
-  require none_can_merge(lists, parts)
+  require are_differences(lists, lists.whole(), differences),
+    are_edits_for(lists, differences, edits)
+  require none_can_merge(lists, differences)
   claim has_no_scraps(lists.left, edits)
 
   prove every at in 1..edits.size {
@@ -96,11 +100,16 @@ proof fn edits_are_whole<T: Owned + Copy + Equal>(
       not single.can_replace(lists.left, [edits[at - 1], edits[at]])
     }
   } by {
-    one_edit_costs_more(lists, [parts[at - 1], parts[at]], [edits[at - 1], edits[at]], single)
+    one_edit_costs_more(
+      lists,
+      [differences[at - 1], differences[at]],
+      [edits[at - 1], edits[at]],
+      single,
+    )
   }
 }
 
-// Edits that lead to the start of the right list cost at least the fewest for that part.
+// Edits that lead to the start of the right list cost at least the fewest for that prefix.
 proof fn edits_cost_the_fewest<T: Owned + Copy + Equal>(
   lists: Lists<T>,
   edits: [Edit<T>],
@@ -121,12 +130,12 @@ proof fn edits_cost_the_fewest<T: Owned + Copy + Equal>(
 
   spec same = area.past(:forward, end_of(edits, count), done.size)
   common_is_kept(lists, same, :forward, same.left_size, same.left_size)
-  parts_add_up(lists, area, end_of(edits, count), done.size)
+  pieces_add_up(lists, area, end_of(edits, count), done.size)
   if count > 0 {
     spec last = edits[count - 1]
     spec earlier = area.corner(:forward, last.start, done.size - last.replacement.size)
     edits_cost_the_fewest(lists, edits, count - 1, earlier)
-    parts_add_up(
+    pieces_add_up(
       lists,
       area.corner(:forward, last.end, done.size),
       earlier.left_size,

@@ -2,9 +2,12 @@ part of compare
 
 // What gathering gives. It's defined on plain lists, which is the proof that a tree's shape has no
 // say.
-internal spec fn gathered_areas<T: Owned + Copy + Equal>(lists: Lists<T>, parts: [Area]) -> [Area] {
-  last = parts.last() else return []
-  added(lists, gathered_areas(lists, parts[..parts.size - 1]), last)
+internal spec fn gathered_areas<T: Owned + Copy + Equal>(
+  lists: Lists<T>,
+  differences: [Area],
+) -> [Area] {
+  last = differences.last() else return []
+  added(lists, gathered_areas(lists, differences[..differences.size - 1]), last)
 }
 
 spec fn added<T: Owned + Copy + Equal>(lists: Lists<T>, done: [Area], next: Area) -> [Area] {
@@ -21,7 +24,7 @@ spec fn merged_area<T: Owned + Copy + Equal>(lists: Lists<T>, first: Area, next:
   span.past(:forward, before, before).past(:backward, between - before, between - before)
 }
 
-// One part has as many items as two, and the rest of their span matches.
+// One difference has as many items as two, and the rest of their span matches.
 spec fn stands_for<T: Owned + Copy + Equal>(
   lists: Lists<T>,
   both: Area,

@@ -166,7 +166,7 @@ spec fn first_meeting<T: Owned + Copy + Equal>(
   if meet(lists, area, kept, earlier) { earlier } else { end }
 }
 
-// The part that the forward search has covered by then.
+// The area that the forward search has covered by then.
 spec fn half_at<T: Owned + Copy + Equal>(
   lists: Lists<T>,
   area: Area,
@@ -201,7 +201,7 @@ proof fn meeting_halves_the_cost<T: Owned + Copy + Equal>(
   spec inserted = half_cost(area, kept) - removed
   spec ahead = furthest(lists, area, :forward, removed, inserted)
   spec rest = area.past(:forward, kept + removed, kept + inserted)
-  parts_add_up(lists, area, first.left_size, first.right_size)
+  pieces_add_up(lists, area, first.left_size, first.right_size)
   can_keep(lists, area, :backward, rest.left_size, rest.right_size, kept - ahead)
 }
 
@@ -273,12 +273,12 @@ internal proof fn differences_widen<T: Owned + Copy + Equal>(
   lists: Lists<T>,
   outer: Area,
   inner: Area,
-  parts: [Area],
+  differences: [Area],
 ) {
-  require are_differences(lists, inner, parts),
+  require are_differences(lists, inner, differences),
     lists.start_alike(outer, inner),
     lists.end_alike(outer, inner)
-  claim are_differences(lists, outer, parts)
+  claim are_differences(lists, outer, differences)
 }
 
 proof fn costs_join(before: [Area], after: [Area]) {

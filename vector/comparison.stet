@@ -51,18 +51,21 @@ pub spec fn equal_themselves<T: Owned + Copy + Equal>(items: [T]) -> Bool {
   every item in items { item == item }
 }
 
-// Each edit replaces its part's left range by its right one.
+// Each edit replaces its difference's left range by its right one.
 spec fn are_edits_for<T: Owned + Copy + Equal>(
   lists: Lists<T>,
-  parts: [Area],
+  differences: [Area],
   edits: [Edit<T>],
 ) -> Bool {
-  edits.size == parts.size and every at, change in edits {
-    part = parts[at]
-    part.is_in(lists.whole())
-      and change.start == part.left_at
-      and change.end == part.left_end()
-      and identical(change.replacement.items(), lists.right[part.right_at..part.right_end()])
+  edits.size == differences.size and every at, change in edits {
+    difference = differences[at]
+    difference.is_in(lists.whole())
+      and change.start == difference.left_at
+      and change.end == difference.left_end()
+      and identical(
+        change.replacement.items(),
+        lists.right[difference.right_at..difference.right_end()],
+      )
   }
 }
 
@@ -85,8 +88,9 @@ pub fn Vector.compare<T: Owned + Copy + Equal>(self, other: Vector<T>, limit: In
   }
 
   claim if succeeds and fewest <= limit {
-    parts = gathered_areas(lists, chosen(lists, lists.whole(), fewest))
-    cost_of(result.changes.edits) == fewest and are_edits_for(lists, parts, result.changes.edits)
+    differences = gathered_areas(lists, chosen(lists, lists.whole(), fewest))
+    cost_of(result.changes.edits) == fewest
+      and are_edits_for(lists, differences, result.changes.edits)
   }
 
   claim if succeeds and fewest > limit {
@@ -97,7 +101,7 @@ pub fn Vector.compare<T: Owned + Copy + Equal>(self, other: Vector<T>, limit: In
 
   trees = Trees { left: @into_tree(), right: other.into_tree() }
   rest = trees.trimmed(Ranges { left_at: 0, left_size: @size, right_at: 0, right_size: other.size })
-  found = compare.differences(trees, rest, limit)
+  found = compare.find_differences(trees, rest, limit)
   proof differences_widen(lists, lists.whole(), rest.area(), areas_of(found else [rest]))
   differences = compare.gathered(trees, found else [rest])
   Comparison { is_over_limit: found is none, changes: changes_for(trees, differences) }
@@ -105,23 +109,23 @@ pub fn Vector.compare<T: Owned + Copy + Equal>(self, other: Vector<T>, limit: In
 
 fn changes_for<T: Owned + Copy + Equal>(trees: Trees<T>, differences: [Ranges]) -> ChangeSet<T> {
   spec lists = trees.lists()
-  spec parts = areas_of(differences)
-  proved require are_differences(lists, lists.whole(), parts), none_can_merge(lists, parts)
-  claim result.original_size == lists.left.size and are_edits_for(lists, parts, result.edits)
-  claim are_separate(result.edits) and cost_of(result.edits) == total_of(parts)
+  spec areas = areas_of(differences)
+  proved require are_differences(lists, lists.whole(), areas), none_can_merge(lists, areas)
+  claim result.original_size == lists.left.size and are_edits_for(lists, areas, result.edits)
+  claim are_separate(result.edits) and cost_of(result.edits) == total_of(areas)
   claim has_no_scraps(lists.left, result.edits)
   claim if equal_themselves(lists.right) { with_edits(lists.left, result.edits) == lists.right }
 
   var edits = List<Edit<T>>()
-  for at, ranges in differences {
-    invariant are_edits_for(lists, parts[..at], edits)
+  for at, difference in differences {
+    invariant are_edits_for(lists, areas[..at], edits)
 
-    prove parts[at] == ranges.area()
-    replacement = vector_of(piece_of(trees.right, ranges.right_at, ranges.right_end()))
-    edits.push(Edit { start: ranges.left_at, end: ranges.left_end(), replacement })
+    prove areas[at] == difference.area()
+    replacement = vector_of(piece_of(trees.right, difference.right_at, difference.right_end()))
+    edits.push(Edit { start: difference.left_at, end: difference.left_end(), replacement })
   }
 
-  proof edits_lead_to_right(lists, parts, edits)
-  proof edits_are_whole(lists, parts, edits)
+  proof edits_lead_to_right(lists, areas, edits)
+  proof edits_have_no_scraps(lists, areas, edits)
   change_set_of(trees.left.size(), edits)
 }
