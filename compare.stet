@@ -1,4 +1,4 @@
-// Finds where two trees differ. vector/comparison.stet makes a change set of the answer.
+// Finds whether two trees differ, and where. vector/comparison.stet makes a change set of that.
 //
 // A difference is one stretch that differs: a range of the left tree's items, and the range of the
 // right's that replaces it. The code holds one as `Ranges`, and a claim as an `Area`. Those two
@@ -14,7 +14,7 @@
 part compare/area, compare/matching, compare/scraps, compare/search
 part proofs/area, proofs/scraps, proofs/search
 
-import ./node { Node, items_around, max_items }
+import ./node { Node, items_around, items_of, max_items }
 
 internal type Direction = forward | backward
 

@@ -9,7 +9,7 @@ part vector/builder, vector/changes, vector/comparison, vector/cursor, vector/eq
 part vector/laws, vector/sorting, vector/traversal, vector/widths, proofs/changes, proofs/comparison
 
 import ./compare {
-  Area, Lists, Ranges, Trees, are_apart, are_differences, areas_of, can_merge, chosen,
+  Area, Lists, Ranges, Trees, are_apart, are_differences, are_equal, areas_of, can_merge, chosen,
   common_is_kept, differences_widen, gathered_areas, none_can_merge, pieces_add_up, span_of,
   total_of,
 }

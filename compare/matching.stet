@@ -1,4 +1,14 @@
-// Counts the items that ranges of two trees have in common, at their start or at their end.
+// Matches the items of two trees, wherever their leaves end.
+//
+// There are two walks, which go down the trees in the same way. `common_in_nodes` counts the items
+// that match, for a comparison, and `are_equal` says whether all of them do, for a vector's `==`.
+// Each skips what the trees share by trying the nodes' own `==`, and a try that fails has compared
+// items that the walk will compare again. The two can't afford the same number of tries:
+// - `common_in_nodes` tries at every height. A search passes the same stretches many times, so it
+//   has to skip all that it can. It never calls itself through an item, so it pays for that once.
+// - `are_equal` does call itself through items that are vectors, so comparing an item twice would
+//   double its time at each level of nesting. It tries only branches that are too tall to visit.
+//   It also needs no count, so it compares a leaf's items in bulk, about three times as fast.
 
 part of compare
 
@@ -60,7 +70,8 @@ spec fn agree<T: Owned + Copy + Equal>(
   left[left_at + start..left_at + end] == right[right_at + start..right_at + end]
 }
 
-// Compares `count` items of two nodes, which start at a position in each.
+// Returns how many of `count` items of two nodes match, going from one end. The items start at a
+// position in each node.
 fn common_in_nodes<T: Owned + Copy + Equal>(
   left: Node<T>,
   left_at: Int,
@@ -84,9 +95,6 @@ fn common_in_nodes<T: Owned + Copy + Equal>(
         or lefts[left_at + count - 1 - result] != rights[right_at + count - 1 - result])
   }
 
-  // The nodes' own `==` skips what they share. Unlike a vector's `==`, this can try it at any
-  // height, since items that are vectors don't come back here to multiply the cost of a try that
-  // fails.
   if count == left.size() == right.size() and left == right { return count }
   if left is :leaf(ours) and right is :leaf(theirs) {
     return common_in_runs(
@@ -149,4 +157,77 @@ fn common_in_runs<T: Owned + Copy + Equal>(ours: [T], theirs: [T], direction: Di
   }
 
   ours.size
+}
+
+// A branch of this height may have too many leaves to visit, so `are_equal` tries to skip it.
+const min_skipped_height = 4
+
+// Returns whether `count` items of two nodes match, from a position in each.
+internal fn are_equal<T: Owned + Copy + Equal>(
+  left: Node<T>,
+  left_at: Int,
+  right: Node<T>,
+  right_at: Int,
+  count: Int,
+) -> Bool {
+  proved require count >= 0, 0 <= left_at <= left.items().size - count
+  proved require 0 <= right_at <= right.items().size - count
+  claim result
+    == (left.items()[left_at..left_at + count] == right.items()[right_at..right_at + count])
+
+  if left is :leaf(ours) and right is :leaf(theirs) {
+    if count == ours.size == theirs.size { return ours == theirs }
+    return ours[left_at..left_at + count] == theirs[right_at..right_at + count]
+  }
+
+  // The nodes' own `==` compares their shapes too, so its false is only an answer if the leaves
+  // line up.
+  if left is :branch(ours) and right is :branch(theirs) and count == ours.size == theirs.size {
+    if ours.row.height == theirs.row.height == 1 and ours.row.starts == theirs.row.starts {
+      return are_leaves_equal(ours.row.children, theirs.row.children)
+    }
+
+    if ours.row.height >= min_skipped_height and ours == theirs { return true }
+  }
+
+  is_left_taller = left.height() >= right.height()
+  :branch(taller) = (if is_left_taller { left } else { right }) else never
+  var done = 0
+  while done < count {
+    // The prover finds this by itself, but it says why the answer is right.
+    invariant 0 <= done <= count
+      and left.items()[left_at..left_at + done] == right.items()[right_at..right_at + done]
+
+    (slot, within) = taller.locate(done + if is_left_taller { left_at } else { right_at })
+    child = taller.row.children[slot]
+    proof items_around(taller.row.children, slot)
+    step = min(child.size() - within, count - done)
+    is_equal = if is_left_taller {
+      are_equal(child, within, right, right_at + done, step)
+    } else {
+      are_equal(left, left_at + done, child, within, step)
+    }
+
+    if not is_equal { return false }
+    done += step
+  }
+
+  true
+}
+
+fn are_leaves_equal<T: Owned + Copy + Equal>(ours: [Node<T>], theirs: [Node<T>]) -> Bool {
+  proved require ours.size == theirs.size
+  proved require every slot, leaf in ours {
+    leaf.height() == theirs[slot].height() == 0 and leaf.items().size == theirs[slot].items().size
+  }
+
+  claim result == (items_of(ours) == items_of(theirs))
+
+  for slot, leaf in ours {
+    proof items_around(ours, slot)
+    proof items_around(theirs, slot)
+    if leaf != theirs[slot] { return false }
+  }
+
+  true
 }
