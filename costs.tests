@@ -5,7 +5,8 @@ import sim
 import ./checks { doubled, leaf_widths, longest, numbers, paste, table_width, take_step }
 import ./model { Key }
 import ./rrb {
-  Builder, Cursor, Side, Vector, expect_holds, max_size, slice_of_long, tree_in, with_leaves_of,
+  Builder, Cursor, Side, Vector, expect_holds, max_size, pushed, slice_of_long, tree_in,
+  with_leaves_of,
 }
 
 // The longest vector has nine levels, and a full branch takes under 1.7 KB.
@@ -19,6 +20,13 @@ test "an edit of the longest vector copies only the nodes along its path or its 
 
   (left, right) = vector.split(at)
   expect sim.bytes_allocated(() => _ = right.concat(left)) < 100_000
+}
+
+test "an empty slice copies nothing, even inside the patch" {
+  vector = pushed(numbers(0, 2100))
+  at = each(0, 1000, 2095, 2097, 2100)
+  expect sim.bytes_allocated(() => _ = vector.slice(at, at))
+    <= sim.bytes_allocated(() => _ = Vector<Int>.new())
 }
 
 type EditKind = set | insert | remove

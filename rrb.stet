@@ -362,6 +362,9 @@ pub fn Vector.slice(self, start: Int, end: Int) -> Vector<T> fails OutOfRange | 
   claim if succeeds { result.fits_as([self]) }
 
   check_range(start, end, @size())
+
+  // Only a range with some of the patch's changes needs them written to the tree. An empty range
+  // has none, even if it's inside the patch, where it has no position in the tree.
   if start == end { return Vector.new() }
   if end <= @start or start >= @patch_end() {
     return vector_of(seam.slice(@root, @in_tree(start), @in_tree(start) + end - start))

@@ -203,14 +203,15 @@ fn cut<T: Owned + Copy>(take node: Node<T>, at: Int, leaf_width: Int) -> (Node<T
   (branch_of(left), branch_of(right))
 }
 
-// Returns the root of a tree of the items from `start` up to `end`, which has to be after it.
+// Returns the root of a tree of the items from `start` up to `end`.
 internal fn slice<T: Owned + Copy>(root: Node<T>, start: Int, end: Int) -> Node<T> {
-  proved require 0 <= start < end <= root.items().size
+  proved require 0 <= start <= end <= root.items().size
   claim identical(result.items(), root.items()[start..end]) and is_root(result)
   claim every limit: Int {
     if limit >= full_leaf(root.items().size) and root.leaves_fit(limit) { result.leaves_fit(limit) }
   }
 
+  if start == end { return leaf_of([]) }
   slice_in(root, start, end, leaf_width_for(root.size()))
 }
 

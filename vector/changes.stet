@@ -231,12 +231,12 @@ pub fn ChangeSet.apply(self, original: Vector<T>) -> Vector<T> fails WrongSize {
     }
 
     proof lands_in_result(@edits, @original_size, at)
-    root = seam.join(root, piece_of(source, done, change.start))
+    root = seam.join(root, seam.slice(source, done, change.start))
     root = seam.join(root, change.replacement.into_tree())
     done = change.end
   }
 
-  vector_of(seam.join(root, piece_of(source, done, @original_size)))
+  vector_of(seam.join(root, seam.slice(source, done, @original_size)))
 }
 
 // This edit puts back the items that the one at an index removed, in place of those that it
@@ -275,7 +275,7 @@ pub fn ChangeSet.invert(self, original: Vector<T>) -> ChangeSet<T> fails WrongSi
 
     proof lands_in_result(@edits, @original_size, at)
     start = change.start + @shifts[at]
-    replacement = vector_of(piece_of(source, change.start, change.end))
+    replacement = vector_of(seam.slice(source, change.start, change.end))
     edits.push(Edit { start, end: start + change.replacement.size, replacement })
   }
 
@@ -331,15 +331,4 @@ fn ChangeSet.check_original(self, original: Vector<T>) {
   if original.size != @original_size {
     fail WrongSize { expected: @original_size, actual: original.size }
   }
-}
-
-// Returns a slice of a tree, which may be empty.
-fn piece_of<T: Owned + Copy>(root: Node<T>, start: Int, end: Int) -> Node<T> {
-  proved require 0 <= start <= end <= root.items().size
-  claim identical(result.items(), root.items()[start..end]) and is_root(result)
-  claim every limit: Int {
-    if limit >= full_leaf(root.items().size) and root.leaves_fit(limit) { result.leaves_fit(limit) }
-  }
-
-  if start == end { leaf_of<T>([]) } else { seam.slice(root, start, end) }
 }

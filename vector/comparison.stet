@@ -121,7 +121,7 @@ fn changes_for<T: Owned + Copy + Equal>(trees: Trees<T>, differences: [Ranges]) 
     invariant are_edits_for(lists, areas[..at], edits)
 
     prove areas[at] == difference.area()
-    replacement = vector_of(piece_of(trees.right, difference.right_at, difference.right_end()))
+    replacement = vector_of(seam.slice(trees.right, difference.right_at, difference.right_end()))
     edits.push(Edit { start: difference.left_at, end: difference.left_end(), replacement })
   }
 
