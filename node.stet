@@ -11,7 +11,8 @@ part proofs/node
 
 import ./row { Row, child_replaced, starts_add_up }
 
-// The most items below a node.
+// The most items below a node, which is also the most that a List holds. Users know it as
+// `rrb.max_size`.
 internal const max_items = 1 << 48
 
 // The most children of a branch.

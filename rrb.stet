@@ -17,14 +17,15 @@ import ./draft { Draft }
 import ./finger { Chunk, Finger }
 import ./node {
   Node, are_leaves_at, ends_with_last_items, full_leaf, is_low, is_part, is_root, items_around,
-  items_of, leaf_of, leaf_width_for, min_leaf_width, prefetch_leaves, size_grows_with_height,
+  items_of, leaf_of, leaf_width_for, max_items, min_leaf_width, prefetch_leaves,
+  size_grows_with_height,
 }
 import ./pack
 import ./seam
 
-// The most items that a vector holds, which is also the most that a List does. Joins share their
-// parts, so doubling a vector reaches this long before memory runs out.
-pub const max_size = 1 << 48
+// The most items that a vector holds, which is 2^48. Joins share their parts, so doubling a vector
+// reaches this long before memory runs out.
+pub const max_size = max_items
 
 // An edit would have made a vector longer than `max_size`.
 pub data TooLong {}
@@ -398,15 +399,30 @@ pub fn Vector.splice(take self, start: Int, end: Int, take other: Vector<T>) -> 
   check_range(start, end, @size())
   check_size(@size() - (end - start) + other.size())
   middle = other.into_tree()
-
-  // A leaf's items are copied in, unless it's a wide one and the splice is long. Joins share it.
-  is_short = max(end - start, middle.size()) <= leaf_width_for(@size())
-  if middle.height() == 0 and (is_short or middle.size() <= min_leaf_width) {
+  if is_cheaper_to_copy(middle, end - start, leaf_width_for(@size())) {
     return @replaced(start, end, middle.into_items())
   }
 
   (left, right) = @replaced(start, end, []).split(start)
   left.concat(vector_of(middle)).concat(right)
+}
+
+// A splice can copy its replacement's items into the tree, on one way down. Or it can split the
+// tree and join the replacement in, which shares that one's nodes but mends three seams.
+fn is_cheaper_to_copy<T: Owned + Copy>(
+  replacement: Node<T>,
+  removed: Int,
+  leaf_width: Int,
+) -> Bool {
+  // Copying more than one leaf would take linear time.
+  if replacement.height() > 0 { return false }
+
+  // A narrow leaf is cheap to copy, and suits a vector of any size.
+  if replacement.size() <= min_leaf_width { return true }
+
+  // A copy of a wider leaf is split into pieces if it's too wide for the result. That happens if it
+  // came from a longer vector, or if a long removal leaves a short one.
+  replacement.size() <= leaf_width and removed <= leaf_width
 }
 
 // Returns this vector's items followed by the other's.
