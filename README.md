@@ -323,5 +323,5 @@ Old versions can't change, because the language doesn't let a shared `Frozen` ch
 The tests also run generated series of edits and cursor moves beside a plain list, and check the
 tree's shape. Some keep every version and then check them all, and others edit Text in place.
 test/large.stet runs the built code: it cuts and joins a vector of over 2^47 items, edits one of 70
-million, walks one of ten million, edits 270,000 lines of text in place, and edits one version on
-several threads at once. It also cuts and pastes at a cursor, in that longest vector and in text.
+million, and walks one of ten million. test/owned_text.stet edits 270,000 lines of text in place, and
+edits one version on several threads at once. Both also cut and paste at a cursor.

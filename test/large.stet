@@ -1,14 +1,8 @@
 // Runs the package on very long vectors. An operation that took linear time would never finish
 // here.
-import parallel
 import random
 import rrb { Builder, ChangeSet, Edit, Vector, max_size }
-
-data Mismatch { what: Text }
-
-fn verify(is_right: Bool, what: Str) {
-  if not is_right { fail Mismatch { what } }
-}
+import ./verify { verify }
 
 // A prime, so that the items never line up with the leaves.
 const period = 10_007
@@ -19,12 +13,18 @@ fn counting(size: Int) -> Vector<Int> {
   builder.finish()
 }
 
+// Returns over 2^47 items, which repeat the numbers below `period`. A script can't use the tests'
+// `doubled`.
+fn nearly_longest() -> Vector<Int> {
+  var vector = counting(period)
+  while vector.size() <= max_size / 2 { vector = vector.concat(vector) }
+  vector
+}
+
 // Rotates a vector of nearly the largest size over and over. Each item's value is known from how
 // far the vector has turned.
 fn rotate_the_longest() {
-  var vector = counting(period), turned = 0, rng = random.new(1)
-  while vector.size() <= max_size / 2 { vector = vector.concat(vector) }
-
+  var vector = nearly_longest(), turned = 0, rng = random.new(1)
   size = vector.size()
   for _ in 0..5000 {
     cut = rng.below(size + 1)
@@ -106,45 +106,12 @@ fn edit_wide_leaves() {
   }
 }
 
-fn line(number: Int) -> Text { "this line, which is on the heap, is number {number}" }
-
-// An optimized build moves more values than a test's does, so this edits owned items in place.
-// There are enough of them for leaves of two widths.
-fn edit_text_in_place() {
-  var rng = random.new(3), kept = List<(Vector<Text>, List<Int>)>()
-  var numbers = List.filled_by(270_000, n => n), vector = Vector.of(numbers.map(line))
-  for round in 0..2000 {
-    at = rng.below(numbers.size - 100)
-    end = at + rng.below(40)
-    vector = vector.splice(at, end, Vector.of([line(round)])).insert(at, line(-round))
-    numbers.replace_range(at, end, [-round, round])
-
-    cut = rng.below(numbers.size)
-    (left, right) = vector.set(cut, line(at)).split(cut)
-    vector = right.concat(left).remove(at)
-    numbers[cut] = at
-    numbers.rotate_left(cut)
-    numbers.remove(at)
-
-    var cursor = vector.cursor(at)
-    verify(cursor.remove_next() == line(numbers.remove(at)), "removed text")
-    (rest, last) = cursor.vector().pop() else panic("it has items")
-    vector = rest.push(last)
-    if round % 500 == 0 { kept.push((vector, numbers)) }
-  }
-
-  kept.push((vector, numbers))
-  for (version, expected) in take kept { verify(version.list() == expected.map(line), "text") }
-}
-
 // Moves stretches of any length in a vector of nearly the largest size. Each is a whole number of
 // periods and goes a whole number of them away, so the items should end up as they were.
 fn cut_and_paste_in_the_longest() {
-  var vector = counting(period), rng = random.new(6)
-  while vector.size() <= max_size / 2 { vector = vector.concat(vector) }
-
+  vector = nearly_longest()
   periods = vector.size() / period
-  var cursor = vector.iter()
+  var cursor = vector.iter(), rng = random.new(6)
   for _ in 0..2000 {
     (phase, count) = (rng.below(period), rng.below(periods >> rng.below(34)))
     cursor.seek(rng.below(periods - count) * period + phase)
@@ -158,57 +125,6 @@ fn cut_and_paste_in_the_longest() {
     at = rng.below(vector.size())
     verify(cursor.vector().get(at) == at % period, "moved items")
   }
-}
-
-fn cut_and_paste_text_in_place() {
-  var rng = random.new(7), kept = List<(Vector<Text>, List<Int>)>()
-  var numbers = List.filled_by(270_000, n => n), cursor = Vector.of(numbers.map(line)).cursor(0)
-  for round in 0..2000 {
-    at = cursor.position()
-    cursor.insert_next(line(-round))
-    numbers.insert(at, -round)
-
-    reach = 1 << rng.below(18)
-    mark = (at - reach + rng.below(2 * reach + 1)).clamp(0, numbers.size)
-    clipboard = cursor.cut_to(mark)
-    moved = copy numbers[min(at, mark)..max(at, mark)]
-    numbers.remove_range(min(at, mark), max(at, mark))
-    if round % 500 == 0 {
-      kept.extend([(clipboard, moved), (cursor.vector(), copy numbers)])
-    }
-
-    to = rng.below(numbers.size + 1)
-    cursor.seek(to)
-    cursor.paste_next(clipboard)
-    numbers.replace_range(to, to, moved)
-  }
-
-  kept.push((cursor.vector(), numbers))
-  for (version, expected) in take kept {
-    verify(version.list() == expected.map(line), "moved text")
-  }
-}
-
-// Returns whether some edits of a vector agree with the same edits of a list.
-fn edits_agree(start: Vector<Text>, seed: Int) -> Bool {
-  var vector = start, items = start.list()
-  for round in 0..2000 {
-    at = (seed + round) * period % items.size
-    (left, right) = vector.set(at, line(-seed)).insert(at, line(round)).split(at)
-    vector = right.concat(left)
-    items.replace_range(at, at + 1, [line(round), line(-seed)])
-    items.rotate_left(at)
-  }
-
-  vector.list() == items
-}
-
-// An edit works in place if it finds a node unshared, while other threads share and drop that node.
-fn edit_on_many_threads() {
-  items = List.filled_by(5000, line)
-  start = Vector.of(items)
-  verify(not parallel.filled_by(32, seed => edits_agree(start, seed)).has(false), "threads")
-  verify(start.list() == items, "the version that the threads shared")
 }
 
 fn any_bases(count: Int, edit rng: random.Rng) -> Vector<u8> {
@@ -275,9 +191,6 @@ fn main() {
   compare_after_a_long_removal()
   compare_genomes()
   cut_and_paste_in_the_longest()
-  cut_and_paste_text_in_place()
-  edit_on_many_threads()
-  edit_text_in_place()
   edit_wide_leaves()
   rotate_the_longest()
   walk_ten_million()
