@@ -7,8 +7,9 @@
 // - `common_in_nodes` tries at every height. A search passes the same stretches many times, so it
 //   has to skip all that it can. It never calls itself through an item, so it pays for that once.
 // - `are_equal` does call itself through items that are vectors, so comparing an item twice would
-//   double its time at each level of nesting. It tries only branches that are too tall to visit.
-//   It also needs no count, so it compares a leaf's items in bulk, about three times as fast.
+//   double its time at each level of nesting. It tries only branches that are too tall to visit,
+//   and leaves that line up, where a try that fails is the answer. It also needs no count, so it
+//   compares a leaf's items in bulk, about three times as fast.
 
 part of compare
 
